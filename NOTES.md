@@ -1,0 +1,18 @@
+# Notes
+
+## Open questions
+SPEC.md is a brief, so these were decided without the owner. Where two readings were fair, the one that reports more was taken.
+
+- **Which file format?** None is named. The checker has a small one of its own, and doesn't read any CI service's YAML.
+- **Do two producers compete if one is sure to finish before the other?** Yes, since the second replaces what the first made.
+- **Which tests are "required"?** Those that the deployment names with `tested-by`. One that's skipped counts as not finished.
+- **Does a folder's producer provide the files inside it?** No. Files are matched by their whole names, with no wildcards.
+
+## Rules that must always hold
+1. An input passes only if a job that makes it runs under the same trigger, and is sure to finish first.
+2. A deployment passes only if each of its required tests runs, and is sure to finish before it starts.
+3. A job that waits on a skipped job is always reported, and nothing that it would have made or tested is counted on.
+4. Two jobs that make the same file under the same trigger are always reported.
+5. Each platform combination is expanded exactly once, unless it's excluded, and then never.
+6. Every finding names a trigger under which it really happens.
+7. A pipeline that can't be understood is refused, and never called clean.
