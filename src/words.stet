@@ -1,0 +1,92 @@
+// Reads the names, values and punctuation on one line of a pipeline file.
+import scan
+
+// Something in a pipeline file that stops it from being checked.
+pub data Mistake { line: Int, message: Text }
+
+// What's left to read of one line.
+pub type Line { pub readonly number: Int, input: scan.Scanner }
+
+const name_bytes = ascii_set_where(c => c.is_letter() or c.is_digit() or c is '_' | '-' | '.')
+const value_endings = ascii_set(" \t\"'()[],=!")
+
+pub fn Line.new(number: Int, text: Str) -> Line {
+  Line { number, input: scan.new(text, scan.Comments { line: "#" }) }
+}
+
+pub fn Line.mistake(self, message: Str) -> Mistake { Mistake { line: @number, message } }
+
+// Says what should have come next, and what came instead.
+pub fn Line.expected(edit self, what: Str) -> Mistake {
+  if @is_done() { return @mistake("expected {what} at the end of the line") }
+  @mistake("expected {what}, but found `{@input.rest.trim_end()}`")
+}
+
+// Returns whether only blanks and a comment are left.
+pub fn Line.is_done(edit self) -> Bool { @input.skip_to_token() is none }
+
+pub fn Line.expect_done(edit self) {
+  if not @is_done() { fail @expected("the end of the line") }
+}
+
+pub fn Line.eat_symbol(edit self, symbol: Str) -> Bool { @input.eat_token(symbol) }
+
+pub fn Line.expect_symbol(edit self, symbol: Str) {
+  if not @eat_symbol(symbol) { fail @expected("`{symbol}`") }
+}
+
+pub fn Line.name(edit self, what: Str) -> Text {
+  name = @input.eat_word(name_bytes)
+  if name.is_empty() { fail @expected(what) }
+  name
+}
+
+// Reads a word, or any text between single or double quotes.
+pub fn Line.value(edit self, what: Str) -> Text {
+  value = if @input.skip_to_token() is some(quote) and quote is '"' | '\'' {
+    @quoted(quote)
+  } else {
+    @word(what)
+  }
+
+  // Values are printed in reports, where such a character could hide or fake a line.
+  if value.char_list().any(c => c.is_unsafe_to_print()) {
+    fail @mistake("a value can't contain a control character")
+  }
+
+  value
+}
+
+fn Line.word(edit self, what: Str) -> Text {
+  word = @input.eat_until_one_of(value_endings)
+  if word.is_empty() { fail @expected(what) }
+  word
+}
+
+fn Line.quoted(edit self, quote: Ascii) -> Text {
+  _ = @input.next()
+  text: Text = @input.eat_until(quote)
+  if @input.next() is none { fail @mistake("a quote isn't closed") }
+  text
+}
+
+test "a value ends at a blank or at punctuation, unless it's quoted" {
+  var line = Line(1, `refs/heads/c# "a (b)" 'say "hi"' "" x=1 # a comment`)
+  for expected in ["refs/heads/c#", "a (b)", `say "hi"`, "", "x"] {
+    expect line.value("a value") == expected
+  }
+
+  expect line.eat_symbol("=") and line.name("a name") == "1" and line.is_done()
+}
+
+test "a bad value is refused" {
+  (text, message) = each(
+    ("", "expected a value at the end of the line"),
+    (", b ", "expected a value, but found `, b`"),
+    (`"open`, "a quote isn't closed"),
+    ("'a\tb'", "a value can't contain a control character"),
+  )
+
+  var line = Line(7, text)
+  expect line.value("a value") fails Mistake { line: 7, message }
+}
