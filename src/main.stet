@@ -2,7 +2,7 @@
 import cli
 import io
 import system
-import ./source { Source }
+import ./pipeline { Pipeline }
 
 // Checks how the jobs of a build pipeline are wired together, under each of its triggers.
 data Options { command: Command }
@@ -18,19 +18,22 @@ data Refusal { message: Text }
 const exit_clean: u8 = 0
 const exit_trouble: u8 = 2
 
-fn load(file: cli.FileOrDash) -> Source {
+fn load(file: cli.FileOrDash) -> Pipeline {
   bytes = io.reader_or_stdin(file.path()).read_all() catch e { fail Refusal { message: "{e}" } }
   text = bytes.utf8() else fail Refusal { message: "{file.text()}: it isn't UTF-8 text" }
-  source.parse(text) catch mistake {
+  pipeline.read(text) catch mistake {
     fail Refusal { message: "{file.text()}:{mistake.line}: {mistake.message}" }
   }
 }
 
 fn plan(file: cli.FileOrDash) -> u8 {
-  pipeline = load(file)
-  for name, _ in pipeline.triggers {
+  loaded = load(file)
+  for name, trigger in loaded.triggers {
     Console.print("on {name}:")
-    for job, _ in pipeline.jobs { Console.print("  runs     {job}") }
+    for job in loaded.jobs {
+      state = if job.is_selected(trigger) { "runs   " } else { "skipped" }
+      Console.print("  {state}  {job.name}")
+    }
   }
 
   exit_clean

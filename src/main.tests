@@ -60,3 +60,39 @@ test "a malformed file is refused" with scenarios {
 
   expect wirecheck("plan ci", pipeline) == refused("ci:{message}")
 }
+
+test "a job is skipped unless all of its conditions hold" with scenarios {
+  pipeline = """
+    trigger push branch=main
+    trigger release tag=v1.2
+    job build
+      when branch != ""
+    job publish
+      when tag matches v*
+      when trigger != push
+    job preview
+      when trigger == release
+      when tag matches *-rc*
+    """
+
+  expect wirecheck("plan ci", pipeline) == printed("""
+    on push:
+      runs     build
+      skipped  publish
+      skipped  preview
+    on release:
+      skipped  build
+      runs     publish
+      skipped  preview
+    """)
+}
+
+test "a misplaced or misspelled condition is refused" with scenarios {
+  (pipeline, message) = each(
+    ("job a\ntrigger t\nwhen trigger == t", "3: `when` has to be under a job"),
+    ("trigger t branch=main\njob a\nwhen not brnach == main", "3: no trigger sets brnach"),
+    ("trigger nightly\njob a\nwhen trigger != nighty", "3: there's no trigger named nighty"),
+  )
+
+  expect wirecheck("plan ci", pipeline) == refused("ci:{message}")
+}

@@ -1,26 +1,47 @@
 // Parses a pipeline file into its triggers and jobs, as they're written.
+import ./conditions { Condition }
+import ./variables { Variables, trigger_variable }
 import ./words { Line, Mistake }
 
-// The variable that holds the trigger's own name.
-pub const trigger_variable = "trigger"
-
-pub data Trigger { name: Text, variables: Map<Text, Text> }
+pub data Trigger { name: Text, variables: Variables }
+pub data When { line: Int, condition: Condition }
 
 // A job's heading, and the lines below it.
-pub data Block { name: Text, line: Int }
+pub data Block { name: Text, line: Int, conditions: List<When> = [] }
 
 pub data Source { triggers: Map<Text, Trigger> = Map(), jobs: Map<Text, Block> = Map() }
 
+// The keywords of the lines that describe the block above them.
+table Property | keyword: Str {
+  when         | "when"
+}
+
+pub fn Source.sets_variable(self, name: Str) -> Bool {
+  @triggers.any((_, trigger) => trigger.variables.has(name))
+}
+
+// The heading that the next lines belong to.
+type Heading = not_a_block | job(Text)
+
 pub fn parse(text: Str) -> Source {
-  var source = Source {}
+  var source = Source {}, heading = Heading.not_a_block
   for index, line_text in text.trim_prefix("\u{feff}").lines() {
     var line = Line(index + 1, line_text)
     if line.is_done() { continue }
 
     match line.name("a keyword")[..] {
-      "trigger" => source.add_trigger(edit line)
-      "job" => add_block(edit source.jobs, edit line)
-      keyword => fail line.mistake("`{keyword}` isn't a keyword")
+      "trigger" => {
+        source.add_trigger(edit line)
+        heading = :not_a_block
+      }
+      "job" => heading = :job(add_block(edit source.jobs, edit line))
+      keyword => {
+        property = Property.all.first_where(known => known.keyword == keyword)
+          else fail line.mistake("`{keyword}` isn't a keyword")
+        edit block =
+          source.block_under(heading) else fail line.mistake("`{keyword}` has to be under a job")
+        block.add_property(property, edit line)
+      }
     }
 
     line.expect_done()
@@ -47,11 +68,26 @@ fn Source.add_trigger(edit self, edit line: Line) {
   @triggers[name] = Trigger { name, variables }
 }
 
-fn add_block(edit blocks: Map<Text, Block>, edit line: Line) {
+// Returns the new block's name.
+fn add_block(edit blocks: Map<Text, Block>, edit line: Line) -> Text {
   name = line.name("a name")
   if blocks.get(name) is some(first) {
     fail line.mistake("{name} is already defined, on line {first.line}")
   }
 
   blocks[name] = Block { name, line: line.number }
+  name
+}
+
+fn Source.block_under(self, heading: Heading) -> edit Block? {
+  match heading {
+    :not_a_block => none
+    :job(name) => @jobs.get(name)
+  }
+}
+
+fn Block.add_property(edit self, property: Property, edit line: Line) {
+  match property {
+    :when => @conditions.push(When { line: line.number, condition: conditions.parse(edit line) })
+  }
 }

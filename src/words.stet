@@ -31,6 +31,8 @@ pub fn Line.expect_done(edit self) {
 
 pub fn Line.eat_symbol(edit self, symbol: Str) -> Bool { @input.eat_token(symbol) }
 
+pub fn Line.eat_keyword(edit self, keyword: Str) -> Bool { @input.eat_keyword(keyword, name_bytes) }
+
 pub fn Line.expect_symbol(edit self, symbol: Str) {
   if not @eat_symbol(symbol) { fail @expected("`{symbol}`") }
 }

@@ -1,0 +1,80 @@
+// The conditions on `when` lines, such as `event == tag or not branch matches wip/*`.
+import glob
+import ./variables { Variables, value_of }
+import ./words { Line }
+
+pub type Operator = equals | differs | matches
+pub data Comparison { variable: Text, operator: Operator, value: Text }
+
+pub type Condition =
+  | compare(Comparison)
+  | negated(Condition)
+  | all_of(List<Condition>)
+  | any_of(List<Condition>)
+
+pub fn Condition.holds(self, values: Variables) -> Bool {
+  match self {
+    :compare(comparison) => comparison.holds(values)
+    :negated(inner) => not inner.holds(values)
+    :all_of(parts) => parts.all(part => part.holds(values))
+    :any_of(parts) => parts.any(part => part.holds(values))
+  }
+}
+
+fn Comparison.holds(self, values: Variables) -> Bool {
+  actual = value_of(values, @variable)
+  match @operator {
+    :equals => actual == @value
+    :differs => actual != @value
+    :matches => glob.matches_wildcard(@value, actual)
+  }
+}
+
+pub fn Condition.comparisons(self) -> List<Comparison> {
+  match self {
+    :compare(comparison) => [comparison]
+    :negated(inner) => inner.comparisons()
+    :all_of(parts) | :any_of(parts) => parts.flat_map(part => part.comparisons())
+  }
+}
+
+// `not` binds tightest, then `and`, then `or`.
+pub fn parse(edit line: Line) -> Condition {
+  parse_alternatives(edit line) catch TooDeep(_) {
+    fail line.mistake("the condition is nested too deeply")
+  }
+}
+
+fn parse_alternatives(edit line: Line) -> Condition {
+  var parts: List<Condition> = [parse_conjunction(edit line)]
+  while line.eat_keyword("or") { parts.push(parse_conjunction(edit line)) }
+  :any_of(parts)
+}
+
+fn parse_conjunction(edit line: Line) -> Condition {
+  var parts: List<Condition> = [parse_term(edit line)]
+  while line.eat_keyword("and") { parts.push(parse_term(edit line)) }
+  :all_of(parts)
+}
+
+fn parse_term(edit line: Line) -> Condition {
+  max_depth 500  // This only keeps the stack from overflowing.
+
+  if line.eat_keyword("not") { return :negated(parse_term(edit line)) }
+  if line.eat_symbol("(") {
+    inner = parse_alternatives(edit line)
+    line.expect_symbol(")")
+    return inner
+  }
+
+  variable = line.name("a variable")
+  operator = parse_operator(edit line)
+  :compare(Comparison { variable, operator, value: line.value("a value") })
+}
+
+fn parse_operator(edit line: Line) -> Operator {
+  if line.eat_symbol("==") { return :equals }
+  if line.eat_symbol("!=") { return :differs }
+  if line.eat_keyword("matches") { return :matches }
+  fail line.expected("`==`, `!=` or `matches`")
+}

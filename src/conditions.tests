@@ -1,0 +1,49 @@
+import ./words { Mistake }
+
+fn holds(text: Str) -> Bool {
+  var line = Line(1, text)
+  condition = parse(edit line)
+  line.expect_done()
+  condition.holds(Map.of_pairs([("branch", "release/1.x"), ("notes", "a b")]))
+}
+
+test "a comparison is of the whole value" {
+  expect holds("branch == release/1.x") and not holds("branch == release")
+  expect holds("branch!=main") and not holds("branch != release/1.x")
+  expect holds("branch matches rel*/?.x") and not holds("branch matches rel")
+  expect holds("notes == 'a b'")
+}
+
+test "a variable that isn't set is empty" {
+  expect holds("tag == ''") and holds("tag != v1") and not holds("tag matches v*")
+}
+
+test "not binds tighter than and, which binds tighter than or" (a: Bool, b: Bool, c: Bool) {
+  (x, y, z) = (comparison_that_is(a), comparison_that_is(b), comparison_that_is(c))
+  expect holds("{x} or {y} and {z}") == (a or (b and c))
+  expect holds("not {x} and {y} or {z}") == (((not a) and b) or c)
+  expect holds("not ({x} or {y}) and {z}") == ((not (a or b)) and c)
+}
+
+fn comparison_that_is(truth: Bool) -> Str {
+  if truth { "notes != x" } else { "notes == x" }
+}
+
+test "a malformed condition is refused" {
+  (text, message) = each(
+    ("branch = main", "expected `==`, `!=` or `matches`, but found `= main`"),
+    ("branch == main and", "expected a variable at the end of the line"),
+    ("(branch == main", "expected `)` at the end of the line"),
+    ("a == b && c == d", "expected the end of the line, but found `&& c == d`"),
+  )
+
+  expect holds(text) fails Mistake { line: 1, message }
+}
+
+test "deep nesting is refused before the stack overflows" {
+  expect holds("(".repeat(400) + "tag != v1" + ")".repeat(400))
+  expect holds("(".repeat(100_000)) fails Mistake {
+    line: 1,
+    message: "the condition is nested too deeply",
+  }
+}
