@@ -3,12 +3,14 @@ import cli
 import io
 import system
 import ./pipeline { Pipeline }
+import ./report { Report }
 
 // Checks how the jobs of a build pipeline are wired together, under each of its triggers.
 data Options { command: Command }
 
 type Command =
-  | plan(file: cli.FileOrDash)  // list the jobs that run under each trigger
+  | check(file: cli.FileOrDash)  // report what goes wrong under each trigger
+  | plan(file: cli.FileOrDash)   // list the jobs that run under each trigger
 
 Options is cli.Cli { command as "COMMAND" }
 
@@ -16,6 +18,7 @@ Options is cli.Cli { command as "COMMAND" }
 data Refusal { message: Text }
 
 const exit_clean: u8 = 0
+const exit_findings: u8 = 1
 const exit_trouble: u8 = 2
 
 fn load(file: cli.FileOrDash) -> Pipeline {
@@ -26,14 +29,25 @@ fn load(file: cli.FileOrDash) -> Pipeline {
   }
 }
 
+fn check(file: cli.FileOrDash) -> u8 {
+  loaded = load(file)
+  var count = 0
+  for _, trigger in loaded.triggers {
+    for line in Report(loaded, trigger).finding_lines(file.text()) {
+      Console.print(line)
+      count += 1
+    }
+  }
+
+  checked = "{loaded.jobs.size.with_noun("job")} under {loaded.triggers.size.with_noun("trigger")}"
+  Console.print("checked {checked}: {count.with_noun("finding")}")
+  if count == 0 { exit_clean } else { exit_findings }
+}
+
 fn plan(file: cli.FileOrDash) -> u8 {
   loaded = load(file)
-  for name, trigger in loaded.triggers {
-    Console.print("on {name}:")
-    for job in loaded.jobs {
-      state = if job.is_selected(trigger) { "runs   " } else { "skipped" }
-      Console.print("  {state}  {job.name}")
-    }
+  for _, trigger in loaded.triggers {
+    for line in Report(loaded, trigger).plan_lines() { Console.print(line) }
   }
 
   exit_clean
@@ -41,6 +55,7 @@ fn plan(file: cli.FileOrDash) -> u8 {
 
 fn run(options: Options) -> u8 {
   match options.command {
+    :check(file) => check(file)
     :plan(file) => plan(file)
   }
 }

@@ -13,6 +13,8 @@ fn wirecheck(arguments: Str, pipeline: Str) -> CommandResult {
 
 fn printed(lines: Str) -> CommandResult { CommandResult { stdout: "{lines}\n" } }
 
+fn found(lines: Str) -> CommandResult { CommandResult { exit_code: 1, stdout: "{lines}\n" } }
+
 fn refused(message: Str) -> CommandResult {
   CommandResult { exit_code: 2, stderr: "wirecheck: {message}\n" }
 }
@@ -95,4 +97,54 @@ test "a misplaced or misspelled condition is refused" with scenarios {
   )
 
   expect wirecheck("plan ci", pipeline) == refused("ci:{message}")
+}
+
+test "needing a skipped job blocks a job and those that need it, but `after` doesn't"
+    with scenarios {
+  pipeline = """
+    trigger push
+    trigger release
+    job announce
+      needs publish
+    job publish
+      needs build build
+    job build
+      when trigger == push
+    job docs
+      after build publish
+    job preview
+      when trigger == push
+      needs build
+    """
+
+  expect wirecheck("check ci", pipeline) == found("""
+    ci:5: on release: waits on a skipped job: publish needs build (skipped)
+    ci:3: on release: waits on a skipped job: announce needs publish (blocked)
+    checked 5 jobs under 2 triggers: 2 findings
+    """)
+  expect wirecheck("plan ci", pipeline).stdout.ends_with("""
+    on release:
+      skipped  build
+      blocked  publish
+      blocked  announce
+      runs     docs
+      skipped  preview
+
+    """)
+}
+
+test "a sound pipeline has no findings" with scenarios {
+  expect wirecheck("check ci", "trigger t\njob a\njob b\nneeds a")
+    == printed("checked 2 jobs under 1 trigger: 0 findings")
+}
+
+test "a wait that can never be met is refused" with scenarios {
+  (jobs, message) = each(
+    ("job a\nneeds", "3: expected a job's name at the end of the line"),
+    ("job a\nafter b", "3: there's no job named b"),
+    ("job a\nneeds a", "2: jobs wait for each other in a circle: a -> a"),
+    ("job a\nneeds b\njob b\nafter a", "2: jobs wait for each other in a circle: a -> b -> a"),
+  )
+
+  expect wirecheck("check ci", "trigger t\n{jobs}") == refused("ci:{message}")
 }

@@ -1,32 +1,81 @@
 // Checks the names that a pipeline file uses, and turns its blocks into the jobs that can run.
+import graph
 import ./conditions { Condition }
-import ./source { Block, Source, Trigger }
+import ./schedule { Schedule, Task }
+import ./source { Block, Reference, Source, Trigger }
 import ./variables { trigger_variable }
 import ./words { Mistake }
 
-pub data Job { name: Text, line: Int, conditions: List<Condition> }
+// Jobs refer to each other by their positions in the pipeline.
+pub data Job {
+  name: Text,
+  line: Int,
+  conditions: List<Condition>,
+  needs: List<Size>,
+  after: List<Size>,
+}
 
+// Each job comes after those that it waits for.
 pub data Pipeline { triggers: Map<Text, Trigger>, jobs: List<Job> }
 
 pub fn read(text: Str) -> Pipeline {
   written = source.parse(text)
-  var jobs = List<Job>()
-  for _, block in written.jobs {
-    check_names(written, block)
-    conditions = block.conditions.map(when => when.condition)
-    jobs.push(Job { name: block.name, line: block.line, conditions })
-  }
+  for _, block in written.jobs { check_names(written, block) }
+
+  order = wait_order(written.jobs)
+  var positions = Map<Text, Size>()
+  for at, name in order { positions[name] = at }
+
+  jobs = order.map(name => {
+    block = written.jobs[name]
+    Job {
+      name,
+      line: block.line,
+      conditions: block.conditions.map(when => when.condition),
+      needs: resolve(block.needs, positions),
+      after: resolve(block.after, positions),
+    }
+  })
 
   Pipeline { triggers: written.triggers, jobs }
 }
 
-// Returns whether the job's own conditions let it run.
-pub fn Job.is_selected(self, trigger: Trigger) -> Bool {
-  @conditions.all(condition => condition.holds(trigger.variables))
+pub fn Pipeline.schedule_for(self, trigger: Trigger) -> Schedule {
+  Schedule(@jobs.map(job => Task {
+    is_selected: job.conditions.all(condition => condition.holds(trigger.variables)),
+    needs: job.needs,
+    after: job.after,
+  }))
+}
+
+// Returns the names of the blocks, each after those that it waits for.
+fn wait_order(blocks: Map<Text, Block>) -> List<Text> {
+  var waits = List<(Text, Text)>()
+  for name, block in blocks {
+    for reference in block.needs + block.after { waits.push((name, reference.job)) }
+  }
+
+  match graph.dependency_order(blocks.keys(), waits) {
+    :sorted(names) => names
+    :cycle(names) => fail Mistake {
+      line: blocks[names[0]].line,
+      message: "jobs wait for each other in a circle: {names.join(" -> ")} -> {names[0]}",
+    }
+  }
+}
+
+fn resolve(references: [Reference], positions: Map<Text, Size>) -> List<Size> {
+  Set.of(references.map(reference => positions[reference.job])).keys()
 }
 
 // A misspelled name would quietly switch a job off, so each one has to be known.
 fn check_names(written: Source, block: Block) {
+  for reference in block.needs + block.after {
+    if not written.jobs.has(reference.job) {
+      fail Mistake { line: reference.line, message: "there's no job named {reference.job}" }
+    }
+  }
+
   for when in block.conditions {
     for comparison in when.condition.comparisons() {
       check_variable(written, comparison.variable, when.line)

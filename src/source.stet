@@ -6,14 +6,25 @@ import ./words { Line, Mistake }
 pub data Trigger { name: Text, variables: Variables }
 pub data When { line: Int, condition: Condition }
 
+// A mention of another job.
+pub data Reference { line: Int, job: Text }
+
 // A job's heading, and the lines below it.
-pub data Block { name: Text, line: Int, conditions: List<When> = [] }
+pub data Block {
+  name: Text,
+  line: Int,
+  conditions: List<When> = [],
+  needs: List<Reference> = [],
+  after: List<Reference> = [],
+}
 
 pub data Source { triggers: Map<Text, Trigger> = Map(), jobs: Map<Text, Block> = Map() }
 
 // The keywords of the lines that describe the block above them.
 table Property | keyword: Str {
   when         | "when"
+  needs        | "needs"
+  after        | "after"
 }
 
 pub fn Source.sets_variable(self, name: Str) -> Bool {
@@ -89,5 +100,18 @@ fn Source.block_under(self, heading: Heading) -> edit Block? {
 fn Block.add_property(edit self, property: Property, edit line: Line) {
   match property {
     :when => @conditions.push(When { line: line.number, condition: conditions.parse(edit line) })
+    :needs => @needs += one_or_more(edit line, parse_reference)
+    :after => @after += one_or_more(edit line, parse_reference)
   }
+}
+
+// Reads items up to the end of the line.
+fn one_or_more<T: Owned>(edit line: Line, parse_item: fn(edit Line) -> T fails Mistake) -> List<T> {
+  var items: List<T> = [parse_item(edit line)]
+  while not line.is_done() { items.push(parse_item(edit line)) }
+  items
+}
+
+fn parse_reference(edit line: Line) -> Reference {
+  Reference { line: line.number, job: line.name("a job's name") }
 }

@@ -1,0 +1,49 @@
+// Puts plans and findings into words.
+import ./findings { Finding }
+import ./pipeline { Job, Pipeline }
+import ./schedule { Schedule }
+import ./source { Trigger }
+
+// A job can wait on hundreds of others, so a finding names the first few and counts the rest.
+const max_named_jobs = 4
+
+// A pipeline under one of its triggers.
+pub type Report { jobs: [Job], trigger: Text, run: Schedule }
+
+pub fn Report.new(loaded: Pipeline, trigger: Trigger) -> Report {
+  Report { jobs: loaded.jobs, trigger: trigger.name, run: loaded.schedule_for(trigger) }
+}
+
+pub fn Report.plan_lines(self) -> List<Text> {
+  var lines: List<Text> = ["on {@trigger}:"]
+  for at, job in @jobs { lines.push("  {@run.state(at).name.pad_end(7)}  {job.name}") }
+  lines
+}
+
+// Returns one line for each finding, in the form that editors can jump from.
+pub fn Report.finding_lines(self, file_name: Str) -> List<Text> {
+  findings.find(@run).map(finding => {
+    (job, message) = @describe(finding)
+    "{file_name}:{@jobs[job].line}: on {@trigger}: {message}"
+  })
+}
+
+// Returns the job to point at, and what to say about it.
+fn Report.describe(self, finding: Finding) -> (Size, Text) {
+  match finding {
+    :waits_on_skipped(job) => (job, "waits on a skipped job: {@explain_wait(job)}")
+  }
+}
+
+fn Report.explain_wait(self, job: Size) -> Text {
+  skipped = @run.tasks[job].needs.filter(need => not @run.runs[need])
+  "{@jobs[job].name} needs {listed(skipped, need => @name_and_absence(need))}"
+}
+
+// Names a job that doesn't run, and says why it doesn't.
+fn Report.name_and_absence(self, job: Size) -> Text { "{@jobs[job].name} ({@run.state(job).name})" }
+
+fn listed(jobs: [Size], name: fn(Size) -> Text) -> Text {
+  names = jobs.first_items(max_named_jobs).map(name).join(", ")
+  if jobs.size > max_named_jobs { "{names} and {jobs.size - max_named_jobs} more" } else { names }
+}
