@@ -148,3 +148,37 @@ test "a wait that can never be met is refused" with scenarios {
 
   expect wirecheck("check ci", "trigger t\n{jobs}") == refused("ci:{message}")
 }
+
+test "a deployment has to wait for each test, through jobs that run" with scenarios {
+  pipeline = """
+    trigger push
+    trigger hotfix
+    job unit
+    job browser
+      when trigger != hotfix
+    job review
+      when trigger != hotfix
+      needs unit
+    job staging
+      after review browser
+      tested-by unit browser
+    job production
+      needs review
+      tested-by unit browser
+    """
+
+  expect wirecheck("check ci", pipeline) == found("""
+    ci:12: on push: early deployment: production can start without browser (not waited for)
+    ci:12: on hotfix: waits on a skipped job: production needs review (skipped)
+    ci:9: on hotfix: early deployment: staging can start without unit (not waited for), browser (skipped)
+    checked 5 jobs under 2 triggers: 3 findings
+    """)
+}
+
+test "a test that waits for its deployment doesn't protect it" with scenarios {
+  expect wirecheck("check ci", "trigger t\njob ship\ntested-by smoke\njob smoke\nneeds ship")
+    == found("""
+      ci:2: on t: early deployment: ship can start without smoke (not waited for)
+      checked 2 jobs under 1 trigger: 1 finding
+      """)
+}

@@ -13,6 +13,7 @@ pub data Job {
   conditions: List<Condition>,
   needs: List<Size>,
   after: List<Size>,
+  tests: List<Size>,
 }
 
 // Each job comes after those that it waits for.
@@ -34,6 +35,7 @@ pub fn read(text: Str) -> Pipeline {
       conditions: block.conditions.map(when => when.condition),
       needs: resolve(block.needs, positions),
       after: resolve(block.after, positions),
+      tests: resolve(block.tests, positions),
     }
   })
 
@@ -45,6 +47,7 @@ pub fn Pipeline.schedule_for(self, trigger: Trigger) -> Schedule {
     is_selected: job.conditions.all(condition => condition.holds(trigger.variables)),
     needs: job.needs,
     after: job.after,
+    tests: job.tests,
   }))
 }
 
@@ -70,7 +73,7 @@ fn resolve(references: [Reference], positions: Map<Text, Size>) -> List<Size> {
 
 // A misspelled name would quietly switch a job off, so each one has to be known.
 fn check_names(written: Source, block: Block) {
-  for reference in block.needs + block.after {
+  for reference in block.needs + block.after + block.tests {
     if not written.jobs.has(reference.job) {
       fail Mistake { line: reference.line, message: "there's no job named {reference.job}" }
     }

@@ -32,16 +32,30 @@ pub fn Report.finding_lines(self, file_name: Str) -> List<Text> {
 fn Report.describe(self, finding: Finding) -> (Size, Text) {
   match finding {
     :waits_on_skipped(job) => (job, "waits on a skipped job: {@explain_wait(job)}")
+    :early_deployment(job) => (job, "early deployment: {@explain_deployment(job)}")
   }
 }
 
 fn Report.explain_wait(self, job: Size) -> Text {
   skipped = @run.tasks[job].needs.filter(need => not @run.runs[need])
-  "{@jobs[job].name} needs {listed(skipped, need => @name_and_absence(need))}"
+  "{@jobs[job].name} needs {listed(skipped, need => @name_and_fault(need))}"
 }
 
-// Names a job that doesn't run, and says why it doesn't.
-fn Report.name_and_absence(self, job: Size) -> Text { "{@jobs[job].name} ({@run.state(job).name})" }
+fn Report.explain_deployment(self, job: Size) -> Text {
+  unfinished = @run.tasks[job].tests.filter(test_job => not @run.precedes(test_job, job))
+  "{@jobs[job].name} can start without {listed(unfinished, test_job => @name_and_fault(test_job))}"
+}
+
+// Names a job that another can't count on, and says why it can't.
+fn Report.name_and_fault(self, job: Size) -> Text {
+  fault = match @run.state(job) {
+    :runs => "not waited for"
+    :skipped => "skipped"
+    :blocked => "blocked"
+  }
+
+  "{@jobs[job].name} ({fault})"
+}
 
 fn listed(jobs: [Size], name: fn(Size) -> Text) -> Text {
   names = jobs.first_items(max_named_jobs).map(name).join(", ")

@@ -1,10 +1,12 @@
-// Works out which jobs run under one trigger.
+// Works out which jobs run under one trigger, and which are sure to finish before others start.
+import bitset { BitSet }
 
 // A job as it is under one trigger. Tasks refer to each other by their positions in a list.
 pub data Task {
   is_selected: Bool = true,  // Its own conditions hold.
   needs: List<Size> = [],    // It waits for these, and can't run without them.
   after: List<Size> = [],    // It waits for those of these that run.
+  tests: List<Size> = [],    // It deploys, and these should have finished first. It may not wait.
 }
 
 pub fn is_in_dependency_order(tasks: [Task]) -> Bool {
@@ -22,16 +24,49 @@ pub spec fn will_run(tasks: [Task], at: Int) -> Bool {
     and every need in tasks[at].needs { 0 <= need < at and will_run(tasks, need) }
 }
 
-pub type Schedule { pub readonly tasks: List<Task>, pub readonly runs: List<Bool> }
-  claim @runs.size == @tasks.size
+// A job is sure to finish before another starts if a chain of waits leads from the second to the
+// first, and every job on it runs. A skipped job holds nobody up, so it breaks the chain.
+pub spec fn sure_to_precede(tasks: [Task], first: Int, second: Int) -> Bool {
+  decreases max(second + 1, 0)
+
+  will_run(tasks, second) and any other in 0..second {
+    waits_for(tasks, second, other) and (other == first or sure_to_precede(tasks, first, other))
+  }
+}
+
+// A job is held up by the jobs that it names, if they run.
+pub spec fn waits_for(tasks: [Task], job: Int, other: Int) -> Bool {
+  0 <= job < tasks.size
+    and will_run(tasks, other)
+    and any named in tasks[job].needs + tasks[job].after { named == other }
+}
+
+pub type Schedule {
+  pub readonly tasks: List<Task>,
+  pub readonly runs: List<Bool>,
+  predecessors: List<BitSet>,
+}
+  claim @runs.size == @tasks.size and @predecessors.size == @tasks.size
   claim every at in 0..@tasks.size { @runs[at] == will_run(@tasks, at) }
+  claim every at in 0..@tasks.size { are_predecessors(@predecessors[at], @tasks, at) }
+
+spec fn are_predecessors(jobs: BitSet, tasks: [Task], at: Int) -> Bool {
+  every first: Int { jobs.has(first) == sure_to_precede(tasks, first, at) }
+}
 
 pub fn Schedule.new(take tasks: List<Task>) -> Schedule {
   require is_in_dependency_order(tasks)
   claim result.tasks == old tasks
 
   runs = find_running(tasks)
-  Schedule { tasks, runs }
+  predecessors = find_predecessors(tasks, runs)
+  Schedule { tasks, runs, predecessors }
+}
+
+pub fn Schedule.precedes(self, first: Size, second: Size) -> Bool {
+  claim result == sure_to_precede(@tasks, first, second)
+
+  @predecessors[second].has(first)
 }
 
 fn find_running(tasks: [Task]) -> List<Bool> {
@@ -47,6 +82,53 @@ fn find_running(tasks: [Task]) -> List<Bool> {
   }
 
   runs
+}
+
+fn find_predecessors(tasks: [Task], runs: [Bool]) -> List<BitSet> {
+  require is_in_dependency_order(tasks), runs.size == tasks.size
+  proved require every at in 0..tasks.size { runs[at] == will_run(tasks, at) }
+  claim result.size == tasks.size
+  claim every at in 0..tasks.size { are_predecessors(result[at], tasks, at) }
+
+  var predecessors = List<BitSet>()
+  for at, task in tasks {
+    invariant predecessors.size == at
+    invariant every done in 0..at { are_predecessors(predecessors[done], tasks, done) }
+
+    var earlier = BitSet.new()
+    if runs[at] {
+      earlier = with_predecessors(task.needs + task.after, runs, predecessors)
+    }
+
+    predecessors.push(earlier)
+  }
+
+  predecessors
+}
+
+// Returns those of the jobs that run, together with their predecessors.
+fn with_predecessors(jobs: [Size], runs: [Bool], predecessors: [BitSet]) -> BitSet {
+  require jobs.all(job => job < runs.size and job < predecessors.size)
+  claim every first: Int {
+    result.has(first)
+      == any job in jobs { runs[job] and (job == first or predecessors[job].has(first)) }
+  }
+
+  var gathered = BitSet.new()
+  for done, job in jobs {
+    invariant every first: Int {
+      gathered.has(first) == any other in jobs[..done] {
+        runs[other] and (other == first or predecessors[other].has(first))
+      }
+    }
+
+    if runs[job] {
+      gathered.add(job)
+      gathered.add_all(predecessors[job])
+    }
+  }
+
+  gathered
 }
 
 pub type State = runs | skipped | blocked

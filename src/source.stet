@@ -16,6 +16,7 @@ pub data Block {
   conditions: List<When> = [],
   needs: List<Reference> = [],
   after: List<Reference> = [],
+  tests: List<Reference> = [],
 }
 
 pub data Source { triggers: Map<Text, Trigger> = Map(), jobs: Map<Text, Block> = Map() }
@@ -25,6 +26,7 @@ table Property | keyword: Str {
   when         | "when"
   needs        | "needs"
   after        | "after"
+  tested_by    | "tested-by"
 }
 
 pub fn Source.sets_variable(self, name: Str) -> Bool {
@@ -102,6 +104,7 @@ fn Block.add_property(edit self, property: Property, edit line: Line) {
     :when => @conditions.push(When { line: line.number, condition: conditions.parse(edit line) })
     :needs => @needs += one_or_more(edit line, parse_reference)
     :after => @after += one_or_more(edit line, parse_reference)
+    :tested_by => @tests += one_or_more(edit line, parse_reference)
   }
 }
 
