@@ -1,7 +1,11 @@
 // Decides what's wrong with a pipeline under one trigger.
+import ./producers { Producers, makes }
 import ./schedule { Schedule, Task, sure_to_precede, will_run }
 
-pub type Finding = waits_on_skipped(job: Size) | early_deployment(job: Size)
+pub type Finding =
+  | waits_on_skipped(job: Size)
+  | missing_input(job: Size, file: Text)
+  | early_deployment(job: Size)
 
 // What each finding means. `find` is proved to return exactly the findings that are true.
 pub spec fn is_true(finding: Finding, tasks: [Task]) -> Bool {
@@ -9,15 +13,31 @@ pub spec fn is_true(finding: Finding, tasks: [Task]) -> Bool {
     :waits_on_skipped(job) => job < tasks.size
       and tasks[job].is_selected
       and any need in tasks[job].needs { not will_run(tasks, need) }
+    :missing_input(job, file) => job < tasks.size
+      and tasks[job].is_selected
+      and tasks[job].inputs.has(file)
+      and not any producer in 0..tasks.size { supplies(tasks, producer, job, file) }
     :early_deployment(job) => will_run(tasks, job)
       and any test_job in tasks[job].tests { not sure_to_precede(tasks, test_job, job) }
   }
 }
 
+// A blocked job never starts, so it can't start too early. It's still told of a file that nothing
+// makes, since that would be the next thing to go wrong.
+spec fn supplies(tasks: [Task], producer: Int, job: Int, file: Text) -> Bool {
+  makes(tasks, producer, file)
+    and if will_run(tasks, job) {
+      sure_to_precede(tasks, producer, job)
+    } else {
+      will_run(tasks, producer)
+    }
+}
+
 pub fn find(run: Schedule) -> List<Finding> {
   claim every finding: Finding { result.has(finding) == is_true(finding, run.tasks) }
 
-  find_waits_on_skipped(run) + find_early_deployments(run)
+  made = Producers(run.tasks)
+  find_waits_on_skipped(run) + find_missing_inputs(run, made) + find_early_deployments(run)
 }
 
 fn find_waits_on_skipped(run: Schedule) -> List<Finding> {
@@ -38,6 +58,43 @@ fn find_waits_on_skipped(run: Schedule) -> List<Finding> {
   }
 
   found
+}
+
+fn find_missing_inputs(run: Schedule, made: Producers) -> List<Finding> {
+  proved require made.are_of(run.tasks)
+  claim every finding: Finding {
+    result.has(finding) == (finding is :missing_input(_, _) and is_true(finding, run.tasks))
+  }
+
+  var found = List<Finding>()
+  for job, task in run.tasks {
+    invariant every finding: Finding {
+      found.has(finding)
+        == (finding is :missing_input(at, _) and at < job and is_true(finding, run.tasks))
+    }
+
+    if not task.is_selected { continue }
+    for done, file in task.inputs {
+      invariant every finding: Finding {
+        found.has(finding)
+          == (finding is :missing_input(at, name)
+            and (at < job or (at == job and task.inputs[..done].has(name)))
+            and is_true(finding, run.tasks))
+      }
+
+      if not is_supplied(run, made, job, file) { found.push(:missing_input(job, file)) }
+    }
+  }
+
+  found
+}
+
+fn is_supplied(run: Schedule, made: Producers, job: Size, file: Text) -> Bool {
+  proved require made.are_of(run.tasks)
+  claim result == any producer in 0..run.tasks.size { supplies(run.tasks, producer, job, file) }
+
+  made.of(file)
+    .any(producer => if run.runs[job] { run.precedes(producer, job) } else { run.runs[producer] })
 }
 
 fn find_early_deployments(run: Schedule) -> List<Finding> {

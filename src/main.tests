@@ -182,3 +182,85 @@ test "a test that waits for its deployment doesn't protect it" with scenarios {
       checked 2 jobs under 1 trigger: 1 finding
       """)
 }
+
+test "the release job fails only on release day" with scenarios {
+  wait = each("after", "needs")
+  pipeline = """
+    trigger push branch=main
+    trigger release tag=v1
+    job build
+      when branch != ""
+      output dist/app
+    job publish
+      {wait} build
+      input dist/app
+    """
+
+  missing =
+    "ci:6: on release: missing input: publish reads dist/app, which comes from build (skipped)"
+  expect wirecheck("check ci", pipeline) == found(
+    if wait == "after" {
+      "{missing}\nchecked 2 jobs under 2 triggers: 1 finding"
+    } else {
+      """
+        ci:6: on release: waits on a skipped job: publish needs build (skipped)
+        {missing}
+        checked 2 jobs under 2 triggers: 2 findings
+        """
+    }
+  )
+}
+
+test "an input has to be made by another job that's sure to finish first" with scenarios {
+  pipeline = """
+    trigger t
+    job fetch
+      output sources
+    job build
+      needs fetch
+      output app
+    job docs
+      output manual
+    job pack
+      needs build
+      input sources app manual license ./license archive
+      output archive
+    """
+
+  expect wirecheck("check ci", pipeline) == found("""
+    ci:9: on t: missing input: pack reads manual, which comes from docs (not waited for)
+    ci:9: on t: missing input: pack reads license, which no other job makes
+    ci:9: on t: missing input: pack reads archive, which no other job makes
+    checked 4 jobs under 1 trigger: 3 findings
+    """)
+}
+
+test "a file's name can depend on the trigger" with scenarios {
+  pipeline = """
+    trigger push
+    trigger release tag=v1
+    job build
+      output "dist/my app\{tag}.tar"
+    job publish
+      needs build
+      input "./dist/my app.tar"
+    """
+
+  expect wirecheck("check ci", pipeline) == found("""
+    ci:5: on release: missing input: publish reads dist/my app.tar, which no other job makes
+    checked 2 jobs under 2 triggers: 1 finding
+    """)
+}
+
+test "a malformed file name is refused" with scenarios {
+  (name, message) = each(
+    (`app-{tga}`, "no trigger sets tga"),
+    (`app-{tag`, "the braces in `app-\{tag` have to enclose a variable"),
+    (`tag}`, "the braces in `tag}` have to enclose a variable"),
+    (`{}`, "the braces in `\{}` have to enclose a variable"),
+    ("a, b", "expected a file's name, but found `, b`"),
+  )
+
+  expect wirecheck("check ci", "trigger t tag=v1\njob a\ninput {name}")
+    == refused("ci:3: {message}")
+}

@@ -1,9 +1,10 @@
 // Checks the names that a pipeline file uses, and turns its blocks into the jobs that can run.
 import graph
 import ./conditions { Condition }
+import ./file_names
 import ./schedule { Schedule, Task }
 import ./source { Block, Reference, Source, Trigger }
-import ./variables { trigger_variable }
+import ./variables { Phrase, Variables, trigger_variable }
 import ./words { Mistake }
 
 // Jobs refer to each other by their positions in the pipeline.
@@ -14,6 +15,8 @@ pub data Job {
   needs: List<Size>,
   after: List<Size>,
   tests: List<Size>,
+  inputs: List<Phrase>,
+  outputs: List<Phrase>,
 }
 
 // Each job comes after those that it waits for.
@@ -36,6 +39,8 @@ pub fn read(text: Str) -> Pipeline {
       needs: resolve(block.needs, positions),
       after: resolve(block.after, positions),
       tests: resolve(block.tests, positions),
+      inputs: block.inputs,
+      outputs: block.outputs,
     }
   })
 
@@ -48,7 +53,13 @@ pub fn Pipeline.schedule_for(self, trigger: Trigger) -> Schedule {
     needs: job.needs,
     after: job.after,
     tests: job.tests,
+    inputs: files_named(job.inputs, trigger.variables),
+    outputs: files_named(job.outputs, trigger.variables),
   }))
+}
+
+fn files_named(phrases: [Phrase], values: Variables) -> List<Text> {
+  Set.of(phrases.map(phrase => file_names.normalize(phrase.fill(values)))).keys()
 }
 
 // Returns the names of the blocks, each after those that it waits for.
@@ -77,6 +88,10 @@ fn check_names(written: Source, block: Block) {
     if not written.jobs.has(reference.job) {
       fail Mistake { line: reference.line, message: "there's no job named {reference.job}" }
     }
+  }
+
+  for file in block.inputs + block.outputs {
+    for name in file.variable_names() { check_variable(written, name, file.line) }
   }
 
   for when in block.conditions {

@@ -1,6 +1,7 @@
 // Puts plans and findings into words.
 import ./findings { Finding }
 import ./pipeline { Job, Pipeline }
+import ./producers { Producers }
 import ./schedule { Schedule }
 import ./source { Trigger }
 
@@ -8,10 +9,12 @@ import ./source { Trigger }
 const max_named_jobs = 4
 
 // A pipeline under one of its triggers.
-pub type Report { jobs: [Job], trigger: Text, run: Schedule }
+pub type Report { jobs: [Job], trigger: Text, run: Schedule, made: Producers }
 
 pub fn Report.new(loaded: Pipeline, trigger: Trigger) -> Report {
-  Report { jobs: loaded.jobs, trigger: trigger.name, run: loaded.schedule_for(trigger) }
+  run = loaded.schedule_for(trigger)
+  made = Producers(run.tasks)
+  Report { jobs: loaded.jobs, trigger: trigger.name, run, made }
 }
 
 pub fn Report.plan_lines(self) -> List<Text> {
@@ -32,6 +35,7 @@ pub fn Report.finding_lines(self, file_name: Str) -> List<Text> {
 fn Report.describe(self, finding: Finding) -> (Size, Text) {
   match finding {
     :waits_on_skipped(job) => (job, "waits on a skipped job: {@explain_wait(job)}")
+    :missing_input(job, file) => (job, "missing input: {@explain_input(job, file)}")
     :early_deployment(job) => (job, "early deployment: {@explain_deployment(job)}")
   }
 }
@@ -39,6 +43,17 @@ fn Report.describe(self, finding: Finding) -> (Size, Text) {
 fn Report.explain_wait(self, job: Size) -> Text {
   skipped = @run.tasks[job].needs.filter(need => not @run.runs[need])
   "{@jobs[job].name} needs {listed(skipped, need => @name_and_fault(need))}"
+}
+
+fn Report.explain_input(self, job: Size, file: Str) -> Text {
+  others = @made.of(file).filter(producer => producer != job)
+  reason = if others.is_empty() {
+    "which no other job makes"
+  } else {
+    "which comes from {listed(others, producer => @name_and_fault(producer))}"
+  }
+
+  "{@jobs[job].name} reads {file}, {reason}"
 }
 
 fn Report.explain_deployment(self, job: Size) -> Text {

@@ -7,6 +7,8 @@ pub data Task {
   needs: List<Size> = [],    // It waits for these, and can't run without them.
   after: List<Size> = [],    // It waits for those of these that run.
   tests: List<Size> = [],    // It deploys, and these should have finished first. It may not wait.
+  inputs: List<Text> = [],
+  outputs: List<Text> = [],
 }
 
 pub fn is_in_dependency_order(tasks: [Task]) -> Bool {

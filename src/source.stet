@@ -1,6 +1,6 @@
 // Parses a pipeline file into its triggers and jobs, as they're written.
 import ./conditions { Condition }
-import ./variables { Variables, trigger_variable }
+import ./variables { Phrase, Variables, trigger_variable }
 import ./words { Line, Mistake }
 
 pub data Trigger { name: Text, variables: Variables }
@@ -17,6 +17,8 @@ pub data Block {
   needs: List<Reference> = [],
   after: List<Reference> = [],
   tests: List<Reference> = [],
+  inputs: List<Phrase> = [],
+  outputs: List<Phrase> = [],
 }
 
 pub data Source { triggers: Map<Text, Trigger> = Map(), jobs: Map<Text, Block> = Map() }
@@ -27,6 +29,8 @@ table Property | keyword: Str {
   needs        | "needs"
   after        | "after"
   tested_by    | "tested-by"
+  input        | "input"
+  output       | "output"
 }
 
 pub fn Source.sets_variable(self, name: Str) -> Bool {
@@ -105,6 +109,8 @@ fn Block.add_property(edit self, property: Property, edit line: Line) {
     :needs => @needs += one_or_more(edit line, parse_reference)
     :after => @after += one_or_more(edit line, parse_reference)
     :tested_by => @tests += one_or_more(edit line, parse_reference)
+    :input => @inputs += one_or_more(edit line, parse_file_name)
+    :output => @outputs += one_or_more(edit line, parse_file_name)
   }
 }
 
@@ -118,3 +124,5 @@ fn one_or_more<T: Owned>(edit line: Line, parse_item: fn(edit Line) -> T fails M
 fn parse_reference(edit line: Line) -> Reference {
   Reference { line: line.number, job: line.name("a job's name") }
 }
+
+fn parse_file_name(edit line: Line) -> Phrase { Phrase.parse(edit line, "a file's name") }

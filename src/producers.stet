@@ -1,0 +1,55 @@
+// Finds the jobs that declare each file as an output, whether or not they run.
+import ./schedule { Task }
+
+pub type Producers { by_file: Map<Text, List<Size>> }
+
+pub spec fn makes(tasks: [Task], job: Int, file: Text) -> Bool {
+  0 <= job < tasks.size and tasks[job].outputs.has(file)
+}
+
+pub spec fn Producers.are_of(self, tasks: [Task]) -> Bool {
+  every file: Text {
+    every job: Size { @of(file).has(job) == makes(tasks, job, file) }
+  }
+}
+
+pub fn Producers.new(tasks: [Task]) -> Producers {
+  claim result.are_of(tasks)
+
+  var producers = Producers { by_file: Map() }
+  for at, task in tasks {
+    invariant every file: Text {
+      every job: Size {
+        producers.of(file).has(job) == (job < at and makes(tasks, job, file))
+      }
+    }
+
+    producers.add(at, task.outputs)
+  }
+
+  producers
+}
+
+fn Producers.add(edit self, producer: Size, outputs: [Text]) {
+  claim every file: Text {
+    every job: Size {
+      @of(file).has(job)
+        == ((old self).of(file).has(job) or (job == producer and outputs.has(file)))
+    }
+  }
+
+  for done, output in outputs {
+    invariant every file: Text {
+      every job: Size {
+        @of(file).has(job)
+          == ((old self).of(file).has(job) or (job == producer and outputs[..done].has(file)))
+      }
+    }
+
+    @by_file.get_or_insert(output, []).push(producer)
+  }
+}
+
+pub fn Producers.of(self, file: Str) -> [Size] {
+  if @by_file.get(file) is some(jobs) { jobs } else { [] }
+}
