@@ -5,6 +5,7 @@ import ./schedule { Schedule, Task, sure_to_precede, will_run }
 pub type Finding =
   | waits_on_skipped(job: Size)
   | missing_input(job: Size, file: Text)
+  | competing_producers(file: Text)
   | early_deployment(job: Size)
 
 // What each finding means. `find` is proved to return exactly the findings that are true.
@@ -17,9 +18,18 @@ pub spec fn is_true(finding: Finding, tasks: [Task]) -> Bool {
       and tasks[job].is_selected
       and tasks[job].inputs.has(file)
       and not any producer in 0..tasks.size { supplies(tasks, producer, job, file) }
+    :competing_producers(file) => any one in 0..tasks.size {
+      any other in 0..tasks.size {
+        one != other and runs_and_makes(tasks, one, file) and runs_and_makes(tasks, other, file)
+      }
+    }
     :early_deployment(job) => will_run(tasks, job)
       and any test_job in tasks[job].tests { not sure_to_precede(tasks, test_job, job) }
   }
+}
+
+spec fn runs_and_makes(tasks: [Task], job: Int, file: Text) -> Bool {
+  will_run(tasks, job) and makes(tasks, job, file)
 }
 
 // A blocked job never starts, so it can't start too early. It's still told of a file that nothing
@@ -37,7 +47,10 @@ pub fn find(run: Schedule) -> List<Finding> {
   claim every finding: Finding { result.has(finding) == is_true(finding, run.tasks) }
 
   made = Producers(run.tasks)
-  find_waits_on_skipped(run) + find_missing_inputs(run, made) + find_early_deployments(run)
+  find_waits_on_skipped(run)
+    + find_missing_inputs(run, made)
+    + find_competing_producers(run, made)
+    + find_early_deployments(run)
 }
 
 fn find_waits_on_skipped(run: Schedule) -> List<Finding> {
@@ -95,6 +108,40 @@ fn is_supplied(run: Schedule, made: Producers, job: Size, file: Text) -> Bool {
 
   made.of(file)
     .any(producer => if run.runs[job] { run.precedes(producer, job) } else { run.runs[producer] })
+}
+
+fn find_competing_producers(run: Schedule, made: Producers) -> List<Finding> {
+  proved require made.are_of(run.tasks)
+  claim every finding: Finding {
+    result.has(finding) == (finding is :competing_producers(_) and is_true(finding, run.tasks))
+  }
+
+  files = made.files()
+  prove every file: Text {
+    if is_true(:competing_producers(file), run.tasks) { files.has(file) }
+  }
+
+  var found = List<Finding>()
+  for done, file in files {
+    invariant every finding: Finding {
+      found.has(finding)
+        == (finding is :competing_producers(name)
+          and files[..done].has(name)
+          and is_true(finding, run.tasks))
+    }
+
+    if is_contested(run, made, file) { found.push(:competing_producers(file)) }
+  }
+
+  found
+}
+
+fn is_contested(run: Schedule, made: Producers, file: Text) -> Bool {
+  proved require made.are_of(run.tasks)
+  claim result == is_true(:competing_producers(file), run.tasks)
+
+  first = made.of(file).first_where(job => run.runs[job]) else return false
+  made.of(file).any(job => job != first and run.runs[job])
 }
 
 fn find_early_deployments(run: Schedule) -> List<Finding> {

@@ -264,3 +264,23 @@ test "a malformed file name is refused" with scenarios {
   expect wirecheck("check ci", "trigger t tag=v1\njob a\ninput {name}")
     == refused("ci:3: {message}")
 }
+
+test "producers compete only under a trigger that runs more than one, in any order" with scenarios {
+  pipeline = """
+    trigger push
+    trigger nightly
+    trigger release
+    job quick
+      when trigger != release
+      output app app
+    job full
+      when trigger != push
+      after quick
+      output ./app
+    """
+
+  expect wirecheck("check ci", pipeline) == found("""
+    ci:4: on nightly: competing producers: app is made by quick, full
+    checked 2 jobs under 3 triggers: 1 finding
+    """)
+}

@@ -53,3 +53,9 @@ fn Producers.add(edit self, producer: Size, outputs: [Text]) {
 pub fn Producers.of(self, file: Str) -> [Size] {
   if @by_file.get(file) is some(jobs) { jobs } else { [] }
 }
+
+pub fn Producers.files(self) -> List<Text> {
+  claim every file: Text { @of(file).is_empty() or result.has(file) }
+
+  @by_file.keys()
+}

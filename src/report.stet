@@ -36,6 +36,10 @@ fn Report.describe(self, finding: Finding) -> (Size, Text) {
   match finding {
     :waits_on_skipped(job) => (job, "waits on a skipped job: {@explain_wait(job)}")
     :missing_input(job, file) => (job, "missing input: {@explain_input(job, file)}")
+    :competing_producers(file) => {
+      rivals = @made.of(file).filter(job => @run.runs[job])
+      (rivals[0], "competing producers: {file} is made by {listed(rivals, job => @jobs[job].name)}")
+    }
     :early_deployment(job) => (job, "early deployment: {@explain_deployment(job)}")
   }
 }
