@@ -48,6 +48,7 @@ pub type Schedule {
   pub readonly runs: List<Bool>,
   predecessors: List<BitSet>,
 }
+  claim is_in_dependency_order(@tasks)
   claim @runs.size == @tasks.size and @predecessors.size == @tasks.size
   claim every at in 0..@tasks.size { @runs[at] == will_run(@tasks, at) }
   claim every at in 0..@tasks.size { are_predecessors(@predecessors[at], @tasks, at) }

@@ -1,0 +1,123 @@
+// What the findings mean for a real run, in which jobs take any amount of time. These lemmas speak
+// of clocks and not of chains of waits, so they would catch a mistake in that rule itself.
+import ./findings { Finding, is_true }
+import ./producers { makes }
+import ./schedule { Schedule, Task, is_in_dependency_order, sure_to_precede, waits_for, will_run }
+
+pub spec data Timing { start: Int, end: Int }
+
+// All that a CI service promises: a job doesn't start until the running jobs it names have ended.
+pub spec fn is_possible(tasks: [Task], times: [Timing]) -> Bool {
+  times.size == tasks.size and every job in 0..tasks.size {
+    times[job].start < times[job].end and every other in 0..tasks.size {
+      if will_run(tasks, job) and will_run(tasks, other) and names(tasks[job], other) {
+        times[other].end <= times[job].start
+      }
+    }
+  }
+}
+
+spec fn names(task: Task, other: Int) -> Bool {
+  any named in task.needs + task.after { named == other }
+}
+
+spec fn has_ended_by_start(tasks: [Task], times: [Timing], first: Int, second: Int) -> Bool {
+  0 <= first < times.size
+    and 0 <= second < times.size
+    and will_run(tasks, first)
+    and times[first].end <= times[second].start
+}
+
+// If nothing is found, then however long each job takes, every job that's meant to run does, and
+// starts with its inputs made and its tests finished.
+pub proof fn a_clean_run_is_safe(run: Schedule, times: [Timing], job: Size) {
+  require findings.find(run).is_empty(), is_possible(run.tasks, times)
+  require job < run.tasks.size, run.tasks[job].is_selected
+  claim every need in run.tasks[job].needs { will_run(run.tasks, need) }
+  claim every file in run.tasks[job].inputs {
+    any producer in 0..run.tasks.size {
+      makes(run.tasks, producer, file) and has_ended_by_start(run.tasks, times, producer, job)
+    }
+  }
+
+  claim every test_job in run.tasks[job].tests {
+    has_ended_by_start(run.tasks, times, test_job, job)
+  }
+
+  prove not findings.find(run).has(:waits_on_skipped(job))
+  prove not findings.find(run).has(:early_deployment(job))
+  prove will_run(run.tasks, job)
+  prove every file in run.tasks[job].inputs {
+    not findings.find(run).has(:missing_input(job, file))
+  }
+
+  prove every first in 0..run.tasks.size {
+    if sure_to_precede(run.tasks, first, job) { has_ended_by_start(run.tasks, times, first, job) }
+  } by {
+    sure_order_always_happens(run.tasks, times, first, job)
+  }
+}
+
+proof fn sure_order_always_happens(tasks: [Task], times: [Timing], first: Int, second: Int) {
+  require is_possible(tasks, times)
+  claim if sure_to_precede(tasks, first, second) { has_ended_by_start(tasks, times, first, second) }
+  decreases max(second + 1, 0)
+
+  prove every other in 0..second {
+    if sure_to_precede(tasks, first, other) { has_ended_by_start(tasks, times, first, other) }
+  } by {
+    sure_order_always_happens(tasks, times, first, other)
+  }
+}
+
+// A run in which one job, and all that it waits for, go ahead of everything else.
+pub spec fn rushed(tasks: [Task], job: Int) -> [Timing] {
+  range_list(0, tasks.size).map(at => {
+    start = if at == job or sure_to_precede(tasks, at, job) { at } else { tasks.size + at }
+    Timing { start, end: start + 1 }
+  })
+}
+
+// No race is a false alarm: there's a possible run in which a job starts before any of those that
+// aren't sure to precede it have ended.
+pub proof fn a_reported_race_can_happen(run: Schedule, job: Size) {
+  require job < run.tasks.size
+  claim is_possible(run.tasks, rushed(run.tasks, job))
+  claim every other in 0..run.tasks.size {
+    if not sure_to_precede(run.tasks, other, job) {
+      not has_ended_by_start(run.tasks, rushed(run.tasks, job), other, job)
+    }
+  }
+
+  prove every middle in 0..run.tasks.size {
+    every first in 0..middle {
+      if sure_to_precede(run.tasks, middle, job)
+          and will_run(run.tasks, middle)
+          and waits_for(run.tasks, middle, first) {
+        sure_to_precede(run.tasks, first, job)
+      }
+    }
+  } by {
+    chains_extend(run.tasks, middle, job)
+  }
+}
+
+proof fn chains_extend(tasks: [Task], middle: Int, last: Int) {
+  claim every first in 0..middle {
+    if sure_to_precede(tasks, middle, last) and waits_for(tasks, middle, first) {
+      sure_to_precede(tasks, first, last)
+    }
+  }
+
+  decreases max(last + 1, 0)
+
+  prove every other in 0..last {
+    every first in 0..middle {
+      if sure_to_precede(tasks, middle, other) and waits_for(tasks, middle, first) {
+        sure_to_precede(tasks, first, other)
+      }
+    }
+  } by {
+    chains_extend(tasks, middle, other)
+  }
+}
