@@ -92,7 +92,10 @@ test "a job is skipped unless all of its conditions hold" with scenarios {
 test "a misplaced or misspelled condition is refused" with scenarios {
   (pipeline, message) = each(
     ("job a\ntrigger t\nwhen trigger == t", "3: `when` has to be under a job"),
-    ("trigger t branch=main\njob a\nwhen not brnach == main", "3: no trigger sets brnach"),
+    (
+      "trigger t branch=main\njob a\nwhen not brnach == main",
+      "3: no trigger sets brnach, and it isn't an axis of a",
+    ),
     ("trigger nightly\njob a\nwhen trigger != nighty", "3: there's no trigger named nighty"),
   )
 
@@ -254,7 +257,7 @@ test "a file's name can depend on the trigger" with scenarios {
 
 test "a malformed file name is refused" with scenarios {
   (name, message) = each(
-    (`app-{tga}`, "no trigger sets tga"),
+    (`app-{tga}`, "no trigger sets tga, and it isn't an axis of a"),
     (`app-{tag`, "the braces in `app-\{tag` have to enclose a variable"),
     (`tag}`, "the braces in `tag}` have to enclose a variable"),
     (`{}`, "the braces in `\{}` have to enclose a variable"),
@@ -283,4 +286,55 @@ test "producers compete only under a trigger that runs more than one, in any ord
     ci:4: on nightly: competing producers: app is made by quick, full
     checked 2 jobs under 3 triggers: 1 finding
     """)
+}
+
+test "a matrix makes a job for each platform, which its conditions and files can use"
+    with scenarios {
+  pipeline = """
+    trigger push
+    job build
+      matrix os = linux mac linux
+      matrix arch = x64 arm
+      exclude os=mac arch=x64
+      when os != mac
+      output app-\{os}
+    job pack
+      needs build
+    """
+
+  expect wirecheck("plan ci", pipeline) == printed("""
+    on push:
+      runs     build[os=linux,arch=x64]
+      runs     build[os=linux,arch=arm]
+      skipped  build[os=mac,arch=arm]
+      blocked  pack
+    """)
+  expect wirecheck("check ci", pipeline) == found("""
+    ci:8: on push: waits on a skipped job: pack needs build[os=mac,arch=arm] (skipped)
+    ci:2: on push: competing producers: app-linux is made by build[os=linux,arch=x64], build[os=linux,arch=arm]
+    checked 4 jobs under 1 trigger: 2 findings
+    """)
+}
+
+test "a finding names four jobs, and counts the rest" with scenarios {
+  expect wirecheck("check ci", "trigger t\njob a\nmatrix n = 1 2 3 4 5 6\noutput x") == found("""
+    ci:2: on t: competing producers: x is made by a[n=1], a[n=2], a[n=3], a[n=4] and 2 more
+    checked 6 jobs under 1 trigger: 1 finding
+    """)
+}
+
+test "a malformed matrix is refused" with scenarios {
+  (lines, message) = each(
+    ("matrix arch =", "4: expected a value at the end of the line"),
+    ("matrix os = bsd", "4: a already has an axis named os"),
+    ("matrix tag = v2", "4: tag is already a trigger's variable"),
+    ("exclude", "4: expected name=value at the end of the line"),
+    ("exclude arch=arm", "4: a has no axis named arch"),
+    ("exclude os=linus", "4: a has no os named linus"),
+    ("exclude os=linux os=mac", "4: os already has a value"),
+    ("exclude os=linux\nexclude os=mac", "2: every combination of a is excluded"),
+  )
+
+  expect wirecheck("check ci", "trigger t tag=v1\njob a\nmatrix os = linux mac\n{lines}")
+    == refused("ci:{message}")
 }

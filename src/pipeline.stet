@@ -1,16 +1,19 @@
-// Checks the names that a pipeline file uses, and turns its blocks into the jobs that can run.
+// Expands the blocks of a pipeline file into the jobs that can run, and links them together.
 import graph
 import ./conditions { Condition }
 import ./file_names
+import ./names
+import ./platforms { Platform }
 import ./schedule { Schedule, Task }
-import ./source { Block, Reference, Source, Trigger }
-import ./variables { Phrase, Variables, trigger_variable }
+import ./source { Block, Reference, Trigger }
+import ./variables { Phrase, Variables }
 import ./words { Mistake }
 
-// Jobs refer to each other by their positions in the pipeline.
+// A job on one of its platforms. Jobs refer to each other by their positions in the pipeline.
 pub data Job {
   name: Text,
   line: Int,
+  platform: Platform,
   conditions: List<Condition>,
   needs: List<Size>,
   after: List<Size>,
@@ -22,40 +25,56 @@ pub data Job {
 // Each job comes after those that it waits for.
 pub data Pipeline { triggers: Map<Text, Trigger>, jobs: List<Job> }
 
+// The jobs that one block expands to, which are next to each other in the pipeline.
+data Family { first: Size, platforms: List<Platform> }
+
 pub fn read(text: Str) -> Pipeline {
   written = source.parse(text)
-  for _, block in written.jobs { check_names(written, block) }
+  for _, block in written.jobs { names.check(written, block) }
 
-  order = wait_order(written.jobs)
-  var positions = Map<Text, Size>()
-  for at, name in order { positions[name] = at }
+  // A deployment can name a test that comes after it, so every job gets its position first.
+  var families = Map<Text, Family>(), count: Size = 0
+  for name in wait_order(written.jobs) {
+    family = Family { first: count, platforms: platforms.of(written.jobs[name]) }
+    count += family.platforms.size
+    families[name] = family
+  }
 
-  jobs = order.map(name => {
-    block = written.jobs[name]
-    Job {
-      name,
-      line: block.line,
-      conditions: block.conditions.map(when => when.condition),
-      needs: resolve(block.needs, positions),
-      after: resolve(block.after, positions),
-      tests: resolve(block.tests, positions),
-      inputs: block.inputs,
-      outputs: block.outputs,
-    }
-  })
-
+  var jobs = List<Job>()
+  for name, _ in families { jobs += expand(written.jobs[name], families) }
   Pipeline { triggers: written.triggers, jobs }
 }
 
+fn expand(block: Block, families: Map<Text, Family>) -> List<Job> {
+  families[block.name].platforms.map(platform => Job {
+    name: platforms.job_name(block.name, platform),
+    line: block.line,
+    platform,
+    conditions: block.conditions.map(when => when.condition),
+    needs: resolve(block.needs, families),
+    after: resolve(block.after, families),
+    tests: resolve(block.tests, families),
+    inputs: block.inputs,
+    outputs: block.outputs,
+  })
+}
+
 pub fn Pipeline.schedule_for(self, trigger: Trigger) -> Schedule {
-  Schedule(@jobs.map(job => Task {
-    is_selected: job.conditions.all(condition => condition.holds(trigger.variables)),
-    needs: job.needs,
-    after: job.after,
-    tests: job.tests,
-    inputs: files_named(job.inputs, trigger.variables),
-    outputs: files_named(job.outputs, trigger.variables),
-  }))
+  Schedule(@jobs.map(job => job.under(trigger)))
+}
+
+fn Job.under(self, trigger: Trigger) -> Task {
+  var values = copy trigger.variables
+  for axis, value in @platform { values[axis] = value }
+
+  Task {
+    is_selected: @conditions.all(condition => condition.holds(values)),
+    needs: @needs,
+    after: @after,
+    tests: @tests,
+    inputs: files_named(@inputs, values),
+    outputs: files_named(@outputs, values),
+  }
 }
 
 fn files_named(phrases: [Phrase], values: Variables) -> List<Text> {
@@ -70,41 +89,20 @@ fn wait_order(blocks: Map<Text, Block>) -> List<Text> {
   }
 
   match graph.dependency_order(blocks.keys(), waits) {
-    :sorted(names) => names
-    :cycle(names) => fail Mistake {
-      line: blocks[names[0]].line,
-      message: "jobs wait for each other in a circle: {names.join(" -> ")} -> {names[0]}",
+    :sorted(order) => order
+    :cycle(circle) => fail Mistake {
+      line: blocks[circle[0]].line,
+      message: "jobs wait for each other in a circle: {circle.join(" -> ")} -> {circle[0]}",
     }
   }
 }
 
-fn resolve(references: [Reference], positions: Map<Text, Size>) -> List<Size> {
-  Set.of(references.map(reference => positions[reference.job])).keys()
-}
-
-// A misspelled name would quietly switch a job off, so each one has to be known.
-fn check_names(written: Source, block: Block) {
-  for reference in block.needs + block.after + block.tests {
-    if not written.jobs.has(reference.job) {
-      fail Mistake { line: reference.line, message: "there's no job named {reference.job}" }
-    }
+fn resolve(references: [Reference], families: Map<Text, Family>) -> List<Size> {
+  var jobs = Set<Size>()
+  for reference in references {
+    family = families[reference.job]
+    for offset in 0..family.platforms.size { jobs.add(family.first + offset) }
   }
 
-  for file in block.inputs + block.outputs {
-    for name in file.variable_names() { check_variable(written, name, file.line) }
-  }
-
-  for when in block.conditions {
-    for comparison in when.condition.comparisons() {
-      check_variable(written, comparison.variable, when.line)
-      names_trigger = comparison.variable == trigger_variable and comparison.operator != :matches
-      if names_trigger and not written.triggers.has(comparison.value) {
-        fail Mistake { line: when.line, message: "there's no trigger named {comparison.value}" }
-      }
-    }
-  }
-}
-
-fn check_variable(written: Source, name: Str, line: Int) {
-  if not written.sets_variable(name) { fail Mistake { line, message: "no trigger sets {name}" } }
+  jobs.keys()
 }

@@ -6,6 +6,9 @@ import ./words { Line, Mistake }
 pub data Trigger { name: Text, variables: Variables }
 pub data When { line: Int, condition: Condition }
 
+pub data Axis { line: Int, name: Text, values: List<Text> }
+pub data Exclude { line: Int, choices: Variables }
+
 // A mention of another job.
 pub data Reference { line: Int, job: Text }
 
@@ -14,6 +17,8 @@ pub data Block {
   name: Text,
   line: Int,
   conditions: List<When> = [],
+  axes: List<Axis> = [],
+  excludes: List<Exclude> = [],
   needs: List<Reference> = [],
   after: List<Reference> = [],
   tests: List<Reference> = [],
@@ -26,6 +31,8 @@ pub data Source { triggers: Map<Text, Trigger> = Map(), jobs: Map<Text, Block> =
 // The keywords of the lines that describe the block above them.
 table Property | keyword: Str {
   when         | "when"
+  matrix       | "matrix"
+  exclude      | "exclude"
   needs        | "needs"
   after        | "after"
   tested_by    | "tested-by"
@@ -36,6 +43,8 @@ table Property | keyword: Str {
 pub fn Source.sets_variable(self, name: Str) -> Bool {
   @triggers.any((_, trigger) => trigger.variables.has(name))
 }
+
+pub fn Block.has_axis(self, name: Str) -> Bool { @axes.any(axis => axis.name == name) }
 
 // The heading that the next lines belong to.
 type Heading = not_a_block | job(Text)
@@ -73,17 +82,25 @@ fn Source.add_trigger(edit self, edit line: Line) {
   name = line.name("the trigger's name")
   if @triggers.has(name) { fail line.mistake("there's already a trigger named {name}") }
 
-  var variables = Map<Text, Text>()
+  var variables = Variables()
   variables[trigger_variable] = name
-  while not line.is_done() {
-    variable = line.name("a variable, as in branch=main")
-    if variables.has(variable) { fail line.mistake("{variable} already has a value") }
-    line.expect_symbol("=")
-    variables[variable] = line.value("a value")
-  }
-
+  while not line.is_done() { add_setting(edit variables, edit line, parse_value) }
   @triggers[name] = Trigger { name, variables }
 }
+
+// Reads one name=value.
+fn add_setting<T: Owned>(
+  edit settings: Map<Text, T>,
+  edit line: Line,
+  parse_item: fn(edit Line) -> T fails Mistake,
+) {
+  name = line.name("name=value")
+  if settings.has(name) { fail line.mistake("{name} already has a value") }
+  line.expect_symbol("=")
+  settings[name] = parse_item(edit line)
+}
+
+fn parse_value(edit line: Line) -> Text { line.value("a value") }
 
 // Returns the new block's name.
 fn add_block(edit blocks: Map<Text, Block>, edit line: Line) -> Text {
@@ -106,11 +123,31 @@ fn Source.block_under(self, heading: Heading) -> edit Block? {
 fn Block.add_property(edit self, property: Property, edit line: Line) {
   match property {
     :when => @conditions.push(When { line: line.number, condition: conditions.parse(edit line) })
+    :matrix => @add_axis(edit line)
+    :exclude => @excludes.push(parse_exclude(edit line))
     :needs => @needs += one_or_more(edit line, parse_reference)
     :after => @after += one_or_more(edit line, parse_reference)
     :tested_by => @tests += one_or_more(edit line, parse_reference)
     :input => @inputs += one_or_more(edit line, parse_file_name)
     :output => @outputs += one_or_more(edit line, parse_file_name)
+  }
+}
+
+fn Block.add_axis(edit self, edit line: Line) {
+  name = line.name("the axis's name")
+  if @has_axis(name) {
+    fail line.mistake("{@name} already has an axis named {name}")
+  }
+
+  line.expect_symbol("=")
+  @axes.push(Axis { line: line.number, name, values: one_or_more(edit line, parse_value) })
+}
+
+fn parse_exclude(edit line: Line) -> Exclude {
+  var choices = Variables()
+  loop {
+    add_setting(edit choices, edit line, parse_value)
+    if line.is_done() { return Exclude { line: line.number, choices } }
   }
 }
 

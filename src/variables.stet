@@ -15,7 +15,7 @@ pub type Phrase { pub readonly line: Int, pieces: List<Piece> }
 type Piece = literal(Text) | variable(Text)
 
 pub fn Phrase.parse(edit line: Line, what: Str) -> Phrase {
-  text = line.value(what)
+  text = line.value_with_braces(what)
   var pieces = List<Piece>()
   for index, part in text.split('{').list() {
     match part.split('}').list() {

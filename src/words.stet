@@ -43,8 +43,18 @@ pub fn Line.name(edit self, what: Str) -> Text {
   name
 }
 
-// Reads a word, or any text between single or double quotes.
+// Reads a value that stands for itself. Braces are refused, since they'd look like a variable.
 pub fn Line.value(edit self, what: Str) -> Text {
+  value = @value_with_braces(what)
+  if value.has('{') or value.has('}') {
+    fail @mistake("variables aren't filled in here: `{value}`")
+  }
+
+  value
+}
+
+// Reads a word, or any text between single or double quotes.
+pub fn Line.value_with_braces(edit self, what: Str) -> Text {
   value = if @input.skip_to_token() is some(quote) and quote is '"' | '\'' {
     @quoted(quote)
   } else {
@@ -86,6 +96,7 @@ test "a bad value is refused" {
     ("", "expected a value at the end of the line"),
     (", b ", "expected a value, but found `, b`"),
     (`"open`, "a quote isn't closed"),
+    (`v{tag}`, "variables aren't filled in here: `v\{tag}`"),
     ("'a\tb'", "a value can't contain a control character"),
   )
 
