@@ -338,3 +338,49 @@ test "a malformed matrix is refused" with scenarios {
   expect wirecheck("check ci", "trigger t tag=v1\njob a\nmatrix os = linux mac\n{lines}")
     == refused("ci:{message}")
 }
+
+test "a reference can choose platforms, by name or to match its own" with scenarios {
+  pipeline = """
+    trigger push
+    job build
+      matrix os = linux mac
+      matrix arch = x64 arm
+      output app-\{os}-\{arch}
+    job test
+      matrix system = linux mac
+      needs build[os=\{system}]
+      input app-\{system}-x64 app-\{system}-arm app-mac-arm
+    job deploy
+      needs test[system=linux] build[arch=x64, os=mac]
+      input app-linux-arm app-mac-x64
+      tested-by test
+    """
+
+  expect wirecheck("check ci", pipeline) == found("""
+    ci:6: on push: missing input: test[system=linux] reads app-mac-arm, which comes from build[os=mac,arch=arm] (not waited for)
+    ci:10: on push: early deployment: deploy can start without test[system=mac] (not waited for)
+    checked 7 jobs under 1 trigger: 2 findings
+    """)
+}
+
+test "a reference that matches no combination is refused" with scenarios {
+  (reference, message) = each(
+    (`a[os={system}]`, "there's no combination a[os=mac]"),
+    ("a[os=linus]", "there's no combination a[os=linus]"),
+    ("a[arch=arm]", "a has no axis named arch"),
+    (`a[os={tag}]`, "b has no axis named tag"),
+    ("a[os=linux", "expected `]` at the end of the line"),
+  )
+
+  pipeline = """
+    trigger t tag=linux
+    job a
+      matrix os = linux mac
+      exclude os=mac
+    job b
+      matrix system = linux mac
+      {each("needs", "after", "tested-by")} {reference}
+    """
+
+  expect wirecheck("check ci", pipeline) == refused("ci:7: {message}")
+}

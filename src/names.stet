@@ -14,6 +14,13 @@ pub fn check(written: Source, block: Block) {
     if not written.jobs.has(reference.job) {
       fail Mistake { line: reference.line, message: "there's no job named {reference.job}" }
     }
+
+    // Links are the same under every trigger, so they can't use a trigger's variables.
+    for name in reference.choices.values().flat_map(choice => choice.variable_names()) {
+      if not block.has_axis(name) {
+        fail Mistake { line: reference.line, message: "{block.name} has no axis named {name}" }
+      }
+    }
   }
 
   for file in block.inputs + block.outputs {

@@ -2,6 +2,7 @@
 import graph
 import ./conditions { Condition }
 import ./file_names
+import ./links { Family, Link }
 import ./names
 import ./platforms { Platform }
 import ./schedule { Schedule, Task }
@@ -25,9 +26,6 @@ pub data Job {
 // Each job comes after those that it waits for.
 pub data Pipeline { triggers: Map<Text, Trigger>, jobs: List<Job> }
 
-// The jobs that one block expands to, which are next to each other in the pipeline.
-data Family { first: Size, platforms: List<Platform> }
-
 pub fn read(text: Str) -> Pipeline {
   written = source.parse(text)
   for _, block in written.jobs { names.check(written, block) }
@@ -46,17 +44,24 @@ pub fn read(text: Str) -> Pipeline {
 }
 
 fn expand(block: Block, families: Map<Text, Family>) -> List<Job> {
+  needs = link_all(block.needs, families)
+  after = link_all(block.after, families)
+  tests = link_all(block.tests, families)
   families[block.name].platforms.map(platform => Job {
     name: platforms.job_name(block.name, platform),
     line: block.line,
     platform,
     conditions: block.conditions.map(when => when.condition),
-    needs: resolve(block.needs, families),
-    after: resolve(block.after, families),
-    tests: resolve(block.tests, families),
+    needs: links.follow(needs, platform),
+    after: links.follow(after, platform),
+    tests: links.follow(tests, platform),
     inputs: block.inputs,
     outputs: block.outputs,
   })
+}
+
+fn link_all(references: [Reference], families: Map<Text, Family>) -> List<Link> {
+  references.map(reference => Link(reference, families[reference.job]))
 }
 
 pub fn Pipeline.schedule_for(self, trigger: Trigger) -> Schedule {
@@ -95,14 +100,4 @@ fn wait_order(blocks: Map<Text, Block>) -> List<Text> {
       message: "jobs wait for each other in a circle: {circle.join(" -> ")} -> {circle[0]}",
     }
   }
-}
-
-fn resolve(references: [Reference], families: Map<Text, Family>) -> List<Size> {
-  var jobs = Set<Size>()
-  for reference in references {
-    family = families[reference.job]
-    for offset in 0..family.platforms.size { jobs.add(family.first + offset) }
-  }
-
-  jobs.keys()
 }

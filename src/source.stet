@@ -9,8 +9,8 @@ pub data When { line: Int, condition: Condition }
 pub data Axis { line: Int, name: Text, values: List<Text> }
 pub data Exclude { line: Int, choices: Variables }
 
-// A mention of another job.
-pub data Reference { line: Int, job: Text }
+// A mention of another job, on all of its platforms that have the chosen values.
+pub data Reference { line: Int, job: Text, choices: Map<Text, Phrase> }
 
 // A job's heading, and the lines below it.
 pub data Block {
@@ -159,7 +159,17 @@ fn one_or_more<T: Owned>(edit line: Line, parse_item: fn(edit Line) -> T fails M
 }
 
 fn parse_reference(edit line: Line) -> Reference {
-  Reference { line: line.number, job: line.name("a job's name") }
+  job = line.name("a job's name")
+  var choices = Map<Text, Phrase>()
+  if line.eat_symbol("[") {
+    add_setting(edit choices, edit line, parse_choice)
+    while line.eat_symbol(",") { add_setting(edit choices, edit line, parse_choice) }
+    line.expect_symbol("]")
+  }
+
+  Reference { line: line.number, job, choices }
 }
+
+fn parse_choice(edit line: Line) -> Phrase { Phrase.parse(edit line, "a value") }
 
 fn parse_file_name(edit line: Line) -> Phrase { Phrase.parse(edit line, "a file's name") }
