@@ -1,5 +1,5 @@
 // Expands the blocks of a pipeline file into the jobs that can run, and links them together.
-import graph
+import ./block_order
 import ./conditions { Condition }
 import ./file_names
 import ./links { Family, Link }
@@ -7,8 +7,8 @@ import ./names
 import ./platforms { Platform }
 import ./schedule { Schedule, Task }
 import ./source { Block, Reference, Trigger }
+import ./templates
 import ./variables { Phrase, Variables }
-import ./words { Mistake }
 
 // A job on one of its platforms. Jobs refer to each other by their positions in the pipeline.
 pub data Job {
@@ -27,12 +27,13 @@ pub data Job {
 pub data Pipeline { triggers: Map<Text, Trigger>, jobs: List<Job> }
 
 pub fn read(text: Str) -> Pipeline {
-  written = source.parse(text)
+  var written = source.parse(text)
+  templates.apply(edit written)
   for _, block in written.jobs { names.check(written, block) }
 
   // A deployment can name a test that comes after it, so every job gets its position first.
   var families = Map<Text, Family>(), count: Size = 0
-  for name in wait_order(written.jobs) {
+  for name in block_order.sort(written.jobs, "jobs wait for each other", awaited_names) {
     family = Family { first: count, platforms: platforms.of(written.jobs[name]) }
     count += family.platforms.size
     families[name] = family
@@ -86,18 +87,6 @@ fn files_named(phrases: [Phrase], values: Variables) -> List<Text> {
   Set.of(phrases.map(phrase => file_names.normalize(phrase.fill(values)))).keys()
 }
 
-// Returns the names of the blocks, each after those that it waits for.
-fn wait_order(blocks: Map<Text, Block>) -> List<Text> {
-  var waits = List<(Text, Text)>()
-  for name, block in blocks {
-    for reference in block.needs + block.after { waits.push((name, reference.job)) }
-  }
-
-  match graph.dependency_order(blocks.keys(), waits) {
-    :sorted(order) => order
-    :cycle(circle) => fail Mistake {
-      line: blocks[circle[0]].line,
-      message: "jobs wait for each other in a circle: {circle.join(" -> ")} -> {circle[0]}",
-    }
-  }
+fn awaited_names(block: Block) -> List<Text> {
+  (block.needs + block.after).map(reference => reference.job)
 }

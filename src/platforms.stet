@@ -8,6 +8,7 @@ import ./words { Mistake }
 pub type Platform = Variables
 
 pub fn of(block: Block) -> List<Platform> {
+  // A later line for an axis replaces one from a template.
   var axes = Map<Text, List<Text>>()
   for axis in block.axes { axes[axis.name] = axis.values }
 
@@ -26,6 +27,7 @@ pub fn of(block: Block) -> List<Platform> {
 }
 
 // A misspelled exclusion would quietly exclude nothing, so its axes and values have to be known.
+// A replaced axis's values still count, since a template's exclusion may name them.
 fn to_exclusion(exclude: Exclude, block: Block, axis_names: [Text]) -> Exclusion {
   var choices = List<Choice>()
   for name, value in exclude.choices {

@@ -1,9 +1,10 @@
-// Parses a pipeline file into its triggers and jobs, as they're written.
+// Parses a pipeline file into its triggers, templates and jobs, as they're written.
 import ./conditions { Condition }
 import ./variables { Phrase, Variables, trigger_variable }
 import ./words { Line, Mistake }
 
 pub data Trigger { name: Text, variables: Variables }
+pub data Parent { line: Int, name: Text }
 pub data When { line: Int, condition: Condition }
 
 pub data Axis { line: Int, name: Text, values: List<Text> }
@@ -12,10 +13,11 @@ pub data Exclude { line: Int, choices: Variables }
 // A mention of another job, on all of its platforms that have the chosen values.
 pub data Reference { line: Int, job: Text, choices: Map<Text, Phrase> }
 
-// A job's heading, and the lines below it.
+// A job's or a template's heading, and the lines below it.
 pub data Block {
   name: Text,
   line: Int,
+  parents: List<Parent> = [],
   conditions: List<When> = [],
   axes: List<Axis> = [],
   excludes: List<Exclude> = [],
@@ -26,10 +28,15 @@ pub data Block {
   outputs: List<Phrase> = [],
 }
 
-pub data Source { triggers: Map<Text, Trigger> = Map(), jobs: Map<Text, Block> = Map() }
+pub data Source {
+  triggers: Map<Text, Trigger> = Map(),
+  templates: Map<Text, Block> = Map(),
+  jobs: Map<Text, Block> = Map(),
+}
 
 // The keywords of the lines that describe the block above them.
 table Property | keyword: Str {
+  extends      | "extends"
   when         | "when"
   matrix       | "matrix"
   exclude      | "exclude"
@@ -47,7 +54,7 @@ pub fn Source.sets_variable(self, name: Str) -> Bool {
 pub fn Block.has_axis(self, name: Str) -> Bool { @axes.any(axis => axis.name == name) }
 
 // The heading that the next lines belong to.
-type Heading = not_a_block | job(Text)
+type Heading = not_a_block | template(Text) | job(Text)
 
 pub fn parse(text: Str) -> Source {
   var source = Source {}, heading = Heading.not_a_block
@@ -60,12 +67,13 @@ pub fn parse(text: Str) -> Source {
         source.add_trigger(edit line)
         heading = :not_a_block
       }
+      "template" => heading = :template(add_block(edit source.templates, edit line))
       "job" => heading = :job(add_block(edit source.jobs, edit line))
       keyword => {
         property = Property.all.first_where(known => known.keyword == keyword)
           else fail line.mistake("`{keyword}` isn't a keyword")
-        edit block =
-          source.block_under(heading) else fail line.mistake("`{keyword}` has to be under a job")
+        edit block = source.block_under(heading)
+          else fail line.mistake("`{keyword}` has to be under a job or a template")
         block.add_property(property, edit line)
       }
     }
@@ -116,12 +124,14 @@ fn add_block(edit blocks: Map<Text, Block>, edit line: Line) -> Text {
 fn Source.block_under(self, heading: Heading) -> edit Block? {
   match heading {
     :not_a_block => none
+    :template(name) => @templates.get(name)
     :job(name) => @jobs.get(name)
   }
 }
 
 fn Block.add_property(edit self, property: Property, edit line: Line) {
   match property {
+    :extends => @parents += one_or_more(edit line, parse_parent)
     :when => @conditions.push(When { line: line.number, condition: conditions.parse(edit line) })
     :matrix => @add_axis(edit line)
     :exclude => @excludes.push(parse_exclude(edit line))
@@ -156,6 +166,10 @@ fn one_or_more<T: Owned>(edit line: Line, parse_item: fn(edit Line) -> T fails M
   var items: List<T> = [parse_item(edit line)]
   while not line.is_done() { items.push(parse_item(edit line)) }
   items
+}
+
+fn parse_parent(edit line: Line) -> Parent {
+  Parent { line: line.number, name: line.name("a template's name") }
 }
 
 fn parse_reference(edit line: Line) -> Reference {
