@@ -31,12 +31,22 @@ fn load(file: cli.FileOrDash) -> Pipeline {
 
 fn check(file: cli.FileOrDash) -> u8 {
   loaded = load(file)
-  var count = 0
+  var count = 0, unchecked = List.filled_by<Size>(loaded.jobs.size, job => job)
   for _, trigger in loaded.triggers {
-    for line in Report(loaded, trigger).finding_lines(file.text()) {
+    outcome = Report(loaded, trigger)
+    unchecked.retain(job => not outcome.selects(job))
+    for line in outcome.finding_lines(file.text()) {
       Console.print(line)
       count += 1
     }
+  }
+
+  // These aren't findings, since nothing goes wrong under any trigger. But one may be missing.
+  for at in unchecked {
+    job = loaded.jobs[at]
+    Console.print(
+      "{file.text()}:{job.line}: note: {job.name} is skipped under every trigger, so it wasn't checked"
+    )
   }
 
   checked = "{loaded.jobs.size.with_noun("job")} under {loaded.triggers.size.with_noun("trigger")}"

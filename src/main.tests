@@ -312,6 +312,7 @@ test "a matrix makes a job for each platform, which its conditions and files can
   expect wirecheck("check ci", pipeline) == found("""
     ci:8: on push: waits on a skipped job: pack needs build[os=mac,arch=arm] (skipped)
     ci:2: on push: competing producers: app-linux is made by build[os=linux,arch=x64], build[os=linux,arch=arm]
+    ci:2: note: build[os=mac,arch=arm] is skipped under every trigger, so it wasn't checked
     checked 4 jobs under 1 trigger: 2 findings
     """)
 }
@@ -462,4 +463,12 @@ test "a template that's missing or extends itself is refused" with scenarios {
   )
 
   expect wirecheck("check ci", "trigger t\n{blocks}") == refused("ci:{message}")
+}
+
+test "a job that no trigger selects gets a note, which doesn't fail the check" with scenarios {
+  expect wirecheck("check ci", "trigger t event=tag\njob a\nwhen event == tga\ninput x")
+    == printed("""
+      ci:2: note: a is skipped under every trigger, so it wasn't checked
+      checked 1 job under 1 trigger: 0 findings
+      """)
 }

@@ -23,6 +23,8 @@ pub fn Report.plan_lines(self) -> List<Text> {
   lines
 }
 
+pub fn Report.selects(self, job: Size) -> Bool { @run.tasks[job].is_selected }
+
 // Returns one line for each finding, in the form that editors can jump from.
 pub fn Report.finding_lines(self, file_name: Str) -> List<Text> {
   findings.find(@run).map(finding => {
