@@ -472,3 +472,15 @@ test "a job that no trigger selects gets a note, which doesn't fail the check" w
       checked 1 job under 1 trigger: 0 findings
       """)
 }
+
+const example: Str = embed "../examples/release.ci"
+
+test "the example has one finding of each kind" with scenarios {
+  expect wirecheck("check ci", example) == found("""
+    ci:11: on nightly: competing producers: dist/app-linux-x64 is made by build[os=linux,arch=x64], fuzz
+    ci:28: on release: waits on a skipped job: announce needs manual (skipped)
+    ci:32: on release: missing input: publish reads dist/manual.pdf, which comes from manual (skipped)
+    ci:32: on release: early deployment: publish can start without test[os=windows,arch=x64] (not waited for)
+    checked 10 jobs under 3 triggers: 4 findings
+    """)
+}

@@ -22,6 +22,13 @@ printf 'trigger push\njob build\n' > small.ci
 expect_exit 0 "$PROGRAM" plan small.ci
 expect_text out 'runs     build'
 
+expect_exit 0 "$PROGRAM" check - < small.ci
+expect_text out '0 findings'
+
+printf '  input sources\n' >> small.ci
+expect_exit 1 "$PROGRAM" check small.ci
+expect_text out 'small.ci:2: on push: missing input: build reads sources, which no other job makes'
+
 expect_exit 2 "$PROGRAM" plan missing
 expect_text err 'no such file or folder'
 

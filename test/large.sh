@@ -1,0 +1,46 @@
+#!/bin/sh
+# Runs the built program, $PROGRAM, on pipelines far larger than any real one.
+set -eu
+
+# Checks the pipeline on standard input, and compares the summary. Its plan has to succeed too.
+expect_summary() {
+  cat > large.ci
+  "$PROGRAM" plan large.ci > plan
+  code=0
+  "$PROGRAM" check large.ci > out || code=$?
+  if [ "$code" != "$1" ] || [ "$(tail -n 1 out)" != "$2" ]; then
+    echo "expected exit code $1 and '$2', but got $code and '$(tail -n 1 out)'"
+    exit 1
+  fi
+}
+
+# A long chain, written from its end. Skipping its first job blocks the rest and starves them.
+{
+  printf 'trigger push\ntrigger release\n'
+  awk 'BEGIN { for (n = 30000; n > 0; n--) print "job j" n "\nneeds j" (n - 1) "\ninput first" }'
+  printf 'job j0\nwhen trigger == push\noutput first\n'
+} | expect_summary 1 'checked 30,001 jobs under 2 triggers: 60,000 findings'
+
+# Two large matrices, joined platform by platform.
+expect_summary 0 'checked 100,001 jobs under 1 trigger: 0 findings' <<END
+trigger push
+template wide
+  matrix a = $(seq -s ' ' 100)
+  matrix b = $(seq -s ' ' 500)
+job build
+  extends wide
+  output app-{a}-{b}
+job test
+  extends wide
+  needs build[a={a}, b={b}]
+  input app-{a}-{b}
+job deploy
+  needs test
+  tested-by test
+END
+
+# A tower of templates, with a huge number of routes to the lowest.
+{
+  printf 'trigger push\njob top\nextends t100000\ntemplate t0\ntemplate t1\ninput lowest\n'
+  awk 'BEGIN { for (n = 2; n <= 100000; n++) print "template t" n "\nextends t" (n - 1) " t" (n - 2) }'
+} | expect_summary 1 'checked 1 job under 1 trigger: 1 finding'
