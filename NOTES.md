@@ -16,3 +16,15 @@ SPEC.md is a brief, so these were decided without the owner. Where two readings 
 5. Each platform combination is expanded exactly once, unless it's excluded, and then never.
 6. Every finding names a trigger under which it really happens.
 7. A pipeline that can't be understood is refused, and never called clean.
+
+## Other rules
+- Jobs that wait for each other in a circle are refused, even if no trigger runs them all.
+- These are refused too: an unknown job, template, variable, axis or trigger; an exclusion of a value that its axis never had; a matrix with every combination excluded; a reference that matches no combination; an axis with a trigger variable's name; and a file with no trigger. Only the first mistake is reported.
+- A template's `when`, `needs` and other lines are checked for unknown names only in the jobs that extend it. One that's reached by two routes counts once, at the first.
+- A value that's listed twice on an axis counts once.
+- A blocked job is reported for an input only if no running job makes it, and never as an early deployment.
+- A job's own output never counts as its input, and neither does a file in the repository.
+- File names are compared after `.`, `..` and extra slashes are resolved. Case matters.
+- A job that's skipped under every trigger gets a note, which isn't a finding and doesn't change the exit code.
+- Findings are listed by trigger and then by kind. Each points at a job's heading, names up to four related jobs, and counts the rest.
+- A value can't contain a control character, or braces other than those around a variable. Conditions nest up to 500 deep.
