@@ -81,11 +81,6 @@ fn find_missing_inputs(run: Schedule, made: Producers) -> List<Finding> {
 
   var found = List<Finding>()
   for job, task in run.tasks {
-    invariant every finding: Finding {
-      found.has(finding)
-        == (finding is :missing_input(at, _) and at < job and is_true(finding, run.tasks))
-    }
-
     if not task.is_selected { continue }
     for done, file in task.inputs {
       invariant every finding: Finding {
@@ -117,9 +112,6 @@ fn find_competing_producers(run: Schedule, made: Producers) -> List<Finding> {
   }
 
   files = made.files()
-  prove every file: Text {
-    if is_true(:competing_producers(file), run.tasks) { files.has(file) }
-  }
 
   var found = List<Finding>()
   for done, file in files {

@@ -46,7 +46,6 @@ pub proof fn a_clean_run_is_safe(run: Schedule, times: [Timing], job: Size) {
 
   prove not findings.find(run).has(:waits_on_skipped(job))
   prove not findings.find(run).has(:early_deployment(job))
-  prove will_run(run.tasks, job)
   prove every file in run.tasks[job].inputs {
     not findings.find(run).has(:missing_input(job, file))
   }

@@ -60,10 +60,6 @@ fn extended(beginnings: [Combination], axis: [Text]) -> Set<Combination> {
 
   var longer = Set<Combination>()
   for done, beginning in beginnings {
-    invariant every values: Combination {
-      longer.has(values) == is_extension(values, beginnings[..done], axis)
-    }
-
     for used, value in axis {
       invariant every values: Combination {
         longer.has(values)

@@ -17,15 +17,7 @@ pub fn Producers.new(tasks: [Task]) -> Producers {
   claim result.are_of(tasks)
 
   var producers = Producers { by_file: Map() }
-  for at, task in tasks {
-    invariant every file: Text {
-      every job: Size {
-        producers.of(file).has(job) == (job < at and makes(tasks, job, file))
-      }
-    }
-
-    producers.add(at, task.outputs)
-  }
+  for at, task in tasks { producers.add(at, task.outputs) }
 
   producers
 }

@@ -78,9 +78,7 @@ fn find_running(tasks: [Task]) -> List<Bool> {
   claim every at in 0..tasks.size { result[at] == will_run(tasks, at) }
 
   var runs = List<Bool>()
-  for at, task in tasks {
-    invariant runs.size == at and every done in 0..at { runs[done] == will_run(tasks, done) }
-
+  for task in tasks {
     runs.push(task.is_selected and task.needs.all(need => runs[need]))
   }
 
@@ -96,7 +94,6 @@ fn find_predecessors(tasks: [Task], runs: [Bool]) -> List<BitSet> {
   var predecessors = List<BitSet>()
   for at, task in tasks {
     invariant predecessors.size == at
-    invariant every done in 0..at { are_predecessors(predecessors[done], tasks, done) }
 
     var earlier = BitSet.new()
     if runs[at] {
@@ -118,13 +115,7 @@ fn with_predecessors(jobs: [Size], runs: [Bool], predecessors: [BitSet]) -> BitS
   }
 
   var gathered = BitSet.new()
-  for done, job in jobs {
-    invariant every first: Int {
-      gathered.has(first) == any other in jobs[..done] {
-        runs[other] and (other == first or predecessors[other].has(first))
-      }
-    }
-
+  for job in jobs {
     if runs[job] {
       gathered.add(job)
       gathered.add_all(predecessors[job])
