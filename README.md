@@ -61,8 +61,8 @@ The check prints:
 ## What's proved, and what's only tested
 
 Proved, for any list of expanded jobs under one trigger:
-- If nothing is found, then however long each job takes, no job needs one that doesn't run, and every job starts with its inputs made and its required tests finished.
-- The findings are exactly those that are true by the rules above, including every file that two running jobs make.
+- If nothing is found, then however long each job takes, every job whose conditions hold has all the jobs that it needs running, and starts with its inputs made and its required tests finished.
+- The findings are exactly these: each blocked job, each file that two running jobs make, each input and deployment of a running job that breaks its rule above, and each input of a blocked job that no running job makes.
 - When a job isn't counted as finishing before another, there's a possible run in which it doesn't.
 
 Also proved: given a matrix's axes and exclusions, each combination comes out exactly once, unless it's excluded, and nothing else does.
