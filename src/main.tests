@@ -63,6 +63,18 @@ test "a malformed file is refused" with scenarios {
   expect wirecheck("plan ci", pipeline) == refused("ci:{message}")
 }
 
+test "a line break that could hide the lines after it is refused" with scenarios {
+  ending = each("\r", "\u{b}", "\u{c}", "\u{85}", "\u{2028}", "\u{2029}")
+  (lines, number) = each(
+    ("# c{ending}job a{ending}input x{ending}", 2),
+    ("job a # c{ending}input x\n", 2),
+    ("job a\noutput x {ending}input y\n", 3),
+  )
+
+  expect wirecheck("check ci", "trigger t\n{lines}")
+    == refused("ci:{number}: a line has to end with LF or CR LF")
+}
+
 test "a job is skipped unless all of its conditions hold" with scenarios {
   pipeline = """
     trigger push branch=main

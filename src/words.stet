@@ -10,7 +10,17 @@ pub type Line { pub readonly number: Int, input: scan.Scanner }
 const name_bytes = ascii_set_where(c => c.is_letter() or c.is_digit() or c is '_' | '-' | '.')
 const value_endings = ascii_set(" \t\"'()[],=!")
 
+// An editor may show any of these as the end of a line. Taken for a blank or for part of a comment,
+// one would hide the lines after it.
+fn is_line_break(c: Char) -> Bool {
+  c is '\r' | '\u{b}' | '\u{c}' | '\u{85}' | '\u{2028}' | '\u{2029}'
+}
+
 pub fn Line.new(number: Int, text: Str) -> Line {
+  if text.chars.any(is_line_break) {
+    fail Mistake { line: number, message: "a line has to end with LF or CR LF" }
+  }
+
   Line { number, input: scan.new(text, scan.Comments { line: "#" }) }
 }
 
