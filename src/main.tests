@@ -329,6 +329,23 @@ test "a matrix makes a job for each platform, which its conditions and files can
     """)
 }
 
+test "values with punctuation in them don't give two combinations one name" with scenarios {
+  pipeline = """
+    trigger t
+    job a
+      matrix x = "1,y=2" 1
+      matrix y = 3 "2,y=3"
+    """
+
+  expect wirecheck("plan ci", pipeline) == printed("""
+    on t:
+      runs     a[x="1,y=2",y=3]
+      runs     a[x="1,y=2",y="2,y=3"]
+      runs     a[x=1,y=3]
+      runs     a[x=1,y="2,y=3"]
+    """)
+}
+
 test "a finding names four jobs, and counts the rest" with scenarios {
   expect wirecheck("check ci", "trigger t\njob a\nmatrix n = 1 2 3 4 5 6\noutput x") == found("""
     ci:2: on t: competing producers: x is made by a[n=1], a[n=2], a[n=3], a[n=4] and 2 more

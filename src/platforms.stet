@@ -43,8 +43,9 @@ fn to_exclusion(exclude: Exclude, block: Block, axis_names: [Text]) -> Exclusion
   Exclusion { choices }
 }
 
-// Returns a name such as build[os=linux,arch=x64].
+// Returns a name such as build[os=linux,arch=x64]. Values are quoted as they are in a file, or one
+// with a comma in it could give two combinations the same name.
 pub fn job_name(block_name: Str, platform: Platform) -> Text {
   if platform.is_empty() { return block_name }
-  "{block_name}[{platform.map((axis, value) => "{axis}={value}").join(",")}]"
+  "{block_name}[{platform.map((axis, value) => "{axis}={words.as_written(value)}").join(",")}]"
 }

@@ -79,6 +79,14 @@ pub fn Line.value_with_braces(edit self, what: Str) -> Text {
   value
 }
 
+// Returns a value as it has to be written in a file. No value that was read has both kinds of
+// quote.
+pub fn as_written(value: Str) -> Text {
+  is_word =
+    not value.is_empty() and value[0] != '#' and not value.bytes.any(b => value_endings.has(b))
+  if is_word { value } else if value.has('"') { "'{value}'" } else { "\"{value}\"" }
+}
+
 fn Line.word(edit self, what: Str) -> Text {
   word = @input.eat_until_one_of(value_endings)
   if word.is_empty() { fail @expected(what) }
