@@ -28,4 +28,5 @@ SPEC.md is a brief, so these were decided without the owner. Where two readings 
 - A job that's skipped under every trigger gets a note, which isn't a finding and doesn't change the exit code.
 - Findings are listed by trigger and then by kind. Each points at a job's heading, names up to four related jobs, and counts the rest.
 - Lines end with LF or CR LF. Any other line break, such as a lone CR or U+2028, is refused, even in a comment.
+- Quotes go around a whole value, so `dist/"my app"` is refused.
 - A value can't contain a control character, or braces other than those around a variable. Conditions nest up to about 500 deep.

@@ -8,7 +8,8 @@ pub data Mistake { line: Int, message: Text }
 pub type Line { pub readonly number: Int, input: scan.Scanner }
 
 const name_bytes = ascii_set_where(c => c.is_letter() or c.is_digit() or c is '_' | '-' | '.')
-const value_endings = ascii_set(" \t\"'()[],=!")
+const separators = ascii_set(" \t()[],=!")
+const value_endings = ascii_set_where(c => separators.has(c) or c is '"' | '\'')
 
 // An editor may show any of these as the end of a line. Taken for a blank or for part of a comment,
 // one would hide the lines after it.
@@ -71,6 +72,11 @@ pub fn Line.value_with_braces(edit self, what: Str) -> Text {
     @word(what)
   }
 
+  // A shell would join dist/"my app" into one value. Reading it as two would check the wrong files.
+  if @input.peek_byte() is some(next) and next != '#' and not separators.has(next) {
+    fail @mistake("quotes have to go around a whole value")
+  }
+
   // Values are printed in reports, where such a character could hide or fake a line.
   if value.char_list().any(c => c.is_unsafe_to_print()) {
     fail @mistake("a value can't contain a control character")
@@ -109,11 +115,21 @@ test "a value ends at a blank or at punctuation, unless it's quoted" {
   expect line.eat_symbol("=") and line.name("a name") == "1" and line.is_done()
 }
 
+test "punctuation or a comment can follow a quote" {
+  var line = Line(1, `"a","b"# a comment`)
+  expect line.value("a value") == "a" and line.eat_symbol(",")
+  expect line.value("a value") == "b" and line.is_done()
+}
+
 test "a bad value is refused" {
   (text, message) = each(
     ("", "expected a value at the end of the line"),
     (", b ", "expected a value, but found `, b`"),
     (`"open`, "a quote isn't closed"),
+    (`dist/"my app"`, "quotes have to go around a whole value"),
+    (`"my app".tar`, "quotes have to go around a whole value"),
+    (`"a"'b'`, "quotes have to go around a whole value"),
+    ("ann's bob's", "quotes have to go around a whole value"),
     (`v{tag}`, "variables aren't filled in here: `v\{tag}`"),
     ("'a\tb'", "a value can't contain a control character"),
   )
