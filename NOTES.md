@@ -24,7 +24,7 @@ SPEC.md is a brief, so these were decided without the owner. Where two readings 
 - A value that's listed twice on an axis counts once.
 - A blocked job is reported for an input only if no running job makes it, and never as an early deployment.
 - A job's own output never counts as its input, and neither does a file in the repository.
-- File names are compared after `.`, `..` and extra slashes are resolved. Case matters.
+- File names are compared after `.`, `..` and extra slashes are resolved, so `/../a` is `/a`, and an empty name is `.`. Case matters.
 - A job that's skipped under every trigger gets a note, which isn't a finding and doesn't change the exit code.
 - Findings are listed by trigger and then by kind. Each points at a job's heading, names up to four related jobs, and counts the rest.
 - Lines end with LF or CR LF. Any other line break, such as a lone CR or U+2028, is refused, even in a comment.
