@@ -1,7 +1,7 @@
 // Compares reports on random pipelines with a slow model that's written from SPEC.md. The model
 // follows no chains of waits. It plays a run with one job held back, and sees which others start.
 import random
-import ./samples { Mention, Setting, Sketch, joined }
+import ./samples { Event, Mention, Setting, Sketch, Test, joined }
 import ./words { Mistake }
 
 data ModelJob { name: Text, sketch: Sketch, platform: List<Setting> }
@@ -32,10 +32,26 @@ fn model_jobs(sketch: Sketch) -> List<ModelJob> {
     })
 }
 
+fn looked_up(name: Str, settings: [Setting]) -> Text {
+  settings.first_where(setting => setting.name == name)?.value else ""
+}
+
 fn filled(text: Str, settings: [Setting]) -> Text {
-  var result: Text = text
-  for setting in settings { result = result.replace("\{{setting.name}}", setting.value) }
-  result
+  (before, rest) = text.cut('{')
+  (name, after) = (rest else return text).cut('}')
+  before + looked_up(name, settings) + filled(after else "", settings)
+}
+
+fn passes(condition: Test, settings: [Setting]) -> Bool {
+  match condition {
+    :equals(it) => looked_up(it.name, settings) == it.value
+    :differs(it) => looked_up(it.name, settings) != it.value
+    :starts_with(it) => looked_up(it.name, settings).starts_with(it.value)
+    :has_one_character(name) => looked_up(name, settings).size == 1
+    :negated(inner) => not passes(inner, settings)
+    :both(a, b) => passes(a, settings) and passes(b, settings)
+    :either(a, b) => passes(a, settings) or passes(b, settings)
+  }
 }
 
 fn ModelJob.means(self, mention: Mention, other: ModelJob) -> Bool {
@@ -61,16 +77,16 @@ data ModelTask {
   outputs: List<Text>,
 }
 
-fn ModelJob.task(self, jobs: [ModelJob], trigger: Str) -> ModelTask {
-  is_spared = @sketch.spared is some(setting) and @platform.has(setting)
+fn ModelJob.task(self, jobs: [ModelJob], event: Event) -> ModelTask {
+  settings = @platform + event.settings + [Setting { name: "trigger", value: event.name }]
   ModelTask {
     name: @name,
-    is_wanted: @sketch.skipped_on != trigger or is_spared,
+    is_wanted: @sketch.conditions.all(condition => passes(condition, settings)),
     needs: @mentioned("needs", jobs),
     after: @mentioned("after", jobs),
     tests: @mentioned("tested-by", jobs),
-    inputs: @files("input", @platform),
-    outputs: @files("output", @platform),
+    inputs: @files("input", settings),
+    outputs: @files("output", settings),
   }
 }
 
@@ -165,21 +181,21 @@ fn subject(line: Str) -> Text {
 // Returns whether the pipeline was accepted.
 fn compare_with_model(seed: u64) -> Bool {
   var rng = random.new(seed)
-  sketches = samples.random_sketches(edit rng)
-  text = samples.written(sketches, edit rng)
-  jobs = sketches.flat_map(model_jobs)
-  if is_refused(sketches, jobs) {
+  sample = samples.random_sample(edit rng)
+  text = sample.written(edit rng)
+  jobs = sample.jobs.flat_map(model_jobs)
+  if is_refused(sample.jobs, jobs) {
     expect pipeline.read(text) fails Mistake { .. }
     return false
   }
 
   loaded = pipeline.read(text)
-  for name in samples.triggers {
-    outcome = Report(loaded, loaded.triggers[name])
-    tasks = jobs.map(job => job.task(jobs, name))
+  for event in sample.events {
+    outcome = Report(loaded, loaded.triggers[event.name])
+    tasks = jobs.map(job => job.task(jobs, event))
     expect outcome.plan_lines()[1..].sorted() == model_plan(tasks).sorted()
     expect outcome.finding_lines("ci").map(line => subject(line)).sorted()
-      == model_findings(tasks).map(finding => "on {name}: {finding}").sorted()
+      == model_findings(tasks).map(finding => "on {event.name}: {finding}").sorted()
   }
 
   true

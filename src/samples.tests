@@ -1,16 +1,30 @@
 // Random pipelines, and how to write them as files. Nothing here uses the program's own types.
 import random { Rng }
 
-pub const triggers: List<Text> = ["push", "nightly", "tag"]
-
 // There are few of each, so that they often meet.
+const trigger_names: List<Text> = ["push", "nightly", "release"]
+const variable_names: List<Text> = ["branch", "tag"]
 const axis_names: List<Text> = ["os", "arch", "lang", "mode"]
 const values: List<Text> = ["x", "y", "xy"]
+
+// These all mean the folder that the job starts in.
+const same_folder: List<Text> = ["", "", "./", ".//", "dist/../"]
 
 pub data Axis { name: Text, values: List<Text> }
 
 // In a mention, the value may be a variable in braces.
 pub data Setting { name: Text, value: Text }
+
+pub data Event { name: Text, settings: List<Setting> }
+
+pub type Test =
+  | equals(Setting)
+  | differs(Setting)
+  | starts_with(Setting)
+  | has_one_character(variable: Text)
+  | negated(Test)
+  | both(Test, Test)
+  | either(Test, Test)
 
 pub data Mention { keyword: Text, job: Text, choices: List<Setting> }
 pub data FileLine { keyword: Text, name: Text }
@@ -19,25 +33,38 @@ pub data Sketch {
   name: Text,
   axes: List<Axis> = [],
   exclusions: List<List<Setting>> = [],
-  skipped_on: Text? = none,
-  spared: Setting? = none,
+  conditions: List<Test> = [],
   mentions: List<Mention> = [],
   files: List<FileLine> = [],
 }
 
-pub fn random_sketches(edit rng: Rng) -> List<Sketch> {
+pub data Sample { events: List<Event>, jobs: List<Sketch> }
+
+pub fn random_sample(edit rng: Rng) -> Sample {
+  events = trigger_names.map(name => {
+    settings = pick_several(edit rng, variable_names, rng.below(3))
+      .map(variable => Setting { name: variable, value: pick(edit rng, values) })
+    Event { name, settings }
+  })
+
+  variables =
+    variable_names.filter(name => events.any(event => event.settings.any(it => it.name == name)))
+  Sample { events, jobs: random_sketches(edit rng, variables + ["trigger"]) }
+}
+
+fn random_sketches(edit rng: Rng, trigger_variables: List<Text>) -> List<Sketch> {
   names = List.filled_by(1 + rng.below(7), at => "j{at}")
   var sketches = List<Sketch>()
   for name in names {
     axes = random_axes(edit rng)
+    variables = trigger_variables + axes.map(axis => axis.name)
     sketch = Sketch {
       name,
       axes,
       exclusions: random_exclusions(edit rng, axes),
-      skipped_on: if one_in(edit rng, 2) { pick(edit rng, triggers) } else { none },
-      spared: random_settings(edit rng, axes).first(),
+      conditions: random_conditions(edit rng, variables),
       mentions: random_mentions(edit rng, axes, sketches, names),
-      files: random_files(edit rng, axes),
+      files: random_files(edit rng, variables),
     }
 
     sketches.push(sketch)
@@ -80,6 +107,28 @@ fn random_exclusions(edit rng: Rng, axes: [Axis]) -> List<List<Setting>> {
     .filter(settings => settings.size >= 2 or (settings.size == 1 and one_in(edit rng, 4)))
 }
 
+fn random_conditions(edit rng: Rng, variables: [Text]) -> List<Test> {
+  count = pick<Size>(edit rng, [0, 0, 0, 0, 1, 1, 2, 3, 5])
+  List.filled_by(count, _ => random_test(edit rng, variables, depth: 3))
+}
+
+// Most of these hold, or few jobs with several would run.
+fn random_test(edit rng: Rng, variables: [Text], depth: Int) -> Test {
+  name = pick(edit rng, variables)
+  value = pick(edit rng, if name == "trigger" { trigger_names } else { values + [""] })
+  inner = depth - 1
+  match rng.below(if depth > 0 { 12 } else { 7 }) {
+    0 => :equals(Setting { name, value })
+    1 => :starts_with(Setting { name, value })
+    2 => :has_one_character(name)
+    7 => :negated(random_test(edit rng, variables, inner))
+    8 => :both(random_test(edit rng, variables, inner), random_test(edit rng, variables, inner))
+    9..=11 =>
+      :either(random_test(edit rng, variables, inner), random_test(edit rng, variables, inner))
+    else => :differs(Setting { name, value })
+  }
+}
+
 // A job only waits for earlier ones, so there's no circle. Its tests can come after it.
 fn random_mentions(edit rng: Rng, axes: [Axis], earlier: [Sketch], names: [Text]) -> List<Mention> {
   var mentions = List<Mention>()
@@ -106,26 +155,27 @@ fn random_mentions(edit rng: Rng, axes: [Axis], earlier: [Sketch], names: [Text]
   mentions
 }
 
-fn random_files(edit rng: Rng, axes: [Axis]) -> List<FileLine> {
+fn random_files(edit rng: Rng, variables: [Text]) -> List<FileLine> {
   List.filled_by(rng.below(6), _ => {
-    variables = pick_several(edit rng, axes, rng.below(4)).map(axis => "-\{{axis.name}}")
+    count = pick<Size>(edit rng, [0, 0, 0, 1, 1, 2, 3])
+    endings = pick_several(edit rng, variables, count).map(name => "-\{{name}}")
     FileLine {
       keyword: pick<Text>(edit rng, ["input", "output"]),
-      name: pick<Text>(edit rng, ["app", "log"]) + variables.join(""),
+      name: pick<Text>(edit rng, ["app", "log"]) + endings.join(""),
     }
   })
 }
 
 // Writes the jobs in any order, and moves some of each one's lines into a template.
-pub fn written(sketches: [Sketch], edit rng: Rng) -> Text {
-  var blocks = triggers.map(name => "trigger {name}")
-  for sketch in sketches {
+pub fn Sample.written(self, edit rng: Rng) -> Text {
+  var blocks = @events.map(event => "trigger {event.name} {joined(event.settings, " ")}")
+  for sketch in @jobs {
     var job = "job {sketch.name}\nextends {sketch.name}", template = "template {sketch.name}"
     for axis in sketch.axes {
       template.add("\nmatrix {axis.name} = {axis.values.join(" ")}")
     }
 
-    for line in sketch.lines() {
+    for line in sketch.lines(edit rng) {
       if one_in(edit rng, 2) { job.add("\n{line}") } else { template.add("\n{line}") }
     }
 
@@ -136,19 +186,32 @@ pub fn written(sketches: [Sketch], edit rng: Rng) -> Text {
   blocks.join("\n")
 }
 
-fn Sketch.lines(self) -> List<Text> {
+fn Sketch.lines(self, edit rng: Rng) -> List<Text> {
   var lines = @exclusions.map(settings => "exclude {joined(settings, " ")}")
-  if @skipped_on is some(name) {
-    exception = if @spared is some(it) { " or {it.name} == {it.value}" } else { "" }
-    lines.push("when trigger != {name}{exception}")
-  }
-
+  lines += @conditions.map(condition => "when {condition.written()}")
   for mention in @mentions {
     choices = if mention.choices.is_empty() { "" } else { "[{joined(mention.choices, ", ")}]" }
     lines.push("{mention.keyword} {mention.job}{choices}")
   }
 
-  lines + @files.map(file => "{file.keyword} {file.name}")
+  lines + @files.map(file => "{file.keyword} {pick<Text>(edit rng, same_folder)}{file.name}")
+}
+
+// Only writes the parentheses that are needed.
+fn Test.written(self) -> Text {
+  match self {
+    :equals(it) => "{it.name} == '{it.value}'"
+    :differs(it) => "{it.name}!=\"{it.value}\""
+    :starts_with(it) => "{it.name} matches {it.value}*"
+    :has_one_character(name) => "{name} matches ?"
+    :negated(inner) => "not {inner.enclosed_if(inner is :both(_, _) | :either(_, _))}"
+    :both(a, b) => "{a.enclosed_if(a is :either(_, _))} and {b.enclosed_if(b is :either(_, _))}"
+    :either(a, b) => "{a.written()} or {b.written()}"
+  }
+}
+
+fn Test.enclosed_if(self, is_needed: Bool) -> Text {
+  if is_needed { "({@written()})" } else { @written() }
 }
 
 pub fn joined(settings: [Setting], separator: Str) -> Text {
