@@ -183,8 +183,8 @@ fn compare_with_model(seed: u64) -> Bool {
   var rng = random.new(seed)
   sample = samples.random_sample(edit rng)
   text = sample.written(edit rng)
-  jobs = sample.jobs.flat_map(model_jobs)
-  if is_refused(sample.jobs, jobs) {
+  jobs = sample.jobs().flat_map(model_jobs)
+  if is_refused(sample.jobs(), jobs) {
     expect pipeline.read(text) fails Mistake { .. }
     return false
   }

@@ -29,8 +29,11 @@ pub type Test =
 pub data Mention { keyword: Text, job: Text, choices: List<Setting> }
 pub data FileLine { keyword: Text, name: Text }
 
+// A job or a template.
 pub data Sketch {
   name: Text,
+  is_job: Bool,
+  parents: List<Text> = [],
   axes: List<Axis> = [],
   exclusions: List<List<Setting>> = [],
   conditions: List<Test> = [],
@@ -38,7 +41,47 @@ pub data Sketch {
   files: List<FileLine> = [],
 }
 
-pub data Sample { events: List<Event>, jobs: List<Sketch> }
+pub data Sample { events: List<Event>, blocks: List<Sketch> }
+
+// Returns the jobs, each with the lines of its templates.
+pub fn Sample.jobs(self) -> List<Sketch> { jobs_among(@blocks) }
+
+fn jobs_among(blocks: [Sketch]) -> List<Sketch> {
+  blocks.filter(block => block.is_job).map(job => flattened(job, blocks))
+}
+
+fn flattened(sketch: Sketch, blocks: [Sketch]) -> Sketch {
+  parts = lineage(sketch, blocks)
+  var axes = List<Axis>()
+  for axis in parts.flat_map(part => part.axes) {
+    if axes.find_where(it => it.name == axis.name) is some(at) {
+      axes[at] = axis
+    } else {
+      axes.push(axis)
+    }
+  }
+
+  Sketch {
+    name: sketch.name,
+    is_job: sketch.is_job,
+    axes,
+    exclusions: parts.flat_map(part => part.exclusions),
+    conditions: parts.flat_map(part => part.conditions),
+    mentions: parts.flat_map(part => part.mentions),
+    files: parts.flat_map(part => part.files),
+  }
+}
+
+// Follows every route to every template, and keeps the first visit to each.
+fn lineage(sketch: Sketch, blocks: [Sketch]) -> List<Sketch> {
+  var parts = List<Sketch>()
+  for name in sketch.parents {
+    parent = blocks.first_where(block => block.name == name) else panic("a parent is written first")
+    for part in lineage(parent, blocks) { parts.push_unique(part) }
+  }
+
+  parts + [sketch]
+}
 
 pub fn random_sample(edit rng: Rng) -> Sample {
   events = trigger_names.map(name => {
@@ -49,28 +92,34 @@ pub fn random_sample(edit rng: Rng) -> Sample {
 
   variables =
     variable_names.filter(name => events.any(event => event.settings.any(it => it.name == name)))
-  Sample { events, jobs: random_sketches(edit rng, variables + ["trigger"]) }
+  Sample { events, blocks: random_blocks(edit rng, variables + ["trigger"]) }
 }
 
-fn random_sketches(edit rng: Rng, trigger_variables: List<Text>) -> List<Sketch> {
+// A block only extends earlier templates, and only uses the axes that it has.
+fn random_blocks(edit rng: Rng, trigger_variables: List<Text>) -> List<Sketch> {
   names = List.filled_by(1 + rng.below(7), at => "j{at}")
-  var sketches = List<Sketch>()
-  for name in names {
-    axes = random_axes(edit rng)
-    variables = trigger_variables + axes.map(axis => axis.name)
-    sketch = Sketch {
-      name,
-      axes,
-      exclusions: random_exclusions(edit rng, axes),
-      conditions: random_conditions(edit rng, variables),
-      mentions: random_mentions(edit rng, axes, sketches, names),
-      files: random_files(edit rng, variables),
-    }
+  var blocks = List<Sketch>()
+  for job in names {
+    for name in List.filled_by(rng.below(3), at => "{job}-template{at}") + [job] {
+      templates = blocks.filter(block => not block.is_job).map(block => block.name)
+      var sketch = Sketch {
+        name,
+        is_job: name == job,
+        parents: pick_several(edit rng, templates, pick<Size>(edit rng, [0, 0, 0, 1, 1, 2, 3])),
+        axes: random_axes(edit rng),
+      }
 
-    sketches.push(sketch)
+      axes = flattened(sketch, blocks).axes
+      variables = trigger_variables + axes.map(axis => axis.name)
+      sketch.exclusions = random_exclusions(edit rng, axes)
+      sketch.conditions = random_conditions(edit rng, variables)
+      sketch.mentions = random_mentions(edit rng, axes, jobs_among(blocks), names)
+      sketch.files = random_files(edit rng, variables)
+      blocks.push(sketch)
+    }
   }
 
-  sketches
+  blocks
 }
 
 fn one_in(edit rng: Rng, count: Size) -> Bool { rng.below(count) == 0 }
@@ -101,10 +150,13 @@ fn random_settings(edit rng: Rng, axes: [Axis]) -> List<Setting> {
     .map(axis => Setting { name: axis.name, value: pick(edit rng, axis.values) })
 }
 
+// None of these covers the first combination, so a matrix is seldom left empty.
 fn random_exclusions(edit rng: Rng, axes: [Axis]) -> List<List<Setting>> {
+  first = axes.map(axis => Setting { name: axis.name, value: axis.values[0] })
   List
     .filled_by(rng.below(2 * axes.size + 1), _ => random_settings(edit rng, axes))
-    .filter(settings => settings.size >= 2 or (settings.size == 1 and one_in(edit rng, 4)))
+    .filter(settings => not settings.all(setting => first.has(setting)))
+    .filter(settings => settings.size >= 2 or one_in(edit rng, 4))
 }
 
 fn random_conditions(edit rng: Rng, variables: [Text]) -> List<Test> {
@@ -139,7 +191,7 @@ fn random_mentions(edit rng: Rng, axes: [Axis], earlier: [Sketch], names: [Text]
   if earlier.is_empty() { return mentions }
   for _ in 0..rng.below(6) {
     other = pick(edit rng, earlier)
-    var choices = if one_in(edit rng, 2) { random_settings(edit rng, other.axes) } else { [] }
+    var choices = if one_in(edit rng, 3) { random_settings(edit rng, other.axes) } else { [] }
     for edit choice in choices {
       offered = other.axes.first_where(axis => axis.name == choice.name) else continue
       own = axes.filter(axis => axis.values.all(value => offered.values.has(value)))
@@ -166,35 +218,42 @@ fn random_files(edit rng: Rng, variables: [Text]) -> List<FileLine> {
   })
 }
 
-// Writes the jobs in any order, and moves some of each one's lines into a template.
+// Writes the blocks in any order, and their lines too, where that doesn't change the meaning.
 pub fn Sample.written(self, edit rng: Rng) -> Text {
   var blocks = @events.map(event => "trigger {event.name} {joined(event.settings, " ")}")
-  for sketch in @jobs {
-    var job = "job {sketch.name}\nextends {sketch.name}", template = "template {sketch.name}"
-    for axis in sketch.axes {
-      template.add("\nmatrix {axis.name} = {axis.values.join(" ")}")
+  for sketch in @blocks {
+    var lines = sketch.unordered_lines(edit rng)
+    rng.shuffle(edit lines)
+    for axis in sketch.axes { lines.push("matrix {axis.name} = {axis.values.join(" ")}") }
+    if not sketch.parents.is_empty() {
+      separator = pick<Text>(edit rng, [" ", "\nextends "])
+      lines.insert(rng.below(lines.size + 1), "extends {sketch.parents.join(separator)}")
     }
 
-    for line in sketch.lines(edit rng) {
-      if one_in(edit rng, 2) { job.add("\n{line}") } else { template.add("\n{line}") }
-    }
-
-    blocks += [job, template]
+    heading = "{if sketch.is_job { "job" } else { "template" }} {sketch.name}"
+    blocks.push(([heading] + lines).join("\n"))
   }
 
   rng.shuffle(edit blocks)
   blocks.join("\n")
 }
 
-fn Sketch.lines(self, edit rng: Rng) -> List<Text> {
+fn Sketch.unordered_lines(self, edit rng: Rng) -> List<Text> {
   var lines = @exclusions.map(settings => "exclude {joined(settings, " ")}")
   lines += @conditions.map(condition => "when {condition.written()}")
+  var items = @files.map(file => (file.keyword, pick(edit rng, same_folder) + file.name))
   for mention in @mentions {
     choices = if mention.choices.is_empty() { "" } else { "[{joined(mention.choices, ", ")}]" }
-    lines.push("{mention.keyword} {mention.job}{choices}")
+    items.push((mention.keyword, mention.job + choices))
   }
 
-  lines + @files.map(file => "{file.keyword} {pick<Text>(edit rng, same_folder)}{file.name}")
+  // Items with the same keyword may share a line.
+  for keyword, group in items.group_by(item => item.0) {
+    separator = pick<Text>(edit rng, [" ", "\n{keyword} "])
+    lines.push("{keyword} {group.map(item => item.1).join(separator)}")
+  }
+
+  lines
 }
 
 // Only writes the parentheses that are needed.
