@@ -353,6 +353,31 @@ test "a finding names four jobs, and counts the rest" with scenarios {
     """)
 }
 
+test "every value of every exclusion counts, and so does every condition" with scenarios {
+  pipeline = """
+    trigger t
+    job a
+      matrix x = 0 1
+      matrix y = 0 1
+      matrix z = 0 1
+      exclude x=0 y=0 z=0
+      exclude x=0 y=1 z=1
+      exclude x=1 y=0 z=1
+      when x == 1
+      when y == 1
+      when z == 1
+    """
+
+  expect wirecheck("plan ci", pipeline) == printed("""
+    on t:
+      skipped  a[x=0,y=0,z=1]
+      skipped  a[x=0,y=1,z=0]
+      skipped  a[x=1,y=0,z=0]
+      skipped  a[x=1,y=1,z=0]
+      runs     a[x=1,y=1,z=1]
+    """)
+}
+
 test "a malformed matrix is refused" with scenarios {
   (lines, message) = each(
     ("matrix arch =", "4: expected a value at the end of the line"),
@@ -492,6 +517,53 @@ test "a template that's missing or extends itself is refused" with scenarios {
   )
 
   expect wirecheck("check ci", "trigger t\n{blocks}") == refused("ci:{message}")
+}
+
+test "a name that's misspelled anywhere in a job or its template is refused" with scenarios {
+  heading = each("job ship", "job ship\nextends lines\ntemplate lines")
+
+  // Each @ ends a name that has to be known.
+  marked = """
+    trigger push branch=main
+    trigger nightly
+    trigger release tag=v1
+    template one
+    template two
+    template three
+    job build
+      matrix os = linux mac
+      matrix arch = x64 arm
+      matrix mode = fast small
+    {heading}
+      extends one@ two@ three@
+      matrix system = linux mac
+      matrix chip = x64 arm
+      matrix size = fast small
+      exclude system@=mac@ chip@=x64@ size@=fast@
+      exclude size@=small@ system@=mac@
+      exclude chip@=arm@ size@=small@
+      when trigger@ == nightly@ or trigger@ != push@ or trigger@ == release@
+      when branch@ == main and tag@ != v1 and system@ matches l*
+      when not (tag@ == v1 or (not chip@ == arm and not (trigger@ == push@)))
+      needs build@ build@[os@=linux@] build@[os@=\{system@}, arch@=\{chip@}, mode@=\{size@}]
+      after build@ build@[os@=linux@] build@[os@=\{system@}, arch@=\{chip@}, mode@=\{size@}]
+      tested-by build@ build@[os@=linux@] build@[os@=\{system@}, arch@=\{chip@}, mode@=\{size@}]
+      input \{tag@} \{system@} \{trigger@}-\{branch@}-\{chip@}
+      output \{tag@} \{system@} \{trigger@}-\{branch@}-\{chip@}
+    """
+
+  scenarios.run(main, autostart: false, () => {
+    expect run_command("plan -", input: marked.replace("@", "")).exit_code == 0
+
+    pieces = marked.split('@').list()
+    for at in 1..pieces.size {
+      before = pieces[..at].join("")
+      outcome = run_command("check -", input: "{before}_typo{pieces[at..].join("")}")
+      expect outcome.exit_code == 2 and outcome.stdout == ""
+      expect outcome.stderr.starts_with("wirecheck: -:{before.lines().size}: ")
+      expect outcome.stderr.contains("_typo")
+    }
+  })
 }
 
 test "a job that no trigger selects gets a note, which doesn't fail the check" with scenarios {
