@@ -8,7 +8,8 @@ pub type Finding =
   | competing_producers(file: Text)
   | early_deployment(job: Size)
 
-// What each finding means. `find` is proved to return exactly the findings that are true.
+// What each finding means. `find` is proved to return exactly the findings that are true, once
+// each.
 pub spec fn is_true(finding: Finding, tasks: [Task]) -> Bool {
   match finding {
     :waits_on_skipped(job) => job < tasks.size
@@ -45,6 +46,7 @@ spec fn supplies(tasks: [Task], producer: Int, job: Int, file: Text) -> Bool {
 
 pub fn find(run: Schedule) -> List<Finding> {
   claim every finding: Finding { result.has(finding) == is_true(finding, run.tasks) }
+  claim result.all_distinct(finding => finding)
 
   made = Producers(run.tasks)
   find_waits_on_skipped(run)
@@ -57,6 +59,8 @@ fn find_waits_on_skipped(run: Schedule) -> List<Finding> {
   claim every finding: Finding {
     result.has(finding) == (finding is :waits_on_skipped(_) and is_true(finding, run.tasks))
   }
+
+  claim result.all_distinct(finding => finding)
 
   var found = List<Finding>()
   for job, task in run.tasks {
@@ -78,6 +82,8 @@ fn find_missing_inputs(run: Schedule, made: Producers) -> List<Finding> {
   claim every finding: Finding {
     result.has(finding) == (finding is :missing_input(_, _) and is_true(finding, run.tasks))
   }
+
+  claim result.all_distinct(finding => finding)
 
   var found = List<Finding>()
   for job, task in run.tasks {
@@ -111,6 +117,8 @@ fn find_competing_producers(run: Schedule, made: Producers) -> List<Finding> {
     result.has(finding) == (finding is :competing_producers(_) and is_true(finding, run.tasks))
   }
 
+  claim result.all_distinct(finding => finding)
+
   files = made.files()
 
   var found = List<Finding>()
@@ -140,6 +148,8 @@ fn find_early_deployments(run: Schedule) -> List<Finding> {
   claim every finding: Finding {
     result.has(finding) == (finding is :early_deployment(_) and is_true(finding, run.tasks))
   }
+
+  claim result.all_distinct(finding => finding)
 
   var found = List<Finding>()
   for job, task in run.tasks {

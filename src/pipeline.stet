@@ -84,6 +84,8 @@ fn Job.under(self, trigger: Trigger) -> Task {
 }
 
 fn files_named(phrases: [Phrase], values: Variables) -> List<Text> {
+  claim result.all_distinct(file => file)
+
   Set.of(phrases.map(phrase => file_names.normalize(phrase.fill(values)))).keys()
 }
 

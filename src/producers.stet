@@ -48,6 +48,7 @@ pub fn Producers.of(self, file: Str) -> [Size] {
 
 pub fn Producers.files(self) -> List<Text> {
   claim every file: Text { @of(file).is_empty() or result.has(file) }
+  claim result.all_distinct(file => file)
 
   @by_file.keys()
 }

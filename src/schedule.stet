@@ -17,6 +17,10 @@ pub fn is_in_dependency_order(tasks: [Task]) -> Bool {
   }
 }
 
+pub spec fn lists_inputs_once(tasks: [Task]) -> Bool {
+  every task in tasks { task.inputs.all_distinct(file => file) }
+}
+
 // A job runs if its conditions hold and every job that it needs runs.
 pub spec fn will_run(tasks: [Task], at: Int) -> Bool {
   decreases max(at + 1, 0)
@@ -48,7 +52,7 @@ pub type Schedule {
   pub readonly runs: List<Bool>,
   predecessors: List<BitSet>,
 }
-  claim is_in_dependency_order(@tasks)
+  claim is_in_dependency_order(@tasks) and lists_inputs_once(@tasks)
   claim @runs.size == @tasks.size and @predecessors.size == @tasks.size
   claim every at in 0..@tasks.size { @runs[at] == will_run(@tasks, at) }
   claim every at in 0..@tasks.size { are_predecessors(@predecessors[at], @tasks, at) }
@@ -59,6 +63,7 @@ spec fn are_predecessors(jobs: BitSet, tasks: [Task], at: Int) -> Bool {
 
 pub fn Schedule.new(take tasks: List<Task>) -> Schedule {
   require is_in_dependency_order(tasks)
+  proved require lists_inputs_once(tasks)
   claim result.tasks == old tasks
 
   runs = find_running(tasks)
