@@ -7,11 +7,11 @@ pub type Combination = List<Text>
 pub data Exclusion { choices: List<Choice> }
 pub data Choice { axis: Size, value: Text }
 
-spec fn is_combination(values: [Text], axes: [List<Text>]) -> Bool {
+pub spec fn is_combination(values: [Text], axes: [List<Text>]) -> Bool {
   values.size == axes.size and every at in 0..axes.size { axes[at].has(values[at]) }
 }
 
-spec fn is_excluded(values: [Text], exclusions: [Exclusion]) -> Bool {
+pub spec fn is_excluded(values: [Text], exclusions: [Exclusion]) -> Bool {
   any exclusion in exclusions {
     every choice in exclusion.choices {
       choice.axis < values.size and values[choice.axis] == choice.value

@@ -1,44 +1,136 @@
 // Turns a block's `matrix` and `exclude` lines into the platforms that it runs on.
-import ./matrix { Choice, Exclusion }
-import ./source { Block, Exclude }
+part proofs/platforms
+
+import ./matrix { Choice, Combination, Exclusion }
+import ./source { Axis, Block, Exclude }
 import ./variables { Variables }
 import ./words { Mistake }
 
 // A value for each of a job's axes. A job with no matrix has one platform, which is empty.
 pub type Platform = Variables
 
-pub fn of(block: Block) -> List<Platform> {
-  // A later line for an axis replaces one from a template.
-  var axes = Map<Text, List<Text>>()
-  for axis in block.axes { axes[axis.name] = axis.values }
+// A block runs on each platform that has one of the values of each of its axes, and nothing else,
+// unless the platform has all the values on one of its `exclude` lines.
+pub spec fn runs_on(block: Block, platform: Platform) -> Bool {
+  is_in_matrix(platform, block.axes)
+    and not any exclude in block.excludes { covers(exclude, platform) }
+}
 
-  names = axes.keys()
-  exclusions = block.excludes.map(exclude => to_exclusion(exclude, block, names))
-  combinations = matrix.expand(axes.values(), exclusions)
-  if combinations.is_empty() {
-    fail Mistake { line: block.line, message: "every combination of {block.name} is excluded" }
+spec fn is_in_matrix(platform: Platform, axes: [Axis]) -> Bool {
+  every axis in axes { platform.has(axis.name) } and every name, value in platform {
+    values_of(axes, name) is some(values) and values.has(value)
   }
+}
 
-  combinations.map(values => {
-    var platform = Platform()
-    for at, name in names { platform[name] = values[at] }
-    platform
-  })
+// A later line for an axis replaces one from a template.
+spec fn values_of(axes: [Axis], name: Text) -> List<Text>? {
+  claim (result is not none) == any axis in axes { axis.name == name }
+
+  last = axes.last() else return none
+  if last.name == name { last.values } else { values_of(axes[..axes.size - 1], name) }
+}
+
+spec fn covers(exclude: Exclude, platform: Platform) -> Bool {
+  every name, value in exclude.choices { platform.get(name) == value }
 }
 
 // A misspelled exclusion would quietly exclude nothing, so its axes and values have to be known.
 // A replaced axis's values still count, since a template's exclusion may name them.
-fn to_exclusion(exclude: Exclude, block: Block, axis_names: [Text]) -> Exclusion {
-  var choices = List<Choice>()
+spec fn is_known(exclude: Exclude, axes: [Axis]) -> Bool {
+  every name, value in exclude.choices {
+    any axis in axes { axis.name == name and axis.values.has(value) }
+  }
+}
+
+// These are the platforms that the block runs on, each once.
+pub spec fn are_all_of(platforms: [Platform], block: Block) -> Bool {
+  every platform in platforms { runs_on(block, platform) }
+    and every platform: Platform {
+      if runs_on(block, platform) {
+        any listed in platforms { listed == platform }
+      }
+    }
+    and every i in 0..platforms.size {
+      every j in 0..i { platforms[i] != platforms[j] }
+    }
+}
+
+pub fn of(block: Block) -> List<Platform> {
+  claim if succeeds { are_all_of(result, block) }
+  claim succeeds
+    == (every exclude in block.excludes { is_known(exclude, block.axes) }
+      and any platform: Platform { runs_on(block, platform) })
+
+  for exclude in block.excludes { check_exclude(exclude, block) }
+
+  found = expand(block)
+  if found.is_empty() {
+    fail Mistake { line: block.line, message: "every combination of {block.name} is excluded" }
+  }
+
+  prove runs_on(block, found[0])
+  found
+}
+
+fn check_exclude(exclude: Exclude, block: Block) {
+  claim succeeds == is_known(exclude, block.axes)
+
   for name, value in exclude.choices {
-    axis = axis_names.find(name)
-      else fail Mistake { line: exclude.line, message: "{block.name} has no axis named {name}" }
+    if not block.has_axis(name) {
+      fail Mistake { line: exclude.line, message: "{block.name} has no axis named {name}" }
+    }
+
     if not block.axes.any(written => written.name == name and written.values.has(value)) {
       fail Mistake { line: exclude.line, message: "{block.name} has no {name} named {value}" }
     }
-
-    choices.push(Choice { axis, value })
   }
+}
+
+fn expand(block: Block) -> List<Platform> {
+  claim are_all_of(result, block)
+
+  axes = latest_axes(block.axes)
+  names = axes.keys()
+  exclusions = block.excludes.map(exclude => to_exclusion(exclude, names))
+  combinations = matrix.expand(axes.values(), exclusions)
+  found = combinations.map(values => to_platform(names, values))
+  proof expansion_is_exact(block, axes, exclusions, combinations, found)
+  found
+}
+
+fn latest_axes(lines: [Axis]) -> Map<Text, List<Text>> {
+  claim every name: Text { result.get(name) == values_of(lines, name) }
+
+  var axes = Map<Text, List<Text>>()
+  for done, axis in lines {
+    invariant every name: Text { axes.get(name) == values_of(lines[..done], name) }
+
+    axes[axis.name] = axis.values
+  }
+
+  axes
+}
+
+fn to_platform(names: [Text], values: [Text]) -> Platform {
+  proved require names.size == values.size and names.all_distinct(name => name)
+  claim pairs_up(result, names, values)
+
+  var platform = Platform()
+  for at, name in names {
+    invariant pairs_up(platform, names[..at], values[..at])
+
+    platform[name] = values[at]
+  }
+
+  platform
+}
+
+fn to_exclusion(exclude: Exclude, axis_names: [Text]) -> Exclusion {
+  claim stands_for(result, exclude, axis_names)
+
+  choices = exclude.choices.map((name, value) => {
+    Choice { axis: axis_names.find(name) else panic("check_exclude found the axis"), value }
+  })
 
   Exclusion { choices }
 }
