@@ -1,6 +1,6 @@
 // The conditions on `when` lines, such as `event == tag or not branch matches wip/*`.
 import glob
-import ./variables { Variables, value_of }
+import ./variables { Scope }
 import ./words { Line }
 
 pub type Operator = equals | differs | matches
@@ -12,17 +12,32 @@ pub type Condition =
   | all_of(List<Condition>)
   | any_of(List<Condition>)
 
-pub fn Condition.holds(self, values: Variables) -> Bool {
-  match self {
-    :compare(comparison) => comparison.holds(values)
-    :negated(inner) => not inner.holds(values)
-    :all_of(parts) => parts.all(part => part.holds(values))
-    :any_of(parts) => parts.any(part => part.holds(values))
+pub spec fn is_met(condition: Condition, scope: Scope) -> Bool {
+  match condition {
+    :compare(it) => match it.operator {
+      :equals => scope.value_of(it.variable) == it.value
+      :differs => scope.value_of(it.variable) != it.value
+      :matches => glob.matches_wildcard(it.value, scope.value_of(it.variable))
+    }
+    :negated(inner) => not is_met(inner, scope)
+    :all_of(parts) => every part in parts { is_met(part, scope) }
+    :any_of(parts) => any part in parts { is_met(part, scope) }
   }
 }
 
-fn Comparison.holds(self, values: Variables) -> Bool {
-  actual = value_of(values, @variable)
+pub fn Condition.holds(self, scope: Scope) -> Bool {
+  claim result == is_met(self, scope)
+
+  match self {
+    :compare(comparison) => comparison.holds(scope)
+    :negated(inner) => not inner.holds(scope)
+    :all_of(parts) => parts.all(part => part.holds(scope))
+    :any_of(parts) => parts.any(part => part.holds(scope))
+  }
+}
+
+fn Comparison.holds(self, scope: Scope) -> Bool {
+  actual = scope.value_of(@variable)
   match @operator {
     :equals => actual == @value
     :differs => actual != @value

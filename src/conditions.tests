@@ -1,10 +1,13 @@
+import ./variables { Variables }
 import ./words { Mistake }
 
 fn holds(text: Str) -> Bool {
   var line = Line(1, text)
   condition = parse(edit line)
   line.expect_done()
-  condition.holds(Map.of_pairs([("branch", "release/1.x"), ("notes", "a b")]))
+  axes = Variables.of_pairs([("notes", "a b")])
+  trigger = Variables.of_pairs([("branch", "release/1.x")])
+  condition.holds(Scope { axes, trigger })
 }
 
 test "a comparison is of the whole value" {

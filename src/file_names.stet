@@ -1,9 +1,31 @@
 // Gives each file one spelling, so that ./dist//app and dist/app are seen to be the same.
 
+pub spec fn spelling(name: [u8]) -> [u8] {
+  opaque
+
+  is_absolute = name.starts_with("/")
+  path = resolved(name.parts('/'), is_absolute).join("/")
+  if is_absolute { "/".bytes + path } else if path.is_empty() { "." } else { path }
+}
+
+spec fn resolved(steps: [[u8]], is_absolute: Bool) -> [[u8]] {
+  step = steps.last() else return []
+  before = resolved(steps[..steps.size - 1], is_absolute)
+  if step == "" or step == "." { return before }
+  if step != ".." { return before + [step] }
+  if before.last() is some(folder) and folder != ".." { return before[..before.size - 1] }
+  if is_absolute { before } else { before + [step] }
+}
+
 pub fn normalize(name: Str) -> Text {
+  claim result == spelling(name)
+
   is_absolute = name.starts_with("/")
   var parts = List<Str>()
-  for part in name.split('/') {
+  steps = name.split('/').list()
+  for done, part in steps {
+    invariant parts == resolved(steps[..done], is_absolute)
+
     if part == ".." and parts.last() is some(folder) and folder != ".." {
       _ = parts.pop()
     } else if part == ".." and is_absolute {

@@ -1,6 +1,7 @@
 // Finds the jobs that a reference such as build[os={os}] stands for.
 import ./platforms { Platform }
 import ./source { Reference }
+import ./variables { Scope, Variables }
 import ./words { Mistake }
 
 // The jobs that one block expands to, which are next to each other in the pipeline.
@@ -31,9 +32,14 @@ pub fn follow(links: [Link], from: Platform) -> List<Size> {
   Set.of(links.flat_map(link => link.targets(from))).keys()
 }
 
+const no_variables = Variables()
+
+// Links are the same under every trigger.
+fn scope_of(platform: Platform) -> Scope { Scope { axes: platform, trigger: no_variables } }
+
 // A reference that matched nothing would quietly drop a wait or a test, so it's a mistake.
 fn Link.targets(self, from: Platform) -> List<Size> {
-  wanted = Map.of_pairs(@reference.choices.map((axis, value) => (axis, value.fill(from))))
+  wanted = Map.of_pairs(@reference.choices.map((axis, value) => (axis, value.fill(scope_of(from)))))
   @jobs_by_values.get(wanted.values()) else fail Mistake {
     line: @reference.line,
     message: "there's no combination {platforms.job_name(@reference.job, wanted)}",

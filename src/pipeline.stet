@@ -1,6 +1,6 @@
 // Expands the blocks of a pipeline file into the jobs that can run, and links them together.
 import ./block_order
-import ./conditions { Condition }
+import ./conditions { Condition, is_met }
 import ./file_names
 import ./links { Family, Link }
 import ./names
@@ -8,7 +8,7 @@ import ./platforms { Platform }
 import ./schedule { Schedule, Task }
 import ./source { Block, Reference, Trigger }
 import ./templates
-import ./variables { Phrase, Variables }
+import ./variables { Phrase, Scope }
 
 // A job on one of its platforms. Jobs refer to each other by their positions in the pipeline.
 pub data Job {
@@ -65,28 +65,55 @@ fn link_all(references: [Reference], families: Map<Text, Family>) -> List<Link> 
   references.map(reference => Link(reference, families[reference.job]))
 }
 
+// Each task is its job as it is under this trigger.
+pub spec fn Pipeline.has_tasks(self, trigger: Trigger, tasks: [Task]) -> Bool {
+  tasks.size == @jobs.size and every at, job in @jobs { job.becomes(tasks[at], trigger) }
+}
+
+spec fn Job.becomes(self, task: Task, trigger: Trigger) -> Bool {
+  scope = Scope { axes: @platform, trigger: trigger.variables }
+  task.is_selected == every condition in @conditions { is_met(condition, scope) }
+    and task.needs == @needs
+    and task.after == @after
+    and task.tests == @tests
+    and are_named_by(task.inputs, @inputs, scope)
+    and are_named_by(task.outputs, @outputs, scope)
+}
+
+spec fn are_named_by(files: [Text], phrases: [Phrase], scope: Scope) -> Bool {
+  files.all_distinct(file => file)
+    and every phrase in phrases {
+      any file in files { file == file_names.spelling(phrase.reads_as(scope)) }
+    }
+    and every file in files {
+      any phrase in phrases { file == file_names.spelling(phrase.reads_as(scope)) }
+    }
+}
+
 pub fn Pipeline.schedule_for(self, trigger: Trigger) -> Schedule {
+  claim @has_tasks(trigger, result.tasks)
+
   Schedule(@jobs.map(job => job.under(trigger)))
 }
 
 fn Job.under(self, trigger: Trigger) -> Task {
-  var values = copy trigger.variables
-  for axis, value in @platform { values[axis] = value }
+  claim @becomes(result, trigger)
 
+  scope = Scope { axes: @platform, trigger: trigger.variables }
   Task {
-    is_selected: @conditions.all(condition => condition.holds(values)),
+    is_selected: @conditions.all(condition => condition.holds(scope)),
     needs: @needs,
     after: @after,
     tests: @tests,
-    inputs: files_named(@inputs, values),
-    outputs: files_named(@outputs, values),
+    inputs: files_named(@inputs, scope),
+    outputs: files_named(@outputs, scope),
   }
 }
 
-fn files_named(phrases: [Phrase], values: Variables) -> List<Text> {
-  claim result.all_distinct(file => file)
+fn files_named(phrases: [Phrase], scope: Scope) -> List<Text> {
+  claim are_named_by(result, phrases, scope)
 
-  Set.of(phrases.map(phrase => file_names.normalize(phrase.fill(values)))).keys()
+  Set.of(phrases.map(phrase => file_names.normalize(phrase.fill(scope)))).keys()
 }
 
 fn awaited_names(block: Block) -> List<Text> {

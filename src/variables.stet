@@ -6,8 +6,17 @@ pub type Variables = Map<Text, Text>
 // The variable that holds the trigger's own name.
 pub const trigger_variable = "trigger"
 
+// The variables of one job under one trigger.
+pub data Scope { axes: read Variables, trigger: read Variables }
+
 // A variable that only other triggers set is empty, as it is in a CI service.
-pub fn value_of(values: Variables, name: Str) -> Text { values.get(name) else "" }
+pub fn Scope.value_of(self, name: Str) -> Text {
+  claim if @axes.has(name) { result == @axes[name] }
+  claim if not @axes.has(name) and @trigger.has(name) { result == @trigger[name] }
+  claim if not @axes.has(name) and not @trigger.has(name) { result.is_empty() }
+
+  @axes.get(name) else @trigger.get(name) else ""
+}
 
 // Text with variables in it, such as dist/app-{tag}.tar.
 pub type Phrase { pub readonly line: Int, pieces: List<Piece> }
@@ -35,12 +44,25 @@ pub fn Phrase.variable_names(self) -> List<Text> {
   @pieces.filter_map(piece => if piece is :variable(name) { name } else { none })
 }
 
-pub fn Phrase.fill(self, values: Variables) -> Text {
+pub spec fn Phrase.reads_as(self, scope: Scope) -> [u8] {
+  @pieces.flat_map(piece => piece.reads_as(scope))
+}
+
+spec fn Piece.reads_as(self, scope: Scope) -> [u8] {
+  match self {
+    :literal(literal) => literal.bytes
+    :variable(name) => scope.value_of(name).bytes
+  }
+}
+
+pub fn Phrase.fill(self, scope: Scope) -> Text {
+  claim result == @reads_as(scope)
+
   var text = ""
   for piece in @pieces {
     match piece {
       :literal(literal) => text.add(literal)
-      :variable(name) => text.add(value_of(values, name))
+      :variable(name) => text.add(scope.value_of(name))
     }
   }
 
