@@ -1,10 +1,12 @@
 // Expands the blocks of a pipeline file into the jobs that can run, and links them together.
+part proofs/pipeline
+
 import ./block_order
 import ./conditions { Condition, is_met }
 import ./file_names
-import ./links { Family, Link }
+import ./links { Family, Link, chooses }
 import ./names
-import ./platforms { Platform }
+import ./platforms { Platform, are_all_of, runs_on }
 import ./schedule { Schedule, Task }
 import ./source { Block, Reference, Trigger }
 import ./templates
@@ -13,6 +15,7 @@ import ./variables { Phrase, Scope }
 // A job on one of its platforms. Jobs refer to each other by their positions in the pipeline.
 pub data Job {
   name: Text,
+  block: Text,  // The name on its heading, without its platform.
   line: Int,
   platform: Platform,
   conditions: List<Condition>,
@@ -30,39 +33,157 @@ pub fn read(text: Str) -> Pipeline {
   var written = source.parse(text)
   templates.apply(edit written)
   for _, block in written.jobs { names.check(written, block) }
+  Pipeline { jobs: expand_all(written.jobs), triggers: written.triggers }
+}
+
+// There's one job for each block on each platform that it runs on, with the lines of that block.
+pub spec fn are_jobs_of(jobs: [Job], blocks: Map<Text, Block>) -> Bool {
+  every name, block in blocks {
+    every platform: Platform {
+      if runs_on(block, platform) {
+        any job in jobs { job.block == name and job.platform == platform }
+      }
+    }
+  }
+    and every i in 0..jobs.size {
+      every j in 0..i {
+        jobs[i].block != jobs[j].block or jobs[i].platform != jobs[j].platform
+      }
+    }
+    and every job in jobs {
+      blocks.get(job.block) is some(block)
+        and runs_on(block, job.platform)
+        and job.has_lines_of(block)
+        and are_meant_by(job.needs, block.needs, job.platform, jobs)
+        and are_meant_by(job.after, block.after, job.platform, jobs)
+        and are_meant_by(job.tests, block.tests, job.platform, jobs)
+    }
+}
+
+spec fn Job.has_lines_of(self, block: Block) -> Bool {
+  @line == block.line
+    and identical(@conditions, block.conditions.map(when => when.condition))
+    and identical(@inputs, block.inputs)
+    and identical(@outputs, block.outputs)
+}
+
+// The targets are all the jobs that the references mean, and each reference means at least one.
+spec fn are_meant_by(
+  targets: [Size],
+  references: [Reference],
+  from: Platform,
+  jobs: [Job],
+) -> Bool {
+  every at: Size {
+    targets.has(at)
+      == (at < jobs.size and any reference in references { means(reference, from, jobs[at]) })
+  }
+    and every reference in references {
+      any job in jobs { means(reference, from, job) }
+    }
+}
+
+spec fn means(reference: Reference, from: Platform, job: Job) -> Bool {
+  job.block == reference.job and chooses(reference, from, job.platform)
+}
+
+fn expand_all(blocks: Map<Text, Block>) -> List<Job> {
+  claim if succeeds { are_jobs_of(result, blocks) }
+
+  order = block_order.sort(blocks, "jobs wait for each other", awaited_names)
 
   // A deployment can name a test that comes after it, so every job gets its position first.
+  families = lay_out(order, blocks)
+
+  var jobs = List<Job>()
+  for done, name in order {
+    invariant jobs.size == end_of(order[..done], families)
+    invariant every earlier in order[..done] { holds_family(jobs, earlier, families) }
+    invariant every at, job in jobs { is_placed(job, at, blocks, families) }
+
+    spec before = jobs
+    jobs += expand(name, blocks[name], families)
+    prove every earlier in order[..done] { holds_family(jobs, earlier, families) }
+    prove holds_family(jobs, name, families)
+  }
+
+  proof placed_jobs_are_exact(jobs, blocks, families)
+  jobs
+}
+
+fn lay_out(order: [Text], blocks: Map<Text, Block>) -> Map<Text, Family> {
+  proved require order.all_distinct(name => name)
+  claim if succeeds { are_laid_out(result, order, blocks) }
+
   var families = Map<Text, Family>(), count: Size = 0
-  for name in block_order.sort(written.jobs, "jobs wait for each other", awaited_names) {
-    family = Family { first: count, platforms: platforms.of(written.jobs[name]) }
+  for done, name in order {
+    invariant are_laid_out(families, order[..done], blocks)
+    invariant count == end_of(order[..done], families)
+
+    family = Family { first: count, platforms: platforms.of(blocks[name]) }
     count += family.platforms.size
     families[name] = family
   }
 
-  var jobs = List<Job>()
-  for name, _ in families { jobs += expand(written.jobs[name], families) }
-  Pipeline { triggers: written.triggers, jobs }
+  families
 }
 
-fn expand(block: Block, families: Map<Text, Family>) -> List<Job> {
+fn expand(name: Text, block: Block, families: Map<Text, Family>) -> List<Job> {
+  claim if succeeds {
+    families.get(name) is some(family)
+      and result.size == family.platforms.size
+      and every at, job in result {
+        job.block == name
+          and identical(job.platform, family.platforms[at])
+          and job.is_made_from(block, families)
+      }
+  }
+
   needs = link_all(block.needs, families)
   after = link_all(block.after, families)
   tests = link_all(block.tests, families)
-  families[block.name].platforms.map(platform => Job {
-    name: platforms.job_name(block.name, platform),
-    line: block.line,
-    platform,
-    conditions: block.conditions.map(when => when.condition),
-    needs: links.follow(needs, platform),
-    after: links.follow(after, platform),
-    tests: links.follow(tests, platform),
-    inputs: block.inputs,
-    outputs: block.outputs,
-  })
+  var jobs = List<Job>()
+  for done, platform in families[name].platforms {
+    invariant jobs.size == done
+    invariant every at, job in jobs {
+      job.block == name
+        and identical(job.platform, families[name].platforms[at])
+        and job.is_made_from(block, families)
+    }
+
+    job = Job {
+      name: platforms.job_name(name, platform),
+      block: name,
+      line: block.line,
+      platform,
+      conditions: block.conditions.map(when => when.condition),
+      needs: links.follow(needs, platform),
+      after: links.follow(after, platform),
+      tests: links.follow(tests, platform),
+      inputs: block.inputs,
+      outputs: block.outputs,
+    }
+
+    proof links_reach_targets(job.needs, needs, block.needs, platform, families)
+    proof links_reach_targets(job.after, after, block.after, platform, families)
+    proof links_reach_targets(job.tests, tests, block.tests, platform, families)
+    jobs.push(job)
+  }
+
+  jobs
 }
 
 fn link_all(references: [Reference], families: Map<Text, Family>) -> List<Link> {
-  references.map(reference => Link(reference, families[reference.job]))
+  claim if succeeds { are_links_for(result, references, families) }
+
+  var found = List<Link>()
+  for done, reference in references {
+    invariant are_links_for(found, references[..done], families)
+
+    found.push(Link(reference, families[reference.job]))
+  }
+
+  found
 }
 
 // Each task is its job as it is under this trigger.
