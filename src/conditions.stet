@@ -45,7 +45,19 @@ fn Comparison.holds(self, scope: Scope) -> Bool {
   }
 }
 
+pub spec fn makes_comparison(condition: Condition, comparison: Comparison) -> Bool {
+  match condition {
+    :compare(it) => it == comparison
+    :negated(inner) => makes_comparison(inner, comparison)
+    :all_of(parts) | :any_of(parts) => any part in parts { makes_comparison(part, comparison) }
+  }
+}
+
 pub fn Condition.comparisons(self) -> List<Comparison> {
+  claim every comparison: Comparison {
+    result.has(comparison) == makes_comparison(self, comparison)
+  }
+
   match self {
     :compare(comparison) => [comparison]
     :negated(inner) => inner.comparisons()

@@ -40,7 +40,13 @@ pub fn Phrase.parse(edit line: Line, what: Str) -> Phrase {
   Phrase { line: line.number, pieces }
 }
 
+pub spec fn Phrase.mentions(self, name: Text) -> Bool {
+  any piece in @pieces { piece is :variable(used) and used == name }
+}
+
 pub fn Phrase.variable_names(self) -> List<Text> {
+  claim every name: Text { result.has(name) == @mentions(name) }
+
   @pieces.filter_map(piece => if piece is :variable(name) { name } else { none })
 }
 
