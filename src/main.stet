@@ -2,8 +2,11 @@
 import cli
 import io
 import system
+import ./findings { Finding, is_true }
 import ./pipeline { Pipeline }
 import ./report { Report }
+import ./schedule { Task }
+import ./source { Trigger }
 
 // Checks how the jobs of a build pipeline are wired together, under each of its triggers.
 data Options { command: Command }
@@ -29,23 +32,53 @@ fn load(file: cli.FileOrDash) -> Pipeline {
   }
 }
 
-fn check(file: cli.FileOrDash) -> u8 {
-  loaded = load(file)
+spec fn is_sound_under(loaded: Pipeline, trigger: Trigger) -> Bool {
+  opaque
+
+  any tasks: List<Task> {
+    loaded.has_tasks(trigger, tasks) and every finding: Finding { not is_true(finding, tasks) }
+  }
+}
+
+spec fn goes_wrong_under(loaded: Pipeline, trigger: Trigger) -> Bool {
+  opaque
+
+  any tasks: List<Task> {
+    loaded.has_tasks(trigger, tasks) and any finding: Finding { is_true(finding, tasks) }
+  }
+}
+
+proof fn tasks_decide(loaded: Pipeline, trigger: Trigger, tasks: List<Task>) {
+  require loaded.has_tasks(trigger, tasks)
+  claim if any finding: Finding { is_true(finding, tasks) } {
+    goes_wrong_under(loaded, trigger)
+  } else {
+    is_sound_under(loaded, trigger)
+  }
+}
+
+fn check(loaded: Pipeline, file_name: Str) -> u8 {
+  claim match result {
+    0 => every _, trigger in loaded.triggers { is_sound_under(loaded, trigger) }
+    1 => any _, trigger in loaded.triggers { goes_wrong_under(loaded, trigger) }
+    else => false
+  }
+
   var count = 0, unchecked = List.filled_by<Size>(loaded.jobs.size, job => job)
   for _, trigger in loaded.triggers {
     outcome = Report(loaded, trigger)
     unchecked.retain(job => not outcome.selects(job))
-    for line in outcome.finding_lines(file.text()) {
-      Console.print(line)
-      count += 1
-    }
+    lines = outcome.finding_lines(file_name)
+    for line in lines { Console.print(line) }
+    count += lines.size
+    proof tasks_decide(loaded, trigger, outcome.run.tasks)
   }
 
   // These aren't findings, since nothing goes wrong under any trigger. But one may be missing.
   for at in unchecked {
     job = loaded.jobs[at]
     Console.print(
-      "{file.text()}:{job.line}: note: {job.name} is skipped under every trigger, so it wasn't checked"
+      "{file_name}:{job.line}: note: {job.name} is skipped under every trigger, so it wasn't checked"
     )
   }
 
@@ -54,8 +87,7 @@ fn check(file: cli.FileOrDash) -> u8 {
   if count == 0 { exit_clean } else { exit_findings }
 }
 
-fn plan(file: cli.FileOrDash) -> u8 {
-  loaded = load(file)
+fn plan(loaded: Pipeline) -> u8 {
   for _, trigger in loaded.triggers {
     for line in Report(loaded, trigger).plan_lines() { Console.print(line) }
   }
@@ -65,8 +97,8 @@ fn plan(file: cli.FileOrDash) -> u8 {
 
 fn run(options: Options) -> u8 {
   match options.command {
-    :check(file) => check(file)
-    :plan(file) => plan(file)
+    :check(file) => check(load(file), file.text())
+    :plan(file) => plan(load(file))
   }
 }
 

@@ -8,7 +8,7 @@ import ./links { Family, Link, chooses }
 import ./names
 import ./platforms { Platform, are_all_of, runs_on }
 import ./schedule { Schedule, Task }
-import ./source { Block, Reference, Trigger }
+import ./source { Block, Reference, Source, Trigger }
 import ./templates
 import ./variables { Phrase, Scope }
 
@@ -29,8 +29,18 @@ pub data Job {
 // Each job comes after those that it waits for.
 pub data Pipeline { triggers: Map<Text, Trigger>, jobs: List<Job> }
 
-pub fn read(text: Str) -> Pipeline {
-  var written = source.parse(text)
+pub fn read(text: Str) -> Pipeline { build(source.parse(text)) }
+
+// Its claim joins those of the steps, so that none can be left out.
+fn build(take written: Source) -> Pipeline {
+  claim if succeeds {
+    identical(result.triggers, old written.triggers) and any merged: Source {
+      templates.are_applied(old written, merged)
+        and every _, block in merged.jobs { names.are_known(merged, block) }
+        and are_jobs_of(result.jobs, merged.jobs)
+    }
+  }
+
   templates.apply(edit written)
   for _, block in written.jobs { names.check(written, block) }
   Pipeline { jobs: expand_all(written.jobs), triggers: written.triggers }
@@ -188,6 +198,8 @@ fn link_all(references: [Reference], families: Map<Text, Family>) -> List<Link> 
 
 // Each task is its job as it is under this trigger.
 pub spec fn Pipeline.has_tasks(self, trigger: Trigger, tasks: [Task]) -> Bool {
+  opaque
+
   tasks.size == @jobs.size and every at, job in @jobs { job.becomes(tasks[at], trigger) }
 }
 

@@ -1,6 +1,6 @@
 // Puts plans and findings into words.
-import ./findings { Finding }
-import ./pipeline { Job, Pipeline }
+import ./findings { Finding, is_true }
+import ./pipeline { Pipeline }
 import ./producers { Producers }
 import ./schedule { Schedule }
 import ./source { Trigger }
@@ -9,17 +9,25 @@ import ./source { Trigger }
 const max_named_jobs = 4
 
 // A pipeline under one of its triggers.
-pub type Report { jobs: [Job], trigger: Text, run: Schedule, made: Producers }
+pub type Report {
+  pub readonly loaded: read Pipeline,
+  pub readonly trigger: read Trigger,
+  pub readonly run: Schedule,
+  made: Producers,
+}
+  claim @loaded.has_tasks(@trigger, @run.tasks)
 
 pub fn Report.new(loaded: Pipeline, trigger: Trigger) -> Report {
+  claim identical(result.loaded, loaded) and identical(result.trigger, trigger)
+
   run = loaded.schedule_for(trigger)
   made = Producers(run.tasks)
-  Report { jobs: loaded.jobs, trigger: trigger.name, run, made }
+  Report { loaded, trigger, run, made }
 }
 
 pub fn Report.plan_lines(self) -> List<Text> {
-  var lines: List<Text> = ["on {@trigger}:"]
-  for at, job in @jobs { lines.push("  {@run.state(at).name.pad_end(7)}  {job.name}") }
+  var lines: List<Text> = ["on {@trigger.name}:"]
+  for at, job in @loaded.jobs { lines.push("  {@run.state(at).name.pad_end(7)}  {job.name}") }
   lines
 }
 
@@ -27,10 +35,26 @@ pub fn Report.selects(self, job: Size) -> Bool { @run.tasks[job].is_selected }
 
 // Returns one line for each finding, in the form that editors can jump from.
 pub fn Report.finding_lines(self, file_name: Str) -> List<Text> {
-  findings.find(@run).map(finding => {
-    (job, message) = @describe(finding)
-    "{file_name}:{@jobs[job].line}: on {@trigger}: {message}"
-  })
+  claim result.size == findings.find(@run).size
+  claim result.is_empty() == every finding: Finding { not is_true(finding, @run.tasks) }
+  claim every line in result { @names_trigger(line, file_name) }
+
+  found = findings.find(@run)
+  prove if not found.is_empty() { is_true(found[0], @run.tasks) }
+  found.map(finding => @finding_line(finding, file_name))
+}
+
+spec fn Report.names_trigger(self, line: Text, file_name: Str) -> Bool {
+  any job in @loaded.jobs {
+    line.starts_with("{file_name}:{job.line}: on {@trigger.name}: ")
+  }
+}
+
+fn Report.finding_line(self, finding: Finding, file_name: Str) -> Text {
+  claim @names_trigger(result, file_name)
+
+  (job, message) = @describe(finding)
+  "{file_name}:{@loaded.jobs[job].line}: on {@trigger.name}: {message}"
 }
 
 // Returns the job to point at, and what to say about it.
@@ -40,7 +64,10 @@ fn Report.describe(self, finding: Finding) -> (Size, Text) {
     :missing_input(job, file) => (job, "missing input: {@explain_input(job, file)}")
     :competing_producers(file) => {
       rivals = @made.of(file).filter(job => @run.runs[job])
-      (rivals[0], "competing producers: {file} is made by {listed(rivals, job => @jobs[job].name)}")
+      (
+        rivals[0],
+        "competing producers: {file} is made by {listed(rivals, job => @loaded.jobs[job].name)}",
+      )
     }
     :early_deployment(job) => (job, "early deployment: {@explain_deployment(job)}")
   }
@@ -48,7 +75,7 @@ fn Report.describe(self, finding: Finding) -> (Size, Text) {
 
 fn Report.explain_wait(self, job: Size) -> Text {
   skipped = @run.tasks[job].needs.filter(need => not @run.runs[need])
-  "{@jobs[job].name} needs {listed(skipped, need => @name_and_fault(need))}"
+  "{@loaded.jobs[job].name} needs {listed(skipped, need => @name_and_fault(need))}"
 }
 
 fn Report.explain_input(self, job: Size, file: Str) -> Text {
@@ -59,12 +86,12 @@ fn Report.explain_input(self, job: Size, file: Str) -> Text {
     "which comes from {listed(others, producer => @name_and_fault(producer))}"
   }
 
-  "{@jobs[job].name} reads {file}, {reason}"
+  "{@loaded.jobs[job].name} reads {file}, {reason}"
 }
 
 fn Report.explain_deployment(self, job: Size) -> Text {
   unfinished = @run.tasks[job].tests.filter(test_job => not @run.precedes(test_job, job))
-  "{@jobs[job].name} can start without {listed(unfinished, test_job => @name_and_fault(test_job))}"
+  "{@loaded.jobs[job].name} can start without {listed(unfinished, test_job => @name_and_fault(test_job))}"
 }
 
 // Names a job that another can't count on, and says why it can't.
@@ -75,7 +102,7 @@ fn Report.name_and_fault(self, job: Size) -> Text {
     :blocked => "blocked"
   }
 
-  "{@jobs[job].name} ({fault})"
+  "{@loaded.jobs[job].name} ({fault})"
 }
 
 fn listed(jobs: [Size], name: fn(Size) -> Text) -> Text {

@@ -134,5 +134,8 @@ pub type State = runs | skipped | blocked
 
 // A blocked job is one that's meant to run, but needs a job that doesn't.
 pub fn Schedule.state(self, at: Size) -> State {
+  claim (result == :runs) == will_run(@tasks, at)
+  claim (result == :skipped) == not @tasks[at].is_selected
+
   if @runs[at] { :runs } else if @tasks[at].is_selected { :blocked } else { :skipped }
 }
