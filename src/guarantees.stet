@@ -57,6 +57,17 @@ pub proof fn a_clean_run_is_safe(run: Schedule, times: [Timing], job: Size) {
   }
 }
 
+// If nothing is found, no job's file is replaced by another's.
+pub proof fn a_clean_run_overwrites_nothing(run: Schedule, one: Size, other: Size, file: Text) {
+  require findings.find(run).is_empty(), one < run.tasks.size, other < run.tasks.size
+  require run.tasks[one].is_selected, run.tasks[other].is_selected
+  claim if run.tasks[one].outputs.has(file) and run.tasks[other].outputs.has(file) { one == other }
+
+  prove not findings.find(run).has(:waits_on_skipped(one))
+  prove not findings.find(run).has(:waits_on_skipped(other))
+  prove not findings.find(run).has(:competing_producers(file))
+}
+
 proof fn sure_order_always_happens(tasks: [Task], times: [Timing], first: Int, second: Int) {
   require is_possible(tasks, times)
   claim if sure_to_precede(tasks, first, second) { has_ended_by_start(tasks, times, first, second) }
@@ -99,6 +110,28 @@ pub proof fn a_reported_race_can_happen(run: Schedule, job: Size) {
   } by {
     chains_extend(run.tasks, middle, job)
   }
+}
+
+// A job that's reported for an input really does start without it in that run, unless it's blocked,
+// and an early deployment really does start before one of its tests has ended.
+pub proof fn a_reported_harm_can_happen(run: Schedule, job: Size, file: Text) {
+  require job < run.tasks.size
+
+  spec times = rushed(run.tasks, job)
+  claim is_possible(run.tasks, times)
+  claim if findings.find(run).has(:missing_input(job, file)) and will_run(run.tasks, job) {
+    run.tasks[job].inputs.has(file) and not any producer in 0..run.tasks.size {
+      makes(run.tasks, producer, file) and has_ended_by_start(run.tasks, times, producer, job)
+    }
+  }
+
+  claim if findings.find(run).has(:early_deployment(job)) {
+    will_run(run.tasks, job) and any test_job in run.tasks[job].tests {
+      not has_ended_by_start(run.tasks, times, test_job, job)
+    }
+  }
+
+  a_reported_race_can_happen(run, job)
 }
 
 proof fn chains_extend(tasks: [Task], middle: Int, last: Int) {
