@@ -300,6 +300,29 @@ test "producers compete only under a trigger that runs more than one, in any ord
     """)
 }
 
+test "a producer that's skipped or blocked isn't named among those that compete" with scenarios {
+  pipeline = """
+    trigger t
+    job off
+      when trigger != t
+      output app
+    job stuck
+      needs off
+      output app
+    job build
+      after stuck
+      matrix n = 1 2 3 4
+      output app
+    """
+
+  expect wirecheck("check ci", pipeline) == found("""
+    ci:5: on t: waits on a skipped job: stuck needs off (skipped)
+    ci:8: on t: competing producers: app is made by build[n=1], build[n=2], build[n=3], build[n=4]
+    ci:2: note: off is skipped under every trigger, so it wasn't checked
+    checked 6 jobs under 1 trigger: 2 findings
+    """)
+}
+
 test "a matrix makes a job for each platform, which its conditions and files can use"
     with scenarios {
   pipeline = """

@@ -3,7 +3,7 @@ import random { Rng }
 
 // There are few of each, so that they often meet.
 const trigger_names: List<Text> = ["push", "nightly", "release"]
-const variable_names: List<Text> = ["branch", "tag"]
+const variable_names: List<Text> = ["branch", "tag", "actor"]
 const axis_names: List<Text> = ["os", "arch", "lang", "mode"]
 const values: List<Text> = ["x", "y", "xy"]
 
@@ -85,7 +85,7 @@ fn lineage(sketch: Sketch, blocks: [Sketch]) -> List<Sketch> {
 
 pub fn random_sample(edit rng: Rng) -> Sample {
   events = trigger_names.map(name => {
-    settings = pick_several(edit rng, variable_names, rng.below(3))
+    settings = pick_several(edit rng, variable_names, rng.below(4))
       .map(variable => Setting { name: variable, value: pick(edit rng, values) })
     Event { name, settings }
   })
