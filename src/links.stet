@@ -115,10 +115,6 @@ pub fn follow(links: [Link], from: Platform) -> List<Size> {
       jobs.has(job) == any earlier in links[..done] { earlier.leads_to(from, job) }
     }
 
-    invariant every earlier in links[..done] {
-      any job: Size { earlier.leads_to(from, job) }
-    }
-
     jobs.extend(link.targets(from))
   }
 
@@ -146,6 +142,5 @@ fn Link.targets(self, from: Platform) -> List<Size> {
     }
   }
 
-  prove @leads_to(from, jobs[0])
   jobs
 }

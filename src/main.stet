@@ -48,15 +48,6 @@ spec fn goes_wrong_under(loaded: Pipeline, trigger: Trigger) -> Bool {
   }
 }
 
-proof fn tasks_decide(loaded: Pipeline, trigger: Trigger, tasks: List<Task>) {
-  require loaded.has_tasks(trigger, tasks)
-  claim if any finding: Finding { is_true(finding, tasks) } {
-    goes_wrong_under(loaded, trigger)
-  } else {
-    is_sound_under(loaded, trigger)
-  }
-}
-
 fn check(loaded: Pipeline, file_name: Str) -> u8 {
   claim match result {
     0 => every _, trigger in loaded.triggers { is_sound_under(loaded, trigger) }
@@ -71,7 +62,6 @@ fn check(loaded: Pipeline, file_name: Str) -> u8 {
     lines = outcome.finding_lines(file_name)
     for line in lines { Console.print(line) }
     count += lines.size
-    proof tasks_decide(loaded, trigger, outcome.run.tasks)
   }
 
   // These aren't findings, since nothing goes wrong under any trigger. But one may be missing.

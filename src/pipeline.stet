@@ -109,12 +109,11 @@ fn expand_all(blocks: Map<Text, Block>) -> List<Job> {
   for done, name in order {
     invariant jobs.size == end_of(order[..done], families)
     invariant every earlier in order[..done] { holds_family(jobs, earlier, families) }
+
+    // Each job lands at the position that the links to it were given.
     invariant every at, job in jobs { is_placed(job, at, blocks, families) }
 
-    spec before = jobs
     jobs += expand(name, blocks[name], families)
-    prove every earlier in order[..done] { holds_family(jobs, earlier, families) }
-    prove holds_family(jobs, name, families)
   }
 
   proof placed_jobs_are_exact(jobs, blocks, families)
@@ -155,11 +154,6 @@ fn expand(name: Text, block: Block, families: Map<Text, Family>) -> List<Job> {
   var jobs = List<Job>()
   for done, platform in families[name].platforms {
     invariant jobs.size == done
-    invariant every at, job in jobs {
-      job.block == name
-        and identical(job.platform, families[name].platforms[at])
-        and job.is_made_from(block, families)
-    }
 
     job = Job {
       name: platforms.job_name(name, platform),
@@ -174,6 +168,7 @@ fn expand(name: Text, block: Block, families: Map<Text, Family>) -> List<Job> {
       outputs: block.outputs,
     }
 
+    // `follow` speaks of links, and the claim speaks of the references that they were made from.
     proof links_reach_targets(job.needs, needs, block.needs, platform, families)
     proof links_reach_targets(job.after, after, block.after, platform, families)
     proof links_reach_targets(job.tests, tests, block.tests, platform, families)
@@ -187,11 +182,7 @@ fn link_all(references: [Reference], families: Map<Text, Family>) -> List<Link> 
   claim if succeeds { are_links_for(result, references, families) }
 
   var found = List<Link>()
-  for done, reference in references {
-    invariant are_links_for(found, references[..done], families)
-
-    found.push(Link(reference, families[reference.job]))
-  }
+  for reference in references { found.push(Link(reference, families[reference.job])) }
 
   found
 }

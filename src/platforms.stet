@@ -68,7 +68,6 @@ pub fn of(block: Block) -> List<Platform> {
     fail Mistake { line: block.line, message: "every combination of {block.name} is excluded" }
   }
 
-  prove runs_on(block, found[0])
   found
 }
 
@@ -102,11 +101,7 @@ fn latest_axes(lines: [Axis]) -> Map<Text, List<Text>> {
   claim every name: Text { result.get(name) == values_of(lines, name) }
 
   var axes = Map<Text, List<Text>>()
-  for done, axis in lines {
-    invariant every name: Text { axes.get(name) == values_of(lines[..done], name) }
-
-    axes[axis.name] = axis.values
-  }
+  for axis in lines { axes[axis.name] = axis.values }
 
   axes
 }

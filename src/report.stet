@@ -40,7 +40,6 @@ pub fn Report.finding_lines(self, file_name: Str) -> List<Text> {
   claim every line in result { @names_trigger(line, file_name) }
 
   found = findings.find(@run)
-  prove if not found.is_empty() { is_true(found[0], @run.tasks) }
   found.map(finding => @finding_line(finding, file_name))
 }
 

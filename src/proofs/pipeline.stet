@@ -98,12 +98,6 @@ proof fn links_reach_targets(
   }
 
   claim are_targets(targets, references, from, families)
-
-  prove every i in 0..found.size {
-    every at: Size {
-      found[i].leads_to(from, at) == is_target(at, references[i], from, families)
-    }
-  }
 }
 
 proof fn targets_are_meant(

@@ -50,14 +50,7 @@ proof fn expansion_is_exact(
     }
   } by {
     spec values = names.map(name => platform.get(name) else "")
-    prove pairs_up(platform, names, values)
     means_the_same(block, axes, exclusions, platform, values)
-    prove combinations.has(values)
-    prove every i in 0..found.size {
-      if combinations[i] == values { found[i] == platform }
-    } by {
-      pairing_is_one_to_one(found[i], platform, names, combinations[i], values)
-    }
   }
 
   prove every i in 0..found.size {
