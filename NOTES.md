@@ -13,13 +13,14 @@ SPEC.md is a brief, so these were decided without the owner. Where two readings 
 2. A deployment passes only if each of its required tests runs, and is sure to finish before it starts.
 3. A job that waits on a skipped job is always reported, and nothing that it would have made or tested is counted on.
 4. Two jobs that make the same file under the same trigger are always reported.
-5. Each platform combination is expanded exactly once, unless it's excluded, and then never.
-6. Every finding names a trigger under which it really happens.
+5. Each platform combination is expanded exactly once, under a name of its own, unless it's excluded, and then never.
+6. Every finding names a trigger under which it really happens, and is listed once for that trigger.
 7. A pipeline that can't be understood is refused, and never called clean.
 
 ## Other rules
 - Jobs that wait for each other in a circle are refused, even if no trigger runs them all.
 - These are refused too: an unknown job, template, variable, axis or trigger; an exclusion of a value that its axis never had; a matrix with every combination excluded; a reference that matches no combination; an axis with a trigger variable's name; and a file with no trigger. Only the first mistake is reported.
+- A condition's values aren't checked, except where `trigger` is compared by `==` or `!=`. So `when os != linus` is accepted, and always holds.
 - A template's `when`, `needs` and other lines are checked for unknown names only in the jobs that extend it. One that's reached by two routes counts once, at the first.
 - A value that's listed twice on an axis counts once.
 - A blocked job is reported for an input only if no running job makes it, and never as an early deployment.

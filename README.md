@@ -60,14 +60,32 @@ The check prints:
 
 ## What's proved, and what's only tested
 
-Proved, for any list of expanded jobs under one trigger:
-- If nothing is found, then however long each job takes, every job whose conditions hold has all the jobs that it needs running, and starts with its inputs made and its required tests finished.
-- The findings are exactly these: each blocked job, each file that two running jobs make, each input and deployment of a running job that breaks its rule above, and each input of a blocked job that no running job makes.
-- When a job isn't counted as finishing before another, there's a possible run in which it doesn't.
+The proofs start from the parsed file, and end at the findings and the code that `check` returns. They cover the runs that finish, so they don't rule out a panic or running out of memory.
 
-Also proved: given a matrix's axes and exclusions, each combination comes out exactly once, unless it's excluded, and nothing else does.
+**Proved, from the parsed file to its jobs:**
+- A job has all the lines of each template that it extends, directly or not, once each and before its own. It has no others.
+- It's expanded exactly once for each combination of its axes, unless one of its `exclude` lines covers that combination, and for nothing else.
+- Its `needs`, `after` and `tested-by` stand for exactly the jobs and combinations that they name.
+- A pipeline is never accepted if a job uses an unknown job, variable or axis in a condition, a reference or a file's name, compares `trigger` by `==` or `!=` to one that isn't listed, or has a reference that matches no combination.
+- A matrix is refused exactly if an exclusion has an unknown axis or value, or no combination is left.
 
-Getting from the file to those jobs and axes is only tested: parsing, templates, conditions, file names, choosing combinations, and refusing mistakes. So are the wording of a finding, the trigger that it names and the exit code. The tests include a comparison, on random pipelines, with a model that plays each run. That jobs are sorted after those they wait for is checked on every run.
+**Proved, under each trigger:**
+- A job is skipped exactly if one of its conditions doesn't hold. Its files are those that its lines name, with the variables filled in and `.`, `..` and extra slashes resolved.
+- The findings are exactly these, once each: each blocked job, each file that two running jobs make, each input and deployment of a running job that breaks its rule above, and each input of a blocked job that no running job makes. There are as many lines as findings, and each line names that trigger.
+- If nothing is found, then however long each job takes, every job whose conditions hold has all the jobs that it needs running, starts with its inputs made and its required tests finished, and makes no file that another of them makes.
+- If a running job is reported for an input or as an early deployment, there's a possible run in which it starts without that input, or before one of its tests has ended.
+- The check's result is 0 only if there's no finding under any trigger, and 1 only if there is one.
+
+**Checked on every run:** that sorting the jobs loses and repeats none, and puts each after those that it waits for.
+
+**Only tested:**
+- Parsing, including which of `not`, `and` and `or` binds tightest, and refusing a malformed file. What `matches` matches is left to Stet's glob library.
+- The order of a job's templates, which decides whose axis wins, and refusing a circle or a missing template.
+- That a pipeline with no mistake is accepted.
+- That two combinations never get the same name, the wording of a finding and the jobs that it names, the notes, and the text of `plan`.
+- Reading the file, printing, and turning the check's result or a refusal into the exit code.
+
+The tests compare plans, findings and refusals with a model that plays each run, on random pipelines with shared and nested templates, up to four axes, nested conditions and trigger variables. Another misspells a name at each kind of place where a job can use one.
 
 ## Size
 
