@@ -75,6 +75,23 @@ test "a line break that could hide the lines after it is refused" with scenarios
     == refused("ci:{number}: a line has to end with LF or CR LF")
 }
 
+test "a name or a keyword isn't cut short at a character that it can't have" with scenarios {
+  (lines, message) = each(
+    (
+      "job ship\ntested-by test-c# test-java\nneeds test-c#\njob test-c#\njob test-java",
+      "3: expected a job's name, but found `test-c#`",
+    ),
+    ("job a\noutput:app\njob b\noutput app", "3: expected a keyword, but found `output:app`"),
+    ("job a\noutput: x\njob b\noutput: y", "3: expected a keyword, but found `output:`"),
+    (
+      "job a\nwhen tag matches:v*\ninput x",
+      "3: expected `==`, `!=` or `matches`, but found `matches:v*`",
+    ),
+  )
+
+  expect wirecheck("check ci", "trigger t tag=v1\n{lines}") == refused("ci:{message}")
+}
+
 test "a job is skipped unless all of its conditions hold" with scenarios {
   pipeline = """
     trigger push branch=main
