@@ -1,0 +1,34 @@
+// Each @ ends a name or a keyword.
+const marked_names = """
+  trigger@ push@
+  trigger@ release@ tag@=v1
+  template@ base@
+    matrix@ os@ = linux mac
+    exclude@ os@=mac
+  job@ ship@
+    extends@ base@ other@
+    when@ not@ tag@ == v1 and@ tag@ matches@ v* or@ os@ != mac
+    needs@ build@ build@[os@=linux] lint@
+    after@ build@ lint@
+    tested-by@ unit@ smoke@
+    input@ app
+    output@ archive
+  """
+
+// Puts the text at each mark in turn, and expects a mistake on that line.
+fn expect_refused_at_each_mark(marked: Str, text: Str) {
+  pieces = marked.split('@').list()
+  _ = parse(pieces.join(""))
+  for at in 1..pieces.size {
+    before = pieces[..at].join("")
+    line = before.lines().size
+    expect parse("{before}{text}{pieces[at..].join("")}") fails Mistake { line, .. }
+  }
+}
+
+test "a name or a keyword is refused if it has any character but those in README.md" {
+  // These are all of ASCII's that are printable and neither in a name nor punctuation, and others.
+  for stray in (`#$%&*+/:;<>?@\^{|}~é–` + "`\u{a0}\u{200b}").chars {
+    for ending in ["", "x"] { expect_refused_at_each_mark(marked_names, "{stray}{ending}") }
+  }
+}
