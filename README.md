@@ -56,7 +56,7 @@ The check prints:
 - **Conditions** compare a variable to a value by `==`, `!=` or `matches`, whose patterns have `*` and `?`. Combine them with `not`, `and`, `or` and parentheses.
 - **Variables** are the job's axes, the triggers' variables, and `trigger`, which is the trigger's name. One that only other triggers set is empty, as in `when tag == ""`. A file's name can use them, as in `app-{os}-{tag}`.
 - **A job's name** stands for all of its combinations. `build[os=linux]` chooses some, and `build[os={os}, arch={arch}]` those that match this job's own. A combination is printed in the same form, with quotes where a file would need them.
-- **Names** have ASCII letters, digits, `_`, `-` and `.`. Put a value or a file's name in quotes if it has a blank or any of `( ) [ ] , = ! ' "`. Outside one, `#` begins a comment. Indentation is optional.
+- **Names** have ASCII letters, digits, `_`, `-` and `.`. Put a value or a file's name in quotes if it has a blank or any of `( ) [ ] , = ! ' "`. `#` begins a comment, except inside quotes or a word, so `c#` is a value and isn't a name. Indentation is optional.
 
 ## What's proved, and what's only tested
 

@@ -9,7 +9,7 @@ pub type Line { pub readonly number: Int, input: scan.Scanner }
 
 const name_bytes = ascii_set_where(c => c.is_letter() or c.is_digit() or c is '_' | '-' | '.')
 const separators = ascii_set(" \t()[],=!")
-const value_endings = ascii_set_where(c => separators.has(c) or c is '"' | '\'')
+const word_endings = ascii_set_where(c => separators.has(c) or c is '"' | '\'')
 
 // An editor may show any of these as the end of a line. Taken for a blank or for part of a comment,
 // one would hide the lines after it.
@@ -42,15 +42,24 @@ pub fn Line.expect_done(edit self) {
 
 pub fn Line.eat_symbol(edit self, symbol: Str) -> Bool { @input.eat_token(symbol) }
 
-pub fn Line.eat_keyword(edit self, keyword: Str) -> Bool { @input.eat_keyword(keyword, name_bytes) }
+pub fn Line.eat_keyword(edit self, keyword: Str) -> Bool {
+  _ = @input.skip_to_token()
+  after = @input.rest.strip_prefix(keyword) else return false
+  (after.is_empty() or word_endings.has(after[0])) and @input.eat(keyword)
+}
 
 pub fn Line.expect_symbol(edit self, symbol: Str) {
   if not @eat_symbol(symbol) { fail @expected("`{symbol}`") }
 }
 
+// Reads a whole word. If it stopped at the first character that a name can't have, test-c# would be
+// a name and a comment, and output:app a keyword and a file.
 pub fn Line.name(edit self, what: Str) -> Text {
-  name = @input.eat_word(name_bytes)
-  if name.is_empty() { fail @expected(what) }
+  name = @word(what)
+  if not name.bytes.all(b => name_bytes.has(b)) {
+    fail @mistake("expected {what}, but found `{name}`")
+  }
+
   name
 }
 
@@ -89,12 +98,13 @@ pub fn Line.value_with_braces(edit self, what: Str) -> Text {
 // quote.
 pub fn as_written(value: Str) -> Text {
   is_word =
-    not value.is_empty() and value[0] != '#' and not value.bytes.any(b => value_endings.has(b))
+    not value.is_empty() and value[0] != '#' and not value.bytes.any(b => word_endings.has(b))
   if is_word { value } else if value.has('"') { "'{value}'" } else { "\"{value}\"" }
 }
 
 fn Line.word(edit self, what: Str) -> Text {
-  word = @input.eat_until_one_of(value_endings)
+  _ = @input.skip_to_token()
+  word = @input.eat_until_one_of(word_endings)
   if word.is_empty() { fail @expected(what) }
   word
 }
