@@ -92,6 +92,12 @@ test "a name or a keyword isn't cut short at a character that it can't have" wit
   expect wirecheck("check ci", "trigger t tag=v1\n{lines}") == refused("ci:{message}")
 }
 
+test "a pasted character that can't be seen doesn't hide a competing producer" with scenarios {
+  (files, code) = each(("log\u{a0}app", "00A0"), ("app\u{a0}", "00A0"), ("app\u{200b}", "200B"))
+  expect wirecheck("check ci", "trigger t\njob a\noutput {files}\njob b\noutput app")
+    == refused("ci:3: U+{code} can't be seen, so it's only allowed in quotes")
+}
+
 test "a job is skipped unless all of its conditions hold" with scenarios {
   pipeline = """
     trigger push branch=main
