@@ -1,3 +1,5 @@
+import unicode
+
 // Each @ ends a name or a keyword.
 const marked_names = """
   trigger@ push@
@@ -30,5 +32,35 @@ test "a name or a keyword is refused if it has any character but those in README
   // These are all of ASCII's that are printable and neither in a name nor punctuation, and others.
   for stray in (`#$%&*+/:;<>?@\^{|}~é–` + "`\u{a0}\u{200b}").chars {
     for ending in ["", "x"] { expect_refused_at_each_mark(marked_names, "{stray}{ending}") }
+  }
+}
+
+// Each @ is in a value that has no quotes, or at one of its ends.
+const marked_values = """
+  trigger release tag=@v@1@
+  job ship
+    matrix os = @linux@ @mac@
+    exclude os=@mac@
+    when tag == @v1@ or tag matches @v*@
+    needs build[os=@linux@]
+    input @app@ @dist/@app@
+    output @archive@
+  """
+
+fn characters_with(property: Str) -> List<Char> {
+  ranges = unicode.property_ranges(property) else panic("it's one of Unicode's properties")
+  var found = List<Char>()
+  for range in ranges.chunks(2) {
+    for code in range[0]..=range[1] {
+      found.push(Char.of(u32(code)) else panic("it's a character"))
+    }
+  }
+
+  found
+}
+
+test "outside quotes, a value is refused if it has a character that can't be seen" {
+  for hidden in characters_with("White_Space") + characters_with("Default_Ignorable_Code_Point") {
+    if hidden is not ' ' | '\t' | '\n' { expect_refused_at_each_mark(marked_values, "{hidden}") }
   }
 }
