@@ -30,4 +30,5 @@ SPEC.md is a brief, so these were decided without the owner. Where two readings 
 - Findings are listed by trigger and then by kind. Each points at a job's heading, names up to four related jobs, and counts the rest.
 - Lines end with LF or CR LF. Any other line break, such as a lone CR or U+2028, is refused, even in a comment.
 - Quotes go around a whole value, so `dist/"my app"` is refused.
+- Only spaces and tabs separate words. Any other blank or invisible character, such as a no-break space, is refused outside quotes and comments.
 - A value can't contain a control character, or braces other than those around a variable. Conditions nest up to about 500 deep.

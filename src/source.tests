@@ -60,7 +60,9 @@ fn characters_with(property: Str) -> List<Char> {
 }
 
 test "outside quotes, a value is refused if it has a character that can't be seen" {
+  // Without this blank, a CR at the last mark on a line would be part of a CR LF, which is allowed.
+  marked = marked_values.replace("\n", " \n")
   for hidden in characters_with("White_Space") + characters_with("Default_Ignorable_Code_Point") {
-    if hidden is not ' ' | '\t' | '\n' { expect_refused_at_each_mark(marked_values, "{hidden}") }
+    if hidden is not ' ' | '\t' | '\n' { expect_refused_at_each_mark(marked, "{hidden}") }
   }
 }

@@ -1,5 +1,6 @@
 // Reads the names, values and punctuation on one line of a pipeline file.
 import scan
+import unicode
 
 // Something in a pipeline file that stops it from being checked.
 pub data Mistake { line: Int, message: Text }
@@ -16,6 +17,9 @@ const word_endings = ascii_set_where(c => separators.has(c) or c is '"' | '\'')
 fn is_line_break(c: Char) -> Bool {
   c is '\r' | '\u{b}' | '\u{c}' | '\u{85}' | '\u{2028}' | '\u{2029}'
 }
+
+// Such a character looks like the end of a word, or like nothing, as a no-break space does.
+fn is_invisible(c: Char) -> Bool { c.is_space() or unicode.is_default_ignorable(c) }
 
 pub fn Line.new(number: Int, text: Str) -> Line {
   if text.chars.any(is_line_break) {
@@ -97,8 +101,10 @@ pub fn Line.value_with_braces(edit self, what: Str) -> Text {
 // Returns a value as it has to be written in a file. No value that was read has both kinds of
 // quote.
 pub fn as_written(value: Str) -> Text {
-  is_word =
-    not value.is_empty() and value[0] != '#' and not value.bytes.any(b => word_endings.has(b))
+  is_word = not value.is_empty()
+    and value[0] != '#'
+    and not value.bytes.any(b => word_endings.has(b))
+    and not value.chars.any(is_invisible)
   if is_word { value } else if value.has('"') { "'{value}'" } else { "\"{value}\"" }
 }
 
@@ -106,6 +112,12 @@ fn Line.word(edit self, what: Str) -> Text {
   _ = @input.skip_to_token()
   word = @input.eat_until_one_of(word_endings)
   if word.is_empty() { fail @expected(what) }
+  if word.chars.first_where(is_invisible) is some(hidden) {
+    fail @mistake(
+      "U+{Int(hidden).hex(4).upper_ascii()} can't be seen, so it's only allowed in quotes"
+    )
+  }
+
   word
 }
 
