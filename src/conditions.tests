@@ -50,3 +50,14 @@ test "deep nesting is refused before the stack overflows" {
     message: "the condition is nested too deeply",
   }
 }
+
+test "a backslash in a pattern stands for itself" {
+  expect matches(`CORP\ann`, `CORP\*`) and matches(`src\win`, `src\win`)
+  expect not matches("srcwin", `src\win`)
+}
+
+fn matches(value: Str, pattern: Str) -> Bool {
+  var line = Line(1, "x matches '{pattern}'")
+  variables = Variables.of_pairs([("x", value)])
+  parse(edit line).holds(Scope { axes: Variables(), trigger: variables })
+}
