@@ -61,3 +61,29 @@ fn matches(value: Str, pattern: Str) -> Bool {
   variables = Variables.of_pairs([("x", value)])
   parse(edit line).holds(Scope { axes: Variables(), trigger: variables })
 }
+
+// README.md's rule: * is any text, ? is any one character, and all others stand for themselves.
+fn model_matches(value: [Char], pattern: [Char]) -> Bool {
+  first = pattern.first() else return value.is_empty()
+  if first == '*' and model_matches(value, pattern[1..]) { return true }
+  next = value.first() else return false
+  if first == '*' { return model_matches(value[1..], pattern) }
+  (first == '?' or first == next) and model_matches(value[1..], pattern[1..])
+}
+
+fn texts_up_to(size: Size, characters: Str) -> List<Text> {
+  if size == 0 { return [""] }
+  shorter = texts_up_to(size - 1, characters)
+  [""] + shorter.flat_map(text => characters.chars.map(c => "{text}{c}"))
+}
+
+test "only * and ? are special in a pattern" {
+  for other in `\/.[]()!^$+|-,#aAé`.chars {
+    texts = texts_up_to(3, "*?a{other}")
+    for pattern in texts {
+      for value in texts {
+        expect matches(value, pattern) == model_matches(value.char_list(), pattern.char_list())
+      }
+    }
+  }
+}
