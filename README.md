@@ -53,7 +53,7 @@ The check prints:
 | `exclude AXIS=VALUE ...` | The combinations that have all of these values are left out. |
 | `extends TEMPLATE ...` | It has these templates' lines too, from left to right, before its own. A later `matrix` line replaces an earlier one for the same axis. |
 
-- **Conditions** compare a variable to a value by `==`, `!=` or `matches`, whose patterns have `*` and `?`. Combine them with `not`, `and`, `or` and parentheses.
+- **Conditions** compare a variable to a value by `==`, `!=` or `matches`, in whose patterns `*` is any text, `?` is any one character, and nothing else is special. Combine them with `not`, `and`, `or` and parentheses.
 - **Variables** are the job's axes, the triggers' variables, and `trigger`, which is the trigger's name. One that only other triggers set is empty, as in `when tag == ""`. A file's name can use them, as in `app-{os}-{tag}`.
 - **A job's name** stands for all of its combinations. `build[os=linux]` chooses some, and `build[os={os}, arch={arch}]` those that match this job's own. A combination is printed in the same form, with quotes where a file would need them.
 - **Names** have ASCII letters, digits, `_`, `-` and `.`. Put a value or a file's name in quotes if it has a blank or any of `( ) [ ] , = ! ' "`. `#` begins a comment, except inside quotes or a word, so `c#` is a value and isn't a name. Indentation is optional.
@@ -79,7 +79,8 @@ The proofs start from the parsed file, and end at the findings and the code that
 **Checked on every run:** that sorting the jobs loses and repeats none, and puts each after those that it waits for.
 
 **Only tested:**
-- Parsing, including which of `not`, `and` and `or` binds tightest, and refusing a malformed file. What `matches` matches is left to Stet's glob library.
+- Parsing, including which of `not`, `and` and `or` binds tightest, and refusing a malformed file.
+- Which values a pattern matches.
 - The order of a job's templates, which decides whose axis wins, and refusing a circle or a missing template.
 - That a pipeline with no mistake is accepted.
 - That two combinations never get the same name, the wording of a finding and the jobs that it names, the notes, and the text of `plan`.

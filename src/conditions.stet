@@ -96,7 +96,11 @@ fn parse_term(edit line: Line) -> Condition {
 
   variable = line.name("a variable")
   operator = parse_operator(edit line)
-  :compare(Comparison { variable, operator, value: line.value("a value") })
+  var value = line.value("a value")
+
+  // To glob a backslash is an escape, but a pipeline file has none.
+  if operator == :matches { value = value.replace(`\`, `\\`) }
+  :compare(Comparison { variable, operator, value })
 }
 
 fn parse_operator(edit line: Line) -> Operator {
