@@ -631,3 +631,14 @@ test "the example has one finding of each kind" with scenarios {
     checked 10 jobs under 3 triggers: 4 findings
     """)
 }
+
+test "the pipeline file's own name can't break or fake a line of the report" with scenarios {
+  pipeline = "trigger t\njob a\ninput x\njob b\nwhen trigger != t"
+  scenarios.run(main, autostart: false, files: [("a\n\u{1b}[8m", pipeline)], () => {
+    expect run_command("check 'a\n\u{1b}[8m'") == found("""
+      a\u{fffd}\u{fffd}[8m:2: on t: missing input: a reads x, which no other job makes
+      a\u{fffd}\u{fffd}[8m:4: note: b is skipped under every trigger, so it wasn't checked
+      checked 2 jobs under 1 trigger: 1 finding
+      """)
+  })
+}
