@@ -28,6 +28,7 @@ SPEC.md is a brief, so these were decided without the owner. Where two readings 
 - File names are compared after `.`, `..` and extra slashes are resolved, so `/../a` is `/a`, and an empty name is `.`. Case matters.
 - A job that's skipped under every trigger gets a note, which isn't a finding and doesn't change the exit code.
 - Findings are listed by trigger and then by kind. Each points at a job's heading, names up to four related jobs, and counts the rest.
+- In a finding or a note, a control character in the pipeline file's own name is printed as U+FFFD.
 - Lines end with LF or CR LF. Any other line break, such as a lone CR or U+2028, is refused, even in a comment.
 - Quotes go around a whole value, so `dist/"my app"` is refused.
 - Only spaces and tabs separate words. Any other blank or invisible character, such as a no-break space, is refused outside quotes and comments.

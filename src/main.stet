@@ -1,6 +1,7 @@
 // The wirecheck command. Only this module reads or prints anything.
 import cli
 import io
+import printf
 import system
 import ./findings { Finding, is_true }
 import ./pipeline { Pipeline }
@@ -87,7 +88,7 @@ fn plan(loaded: Pipeline) -> u8 {
 
 fn run(options: Options) -> u8 {
   match options.command {
-    :check(file) => check(load(file), file.text())
+    :check(file) => check(load(file), printf.replace_control_chars(file.text()))
     :plan(file) => plan(load(file))
   }
 }
