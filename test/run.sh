@@ -29,6 +29,13 @@ printf '  input sources\n' >> small.ci
 expect_exit 1 "$PROGRAM" check small.ci
 expect_text out 'small.ci:2: on push: missing input: build reads sources, which no other job makes'
 
+# A report that can't be written is trouble, whatever it says.
+printf 'trigger push\njob build\n' > clean.ci
+for arguments in 'check small.ci' 'check clean.ci' 'plan small.ci'; do
+  expect_exit 2 sh -c "\"\$PROGRAM\" $arguments > /dev/full"
+  expect_text err "wirecheck: the output couldn't be written"
+done
+
 expect_exit 2 "$PROGRAM" plan missing
 expect_text err 'no such file or folder'
 
