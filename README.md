@@ -14,7 +14,7 @@ The check prints:
     examples/release.ci:32: on release: early deployment: publish can start without test[os=windows,arch=x64] (not waited for)
     checked 10 jobs under 3 triggers: 4 findings
 
-`check` exits with 0 if it finds nothing, and 1 if it finds something. Both commands exit with 2 if the pipeline can't be read or understood. A file named `-` is standard input.
+`check` exits with 0 if it finds nothing, and 1 if it finds something. Both commands exit with 2 if the pipeline can't be read or understood, or the output can't be written. A file named `-` is standard input.
 
 ## The pipeline file
 

@@ -2,7 +2,7 @@
 import cli
 import io
 import printf
-import system
+import system { Stdout }
 import ./findings { Finding, is_true }
 import ./pipeline { Pipeline }
 import ./report { Report }
@@ -18,7 +18,7 @@ type Command =
 
 Options is cli.Cli { command as "COMMAND" }
 
-// Why a pipeline couldn't be checked.
+// Why a pipeline couldn't be checked, or the result couldn't be shown.
 data Refusal { message: Text }
 
 const exit_clean: u8 = 0
@@ -87,10 +87,13 @@ fn plan(loaded: Pipeline) -> u8 {
 }
 
 fn run(options: Options) -> u8 {
-  match options.command {
+  exit_code = match options.command {
     :check(file) => check(load(file), printf.replace_control_chars(file.text()))
     :plan(file) => plan(load(file))
   }
+
+  if Stdout.flush() is :failed(_) { fail Refusal { message: "the output couldn't be written" } }
+  exit_code
 }
 
 fn main() -> u8 {
