@@ -3,11 +3,12 @@
 set -eu
 
 # Checks the pipeline on standard input, and compares the summary. Its plan has to succeed too.
+# A third argument is the seconds that each may take.
 expect_summary() {
   cat > large.ci
-  "$PROGRAM" plan large.ci > plan
+  timeout "${3:-600}" "$PROGRAM" plan large.ci > plan || { echo "no plan for '$2'"; exit 1; }
   code=0
-  "$PROGRAM" check large.ci > out || code=$?
+  timeout "${3:-600}" "$PROGRAM" check large.ci > out || code=$?
   if [ "$code" != "$1" ] || [ "$(tail -n 1 out)" != "$2" ]; then
     echo "expected exit code $1 and '$2', but got $code and '$(tail -n 1 out)'"
     exit 1
@@ -44,3 +45,10 @@ END
   printf 'trigger push\njob top\nextends t100000\ntemplate t0\ntemplate t1\ninput lowest\n'
   awk 'BEGIN { for (n = 2; n <= 100000; n++) print "template t" n "\nextends t" (n - 1) " t" (n - 2) }'
 } | expect_summary 1 'checked 1 job under 1 trigger: 1 finding'
+
+# Forty features that are built one at a time. Nearly all of the 2^40 combinations are excluded.
+awk 'BEGIN {
+  print "trigger push\njob build"
+  for (n = 0; n < 40; n++) print "matrix f" n " = on off"
+  for (n = 0; n < 40; n++) for (m = 0; m < n; m++) print "exclude f" m "=on f" n "=on"
+}' | expect_summary 0 'checked 41 jobs under 1 trigger: 0 findings' 10
