@@ -90,4 +90,6 @@ The tests compare plans, findings and refusals with a model that plays each run,
 
 ## Size
 
-Every combination is held in memory, even one that's then excluded, and memory can grow with the square of the number of jobs. A chain of 100,000 jobs under three triggers takes about 2 seconds and 730 MB.
+Memory can grow with the square of the number of jobs. A chain of 100,000 jobs under three triggers takes about 2 seconds and 730 MB.
+
+A matrix is built one axis at a time, and an exclusion is applied as soon as all of its axes are in. So in a matrix with dozens of axes, list early those that its exclusions name.

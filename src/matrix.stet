@@ -29,29 +29,39 @@ pub fn expand(axes: [List<Text>], exclusions: [Exclusion]) -> List<Combination> 
     every j in 0..i { result[i] != result[j] }
   }
 
-  var combinations = product(axes)
-  combinations.retain(values => not exclusions.any(exclusion => exclusion.covers(values)))
+  var combinations = Set<Combination>()
+  combinations.add(Combination())
+  leave_out(edit combinations, exclusions)
+  for done, axis in axes {
+    invariant every values: Combination {
+      combinations.has(values)
+        == (is_combination(values, axes[..done]) and not is_excluded(values, exclusions))
+    }
+
+    // An excluded beginning is dropped at once, since each further axis would multiply it.
+    combinations = extended(combinations.keys(), axis)
+    leave_out(edit combinations, exclusions.filter(it => it.ends_at(done)))
+  }
+
   combinations.keys()
+}
+
+fn leave_out(edit combinations: Set<Combination>, exclusions: [Exclusion]) {
+  claim every values: Combination {
+    combinations.has(values)
+      == ((old combinations).has(values) and not is_excluded(values, exclusions))
+  }
+
+  combinations.retain(values => not exclusions.any(exclusion => exclusion.covers(values)))
 }
 
 fn Exclusion.covers(self, values: [Text]) -> Bool {
   @choices.all(choice => values.get(choice.axis) == choice.value)
 }
 
-fn product(axes: [List<Text>]) -> Set<Combination> {
-  claim every values: Combination { result.has(values) == is_combination(values, axes) }
-
-  var combinations = Set<Combination>()
-  combinations.add(Combination())
-  for done, axis in axes {
-    invariant every values: Combination {
-      combinations.has(values) == is_combination(values, axes[..done])
-    }
-
-    combinations = extended(combinations.keys(), axis)
-  }
-
-  combinations
+// Returns whether this is the last of the axes that it names.
+fn Exclusion.ends_at(self, axis: Size) -> Bool {
+  @choices.any(choice => choice.axis == axis) and @choices.all(choice => choice.axis <= axis)
 }
 
 // Returns each of the beginnings with each of the axis's values after it.
