@@ -52,3 +52,9 @@ awk 'BEGIN {
   for (n = 0; n < 40; n++) print "matrix f" n " = on off"
   for (n = 0; n < 40; n++) for (m = 0; m < n; m++) print "exclude f" m "=on f" n "=on"
 }' | expect_summary 0 'checked 41 jobs under 1 trigger: 0 findings' 10
+
+# A large matrix, and a job for each of its combinations.
+{
+  printf 'trigger push\njob build\nmatrix n = %s\noutput app-{n}\n' "$(seq -s ' ' 20000)"
+  seq 20000 | sed 's/.*/job test&\nneeds build[n=&]\ninput app-&/'
+} | expect_summary 0 'checked 40,000 jobs under 1 trigger: 0 findings' 15
