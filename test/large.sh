@@ -58,3 +58,17 @@ awk 'BEGIN {
   printf 'trigger push\njob build\nmatrix n = %s\noutput app-{n}\n' "$(seq -s ' ' 20000)"
   seq 20000 | sed 's/.*/job test&\nneeds build[n=&]\ninput app-&/'
 } | expect_summary 0 'checked 40,000 jobs under 1 trigger: 0 findings' 15
+
+# A reference costs what it chooses, whatever its keyword and its axes, and wherever it's written.
+for choice in 'a=\1,b=\2' 'b=\2,a=\1' 'a=\1,b=\2,c=x'; do
+  for heading in 'job use\1-\2\n' 'job use\1-\2\nextends t\1-\2\ntemplate t\1-\2\n' ''; do
+    case $heading in '') jobs=10,001 ;; *) jobs=20,001 ;; esac
+    {
+      printf 'trigger push\njob build\nmatrix c = x\n'
+      printf 'matrix %s = %s\n' a "$(seq -s ' ' 0 99)" b "$(seq -s ' ' 0 99)"
+      echo 'job use'
+      awk 'BEGIN { for (n = 0; n < 10000; n++) print int(n / 100), n % 100 }' |
+        sed -E "s/(.*) (.*)/${heading}needs build[$choice]\nafter build[$choice]\ntested-by build[$choice]/"
+    } | expect_summary 0 "checked $jobs jobs under 1 trigger: 0 findings" 15
+  done
+done
