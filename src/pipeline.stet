@@ -4,7 +4,7 @@ part proofs/pipeline
 import ./block_order
 import ./conditions { Condition, is_met }
 import ./file_names
-import ./links { Family, Link, chooses }
+import ./links { Axes, Family, chooses, is_target }
 import ./names
 import ./platforms { Platform, are_all_of, runs_on }
 import ./schedule { Schedule, Task }
@@ -124,17 +124,30 @@ fn lay_out(order: [Text], blocks: Map<Text, Block>) -> Map<Text, Family> {
   proved require order.all_distinct(name => name)
   claim if succeeds { are_laid_out(result, order, blocks) }
 
+  chosen_by = axes_by_job(blocks)
   var families = Map<Text, Family>(), count: Size = 0
   for done, name in order {
     invariant are_laid_out(families, order[..done], blocks)
     invariant count == end_of(order[..done], families)
 
-    family = Family { first: count, platforms: platforms.of(blocks[name]) }
+    family = Family(count, platforms.of(blocks[name]), chosen_by.get(name) else [])
     count += family.platforms.size
     families[name] = family
   }
 
   families
+}
+
+// Returns the axes of each reference, under the name of the job that it refers to.
+fn axes_by_job(blocks: Map<Text, Block>) -> Map<Text, List<Axes>> {
+  var found = Map<Text, List<Axes>>()
+  for _, block in blocks {
+    for reference in block.needs + block.after + block.tests {
+      found.get_or_insert(reference.job, []).push(links.axes_of(reference))
+    }
+  }
+
+  found
 }
 
 fn expand(name: Text, block: Block, families: Map<Text, Family>) -> List<Job> {
@@ -148,9 +161,6 @@ fn expand(name: Text, block: Block, families: Map<Text, Family>) -> List<Job> {
       }
   }
 
-  needs = link_all(block.needs, families)
-  after = link_all(block.after, families)
-  tests = link_all(block.tests, families)
   var jobs = List<Job>()
   for done, platform in families[name].platforms {
     invariant jobs.size == done
@@ -161,30 +171,17 @@ fn expand(name: Text, block: Block, families: Map<Text, Family>) -> List<Job> {
       line: block.line,
       platform,
       conditions: block.conditions.map(when => when.condition),
-      needs: links.follow(needs, platform),
-      after: links.follow(after, platform),
-      tests: links.follow(tests, platform),
+      needs: links.follow(block.needs, platform, families),
+      after: links.follow(block.after, platform, families),
+      tests: links.follow(block.tests, platform, families),
       inputs: block.inputs,
       outputs: block.outputs,
     }
 
-    // `follow` speaks of links, and the claim speaks of the references that they were made from.
-    proof links_reach_targets(job.needs, needs, block.needs, platform, families)
-    proof links_reach_targets(job.after, after, block.after, platform, families)
-    proof links_reach_targets(job.tests, tests, block.tests, platform, families)
     jobs.push(job)
   }
 
   jobs
-}
-
-fn link_all(references: [Reference], families: Map<Text, Family>) -> List<Link> {
-  claim if succeeds { are_links_for(result, references, families) }
-
-  var found = List<Link>()
-  for reference in references { found.push(Link(reference, families[reference.job])) }
-
-  found
 }
 
 // Each task is its job as it is under this trigger.

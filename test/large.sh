@@ -72,3 +72,20 @@ for choice in 'a=\1,b=\2' 'b=\2,a=\1' 'a=\1,b=\2,c=x'; do
     } | expect_summary 0 "checked $jobs jobs under 1 trigger: 0 findings" 15
   done
 done
+
+# Each reference has its seven axes in another order, as a generator that loops over a hash might.
+awk 'BEGIN {
+  print "trigger push\njob build"
+  for (n = 0; n < 7; n++) print "matrix a" n " = 0 1 2 3"
+  for (order = 0; order < 5040; order++) {
+    for (n = 0; n < 7; n++) axes[n] = n
+    choices = ""
+    code = order
+    for (left = 7; left > 0; left--) {
+      choices = choices (left < 7 ? "," : "") "a" axes[code % left] "=0"
+      axes[code % left] = axes[left - 1]
+      code = int(code / left)
+    }
+    print "job use" order "\nneeds build[" choices "]"
+  }
+}' | expect_summary 0 'checked 21,424 jobs under 1 trigger: 0 findings' 15

@@ -64,42 +64,6 @@ spec fn are_targets(
     }
 }
 
-spec fn is_target(
-  at: Int,
-  reference: Reference,
-  from: Platform,
-  families: Map<Text, Family>,
-) -> Bool {
-  families.get(reference.job) is some(family) and family.has_target(reference, from, at)
-}
-
-spec fn are_links_for(found: [Link], references: [Reference], families: Map<Text, Family>) -> Bool {
-  found.size == references.size and every at, link in found {
-    identical(link.reference, references[at])
-      and families.get(references[at].job) is some(family)
-      and identical(link.family, family)
-  }
-}
-
-proof fn links_reach_targets(
-  targets: [Size],
-  found: [Link],
-  references: [Reference],
-  from: Platform,
-  families: Map<Text, Family>,
-) {
-  require are_links_for(found, references, families)
-  require every link in found {
-    any at: Size { link.leads_to(from, at) }
-  }
-
-  require every at: Size {
-    targets.has(at) == any link in found { link.leads_to(from, at) }
-  }
-
-  claim are_targets(targets, references, from, families)
-}
-
 proof fn targets_are_meant(
   targets: [Size],
   references: [Reference],
