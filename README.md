@@ -92,4 +92,4 @@ The tests compare plans, findings and refusals with a model that plays each run,
 
 Memory can grow with the square of the number of jobs. A chain of 100,000 jobs under three triggers takes about 2 seconds and 730 MB.
 
-A matrix is built one axis at a time, and an exclusion is applied as soon as all of its axes are in. So in a matrix with dozens of axes, list early those that its exclusions name.
+A matrix is built one axis at a time, and an exclusion is applied as soon as all of its axes are in. So list early the axes that its exclusions name most. If 20 on/off axes come before the one that rules out nearly all of their combinations, the check needs more than 5 GB. With that one first, it needs almost nothing.
