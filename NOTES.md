@@ -3,15 +3,9 @@
 ## Open questions
 SPEC.md is a brief, so these were decided without the owner.
 
-- **Which file format?** None is named. The checker has a small one of its own, and doesn't read any CI service's YAML.
-- **Do two producers compete if one is sure to finish before the other?** Yes, since the second replaces what the first made.
-- **Which tests are "required"?** Those that the deployment names with `tested-by`. One that's skipped counts as not finished.
 - **Does a folder's producer provide the files inside it?** No. Files are matched by their whole names, with no wildcards. So a job that makes `dist` or `dist/*.tar` doesn't compete with one that makes `dist/app.tar`, though it could overwrite that file.
-- **Is `dist/App` the same file as `dist/app`?** No, and nor is `dist\app`, or a name whose accents are encoded another way. On Windows or macOS, such jobs could overwrite each other unreported.
-- **Should a job that no trigger runs fail the check?** No, it only gets a note. So a misspelling such as `when branch == mian` leaves the job unchecked, and the exit code can be 0. So can a file with no jobs at all.
 - **Should a condition's values be checked?** Only where `trigger` is compared by `==` or `!=`. So `when os != linus` is accepted, and always holds. It could be refused, as `exclude os=linus` is, but a shared template couldn't then mention a platform that only some of its jobs have.
 - **Are curly quotes quotes?** No, they're ordinary characters, so a pasted `output “my app”` is two files. They could be refused instead.
-- **Is a circle a mistake if no trigger runs all of its jobs?** Yes, it's refused, even if it's made of `after` lines and would do no harm.
 
 ## Rules that must always hold
 1. An input passes only if a job that makes it runs under the same trigger, and is sure to finish first.
@@ -23,7 +17,13 @@ SPEC.md is a brief, so these were decided without the owner.
 7. A pipeline that can't be understood is refused, and never called clean.
 
 ## Other rules
-- These are refused: a circle of jobs or of templates; an unknown job, template, variable, axis or trigger; an exclusion of a value that its axis never had; a matrix with every combination excluded; a reference that matches no combination; an axis with a trigger variable's name; and a file with no trigger. Only the first mistake is reported.
+- The checker reads only its own format, and no CI service's YAML.
+- Two producers compete even if one is sure to finish first, since the second replaces what the first made.
+- A deployment's required tests are those that it names with `tested-by`. One that's skipped counts as not finished.
+- Case, backslashes and accents in a file's name are compared exactly, so neither `dist/App` nor `dist\app` is `dist/app`.
+- A job that no trigger runs, as with `when branch == mian`, gets only a note, and the exit code can be 0.
+- Any circle of jobs is refused, even one of `after` lines that no trigger runs all of.
+- These are refused too: a circle of templates; an unknown job, template, variable, axis or trigger; an exclusion of a value that its axis never had; a matrix with every combination excluded; a reference that matches no combination; an axis with a trigger variable's name; and a file with no trigger. Only the first mistake is reported.
 - A template's `when`, `needs` and other lines are checked for unknown names only in the jobs that extend it. One that's reached by two routes counts once, at the first.
 - A value that's listed twice on an axis counts once.
 - A blocked job is reported for an input only if no running job makes it, and never as an early deployment.
