@@ -346,6 +346,104 @@ test "a producer that's skipped or blocked isn't named among those that compete"
     """)
 }
 
+test "a folder competes with a file that another job makes in it" with scenarios {
+  pipeline = """
+    trigger push
+    trigger release tag=v1
+    job site
+      output dist/ dist/index.html
+    job pack
+      when tag == v1
+      output ./dist/pkg/app.tar
+    job logs
+      output dist2/log dist/../log
+    """
+
+  expect wirecheck("check ci", pipeline) == found("""
+    ci:3: on release: competing producers: dist/pkg/app.tar is made by site, pack
+    checked 3 jobs under 2 triggers: 1 finding
+    """)
+}
+
+test "each name that a running job lists is contested once, by each of its makers once"
+    with scenarios {
+  pipeline = """
+    trigger t
+    job pack
+      output dist/pkg/app dist/pkg
+    job site
+      output dist dist/pkg/app
+    job mirror
+      output dist
+    job off
+      when trigger != t
+      output dist/unused
+    """
+
+  expect wirecheck("check ci", pipeline) == found("""
+    ci:2: on t: competing producers: dist/pkg/app is made by pack, site, mirror
+    ci:2: on t: competing producers: dist/pkg is made by pack, site, mirror
+    ci:4: on t: competing producers: dist is made by site, mirror
+    ci:8: note: off is skipped under every trigger, so it wasn't checked
+    checked 4 jobs under 1 trigger: 3 findings
+    """)
+}
+
+test "an input can come from the job that makes its folder" with scenarios {
+  pipeline = """
+    trigger push branch=main
+    trigger release tag=v1
+    job codegen
+      when branch != ""
+      output gen/
+    job build
+      after codegen
+      input gen/api/client.py
+    """
+
+  expect wirecheck("check ci", pipeline) == found("""
+    ci:6: on release: missing input: build reads gen/api/client.py, which comes from codegen (skipped)
+    checked 2 jobs under 2 triggers: 1 finding
+    """)
+}
+
+test "a folder isn't made by a job that makes something in it, or by `.`" with scenarios {
+  pipeline = """
+    trigger push
+    job build
+      matrix os = linux mac
+      output dist/\{os}
+    job stamp
+      output .
+    job publish
+      needs build stamp
+      input dist/linux/app dist/mac/app dist
+    """
+
+  expect wirecheck("check ci", pipeline) == found("""
+    ci:7: on push: missing input: publish reads dist, which no other job makes
+    checked 4 jobs under 1 trigger: 1 finding
+    """)
+}
+
+test "`.`, `/` and a name of only `..` steps match only themselves" with scenarios {
+  pipeline = """
+    trigger t
+    job wide
+      output . / .. ../.. ... ../up /opt
+    job narrow
+      output a /a ../a ../../a ../../.. .../a ../up/a /opt/a ../
+    """
+
+  expect wirecheck("check ci", pipeline) == found("""
+    ci:2: on t: competing producers: .. is made by wide, narrow
+    ci:2: on t: competing producers: .../a is made by wide, narrow
+    ci:2: on t: competing producers: ../up/a is made by wide, narrow
+    ci:2: on t: competing producers: /opt/a is made by wide, narrow
+    checked 2 jobs under 1 trigger: 4 findings
+    """)
+}
+
 test "a matrix makes a job for each platform, which its conditions and files can use"
     with scenarios {
   pipeline = """
