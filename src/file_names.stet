@@ -1,4 +1,5 @@
-// Gives each file one spelling, so that ./dist//app and dist/app are seen to be the same.
+// Gives each file one spelling, so that ./dist//app and dist/app are seen to be the same, and
+// says which folders hold it.
 
 pub spec fn spelling(name: [u8]) -> [u8] {
   opaque
@@ -37,4 +38,14 @@ pub fn normalize(name: Str) -> Text {
 
   path = parts.join("/")
   if is_absolute { "/{path}" } else if path.is_empty() { "." } else { path }
+}
+
+// The output is this file, or a folder that holds it at any depth. Both have been normalized.
+pub spec fn covers(output: [u8], file: [u8]) -> Bool {
+  output == file or (can_hold_files(output) and file.starts_with(output + "/".bytes))
+}
+
+// `.`, `/` and a name of only `..` steps hold nothing.
+spec fn can_hold_files(name: [u8]) -> Bool {
+  any step in name.parts('/') { step != "" and step != "." and step != ".." }
 }

@@ -1,5 +1,5 @@
 // Decides what's wrong with a pipeline under one trigger.
-import ./producers { Producers, makes }
+import ./producers { Producers, lists, makes }
 import ./schedule { Schedule, Task, sure_to_precede, will_run }
 
 pub type Finding =
@@ -20,17 +20,13 @@ pub spec fn is_true(finding: Finding, tasks: [Task]) -> Bool {
       and tasks[job].inputs.has(file)
       and not any producer in 0..tasks.size { supplies(tasks, producer, job, file) }
     :competing_producers(file) => any one in 0..tasks.size {
-      any other in 0..tasks.size {
-        one != other and runs_and_makes(tasks, one, file) and runs_and_makes(tasks, other, file)
+      will_run(tasks, one) and lists(tasks, one, file) and any other in 0..tasks.size {
+        one != other and will_run(tasks, other) and makes(tasks, other, file)
       }
     }
     :early_deployment(job) => will_run(tasks, job)
       and any test_job in tasks[job].tests { not sure_to_precede(tasks, test_job, job) }
   }
-}
-
-spec fn runs_and_makes(tasks: [Task], job: Int, file: Text) -> Bool {
-  will_run(tasks, job) and makes(tasks, job, file)
 }
 
 // A blocked job never starts, so it can't start too early. It's still told of a file that nothing

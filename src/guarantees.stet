@@ -57,11 +57,23 @@ pub proof fn a_clean_run_is_safe(run: Schedule, times: [Timing], job: Size) {
   }
 }
 
+// Two running jobs that make the same file, even one that neither lists, are always reported, under
+// a name that they both make.
+pub proof fn an_overwrite_is_reported(run: Schedule, one: Size, other: Size, file: Text) {
+  require one != other, will_run(run.tasks, one), will_run(run.tasks, other)
+  require makes(run.tasks, one, file), makes(run.tasks, other, file)
+  claim any name: Text {
+    findings.find(run).has(:competing_producers(name))
+      and makes(run.tasks, one, name)
+      and makes(run.tasks, other, name)
+  }
+}
+
 // If nothing is found, no job's file is replaced by another's.
 pub proof fn a_clean_run_overwrites_nothing(run: Schedule, one: Size, other: Size, file: Text) {
   require findings.find(run).is_empty(), one < run.tasks.size, other < run.tasks.size
   require run.tasks[one].is_selected, run.tasks[other].is_selected
-  claim if run.tasks[one].outputs.has(file) and run.tasks[other].outputs.has(file) { one == other }
+  claim if makes(run.tasks, one, file) and makes(run.tasks, other, file) { one == other }
 
   prove not findings.find(run).has(:waits_on_skipped(one))
   prove not findings.find(run).has(:waits_on_skipped(other))

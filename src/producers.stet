@@ -1,10 +1,15 @@
 // Finds the jobs that declare each file as an output, whether or not they run.
+import ./file_names { covers }
 import ./schedule { Task }
 
 pub type Producers { by_file: Map<Text, List<Size>> }
 
+pub spec fn lists(tasks: [Task], job: Int, output: Text) -> Bool {
+  0 <= job < tasks.size and tasks[job].outputs.has(output)
+}
+
 pub spec fn makes(tasks: [Task], job: Int, file: Text) -> Bool {
-  0 <= job < tasks.size and tasks[job].outputs.has(file)
+  0 <= job < tasks.size and any output in tasks[job].outputs { covers(output, file) }
 }
 
 pub spec fn Producers.are_of(self, tasks: [Task]) -> Bool {

@@ -100,6 +100,15 @@ fn ModelJob.files(self, keyword: Str, settings: [Setting]) -> List<Text> {
   @sketch.files.filter(it => it.keyword == keyword).map(it => filled(it.name, settings))
 }
 
+fn ModelTask.makes(self, file: Str) -> Bool {
+  steps = file.split('/').list()
+  @outputs.any(output => {
+    folder = output.split('/').list()
+    holds_nothing = output == "." or output == "/" or folder.all(step => step == "..")
+    if holds_nothing { output == file } else { steps.first_items(folder.size) == folder }
+  })
+}
+
 data Played { started: Set<Text> = Set(), finished: Set<Text> = Set(), dropped: Set<Text> = Set() }
 
 // Acts as a CI service would, until nothing more can happen. The held job never finishes.
@@ -134,14 +143,21 @@ fn model_findings(jobs: [ModelTask]) -> List<Text> {
     reliable =
       Set.of(started_without.keys().filter(name => not started_without[name].has(job.name)))
     for file in job.inputs {
-      if not running.any(other => reliable.has(other.name) and other.outputs.has(file)) {
-        found.add("missing input: {job.name} reads {file}")
+      if running.any(other => reliable.has(other.name) and other.makes(file)) { continue }
+      others = jobs.filter(other => other.name != job.name and other.makes(file))
+      reason = if others.is_empty() {
+        "no other job makes"
+      } else {
+        "comes from {shortened(others.map(other => other.name_and_fault(ran)))}"
       }
+
+      found.add("missing input: {job.name} reads {file}, which {reason}")
     }
 
     for file in job.outputs {
-      if running.count(other => other.outputs.has(file)) > 1 {
-        found.add("competing producers: {file}")
+      rivals = running.filter(other => other.makes(file)).map(other => other.name)
+      if runs and rivals.size > 1 {
+        found.add("competing producers: {file} is made by {shortened(rivals)}")
       }
     }
 
@@ -151,6 +167,19 @@ fn model_findings(jobs: [ModelTask]) -> List<Text> {
   }
 
   found.keys()
+}
+
+fn ModelTask.name_and_fault(self, ran: Set<Text>) -> Text {
+  if ran.has(@name) { return "{@name} (not waited for)" }
+  if @is_wanted { "{@name} (blocked)" } else { "{@name} (skipped)" }
+}
+
+fn shortened(names: [Text]) -> Text {
+  if names.size <= 4 {
+    names.join(", ")
+  } else {
+    "{names[..4].join(", ")} and {names.size - 4} more"
+  }
 }
 
 fn model_plan(jobs: [ModelTask]) -> List<Text> {
@@ -168,12 +197,10 @@ fn model_plan(jobs: [ModelTask]) -> List<Text> {
   })
 }
 
-// Leaves a finding's trigger, kind and subject. The examples in main.tests cover the explanations.
+// Drops a finding's place, and the explanation of a wait or a deployment, which main.tests covers.
 fn subject(line: Str) -> Text {
   var rest = line.cut(' ').1 else panic("a finding begins with its place")
-  for ending in [" needs ", ", which ", " is made by ", " can start "] {
-    rest = rest.cut_text(ending).0
-  }
+  for ending in [" needs ", " can start "] { rest = rest.cut_text(ending).0 }
 
   rest
 }
@@ -190,9 +217,12 @@ fn compare_with_model(seed: u64) -> Bool {
   }
 
   loaded = pipeline.read(text)
+
+  // A finding names jobs in the order of the plan.
+  ordered = jobs.sorted_by(job => loaded.jobs.find_where(it => it.name == job.name) else -1)
   for event in sample.events {
     outcome = Report(loaded, loaded.triggers[event.name])
-    tasks = jobs.map(job => job.task(jobs, event))
+    tasks = ordered.map(job => job.task(jobs, event))
     expect outcome.plan_lines()[1..].sorted() == model_plan(tasks).sorted()
     expect outcome.finding_lines("ci").map(line => subject(line)).sorted()
       == model_findings(tasks).map(finding => "on {event.name}: {finding}").sorted()

@@ -10,6 +10,11 @@ const values: List<Text> = ["x", "y", "xy"]
 // These all mean the folder that the job starts in.
 const same_folder: List<Text> = ["", "", "./", ".//", "dist/../"]
 
+// Some of these hold others, some only begin alike, and some can hold nothing.
+const paths: List<Text> = [
+  "app", "app/log", "app/log/app", "app/app", "apps", "log", ".", "..", "../app", "../app/log", "/", "/app", "/app/log",
+]
+
 pub data Axis { name: Text, values: List<Text> }
 
 // In a mention, the value may be a variable in braces.
@@ -211,10 +216,13 @@ fn random_files(edit rng: Rng, variables: [Text]) -> List<FileLine> {
   List.filled_by(rng.below(6), _ => {
     count = pick<Size>(edit rng, [0, 0, 0, 1, 1, 2, 3])
     endings = pick_several(edit rng, variables, count).map(name => "-\{{name}}")
-    FileLine {
-      keyword: pick<Text>(edit rng, ["input", "output"]),
-      name: pick<Text>(edit rng, ["app", "log"]) + endings.join(""),
+    path = if one_in(edit rng, 2) {
+      pick(edit rng, paths)
+    } else {
+      pick<Text>(edit rng, ["app", "log"])
     }
+
+    FileLine { keyword: pick<Text>(edit rng, ["input", "output"]), name: path + endings.join("") }
   })
 }
 
@@ -241,7 +249,12 @@ pub fn Sample.written(self, edit rng: Rng) -> Text {
 fn Sketch.unordered_lines(self, edit rng: Rng) -> List<Text> {
   var lines = @exclusions.map(settings => "exclude {joined(settings, " ")}")
   lines += @conditions.map(condition => "when {condition.written()}")
-  var items = @files.map(file => (file.keyword, pick(edit rng, same_folder) + file.name))
+  var items = @files.map(file => {
+    start = if file.name.starts_with("/") { "" } else { pick(edit rng, same_folder) }
+    ending = if one_in(edit rng, 4) { "/" } else { "" }
+    (file.keyword, start + file.name + ending)
+  })
+
   for mention in @mentions {
     choices = if mention.choices.is_empty() { "" } else { "[{joined(mention.choices, ", ")}]" }
     items.push((mention.keyword, mention.job + choices))
