@@ -3,15 +3,14 @@
 ## Open questions
 SPEC.md is a brief, so these were decided without the owner.
 
-- **Does a folder's producer provide the files inside it?** No. Files are matched by their whole names, with no wildcards. So a job that makes `dist` or `dist/*.tar` doesn't compete with one that makes `dist/app.tar`, though it could overwrite that file.
 - **Should a condition's values be checked?** Only where `trigger` is compared by `==` or `!=`. So `when os != linus` is accepted, and always holds. It could be refused, as `exclude os=linus` is, but a shared template couldn't then mention a platform that only some of its jobs have.
 - **Are curly quotes quotes?** No, they're ordinary characters, so a pasted `output “my app”` is two files. They could be refused instead.
 
 ## Rules that must always hold
-1. An input passes only if a job that makes it runs under the same trigger, and is sure to finish first.
+1. An input passes only if a job that makes it, by its own name or through a folder, runs under the same trigger, and is sure to finish first.
 2. A deployment passes only if each of its required tests runs, and is sure to finish before it starts.
 3. A job that waits on a skipped job is always reported, and nothing that it would have made or tested is counted on.
-4. Two jobs that make the same file under the same trigger are always reported.
+4. Two running jobs are always reported if one makes a file or folder that the other makes too, by its own name or through a folder.
 5. Each platform combination is expanded exactly once, under a name of its own, unless it's excluded, and then never.
 6. Every finding names a trigger under which it really happens, and is listed once for that trigger.
 7. A pipeline that can't be understood is refused, and never called clean.
@@ -27,6 +26,7 @@ SPEC.md is a brief, so these were decided without the owner.
 - A template's `when`, `needs` and other lines are checked for unknown names only in the jobs that extend it. One that's reached by two routes counts once, at the first.
 - A value that's listed twice on an axis counts once.
 - A blocked job is reported for an input only if no running job makes it, and never as an early deployment.
+- Each name that a running job lists as an output gets one finding if two or more running jobs make it, and that finding lists each of them once.
 - A job's own output never counts as its input, and neither does a file in the repository.
 - File names are compared after `.`, `..` and extra slashes are resolved, so `/../a` is `/a`, and an empty name is `.`.
 - Findings are listed by trigger and then by kind. Each points at a job's heading, names up to four related jobs, and counts the rest.

@@ -47,7 +47,7 @@ The check prints:
 | `needs JOB ...` | It waits for these jobs. If one doesn't run, this job is *blocked*: it's reported, and doesn't run either. |
 | `after JOB ...` | It waits for those of these jobs that run. |
 | `input FILE ...` | It reads these files. Each has to come from a job that runs and that it waits for, directly or through other jobs that run. |
-| `output FILE ...` | It makes these files. No other job that runs may make them too. |
+| `output FILE ...` | It makes these files or folders. No other job that runs may make them too. |
 | `tested-by JOB ...` | It's a deployment, and these tests have to run and finish first. This states the rule, and doesn't make it wait. |
 | `matrix AXIS = VALUE ...` | It becomes one job for each combination of its axes' values. |
 | `exclude AXIS=VALUE ...` | The combinations that have all of these values are left out. |
@@ -55,6 +55,7 @@ The check prints:
 
 - **Conditions** compare a variable to a value by `==`, `!=` or `matches`, in whose patterns `*` is any text, `?` is any one character, and nothing else is special. Combine them with `not`, `and`, `or` and parentheses.
 - **Variables** are the job's axes, the triggers' variables, and `trigger`, which is the trigger's name. One that only other triggers set is empty, as in `when tag == ""`. A file's name can use them, as in `app-{os}-{tag}`.
+- **Any output may be a folder,** with or without a final slash, and its job then makes everything in it, at any depth. So `output dist` competes with another job's `output dist/app.tar`, and supplies `input dist/a/b`. A folder's producer is trusted to make whatever is read from it. Making `dist/app.tar` doesn't make `dist`. `.`, `/` and a name of only `..` steps hold nothing, and match only themselves.
 - **A job's name** stands for all of its combinations. `build[os=linux]` chooses some, and `build[os={os}, arch={arch}]` those that match this job's own. A combination is printed in the same form, with quotes where a file would need them.
 - **Names** have ASCII letters, digits, `_`, `-` and `.`. Put a value or a file's name in quotes if it has a blank or any of `( ) [ ] , = ! ' "`. `#` begins a comment, except inside quotes or a word, so `c#` is a value and isn't a name. Indentation is optional.
 
@@ -71,7 +72,8 @@ The proofs start from the parsed file, and end at the findings and the code that
 
 **Proved, under each trigger:**
 - A job is skipped exactly if one of its conditions doesn't hold. Its files are those that its lines name, with the variables filled in and `.`, `..` and extra slashes resolved.
-- The findings are exactly these, once each: each blocked job, each file that two running jobs make, each input and deployment of a running job that breaks its rule above, and each input of a blocked job that no running job makes. There are as many lines as findings, and each line names that trigger.
+- The findings are exactly these, once each: each blocked job, each output of a running job that another running job makes too, each input and deployment of a running job that breaks its rule above, and each input of a blocked job that no running job makes. There are as many lines as findings, and each line names that trigger.
+- Two running jobs that make the same file, by its own name or through a folder, always get a finding for a name that they both make.
 - If nothing is found, then however long each job takes, every job whose conditions hold has all the jobs that it needs running, starts with its inputs made and its required tests finished, and makes no file that another of them makes.
 - If a running job is reported for an input or as an early deployment, there's a possible run in which it starts without that input, or before one of its tests has ended.
 - The check's result is 0 only if there's no finding under any trigger, and 1 only if there is one.
@@ -86,10 +88,12 @@ The proofs start from the parsed file, and end at the findings and the code that
 - That two combinations never get the same name, the wording of a finding and the jobs that it names, the notes, and the text of `plan`.
 - Reading the file, printing, and turning the check's result or a refusal into the exit code.
 
-The tests compare plans, findings and refusals with a model that plays each run, on random pipelines with shared and nested templates, up to four axes, nested conditions and trigger variables. Another misspells a name at each kind of place where a job can use one.
+The tests compare plans, findings and refusals with a model that plays each run, on random pipelines with shared and nested templates, up to four axes, nested conditions, trigger variables and files inside folders. Another misspells a name at each kind of place where a job can use one.
 
 ## Size
 
 Memory can grow with the square of the number of jobs. A chain of 100,000 jobs under three triggers takes about 2 seconds and 730 MB.
+
+Wording a finding about a file takes time for each job that makes it. If 20,000 jobs all list one folder, and each lists its own file in it too, their 20,001 findings take about 2 seconds.
 
 A matrix is built one axis at a time, and an exclusion is applied as soon as all of its axes are in. So list early the axes that its exclusions name most. If 20 on/off axes come before the one that rules out nearly all of their combinations, the check needs more than 5 GB. With that one first, it needs almost nothing.

@@ -1,5 +1,6 @@
 // Gives each file one spelling, so that ./dist//app and dist/app are seen to be the same, and
 // says which folders hold it.
+import bitset { BitSet }
 
 pub spec fn spelling(name: [u8]) -> [u8] {
   opaque
@@ -48,4 +49,26 @@ pub spec fn covers(output: [u8], file: [u8]) -> Bool {
 // `.`, `/` and a name of only `..` steps hold nothing.
 spec fn can_hold_files(name: [u8]) -> Bool {
   any step in name.parts('/') { step != "" and step != "." and step != ".." }
+}
+
+// Returns the names that cover the file and have one of these sizes. To try every folder of a very
+// deep name would cost the square of its length.
+pub fn covering(file: Str, sizes: BitSet) -> List<Text> {
+  claim every name: Text {
+    result.has(name) == (sizes.has(name.size) and covers(name, file))
+  }
+
+  var names = List<Text>()
+  for at, byte in file.bytes {
+    invariant every name: Text {
+      names.has(name) == (name.size < at and sizes.has(name.size) and covers(name, file))
+    }
+
+    if byte != '/' or not sizes.has(at) { continue }
+    folder = file[..at]
+    if folder.split('/').any(step => step is not "" | "." | "..") { names.push(folder) }
+  }
+
+  if sizes.has(file.size) { names.push(file) }
+  names
 }

@@ -44,7 +44,7 @@ pub fn find(run: Schedule) -> List<Finding> {
   claim every finding: Finding { result.has(finding) == is_true(finding, run.tasks) }
   claim result.all_distinct(finding => finding)
 
-  made = Producers(run.tasks)
+  made = Producers(run.tasks, counted: run.runs)
   find_waits_on_skipped(run)
     + find_missing_inputs(run, made)
     + find_competing_producers(run, made)
@@ -74,7 +74,7 @@ fn find_waits_on_skipped(run: Schedule) -> List<Finding> {
 }
 
 fn find_missing_inputs(run: Schedule, made: Producers) -> List<Finding> {
-  proved require made.are_of(run.tasks)
+  proved require made.are_of(run.tasks, run.runs)
   claim every finding: Finding {
     result.has(finding) == (finding is :missing_input(_, _) and is_true(finding, run.tasks))
   }
@@ -100,15 +100,14 @@ fn find_missing_inputs(run: Schedule, made: Producers) -> List<Finding> {
 }
 
 fn is_supplied(run: Schedule, made: Producers, job: Size, file: Text) -> Bool {
-  proved require made.are_of(run.tasks)
+  proved require made.are_of(run.tasks, run.runs)
   claim result == any producer in 0..run.tasks.size { supplies(run.tasks, producer, job, file) }
 
-  made.of(file)
-    .any(producer => if run.runs[job] { run.precedes(producer, job) } else { run.runs[producer] })
+  made.any_of(file, producer => not run.runs[job] or run.precedes(producer, job))
 }
 
 fn find_competing_producers(run: Schedule, made: Producers) -> List<Finding> {
-  proved require made.are_of(run.tasks)
+  proved require made.are_of(run.tasks, run.runs)
   claim every finding: Finding {
     result.has(finding) == (finding is :competing_producers(_) and is_true(finding, run.tasks))
   }
@@ -133,11 +132,11 @@ fn find_competing_producers(run: Schedule, made: Producers) -> List<Finding> {
 }
 
 fn is_contested(run: Schedule, made: Producers, file: Text) -> Bool {
-  proved require made.are_of(run.tasks)
+  proved require made.are_of(run.tasks, run.runs)
   claim result == is_true(:competing_producers(file), run.tasks)
 
-  first = made.of(file).first_where(job => run.runs[job]) else return false
-  made.of(file).any(job => job != first and run.runs[job])
+  first = made.listing(file).first() else return false
+  made.any_of(file, job => job != first)
 }
 
 fn find_early_deployments(run: Schedule) -> List<Finding> {

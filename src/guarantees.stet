@@ -1,5 +1,6 @@
 // What the findings mean for a real run, in which jobs take any amount of time. These lemmas speak
 // of clocks and not of chains of waits, so they would catch a mistake in that rule itself.
+import ./file_names { covers }
 import ./findings { Finding, is_true }
 import ./producers { makes }
 import ./schedule { Schedule, Task, is_in_dependency_order, sure_to_precede, waits_for, will_run }
@@ -62,11 +63,20 @@ pub proof fn a_clean_run_is_safe(run: Schedule, times: [Timing], job: Size) {
 pub proof fn an_overwrite_is_reported(run: Schedule, one: Size, other: Size, file: Text) {
   require one != other, will_run(run.tasks, one), will_run(run.tasks, other)
   require makes(run.tasks, one, file), makes(run.tasks, other, file)
-  claim any name: Text {
-    findings.find(run).has(:competing_producers(name))
+  claim any finding in findings.find(run) {
+    finding is :competing_producers(name)
       and makes(run.tasks, one, name)
       and makes(run.tasks, other, name)
   }
+
+  // Both jobs list a name that covers the file, and the shorter of the two covers the longer.
+  spec ours = run.tasks[one].outputs.first_where(output => covers(output, file)) else ""
+  spec theirs = run.tasks[other].outputs.first_where(output => covers(output, file)) else ""
+  spec longer = if ours.size < theirs.size { theirs } else { ours }
+  prove covers(ours, longer) and covers(theirs, longer)
+  prove makes(run.tasks, one, longer) and makes(run.tasks, other, longer)
+  prove is_true(:competing_producers(longer), run.tasks)
+  prove findings.find(run).has(:competing_producers(longer))
 }
 
 // If nothing is found, no job's file is replaced by another's.
@@ -77,7 +87,10 @@ pub proof fn a_clean_run_overwrites_nothing(run: Schedule, one: Size, other: Siz
 
   prove not findings.find(run).has(:waits_on_skipped(one))
   prove not findings.find(run).has(:waits_on_skipped(other))
-  prove not findings.find(run).has(:competing_producers(file))
+
+  if one != other and makes(run.tasks, one, file) and makes(run.tasks, other, file) {
+    an_overwrite_is_reported(run, one, other, file)
+  }
 }
 
 proof fn sure_order_always_happens(tasks: [Task], times: [Timing], first: Int, second: Int) {

@@ -21,7 +21,7 @@ pub fn Report.new(loaded: Pipeline, trigger: Trigger) -> Report {
   claim identical(result.loaded, loaded) and identical(result.trigger, trigger)
 
   run = loaded.schedule_for(trigger)
-  made = Producers(run.tasks)
+  made = Producers(run.tasks, counted: List.filled(run.tasks.size, true))
   Report { loaded, trigger, run, made }
 }
 

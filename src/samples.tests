@@ -12,7 +12,8 @@ const same_folder: List<Text> = ["", "", "./", ".//", "dist/../"]
 
 // Some of these hold others, some only begin alike, and some can hold nothing.
 const paths: List<Text> = [
-  "app", "app/log", "app/log/app", "app/app", "apps", "log", ".", "..", "../app", "../app/log", "/", "/app", "/app/log",
+  "app", "app/log", "app/log/app", "app/app", "apps", "log", ".", "..", "../app", "../app/log", "/",
+  "/app", "/app/log",
 ]
 
 pub data Axis { name: Text, values: List<Text> }

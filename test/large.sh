@@ -89,3 +89,29 @@ awk 'BEGIN {
     print "job use" order "\nneeds build[" choices "]"
   }
 }' | expect_summary 0 'checked 21,424 jobs under 1 trigger: 0 findings' 15
+
+# Many skipped jobs list a folder, and as many that run each make a file in it.
+expect_summary 0 'checked 200,000 jobs under 1 trigger: 0 findings' 15 <<END
+trigger push
+template wide
+  matrix a = $(seq -s ' ' 200)
+  matrix b = $(seq -s ' ' 500)
+job old
+  extends wide
+  when trigger != push
+  output dist
+job new
+  extends wide
+  output dist/app-{a}-{b}
+END
+
+# Many jobs that run all list a folder, so each one's own file in it is contested too.
+printf 'trigger push\njob build\nmatrix n = %s\noutput dist dist/app-{n}\n' "$(seq -s ' ' 10000)" |
+  expect_summary 1 'checked 10,000 jobs under 1 trigger: 10,001 findings' 15
+
+# A folder's name has half a million steps, down or up.
+for step in a ..; do
+  deep=$(yes "$step" | head -n 500000 | tr '\n' /)
+  printf 'trigger push\njob a\noutput %s\njob b\nneeds a\ninput %s\n' "${deep}x" "${deep}x/y" |
+    expect_summary 0 'checked 2 jobs under 1 trigger: 0 findings' 10
+done
