@@ -444,6 +444,31 @@ test "`.`, `/` and a name of only `..` steps match only themselves" with scenari
     """)
 }
 
+test "a wildcard doesn't hide a competing producer" with scenarios {
+  pipeline = "trigger push\njob site\n  output dist/*.tar\njob pack\n  output dist/app.tar\n"
+  expect wirecheck("{each("check", "plan")} ci", pipeline)
+    == refused("ci:3: `dist/*.tar` has a wildcard, so name the files or their folder instead")
+}
+
+test "`*` and `?` are ordinary characters in an input, or from a variable" with scenarios {
+  pipeline = """
+    trigger t any=*
+    job site
+      matrix mark = ?
+      output dist/\{any}.tar log\{mark}  # Why not *?
+    job pack
+      output dist/app.tar logs
+    job ship
+      needs site pack
+      input dist/*.tar log? dist/a*
+    """
+
+  expect wirecheck("check ci", pipeline) == found("""
+    ci:7: on t: missing input: ship reads dist/a*, which no other job makes
+    checked 3 jobs under 1 trigger: 1 finding
+    """)
+}
+
 test "a matrix makes a job for each platform, which its conditions and files can use"
     with scenarios {
   pipeline = """
