@@ -18,14 +18,20 @@ const marked_names = """
   """
 
 // Puts the text at each mark in turn, and expects a mistake on that line.
-fn expect_refused_at_each_mark(marked: Str, text: Str) {
+fn expect_refused_at_each_mark(marked: Str, text: Str, saying: Str = "") {
   pieces = marked.split('@').list()
   _ = parse(pieces.join(""))
   for at in 1..pieces.size {
     before = pieces[..at].join("")
     line = before.lines().size
-    expect parse("{before}{text}{pieces[at..].join("")}") fails Mistake { line, .. }
+    mistake = mistake_in("{before}{text}{pieces[at..].join("")}")
+    expect mistake is some(it) and it.line == line and it.message.contains(saying)
   }
+}
+
+fn mistake_in(text: Str) -> Mistake? {
+  _ = parse(text) catch mistake { return mistake }
+  none
 }
 
 test "a name or a keyword is refused if it has any character but those in README.md" {
@@ -65,4 +71,21 @@ test "outside quotes, a value is refused if it has a character that can't be see
   for hidden in characters_with("White_Space") + characters_with("Default_Ignorable_Code_Point") {
     if hidden is not ' ' | '\t' | '\n' { expect_refused_at_each_mark(marked, "{hidden}") }
   }
+}
+
+// Each @ is in the name of an output.
+const marked_outputs = """
+  trigger release tag=v1
+  template unused
+    output @log@
+  template base
+    output @dist@/@app@.tar@ @\{tag}@-@\{tag}@
+  job ship
+    extends base
+    output notes "@my @app@" '@dist/@' a@/../b c#@
+    output @\{tag}
+  """
+
+test "a wildcard is refused wherever it is in an output's name" {
+  expect_refused_at_each_mark(marked_outputs, each("*", "?", "**"), saying: "wildcard")
 }
