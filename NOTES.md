@@ -23,7 +23,7 @@ SPEC.md is a brief, so these were decided without the owner.
 - A job that no trigger runs, as with `when branch == mian`, gets only a note, and the exit code can be 0.
 - Any circle of jobs is refused, even one of `after` lines that no trigger runs all of.
 - These are refused too: a circle of templates; an unknown job, template, variable, axis or trigger; an exclusion of a value that its axis never had; a matrix with every combination excluded; a reference that matches no combination; an axis with a trigger variable's name; and a file with no trigger. Only the first mistake is reported.
-- A template's `when`, `needs` and other lines are checked for unknown names only in the jobs that extend it. One that's reached by two routes counts once, at the first.
+- A template's `when`, `needs` and other lines are checked for unknown names only in the jobs that extend it, but a wildcard in its output is always refused. A template that's reached by two routes counts once, at the first.
 - A value that's listed twice on an axis counts once.
 - A blocked job is reported for an input only if no running job makes it, and never as an early deployment.
 - Each name that a running job lists as an output gets one finding if two or more running jobs make it, and that finding lists each of them once.

@@ -56,6 +56,7 @@ The check prints:
 - **Conditions** compare a variable to a value by `==`, `!=` or `matches`, in whose patterns `*` is any text, `?` is any one character, and nothing else is special. Combine them with `not`, `and`, `or` and parentheses.
 - **Variables** are the job's axes, the triggers' variables, and `trigger`, which is the trigger's name. One that only other triggers set is empty, as in `when tag == ""`. A file's name can use them, as in `app-{os}-{tag}`.
 - **Any output may be a folder,** with or without a final slash, and its job then makes everything in it, at any depth. So `output dist` competes with another job's `output dist/app.tar`, and supplies `input dist/a/b`. A folder's producer is trusted to make whatever is read from it. Making `dist/app.tar` doesn't make `dist`. `.`, `/` and a name of only `..` steps hold nothing, and match only themselves.
+- **An output can't have a wildcard,** `*` or `?`, even in quotes, so name the files or their folder. In an input, or in a variable's value, these are ordinary characters.
 - **A job's name** stands for all of its combinations. `build[os=linux]` chooses some, and `build[os={os}, arch={arch}]` those that match this job's own. A combination is printed in the same form, with quotes where a file would need them.
 - **Names** have ASCII letters, digits, `_`, `-` and `.`. Put a value or a file's name in quotes if it has a blank or any of `( ) [ ] , = ! ' "`. `#` begins a comment, except inside quotes or a word, so `c#` is a value and isn't a name. Indentation is optional.
 

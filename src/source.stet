@@ -138,8 +138,8 @@ fn Block.add_property(edit self, property: Property, edit line: Line) {
     :needs => @needs += one_or_more(edit line, parse_reference)
     :after => @after += one_or_more(edit line, parse_reference)
     :tested_by => @tests += one_or_more(edit line, parse_reference)
-    :input => @inputs += one_or_more(edit line, parse_file_name)
-    :output => @outputs += one_or_more(edit line, parse_file_name)
+    :input => @inputs += one_or_more(edit line, parse_input)
+    :output => @outputs += one_or_more(edit line, parse_output)
   }
 }
 
@@ -184,6 +184,22 @@ fn parse_reference(edit line: Line) -> Reference {
   Reference { line: line.number, job, choices }
 }
 
-fn parse_choice(edit line: Line) -> Phrase { Phrase.parse(edit line, "a value") }
+fn parse_choice(edit line: Line) -> Phrase {
+  value = line.value_with_braces("a value")
+  Phrase.parse(value, line)
+}
 
-fn parse_file_name(edit line: Line) -> Phrase { Phrase.parse(edit line, "a file's name") }
+fn parse_input(edit line: Line) -> Phrase {
+  name = line.value_with_braces("a file's name")
+  Phrase.parse(name, line)
+}
+
+// Nothing says which files a wildcard stands for, so it could hide an overwrite.
+fn parse_output(edit line: Line) -> Phrase {
+  name = line.value_with_braces("a file's name")
+  if name.has('*') or name.has('?') {
+    fail line.mistake("`{name}` has a wildcard, so name the files or their folder instead")
+  }
+
+  Phrase.parse(name, line)
+}

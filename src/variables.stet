@@ -23,8 +23,8 @@ pub type Phrase { pub readonly line: Int, pieces: List<Piece> }
 
 type Piece = literal(Text) | variable(Text)
 
-pub fn Phrase.parse(edit line: Line, what: Str) -> Phrase {
-  text = line.value_with_braces(what)
+// The text is a value that was read from this line.
+pub fn Phrase.parse(text: Str, line: Line) -> Phrase {
   var pieces = List<Piece>()
   for index, part in text.split('{').list() {
     match part.split('}').list() {
