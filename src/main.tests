@@ -498,6 +498,49 @@ test "a matrix makes a job for each platform, which its conditions and files can
     """)
 }
 
+test "a misspelled platform in a condition is refused" with scenarios {
+  (condition, value) = each(
+    ("os != linus", "linus"),
+    ("os == linux or not os == 'mac os'", `"mac os"`),
+    ("os != ''", `""`),
+    ("os == arm", "arm"),
+  )
+
+  pipeline = """
+    trigger push
+    job build
+      matrix os = linux mac
+      when {condition}
+      output app-\{os}
+    job other
+      matrix arch = arm
+    """
+
+  expect wirecheck("{each("check", "plan")} ci", pipeline)
+    == refused("ci:4: no `matrix` line gives os the value {value}")
+}
+
+test "a condition can name a platform from any `matrix` line, and other values aren't checked"
+    with scenarios {
+  pipeline = """
+    trigger push branch=main
+    template unused
+      matrix os = haiku
+      when os != linus
+    template replaced
+      matrix os = bsd
+    job build
+      extends replaced
+      matrix os = linux
+      when os != haiku and os != bsd and os != windows
+      when not os matches linus and branch != mian
+    job later
+      matrix os = windows
+    """
+
+  expect wirecheck("check ci", pipeline) == printed("checked 2 jobs under 1 trigger: 0 findings")
+}
+
 test "values with punctuation in them don't give two combinations one name" with scenarios {
   pipeline = """
     trigger t
