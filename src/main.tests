@@ -756,7 +756,8 @@ test "a name that's misspelled anywhere in a job or its template is refused" wit
       exclude chip@=arm@ size@=small@
       when trigger@ == nightly@ or trigger@ != push@ or trigger@ == release@
       when branch@ == main and tag@ != v1 and system@ matches l*
-      when not (tag@ == v1 or (not chip@ == arm and not (trigger@ == push@)))
+      when not (tag@ == v1 or (not chip@ == arm@ and not (trigger@ == push@)))
+      when size@ != small@ or system@ == linux@
       needs build@ build@[os@=linux@] build@[os@=\{system@}, arch@=\{chip@}, mode@=\{size@}]
       after build@ build@[os@=linux@] build@[os@=\{system@}, arch@=\{chip@}, mode@=\{size@}]
       tested-by build@ build@[os@=linux@] build@[os@=\{system@}, arch@=\{chip@}, mode@=\{size@}]

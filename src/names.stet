@@ -21,6 +21,14 @@ spec fn is_axis(block: Block, name: Text) -> Bool {
   any axis in block.axes { axis.name == name }
 }
 
+// Any `matrix` line in the file counts, so a shared template can mention a platform that only some
+// of its jobs have.
+spec fn is_axis_value(written: Source, name: Text, value: Text) -> Bool {
+  any block in written.templates.values() + written.jobs.values() {
+    any axis in block.axes { axis.name == name and axis.values.has(value) }
+  }
+}
+
 spec fn is_variable(written: Source, block: Block, name: Text) -> Bool {
   is_axis(block, name) or is_set_by_a_trigger(written, name)
 }
@@ -46,6 +54,9 @@ spec fn is_known_condition(written: Source, block: Block, when: When) -> Bool {
       is_variable(written, block, comparison.variable)
         and if comparison.variable == "trigger" and comparison.operator is :equals | :differs {
           written.triggers.has(comparison.value)
+        }
+        and if is_axis(block, comparison.variable) and comparison.operator is :equals | :differs {
+          is_axis_value(written, comparison.variable, comparison.value)
         }
     }
   }

@@ -1,7 +1,7 @@
 // Compares reports on random pipelines with a slow model that's written from SPEC.md. The model
 // follows no chains of waits. It plays a run with one job held back, and sees which others start.
 import random
-import ./samples { Event, Mention, Setting, Sketch, Test, joined }
+import ./samples { Event, Mention, Sample, Setting, Sketch, Test, joined }
 import ./words { Mistake }
 
 data ModelJob { name: Text, sketch: Sketch, platform: List<Setting> }
@@ -61,8 +61,26 @@ fn ModelJob.means(self, mention: Mention, other: ModelJob) -> Bool {
   }))
 }
 
-fn is_refused(sketches: [Sketch], jobs: [ModelJob]) -> Bool {
-  sketches.any(sketch => model_jobs(sketch).is_empty())
+// Returns what a condition compares by `==` or `!=`.
+fn compared(condition: Test) -> List<Setting> {
+  match condition {
+    :equals(it) | :differs(it) => [it]
+    :starts_with(_) | :has_one_character(_) => []
+    :negated(inner) => compared(inner)
+    :both(a, b) | :either(a, b) => compared(a) + compared(b)
+  }
+}
+
+fn misspells_platform(job: Sketch, sample: Sample) -> Bool {
+  lines = sample.blocks.flat_map(block => block.axes)
+  job.conditions.flat_map(compared).any(
+    it => job.axes.any(axis => axis.name == it.name)
+      and not lines.any(axis => axis.name == it.name and axis.values.has(it.value))
+  )
+}
+
+fn is_refused(sample: Sample, jobs: [ModelJob]) -> Bool {
+  sample.jobs().any(sketch => model_jobs(sketch).is_empty() or misspells_platform(sketch, sample))
     or jobs.any(job => job.sketch.mentions.any(it => not jobs.any(other => job.means(it, other))))
 }
 
@@ -211,7 +229,7 @@ fn compare_with_model(seed: u64) -> Bool {
   sample = samples.random_sample(edit rng)
   text = sample.written(edit rng)
   jobs = sample.jobs().flat_map(model_jobs)
-  if is_refused(sample.jobs(), jobs) {
+  if is_refused(sample, jobs) {
     expect pipeline.read(text) fails Mistake { .. }
     return false
   }

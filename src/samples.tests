@@ -118,7 +118,8 @@ fn random_blocks(edit rng: Rng, trigger_variables: List<Text>) -> List<Sketch> {
       axes = flattened(sketch, blocks).axes
       variables = trigger_variables + axes.map(axis => axis.name)
       sketch.exclusions = random_exclusions(edit rng, axes)
-      sketch.conditions = random_conditions(edit rng, variables)
+      known = blocks.flat_map(block => block.axes) + sketch.axes
+      sketch.conditions = random_conditions(edit rng, variables, known)
       sketch.mentions = random_mentions(edit rng, axes, jobs_among(blocks), names)
       sketch.files = random_files(edit rng, variables)
       blocks.push(sketch)
@@ -165,25 +166,29 @@ fn random_exclusions(edit rng: Rng, axes: [Axis]) -> List<List<Setting>> {
     .filter(settings => settings.size >= 2 or one_in(edit rng, 4))
 }
 
-fn random_conditions(edit rng: Rng, variables: [Text]) -> List<Test> {
+fn random_conditions(edit rng: Rng, variables: [Text], known: [Axis]) -> List<Test> {
   count = pick<Size>(edit rng, [0, 0, 0, 0, 1, 1, 2, 3, 5])
-  List.filled_by(count, _ => random_test(edit rng, variables, depth: 3))
+  List.filled_by(count, _ => random_test(edit rng, variables, known, depth: 3))
 }
 
 // Most of these hold, or few jobs with several would run.
-fn random_test(edit rng: Rng, variables: [Text], depth: Int) -> Test {
+fn random_test(edit rng: Rng, variables: [Text], known: [Axis], depth: Int) -> Test {
   name = pick(edit rng, variables)
   value = pick(edit rng, if name == "trigger" { trigger_names } else { values + [""] })
+
+  // An axis is mostly compared to a value that it has somewhere, or most samples would be refused.
+  given = known.filter(axis => axis.name == name).flat_map(axis => axis.values)
+  exact = if given.is_empty() or one_in(edit rng, 10) { value } else { pick(edit rng, given) }
   inner = depth - 1
   match rng.below(if depth > 0 { 12 } else { 7 }) {
-    0 => :equals(Setting { name, value })
+    0 => :equals(Setting { name, value: exact })
     1 => :starts_with(Setting { name, value })
     2 => :has_one_character(name)
-    7 => :negated(random_test(edit rng, variables, inner))
-    8 => :both(random_test(edit rng, variables, inner), random_test(edit rng, variables, inner))
+    7 => :negated(random_test(edit rng, variables, known, inner))
+    8 => :both(random_test(edit rng, variables, known, inner), random_test(edit rng, variables, known, inner))
     9..=11 =>
-      :either(random_test(edit rng, variables, inner), random_test(edit rng, variables, inner))
-    else => :differs(Setting { name, value })
+      :either(random_test(edit rng, variables, known, inner), random_test(edit rng, variables, known, inner))
+    else => :differs(Setting { name, value: exact })
   }
 }
 
