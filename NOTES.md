@@ -3,7 +3,6 @@
 ## Open questions
 SPEC.md is a brief, so these were decided without the owner.
 
-- **Should a condition's values be checked?** Only where `trigger` is compared by `==` or `!=`. So `when os != linus` is accepted, and always holds. It could be refused, as `exclude os=linus` is, but a shared template couldn't then mention a platform that only some of its jobs have.
 - **Are curly quotes quotes?** No, they're ordinary characters, so a pasted `output “my app”` is two files. They could be refused instead.
 
 ## Rules that must always hold
@@ -24,6 +23,7 @@ SPEC.md is a brief, so these were decided without the owner.
 - Any circle of jobs is refused, even one of `after` lines that no trigger runs all of.
 - These are refused too: a circle of templates; an unknown job, template, variable, axis or trigger; an exclusion of a value that its axis never had; a matrix with every combination excluded; a reference that matches no combination; an axis with a trigger variable's name; and a file with no trigger. Only the first mistake is reported.
 - A template's `when`, `needs` and other lines are checked for unknown names only in the jobs that extend it, but a wildcard in its output is always refused. A template that's reached by two routes counts once, at the first.
+- For the values that a condition may compare an axis to, a `matrix` line counts even if it's replaced, or is in a template that no job extends. An empty value is no exception, so `when os != ""` is refused unless such a line lists it.
 - A value that's listed twice on an axis counts once.
 - A blocked job is reported for an input only if no running job makes it, and never as an early deployment.
 - Each name that a running job lists as an output gets one finding if two or more running jobs make it, and that finding lists each of them once.

@@ -53,7 +53,7 @@ The check prints:
 | `exclude AXIS=VALUE ...` | The combinations that have all of these values are left out. |
 | `extends TEMPLATE ...` | It has these templates' lines too, from left to right, before its own. A later `matrix` line replaces an earlier one for the same axis. |
 
-- **Conditions** compare a variable to a value by `==`, `!=` or `matches`, in whose patterns `*` is any text, `?` is any one character, and nothing else is special. Combine them with `not`, `and`, `or` and parentheses.
+- **Conditions** compare a variable to a value by `==`, `!=` or `matches`, in whose patterns `*` is any text, `?` is any one character, and nothing else is special. Combine them with `not`, `and`, `or` and parentheses. A job is refused if it compares one of its axes, by `==` or `!=`, to a value that no `matrix` line in the file gives to an axis of that name. Patterns, and the values of triggers' variables, aren't checked.
 - **Variables** are the job's axes, the triggers' variables, and `trigger`, which is the trigger's name. One that only other triggers set is empty, as in `when tag == ""`. A file's name can use them, as in `app-{os}-{tag}`.
 - **Any output may be a folder,** with or without a final slash, and its job then makes everything in it, at any depth. So `output dist` competes with another job's `output dist/app.tar`, and supplies `input dist/a/b`. A folder's producer is trusted to make whatever is read from it. Making `dist/app.tar` doesn't make `dist`. `.`, `/` and a name of only `..` steps hold nothing, and match only themselves.
 - **An output can't have a wildcard,** `*` or `?`, even in quotes, so name the files or their folder. In an input, or in a variable's value, these are ordinary characters.
@@ -68,7 +68,7 @@ The proofs start from the parsed file, and end at the findings and the code that
 - A job has all the lines of each template that it extends, directly or not, once each and before its own. It has no others.
 - It's expanded exactly once for each combination of its axes, unless one of its `exclude` lines covers that combination, and for nothing else.
 - Its `needs`, `after` and `tested-by` stand for exactly the jobs and combinations that they name.
-- A pipeline is never accepted if a job uses an unknown job, variable or axis in a condition, a reference or a file's name, compares `trigger` by `==` or `!=` to one that isn't listed, or has a reference that matches no combination.
+- A pipeline is never accepted if a job uses an unknown job, variable or axis in a condition, a reference or a file's name, compares `trigger` by `==` or `!=` to one that isn't listed, compares an axis in that way to a value that no `matrix` line gives it, or has a reference that matches no combination.
 - A matrix is refused exactly if an exclusion has an unknown axis or value, or no combination is left.
 
 **Proved, under each trigger:**

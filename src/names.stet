@@ -4,13 +4,16 @@ import ./source { Block, Reference, Source, When }
 import ./variables { Phrase, trigger_variable }
 import ./words { Mistake }
 
-pub spec fn are_known(written: Source, block: Block) -> Bool {
+// Pairs of an axis's name and a value that a `matrix` line gives it.
+pub type AxisValues = Set<(Text, Text)>
+
+pub spec fn are_known(written: Source, known: AxisValues, block: Block) -> Bool {
   every axis in block.axes { not is_set_by_a_trigger(written, axis.name) }
     and every reference in block.needs + block.after + block.tests {
       is_known_reference(written, block, reference)
     }
     and every file in block.inputs + block.outputs { is_known_file(written, block, file) }
-    and every when in block.conditions { is_known_condition(written, block, when) }
+    and every when in block.conditions { is_known_condition(written, known, block, when) }
 }
 
 spec fn is_set_by_a_trigger(written: Source, name: Text) -> Bool {
@@ -19,14 +22,6 @@ spec fn is_set_by_a_trigger(written: Source, name: Text) -> Bool {
 
 spec fn is_axis(block: Block, name: Text) -> Bool {
   any axis in block.axes { axis.name == name }
-}
-
-// Any `matrix` line in the file counts, so a shared template can mention a platform that only some
-// of its jobs have.
-spec fn is_axis_value(written: Source, name: Text, value: Text) -> Bool {
-  any block in written.templates.values() + written.jobs.values() {
-    any axis in block.axes { axis.name == name and axis.values.has(value) }
-  }
 }
 
 spec fn is_variable(written: Source, block: Block, name: Text) -> Bool {
@@ -48,7 +43,7 @@ spec fn is_known_file(written: Source, block: Block, file: Phrase) -> Bool {
   }
 }
 
-spec fn is_known_condition(written: Source, block: Block, when: When) -> Bool {
+spec fn is_known_condition(written: Source, known: AxisValues, block: Block, when: When) -> Bool {
   every comparison: Comparison {
     if makes_comparison(when.condition, comparison) {
       is_variable(written, block, comparison.variable)
@@ -56,14 +51,42 @@ spec fn is_known_condition(written: Source, block: Block, when: When) -> Bool {
           written.triggers.has(comparison.value)
         }
         and if is_axis(block, comparison.variable) and comparison.operator is :equals | :differs {
-          is_axis_value(written, comparison.variable, comparison.value)
+          known.has((comparison.variable, comparison.value))
         }
     }
   }
 }
 
-pub fn check(written: Source, block: Block) {
-  claim succeeds == are_known(written, block)
+// Any `matrix` line in the file counts, so a shared template can mention a platform that only some
+// of its jobs have.
+pub fn axis_values(written: Source) -> AxisValues {
+  claim every pair: (Text, Text) {
+    result.has(pair)
+      == (any _, template in written.templates { gives(template, pair) }
+        or any _, job in written.jobs { gives(job, pair) })
+  }
+
+  var known = AxisValues()
+  for _, template in written.templates { add_axis_values(edit known, template) }
+  for _, job in written.jobs { add_axis_values(edit known, job) }
+
+  known
+}
+
+spec fn gives(block: Block, pair: (Text, Text)) -> Bool {
+  any axis in block.axes { axis.name == pair.0 and axis.values.has(pair.1) }
+}
+
+fn add_axis_values(edit known: AxisValues, block: Block) {
+  claim every pair: (Text, Text) {
+    known.has(pair) == ((old known).has(pair) or gives(block, pair))
+  }
+
+  for axis in block.axes { known.extend(axis.values.map(value => (axis.name, value))) }
+}
+
+pub fn check(written: Source, known: AxisValues, block: Block) {
+  claim succeeds == are_known(written, known, block)
 
   for axis in block.axes {
     if written.sets_variable(axis.name) {
@@ -76,7 +99,7 @@ pub fn check(written: Source, block: Block) {
   }
 
   for file in block.inputs + block.outputs { check_file(written, block, file) }
-  for when in block.conditions { check_condition(written, block, when) }
+  for when in block.conditions { check_condition(written, known, block, when) }
 }
 
 fn check_reference(written: Source, block: Block, reference: Reference) {
@@ -101,14 +124,20 @@ fn check_file(written: Source, block: Block, file: Phrase) {
   for name in file.variable_names() { check_variable(written, block, name, file.line) }
 }
 
-fn check_condition(written: Source, block: Block, when: When) {
-  claim succeeds == is_known_condition(written, block, when)
+fn check_condition(written: Source, known: AxisValues, block: Block, when: When) {
+  claim succeeds == is_known_condition(written, known, block, when)
 
   for comparison in when.condition.comparisons() {
-    check_variable(written, block, comparison.variable, when.line)
-    names_trigger = comparison.variable == trigger_variable and comparison.operator != :matches
-    if names_trigger and not written.triggers.has(comparison.value) {
-      fail Mistake { line: when.line, message: "there's no trigger named {comparison.value}" }
+    (name, value) = (comparison.variable, comparison.value)
+    check_variable(written, block, name, when.line)
+    if comparison.operator == :matches { continue }
+    if name == trigger_variable and not written.triggers.has(value) {
+      fail Mistake { line: when.line, message: "there's no trigger named {value}" }
+    }
+
+    if block.has_axis(name) and not known.has((name, value)) {
+      message = "no `matrix` line gives {name} the value {words.as_written(value)}"
+      fail Mistake { line: when.line, message }
     }
   }
 }

@@ -36,13 +36,16 @@ fn build(take written: Source) -> Pipeline {
   claim if succeeds {
     identical(result.triggers, old written.triggers) and any merged: Source {
       templates.are_applied(old written, merged)
-        and every _, block in merged.jobs { names.are_known(merged, block) }
+        and every _, block in merged.jobs {
+          names.are_known(merged, names.axis_values(old written), block)
+        }
         and are_jobs_of(result.jobs, merged.jobs)
     }
   }
 
+  axis_values = names.axis_values(written)
   templates.apply(edit written)
-  for _, block in written.jobs { names.check(written, block) }
+  for _, block in written.jobs { names.check(written, axis_values, block) }
   Pipeline { jobs: expand_all(written.jobs), triggers: written.triggers }
 }
 

@@ -185,9 +185,14 @@ fn random_test(edit rng: Rng, variables: [Text], known: [Axis], depth: Int) -> T
     1 => :starts_with(Setting { name, value })
     2 => :has_one_character(name)
     7 => :negated(random_test(edit rng, variables, known, inner))
-    8 => :both(random_test(edit rng, variables, known, inner), random_test(edit rng, variables, known, inner))
-    9..=11 =>
-      :either(random_test(edit rng, variables, known, inner), random_test(edit rng, variables, known, inner))
+    8 => :both(
+      random_test(edit rng, variables, known, inner),
+      random_test(edit rng, variables, known, inner),
+    )
+    9..=11 => :either(
+      random_test(edit rng, variables, known, inner),
+      random_test(edit rng, variables, known, inner),
+    )
     else => :differs(Setting { name, value: exact })
   }
 }
