@@ -50,7 +50,8 @@ test "standard input is read, with a byte-order mark and Windows line endings" w
 
 test "a malformed file is refused" with scenarios {
   (pipeline, message) = each(
-    ("", "1: no trigger is listed"),
+    ("", "1: no trigger is listed, and no job"),
+    ("job a", "1: no trigger is listed"),
     ("trigger t\ntrigger t", "2: there's already a trigger named t"),
     ("trigger t a=1 a=2", "1: a already has a value"),
     ("trigger t trigger=u", "1: trigger already has a value"),
@@ -61,6 +62,11 @@ test "a malformed file is refused" with scenarios {
   )
 
   expect wirecheck("plan ci", pipeline) == refused("ci:{message}")
+}
+
+test "a file with no jobs is refused" with scenarios {
+  pipeline = each("trigger push", "trigger push\ntemplate build\n  output app\n")
+  expect wirecheck("{each("check", "plan")} ci", pipeline) == refused("ci:1: no job is listed")
 }
 
 test "a line break that could hide the lines after it is refused" with scenarios {
