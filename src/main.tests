@@ -805,6 +805,13 @@ test "the example has one finding of each kind" with scenarios {
     """)
 }
 
+test "wherever a file is cut short, it's refused or has a job to check under a trigger" {
+  for end in 0..=example.size {
+    loaded = pipeline.read(example[..end]) catch _ { continue }
+    expect not loaded.jobs.is_empty() and not loaded.triggers.is_empty()
+  }
+}
+
 test "the pipeline file's own name can't break or fake a line of the report" with scenarios {
   pipeline = "trigger t\njob a\ninput x\njob b\nwhen trigger != t"
   scenarios.run(main, autostart: false, files: [("a\n\u{1b}[8m", pipeline)], () => {

@@ -43,6 +43,9 @@ fn build(take written: Source) -> Pipeline {
     }
   }
 
+  // With no job nothing would be checked, and the pipeline would look clean.
+  claim if succeeds { not result.jobs.is_empty() }
+
   axis_values = names.axis_values(written)
   templates.apply(edit written)
   for _, block in written.jobs { names.check(written, axis_values, block) }
