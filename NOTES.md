@@ -21,7 +21,7 @@ SPEC.md is a brief, so these were decided without the owner.
 - Case, backslashes and accents in a file's name are compared exactly, so neither `dist/App` nor `dist\app` is `dist/app`.
 - A job that no trigger runs, as with `when branch == mian`, gets only a note, and the exit code can be 0.
 - Any circle of jobs is refused, even one of `after` lines that no trigger runs all of.
-- These are refused too: a circle of templates; an unknown job, template, variable, axis or trigger; an exclusion of a value that its axis never had; a matrix with every combination excluded; a reference that matches no combination; an axis with a trigger variable's name; and a file with no trigger. Only the first mistake is reported.
+- These are refused too: a circle of templates; an unknown job, template, variable, axis or trigger; an exclusion of a value that its axis never had; a matrix with every combination excluded; a reference that matches no combination; an axis with a trigger variable's name; and a file with no trigger or no job, for which line 1 is named. Only the first mistake is reported.
 - A template's `when`, `needs` and other lines are checked for unknown names only in the jobs that extend it, but a wildcard in its output is always refused. A template that's reached by two routes counts once, at the first.
 - For the values that a condition may compare an axis to, a `matrix` line counts even if it's replaced, or is in a template that no job extends. An empty value is no exception, so `when os != ""` is refused unless such a line lists it.
 - A value that's listed twice on an axis counts once.

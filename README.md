@@ -68,7 +68,7 @@ The proofs start from the parsed file, and end at the findings and the code that
 - A job has all the lines of each template that it extends, directly or not, once each and before its own. It has no others.
 - It's expanded exactly once for each combination of its axes, unless one of its `exclude` lines covers that combination, and for nothing else.
 - Its `needs`, `after` and `tested-by` stand for exactly the jobs and combinations that they name.
-- A pipeline is never accepted if a job uses an unknown job, variable or axis in a condition, a reference or a file's name, compares `trigger` by `==` or `!=` to one that isn't listed, compares an axis in that way to a value that no `matrix` line gives it, or has a reference that matches no combination.
+- A pipeline is never accepted if it has no job, or if a job uses an unknown job, variable or axis in a condition, a reference or a file's name, compares `trigger` by `==` or `!=` to one that isn't listed, compares an axis in that way to a value that no `matrix` line gives it, or has a reference that matches no combination.
 - A matrix is refused exactly if an exclusion has an unknown axis or value, or no combination is left.
 
 **Proved, under each trigger:**

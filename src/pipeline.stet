@@ -11,6 +11,7 @@ import ./schedule { Schedule, Task }
 import ./source { Block, Reference, Source, Trigger }
 import ./templates
 import ./variables { Phrase, Scope }
+import ./words { Mistake }
 
 // A job on one of its platforms. Jobs refer to each other by their positions in the pipeline.
 pub data Job {
@@ -49,7 +50,9 @@ fn build(take written: Source) -> Pipeline {
   axis_values = names.axis_values(written)
   templates.apply(edit written)
   for _, block in written.jobs { names.check(written, axis_values, block) }
-  Pipeline { jobs: expand_all(written.jobs), triggers: written.triggers }
+  jobs = expand_all(written.jobs)
+  if jobs.is_empty() { fail Mistake { line: 1, message: "no job is listed" } }
+  Pipeline { jobs, triggers: written.triggers }
 }
 
 // There's one job for each block on each platform that it runs on, with the lines of that block.

@@ -82,7 +82,11 @@ pub fn parse(text: Str) -> Source {
   }
 
   // With no trigger nothing would be checked, and the pipeline would look clean.
-  if source.triggers.is_empty() { fail Mistake { line: 1, message: "no trigger is listed" } }
+  if source.triggers.is_empty() {
+    also = if source.jobs.is_empty() { ", and no job" } else { "" }
+    fail Mistake { line: 1, message: "no trigger is listed{also}" }
+  }
+
   source
 }
 
