@@ -104,6 +104,34 @@ test "a pasted character that can't be seen doesn't hide a competing producer" w
     == refused("ci:3: U+{code} can't be seen, so it's only allowed in quotes")
 }
 
+test "curly quotes don't hide a competing producer" with scenarios {
+  pipeline = "trigger push\njob a\n  output “my app”\njob b\n  output \"my app\"\n"
+  expect wirecheck("{each("check", "plan")} ci", pipeline)
+    == refused("ci:3: “ is a curly quote, so it's only allowed inside straight quotes")
+}
+
+test "a curly quote is allowed in straight quotes and in a comment" with scenarios {
+  pipeline = """
+    trigger push
+    template not-on-windows
+      when os != windows
+    job build
+      matrix os = linux windows
+      extends not-on-windows
+      output "Ann’s app-\{os}"  # “curly” is fine here
+    job docs
+      matrix os = linux
+      extends not-on-windows
+      after build
+      input "Ann’s app-\{os}"
+    """
+
+  expect wirecheck("check ci", pipeline) == printed("""
+    ci:4: note: build[os=windows] is skipped under every trigger, so it wasn't checked
+    checked 3 jobs under 1 trigger: 0 findings
+    """)
+}
+
 test "a job is skipped unless all of its conditions hold" with scenarios {
   pipeline = """
     trigger push branch=main
