@@ -1,6 +1,6 @@
 test "a job's name, pasted into a reference, means that job and no other" {
   // These are all the values of up to two characters, from one of each kind that the format knows.
-  characters = `aé #,=!()[]'"`.chars.map(c => "{c}") + ["\u{a0}", "\u{200d}"]
+  characters = `aé #,=!()[]'"“”‘’`.chars.map(c => "{c}") + ["\u{a0}", "\u{200d}"]
   values = ([""] + characters)
     .flat_map(first => characters.map(second => first + second))
     .filter(value => not (value.has('"') and value.has('\'')))

@@ -89,3 +89,15 @@ const marked_outputs = """
 test "a wildcard is refused wherever it is in an output's name" {
   expect_refused_at_each_mark(marked_outputs, each("*", "?", "**"), saying: "wildcard")
 }
+
+test "a curly quote is refused as a quote, wherever it is outside straight quotes and comments" {
+  unmarked = each(marked_names, marked_values, "trigger t\njob a\nwhen (a == b)\nneeds a[b=c, d=e]")
+    .replace("@", "")
+  marked = "\n{unmarked}".chars.map(c => if c == '\n' { "\n @" } else { "{c}@" }).join("")
+  expect_refused_at_each_mark(marked, each("“", "”", "‘", "’"), saying: "quote")
+}
+
+test "a curly quote is refused beside straight quotes, and before a comment" {
+  marked = "trigger t\njob a @# b\noutput @'a'@ @\"b\"@ c#@ @# d"
+  expect_refused_at_each_mark(marked, each("“", "”", "‘", "’"), saying: "quote")
+}
