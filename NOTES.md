@@ -1,9 +1,7 @@
 # Notes
 
 ## Open questions
-SPEC.md is a brief, so these were decided without the owner.
-
-- **Are curly quotes quotes?** No, they're ordinary characters, so a pasted `output “my app”` is two files. They could be refused instead.
+- **Should other marks that look like quotes or patterns be refused too?** The owner named four curly quotes, `*` and `?`, and only those are. So `output «my app»` is two files, and `output "app.[ch]"` doesn't compete with `output app.c`.
 
 ## Rules that must always hold
 1. An input passes only if a job that makes it, by its own name or through a folder, runs under the same trigger, and is sure to finish first.

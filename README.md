@@ -58,7 +58,7 @@ The check prints:
 - **Any output may be a folder,** with or without a final slash, and its job then makes everything in it, at any depth. So `output dist` competes with another job's `output dist/app.tar`, and supplies `input dist/a/b`. A folder's producer is trusted to make whatever is read from it. Making `dist/app.tar` doesn't make `dist`. `.`, `/` and a name of only `..` steps hold nothing, and match only themselves.
 - **An output can't have a wildcard,** `*` or `?`, even in quotes, so name the files or their folder. In an input, or in a variable's value, these are ordinary characters.
 - **A job's name** stands for all of its combinations. `build[os=linux]` chooses some, and `build[os={os}, arch={arch}]` those that match this job's own. A combination is printed in the same form, with quotes where a file would need them.
-- **Names** have ASCII letters, digits, `_`, `-` and `.`. Put a value or a file's name in quotes if it has a blank or any of `( ) [ ] , = ! ' "`. `#` begins a comment, except inside quotes or a word, so `c#` is a value and isn't a name. Indentation is optional.
+- **Names** have ASCII letters, digits, `_`, `-` and `.`. Put a value or a file's name in quotes if it has a blank or any of `( ) [ ] , = ! ' "`. The curly quotes `“ ” ‘ ’` are refused outside straight quotes and comments. `#` begins a comment, except inside quotes or a word, so `c#` is a value and isn't a name. Indentation is optional.
 
 ## What's proved, and what's only tested
 

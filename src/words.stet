@@ -11,6 +11,7 @@ pub type Line { pub readonly number: Int, input: scan.Scanner }
 const name_bytes = ascii_set_where(c => c.is_letter() or c.is_digit() or c is '_' | '-' | '.')
 const separators = ascii_set(" \t()[],=!")
 const word_endings = ascii_set_where(c => separators.has(c) or c is '"' | '\'')
+const quote_or_comment_starts = ascii_set("\"'#")
 
 // An editor may show any of these as the end of a line. Taken for a blank or for part of a comment,
 // one would hide the lines after it.
@@ -20,6 +21,9 @@ fn is_line_break(c: Char) -> Bool {
 
 // Such a character looks like the end of a word, or like nothing, as a no-break space does.
 fn is_invisible(c: Char) -> Bool { c.is_space() or unicode.is_default_ignorable(c) }
+
+// Such a character looks like a quote, but doesn't hold a value together.
+fn is_curly_quote(c: Char) -> Bool { c is '“' | '”' | '‘' | '’' }
 
 pub fn Line.new(number: Int, text: Str) -> Line {
   if text.chars.any(is_line_break) {
@@ -34,7 +38,13 @@ pub fn Line.mistake(self, message: Str) -> Mistake { Mistake { line: @number, me
 // Says what should have come next, and what came instead.
 pub fn Line.expected(edit self, what: Str) -> Mistake {
   if @is_done() { return @mistake("expected {what} at the end of the line") }
-  @mistake("expected {what}, but found `{@input.rest.trim_end()}`")
+  @curly_quote_in(@input.rest.cut_in(quote_or_comment_starts).0)
+    else @mistake("expected {what}, but found `{@input.rest.trim_end()}`")
+}
+
+fn Line.curly_quote_in(self, unquoted: Str) -> Mistake? {
+  quote = try unquoted.chars.first_where(is_curly_quote)
+  @mistake("{quote} is a curly quote, so it's only allowed inside straight quotes")
 }
 
 // Returns whether only blanks and a comment are left.
@@ -104,7 +114,7 @@ pub fn as_written(value: Str) -> Text {
   is_word = not value.is_empty()
     and value[0] != '#'
     and not value.bytes.any(b => word_endings.has(b))
-    and not value.chars.any(is_invisible)
+    and not value.chars.any(c => is_invisible(c) or is_curly_quote(c))
   if is_word { value } else if value.has('"') { "'{value}'" } else { "\"{value}\"" }
 }
 
@@ -112,6 +122,7 @@ fn Line.word(edit self, what: Str) -> Text {
   _ = @input.skip_to_token()
   word = @input.eat_until_one_of(word_endings)
   if word.is_empty() { fail @expected(what) }
+  if @curly_quote_in(word) is some(mistake) { fail mistake }
   if word.chars.first_where(is_invisible) is some(hidden) {
     fail @mistake(
       "U+{Int(hidden).hex(4).upper_ascii()} can't be seen, so it's only allowed in quotes"
