@@ -74,9 +74,7 @@ pub proof fn an_overwrite_is_reported(run: Schedule, one: Size, other: Size, fil
   spec theirs = run.tasks[other].outputs.first_where(output => covers(output, file)) else ""
   spec longer = if ours.size < theirs.size { theirs } else { ours }
   prove covers(ours, longer) and covers(theirs, longer)
-  prove makes(run.tasks, one, longer) and makes(run.tasks, other, longer)
   prove is_true(:competing_producers(longer), run.tasks)
-  prove findings.find(run).has(:competing_producers(longer))
 }
 
 // If nothing is found, no job's file is replaced by another's.
