@@ -82,7 +82,7 @@ The proofs start from the parsed file, and end at the findings and the code that
 **Checked on every run:** that sorting the jobs loses and repeats none, and puts each after those that it waits for.
 
 **Only tested:**
-- Parsing, including which of `not`, `and` and `or` binds tightest, and refusing a malformed file.
+- Parsing, including which of `not`, `and` and `or` binds tightest, and refusing a malformed file, a wildcard in an output or a curly quote.
 - Which values a pattern matches.
 - The order of a job's templates, which decides whose axis wins, and refusing a circle or a missing template.
 - That a pipeline with no mistake is accepted.
