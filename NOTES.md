@@ -1,16 +1,18 @@
 # Notes
 
 ## Open questions
-- **Should other marks that look like quotes or patterns be refused too?** The owner named four curly quotes, `*` and `?`, and only those are. So `output «my app»` is two files, and `output "app.[ch]"` doesn't compete with `output app.c`.
+- **Should `.` hold files on the `repository` and `modifies` lines?** By the rule for folders it holds nothing. So `repository .` doesn't cover `input src`, and a formatter with `modifies .` isn't reported for racing with a job that reads `src`.
 
 ## Rules that must always hold
-1. An input passes only if a job that makes it, by its own name or through a folder, runs under the same trigger, and is sure to finish first.
+1. An input passes only if a job that supplies it runs under the same trigger and is sure to finish first, or it's in the repository and no other job's output overlaps it.
 2. A deployment passes only if each of its required tests runs, and is sure to finish before it starts.
 3. A job that waits on a skipped job is always reported, and nothing that it would have made or tested is counted on.
 4. Two running jobs are always reported if one makes a file or folder that the other makes too, by its own name or through a folder.
 5. Each platform combination is expanded exactly once, under a name of its own, unless it's excluded, and then never.
 6. Every finding names a trigger under which it really happens, and is listed once for that trigger.
 7. A pipeline that can't be understood is refused, and never called clean.
+8. If nothing is found, then however long each job takes, no job makes or modifies a file while another reads or modifies it.
+9. A pipeline with no pattern, no `repository` line and no `modifies` line gets the same answers as it did before those were added.
 
 ## Other rules
 - The checker reads only its own format, and no CI service's YAML.
@@ -20,16 +22,21 @@
 - A job that no trigger runs, as with `when branch == mian`, gets only a note, and the exit code can be 0.
 - Any circle of jobs is refused, even one of `after` lines that no trigger runs all of.
 - These are refused too: a circle of templates; an unknown job, template, variable, axis or trigger; an exclusion of a value that its axis never had; a matrix with every combination excluded; a reference that matches no combination; an axis with a trigger variable's name; and a file with no trigger or no job, for which line 1 is named. Only the first mistake is reported.
-- A template's `when`, `needs` and other lines are checked for unknown names only in the jobs that extend it, but a wildcard in its output is always refused. A template that's reached by two routes counts once, at the first.
+- A template's `when`, `needs` and other lines are checked for unknown names only in the jobs that extend it, but a wildcard in its output or in what it modifies, or `**` in its input, is always refused. A template that's reached by two routes counts once, at the first.
 - For the values that a condition may compare an axis to, a `matrix` line counts even if it's replaced, or is in a template that no job extends. An empty value is no exception, so `when os != ""` is refused unless such a line lists it.
 - A value that's listed twice on an axis counts once.
-- A blocked job is reported for an input only if no running job makes it, and never as an early deployment.
+- A blocked job is never reported for an input that a running job supplies, as an early deployment, or for an unordered change.
 - Each name that a running job lists as an output gets one finding if two or more running jobs make it, and that finding lists each of them once.
-- A job's own output never counts as its input, and neither does a file in the repository.
+- A job's own output never counts as its input.
+- An input is a pattern if it's written with a wildcard, even one that a later `..` cancels, as in `dist/*/..`.
+- A pattern and a name are different inputs even if they're printed alike, as `*.tar` and `{name}.tar` are when `name` is `*`. Each can get a finding.
+- A job's findings of one kind follow the order of its inputs, and then of the other names that it modifies.
+- A missing input that isn't a pattern, isn't modified and doesn't overlap the repository lists every other job that makes it. Any other lists the suppliers that race with its reader, or all of them if none does.
 - File names are compared after `.`, `..` and extra slashes are resolved, so `/../a` is `/a`, and an empty name is `.`.
-- Findings are listed by trigger and then by kind. Each points at a job's heading, names up to four related jobs, and counts the rest.
+- Findings are listed by trigger and then by kind, with unordered changes last. Each points at a job's heading, names up to four related jobs, and counts the rest.
 - In a finding or a note, a control character in the pipeline file's own name is printed as U+FFFD.
 - Lines end with LF or CR LF. Any other line break, such as a lone CR or U+2028, is refused, even in a comment.
 - Quotes go around a whole value, so `dist/"my app"` is refused.
+- Other marks that look like quotes or patterns are ordinary characters. So `output «my app»` is two files, and `input "app.[ch]"` doesn't read `app.c`.
 - Only spaces and tabs separate words. Any other blank or invisible character, such as a no-break space, is refused outside quotes and comments.
 - A value can't contain a control character, or braces other than those around a variable. Conditions nest up to about 500 deep.
