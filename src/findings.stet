@@ -1,5 +1,6 @@
 // Decides what's wrong with a pipeline under one trigger.
-import ./producers { Producers, lists, makes }
+import ./listings { Listings }
+import ./producers { are_outputs, lists, makes }
 import ./schedule { Schedule, Task, sure_to_precede, will_run }
 
 pub type Finding =
@@ -44,7 +45,7 @@ pub fn find(run: Schedule) -> List<Finding> {
   claim every finding: Finding { result.has(finding) == is_true(finding, run.tasks) }
   claim result.all_distinct(finding => finding)
 
-  made = Producers(run.tasks, counted: run.runs)
+  made = producers.outputs_of(run.tasks, counted: run.runs)
   find_waits_on_skipped(run)
     + find_missing_inputs(run, made)
     + find_competing_producers(run, made)
@@ -73,8 +74,8 @@ fn find_waits_on_skipped(run: Schedule) -> List<Finding> {
   found
 }
 
-fn find_missing_inputs(run: Schedule, made: Producers) -> List<Finding> {
-  proved require made.are_of(run.tasks, run.runs)
+fn find_missing_inputs(run: Schedule, made: Listings) -> List<Finding> {
+  proved require are_outputs(made, run.tasks, run.runs)
   claim every finding: Finding {
     result.has(finding) == (finding is :missing_input(_, _) and is_true(finding, run.tasks))
   }
@@ -99,22 +100,22 @@ fn find_missing_inputs(run: Schedule, made: Producers) -> List<Finding> {
   found
 }
 
-fn is_supplied(run: Schedule, made: Producers, job: Size, file: Text) -> Bool {
-  proved require made.are_of(run.tasks, run.runs)
+fn is_supplied(run: Schedule, made: Listings, job: Size, file: Text) -> Bool {
+  proved require are_outputs(made, run.tasks, run.runs)
   claim result == any producer in 0..run.tasks.size { supplies(run.tasks, producer, job, file) }
 
   made.any_of(file, producer => not run.runs[job] or run.precedes(producer, job))
 }
 
-fn find_competing_producers(run: Schedule, made: Producers) -> List<Finding> {
-  proved require made.are_of(run.tasks, run.runs)
+fn find_competing_producers(run: Schedule, made: Listings) -> List<Finding> {
+  proved require are_outputs(made, run.tasks, run.runs)
   claim every finding: Finding {
     result.has(finding) == (finding is :competing_producers(_) and is_true(finding, run.tasks))
   }
 
   claim result.all_distinct(finding => finding)
 
-  files = made.files()
+  files = made.names()
 
   var found = List<Finding>()
   for done, file in files {
@@ -131,8 +132,8 @@ fn find_competing_producers(run: Schedule, made: Producers) -> List<Finding> {
   found
 }
 
-fn is_contested(run: Schedule, made: Producers, file: Text) -> Bool {
-  proved require made.are_of(run.tasks, run.runs)
+fn is_contested(run: Schedule, made: Listings, file: Text) -> Bool {
+  proved require are_outputs(made, run.tasks, run.runs)
   claim result == is_true(:competing_producers(file), run.tasks)
 
   first = made.listing(file).first() else return false

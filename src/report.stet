@@ -1,7 +1,8 @@
 // Puts plans and findings into words.
 import ./findings { Finding, is_true }
+import ./listings { Listings }
 import ./pipeline { Pipeline }
-import ./producers { Producers }
+import ./producers
 import ./schedule { Schedule }
 import ./source { Trigger }
 
@@ -13,7 +14,7 @@ pub type Report {
   pub readonly loaded: read Pipeline,
   pub readonly trigger: read Trigger,
   pub readonly run: Schedule,
-  made: Producers,
+  made: Listings,
 }
   claim @loaded.has_tasks(@trigger, @run.tasks)
 
@@ -21,7 +22,7 @@ pub fn Report.new(loaded: Pipeline, trigger: Trigger) -> Report {
   claim identical(result.loaded, loaded) and identical(result.trigger, trigger)
 
   run = loaded.schedule_for(trigger)
-  made = Producers(run.tasks, counted: List.filled(run.tasks.size, true))
+  made = producers.outputs_of(run.tasks, counted: List.filled(run.tasks.size, true))
   Report { loaded, trigger, run, made }
 }
 

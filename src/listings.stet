@@ -1,0 +1,61 @@
+// Finds the jobs that list each name, or a folder that holds it.
+import bitset { BitSet }
+import ./file_names
+
+pub type Listings { by_name: Map<Text, List<Size>>, name_sizes: BitSet }
+  claim every name, _ in @by_name { @name_sizes.has(name.size) }
+
+pub fn Listings.new() -> Listings {
+  claim every name: Text { result.listing(name).is_empty() }
+
+  Listings { by_name: Map(), name_sizes: BitSet.new() }
+}
+
+// A job that isn't counted lists nothing, but its names keep their places in `names`.
+pub fn Listings.add(edit self, lister: Size, names: [Text], is_counted: Bool = true) {
+  claim every name: Text {
+    every job: Size {
+      @listing(name).has(job)
+        == ((old self).listing(name).has(job) or (is_counted and job == lister and names.has(name)))
+    }
+  }
+
+  for done, listed in names {
+    invariant every name: Text {
+      every job: Size {
+        @listing(name).has(job)
+          == ((old self).listing(name).has(job)
+            or (is_counted and job == lister and names[..done].has(name)))
+      }
+    }
+
+    @name_sizes.add(listed.size)
+    edit jobs = @by_name.get_or_insert(listed, [])
+    if is_counted { jobs.push(lister) }
+  }
+}
+
+// Returns the jobs that list this very name.
+pub fn Listings.listing(self, name: Str) -> [Size] {
+  if @by_name.get(name) is some(jobs) { jobs } else { [] }
+}
+
+// Returns the jobs that list the file or a folder that holds it, once each and in order.
+pub fn Listings.of(self, file: Str) -> List<Size> {
+  var jobs = file_names.covering(file, @name_sizes).flat_map(name => @listing(name))
+  jobs.sort()
+  jobs.dedup()
+  jobs
+}
+
+// Tests the same jobs as `of` returns, without gathering them first.
+pub inline fn Listings.any_of(self, file: Str, is_wanted: fn(Size) -> Bool) -> Bool {
+  file_names.covering(file, @name_sizes).any(name => @listing(name).any(is_wanted))
+}
+
+pub fn Listings.names(self) -> List<Text> {
+  claim every name: Text { @listing(name).is_empty() or result.has(name) }
+  claim result.all_distinct(name => name)
+
+  @by_name.keys()
+}
