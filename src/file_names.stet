@@ -46,9 +46,24 @@ pub spec fn covers(output: [u8], file: [u8]) -> Bool {
   output == file or (can_hold_files(output) and file.starts_with(output + "/".bytes))
 }
 
+// They're equal, or one holds the other.
+pub spec fn overlap(one: [u8], other: [u8]) -> Bool { covers(one, other) or covers(other, one) }
+
 // `.`, `/` and a name of only `..` steps hold nothing.
 spec fn can_hold_files(name: [u8]) -> Bool {
   any step in name.parts('/') { step != "" and step != "." and step != ".." }
+}
+
+pub fn holds(folder: Str, file: Str) -> Bool {
+  claim result == (covers(folder, file) and folder != file)
+
+  file.starts_with(folder) and file.get(folder.size) == '/' and has_named_step(folder)
+}
+
+fn has_named_step(name: Str) -> Bool {
+  claim result == can_hold_files(name)
+
+  name.split('/').any(step => step is not "" | "." | "..")
 }
 
 // Returns the names that cover the file and have one of these sizes. To try every folder of a very
@@ -66,7 +81,7 @@ pub fn covering(file: Str, sizes: BitSet) -> List<Text> {
 
     if byte != '/' or not sizes.has(at) { continue }
     folder = file[..at]
-    if folder.split('/').any(step => step is not "" | "." | "..") { names.push(folder) }
+    if has_named_step(folder) { names.push(folder) }
   }
 
   if sizes.has(file.size) { names.push(file) }

@@ -1,7 +1,8 @@
 // Decides what's wrong with a pipeline under one trigger.
 import ./listings { Listings }
+import ./origins { Origins, is_in, supplies }
 import ./producers { are_outputs, lists, makes }
-import ./schedule { Schedule, Task, sure_to_precede, will_run }
+import ./schedule { Schedule, Task, race, sure_to_precede, will_run }
 
 pub type Finding =
   | waits_on_skipped(job: Size)
@@ -11,7 +12,7 @@ pub type Finding =
 
 // What each finding means. `find` is proved to return exactly the findings that are true, once
 // each.
-pub spec fn is_true(finding: Finding, tasks: [Task]) -> Bool {
+pub spec fn is_true(finding: Finding, tasks: [Task], repository: [Text]) -> Bool {
   match finding {
     :waits_on_skipped(job) => job < tasks.size
       and tasks[job].is_selected
@@ -19,42 +20,65 @@ pub spec fn is_true(finding: Finding, tasks: [Task]) -> Bool {
     :missing_input(job, file) => job < tasks.size
       and tasks[job].is_selected
       and tasks[job].inputs.has(file)
-      and not any producer in 0..tasks.size { supplies(tasks, producer, job, file) }
-    :competing_producers(file) => any one in 0..tasks.size {
-      will_run(tasks, one) and lists(tasks, one, file) and any other in 0..tasks.size {
-        one != other and will_run(tasks, other) and makes(tasks, other, file)
-      }
-    }
+      and not is_available(tasks, repository, job, file)
+    :competing_producers(file) => has_rivals(tasks, file)
     :early_deployment(job) => will_run(tasks, job)
       and any test_job in tasks[job].tests { not sure_to_precede(tasks, test_job, job) }
   }
 }
 
-// A blocked job never starts, so it can't start too early. It's still told of a file that nothing
-// makes, since that would be the next thing to go wrong.
-spec fn supplies(tasks: [Task], producer: Int, job: Int, file: Text) -> Bool {
-  makes(tasks, producer, file)
-    and if will_run(tasks, job) {
-      sure_to_precede(tasks, producer, job)
-    } else {
-      will_run(tasks, producer)
+spec fn is_available(tasks: [Task], repository: [Text], job: Int, input: Text) -> Bool {
+  if not is_in(repository, input) {
+    any other in 0..tasks.size { makes(tasks, other, input) and is_in_time(tasks, other, job) }
+  } else if any other in 0..tasks.size { supplies(tasks, other, job, input) } {
+    any other in 0..tasks.size {
+      supplies(tasks, other, job, input) and is_in_time(tasks, other, job)
     }
+      and not any other in 0..tasks.size {
+        supplies(tasks, other, job, input) and race(tasks, other, job)
+      }
+  } else {
+    is_in(repository, input)
+  }
 }
 
-pub fn find(run: Schedule) -> List<Finding> {
-  claim every finding: Finding { result.has(finding) == is_true(finding, run.tasks) }
+// A blocked job never starts, so it can't start too early. It's still told of a file that nothing
+// makes, since that would be the next thing to go wrong.
+spec fn is_in_time(tasks: [Task], producer: Int, job: Int) -> Bool {
+  if will_run(tasks, job) {
+    sure_to_precede(tasks, producer, job)
+  } else {
+    will_run(tasks, producer)
+  }
+}
+
+spec fn has_rivals(tasks: [Task], file: Text) -> Bool {
+  any one in 0..tasks.size {
+    will_run(tasks, one) and lists(tasks, one, file) and any other in 0..tasks.size {
+      one != other and will_run(tasks, other) and makes(tasks, other, file)
+    }
+  }
+}
+
+pub fn find(run: Schedule, origins: Origins) -> List<Finding> {
+  proved require origins.are_of(run.tasks)
+  claim every finding: Finding {
+    result.has(finding) == is_true(finding, run.tasks, origins.repository)
+  }
+
   claim result.all_distinct(finding => finding)
 
   made = producers.outputs_of(run.tasks, counted: run.runs)
-  find_waits_on_skipped(run)
-    + find_missing_inputs(run, made)
-    + find_competing_producers(run, made)
-    + find_early_deployments(run)
+  find_waits_on_skipped(run, origins)
+    + find_missing_inputs(run, origins, made)
+    + find_competing_producers(run, origins, made)
+    + find_early_deployments(run, origins)
 }
 
-fn find_waits_on_skipped(run: Schedule) -> List<Finding> {
+fn find_waits_on_skipped(run: Schedule, origins: Origins) -> List<Finding> {
   claim every finding: Finding {
-    result.has(finding) == (finding is :waits_on_skipped(_) and is_true(finding, run.tasks))
+    result.has(finding)
+      == (finding is :waits_on_skipped(_) and is_true(finding, run.tasks, origins.repository))
   }
 
   claim result.all_distinct(finding => finding)
@@ -63,7 +87,9 @@ fn find_waits_on_skipped(run: Schedule) -> List<Finding> {
   for job, task in run.tasks {
     invariant every finding: Finding {
       found.has(finding)
-        == (finding is :waits_on_skipped(at) and at < job and is_true(finding, run.tasks))
+        == (finding is :waits_on_skipped(at)
+          and at < job
+          and is_true(finding, run.tasks, origins.repository))
     }
 
     if task.is_selected and task.needs.any(need => not run.runs[need]) {
@@ -74,10 +100,11 @@ fn find_waits_on_skipped(run: Schedule) -> List<Finding> {
   found
 }
 
-fn find_missing_inputs(run: Schedule, made: Listings) -> List<Finding> {
-  proved require are_outputs(made, run.tasks, run.runs)
+fn find_missing_inputs(run: Schedule, origins: Origins, made: Listings) -> List<Finding> {
+  proved require origins.are_of(run.tasks), are_outputs(made, run.tasks, run.runs)
   claim every finding: Finding {
-    result.has(finding) == (finding is :missing_input(_, _) and is_true(finding, run.tasks))
+    result.has(finding)
+      == (finding is :missing_input(_, _) and is_true(finding, run.tasks, origins.repository))
   }
 
   claim result.all_distinct(finding => finding)
@@ -90,27 +117,41 @@ fn find_missing_inputs(run: Schedule, made: Listings) -> List<Finding> {
         found.has(finding)
           == (finding is :missing_input(at, name)
             and (at < job or (at == job and task.inputs[..done].has(name)))
-            and is_true(finding, run.tasks))
+            and is_true(finding, run.tasks, origins.repository))
       }
 
-      if not is_supplied(run, made, job, file) { found.push(:missing_input(job, file)) }
+      if not is_supplied(run, origins, made, job, file) { found.push(:missing_input(job, file)) }
     }
   }
 
   found
 }
 
-fn is_supplied(run: Schedule, made: Listings, job: Size, file: Text) -> Bool {
-  proved require are_outputs(made, run.tasks, run.runs)
-  claim result == any producer in 0..run.tasks.size { supplies(run.tasks, producer, job, file) }
+fn is_supplied(run: Schedule, origins: Origins, made: Listings, job: Size, input: Text) -> Bool {
+  proved require origins.are_of(run.tasks), are_outputs(made, run.tasks, run.runs)
+  claim result == is_available(run.tasks, origins.repository, job, input)
 
-  made.any_of(file, producer => not run.runs[job] or run.precedes(producer, job))
+  if not origins.is_checked_in(input) {
+    return made.any_of(input, producer => comes_in_time(run, producer, job))
+  }
+
+  suppliers = origins.suppliers(job, input)
+  if suppliers.is_empty() { return origins.is_checked_in(input) }
+  suppliers.any(other => comes_in_time(run, other, job))
+    and not suppliers.any(other => run.races(other, job))
 }
 
-fn find_competing_producers(run: Schedule, made: Listings) -> List<Finding> {
+fn comes_in_time(run: Schedule, producer: Size, job: Size) -> Bool {
+  claim result == is_in_time(run.tasks, producer, job)
+
+  if run.runs[job] { run.precedes(producer, job) } else { run.runs[producer] }
+}
+
+fn find_competing_producers(run: Schedule, origins: Origins, made: Listings) -> List<Finding> {
   proved require are_outputs(made, run.tasks, run.runs)
   claim every finding: Finding {
-    result.has(finding) == (finding is :competing_producers(_) and is_true(finding, run.tasks))
+    result.has(finding)
+      == (finding is :competing_producers(_) and is_true(finding, run.tasks, origins.repository))
   }
 
   claim result.all_distinct(finding => finding)
@@ -123,7 +164,7 @@ fn find_competing_producers(run: Schedule, made: Listings) -> List<Finding> {
       found.has(finding)
         == (finding is :competing_producers(name)
           and files[..done].has(name)
-          and is_true(finding, run.tasks))
+          and is_true(finding, run.tasks, origins.repository))
     }
 
     if is_contested(run, made, file) { found.push(:competing_producers(file)) }
@@ -134,15 +175,16 @@ fn find_competing_producers(run: Schedule, made: Listings) -> List<Finding> {
 
 fn is_contested(run: Schedule, made: Listings, file: Text) -> Bool {
   proved require are_outputs(made, run.tasks, run.runs)
-  claim result == is_true(:competing_producers(file), run.tasks)
+  claim result == has_rivals(run.tasks, file)
 
   first = made.listing(file).first() else return false
   made.any_of(file, job => job != first)
 }
 
-fn find_early_deployments(run: Schedule) -> List<Finding> {
+fn find_early_deployments(run: Schedule, origins: Origins) -> List<Finding> {
   claim every finding: Finding {
-    result.has(finding) == (finding is :early_deployment(_) and is_true(finding, run.tasks))
+    result.has(finding)
+      == (finding is :early_deployment(_) and is_true(finding, run.tasks, origins.repository))
   }
 
   claim result.all_distinct(finding => finding)
@@ -151,7 +193,9 @@ fn find_early_deployments(run: Schedule) -> List<Finding> {
   for job, task in run.tasks {
     invariant every finding: Finding {
       found.has(finding)
-        == (finding is :early_deployment(at) and at < job and is_true(finding, run.tasks))
+        == (finding is :early_deployment(at)
+          and at < job
+          and is_true(finding, run.tasks, origins.repository))
     }
 
     if run.runs[job] and task.tests.any(test_job => not run.precedes(test_job, job)) {

@@ -2,6 +2,7 @@
 // of clocks and not of chains of waits, so they would catch a mistake in that rule itself.
 import ./file_names { covers }
 import ./findings { Finding, is_true }
+import ./origins { Origins, is_in, supplies }
 import ./producers { makes }
 import ./schedule { Schedule, Task, is_in_dependency_order, sure_to_precede, waits_for, will_run }
 
@@ -29,26 +30,43 @@ spec fn has_ended_by_start(tasks: [Task], times: [Timing], first: Int, second: I
     and times[first].end <= times[second].start
 }
 
+// Another job has made the input, or it's checked in and no other job would make any of it. Unless
+// it's checked in, that job has to make the whole of it.
+spec fn is_there_at_start(
+  tasks: [Task],
+  repository: [Text],
+  times: [Timing],
+  job: Int,
+  input: Text,
+) -> Bool {
+  any other in 0..tasks.size {
+    supplies(tasks, other, job, input)
+      and has_ended_by_start(tasks, times, other, job)
+      and if not is_in(repository, input) { makes(tasks, other, input) }
+  }
+    or (is_in(repository, input)
+      and not any other in 0..tasks.size { supplies(tasks, other, job, input) })
+}
+
 // If nothing is found, then however long each job takes, every job that's meant to run does, and
 // starts with its inputs made and its tests finished.
-pub proof fn a_clean_run_is_safe(run: Schedule, times: [Timing], job: Size) {
-  require findings.find(run).is_empty(), is_possible(run.tasks, times)
+pub proof fn a_clean_run_is_safe(run: Schedule, origins: Origins, times: [Timing], job: Size) {
+  require origins.are_of(run.tasks)
+  require findings.find(run, origins).is_empty(), is_possible(run.tasks, times)
   require job < run.tasks.size, run.tasks[job].is_selected
   claim every need in run.tasks[job].needs { will_run(run.tasks, need) }
   claim every file in run.tasks[job].inputs {
-    any producer in 0..run.tasks.size {
-      makes(run.tasks, producer, file) and has_ended_by_start(run.tasks, times, producer, job)
-    }
+    is_there_at_start(run.tasks, origins.repository, times, job, file)
   }
 
   claim every test_job in run.tasks[job].tests {
     has_ended_by_start(run.tasks, times, test_job, job)
   }
 
-  prove not findings.find(run).has(:waits_on_skipped(job))
-  prove not findings.find(run).has(:early_deployment(job))
+  prove not findings.find(run, origins).has(:waits_on_skipped(job))
+  prove not findings.find(run, origins).has(:early_deployment(job))
   prove every file in run.tasks[job].inputs {
-    not findings.find(run).has(:missing_input(job, file))
+    not findings.find(run, origins).has(:missing_input(job, file))
   }
 
   prove every first in 0..run.tasks.size {
@@ -60,10 +78,17 @@ pub proof fn a_clean_run_is_safe(run: Schedule, times: [Timing], job: Size) {
 
 // Two running jobs that make the same file, even one that neither lists, are always reported, under
 // a name that they both make.
-pub proof fn an_overwrite_is_reported(run: Schedule, one: Size, other: Size, file: Text) {
+pub proof fn an_overwrite_is_reported(
+  run: Schedule,
+  origins: Origins,
+  one: Size,
+  other: Size,
+  file: Text,
+) {
+  require origins.are_of(run.tasks)
   require one != other, will_run(run.tasks, one), will_run(run.tasks, other)
   require makes(run.tasks, one, file), makes(run.tasks, other, file)
-  claim any finding in findings.find(run) {
+  claim any finding in findings.find(run, origins) {
     finding is :competing_producers(name)
       and makes(run.tasks, one, name)
       and makes(run.tasks, other, name)
@@ -74,20 +99,27 @@ pub proof fn an_overwrite_is_reported(run: Schedule, one: Size, other: Size, fil
   spec theirs = run.tasks[other].outputs.first_where(output => covers(output, file)) else ""
   spec longer = if ours.size < theirs.size { theirs } else { ours }
   prove covers(ours, longer) and covers(theirs, longer)
-  prove is_true(:competing_producers(longer), run.tasks)
+  prove is_true(:competing_producers(longer), run.tasks, origins.repository)
 }
 
 // If nothing is found, no job's file is replaced by another's.
-pub proof fn a_clean_run_overwrites_nothing(run: Schedule, one: Size, other: Size, file: Text) {
-  require findings.find(run).is_empty(), one < run.tasks.size, other < run.tasks.size
+pub proof fn a_clean_run_overwrites_nothing(
+  run: Schedule,
+  origins: Origins,
+  one: Size,
+  other: Size,
+  file: Text,
+) {
+  require origins.are_of(run.tasks)
+  require findings.find(run, origins).is_empty(), one < run.tasks.size, other < run.tasks.size
   require run.tasks[one].is_selected, run.tasks[other].is_selected
   claim if makes(run.tasks, one, file) and makes(run.tasks, other, file) { one == other }
 
-  prove not findings.find(run).has(:waits_on_skipped(one))
-  prove not findings.find(run).has(:waits_on_skipped(other))
+  prove not findings.find(run, origins).has(:waits_on_skipped(one))
+  prove not findings.find(run, origins).has(:waits_on_skipped(other))
 
   if one != other and makes(run.tasks, one, file) and makes(run.tasks, other, file) {
-    an_overwrite_is_reported(run, one, other, file)
+    an_overwrite_is_reported(run, origins, one, other, file)
   }
 }
 
@@ -135,20 +167,26 @@ pub proof fn a_reported_race_can_happen(run: Schedule, job: Size) {
   }
 }
 
-// A job that's reported for an input really does start without it in that run, unless it's blocked,
-// and an early deployment really does start before one of its tests has ended.
-pub proof fn a_reported_harm_can_happen(run: Schedule, job: Size, file: Text) {
+// A job that's reported for an input really does start without it in that run, or before one of its
+// running suppliers has ended, unless it's blocked. An early deployment really does start before
+// one of its tests has ended.
+pub proof fn a_reported_harm_can_happen(run: Schedule, origins: Origins, job: Size, file: Text) {
+  require origins.are_of(run.tasks)
   require job < run.tasks.size
 
   spec times = rushed(run.tasks, job)
   claim is_possible(run.tasks, times)
-  claim if findings.find(run).has(:missing_input(job, file)) and will_run(run.tasks, job) {
-    run.tasks[job].inputs.has(file) and not any producer in 0..run.tasks.size {
-      makes(run.tasks, producer, file) and has_ended_by_start(run.tasks, times, producer, job)
-    }
+  claim if findings.find(run, origins).has(:missing_input(job, file)) and will_run(run.tasks, job) {
+    run.tasks[job].inputs.has(file)
+      and (not is_there_at_start(run.tasks, origins.repository, times, job, file)
+        or (is_in(origins.repository, file) and any other in 0..run.tasks.size {
+          supplies(run.tasks, other, job, file)
+            and will_run(run.tasks, other)
+            and not has_ended_by_start(run.tasks, times, other, job)
+        }))
   }
 
-  claim if findings.find(run).has(:early_deployment(job)) {
+  claim if findings.find(run, origins).has(:early_deployment(job)) {
     will_run(run.tasks, job) and any test_job in run.tasks[job].tests {
       not has_ended_by_start(run.tasks, times, test_job, job)
     }

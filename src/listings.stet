@@ -1,6 +1,6 @@
 // Finds the jobs that list each name, or a folder that holds it.
 import bitset { BitSet }
-import ./file_names
+import ./file_names { covers }
 
 pub type Listings { by_name: Map<Text, List<Size>>, name_sizes: BitSet }
   claim every name, _ in @by_name { @name_sizes.has(name.size) }
@@ -40,9 +40,19 @@ pub fn Listings.listing(self, name: Str) -> [Size] {
   if @by_name.get(name) is some(jobs) { jobs } else { [] }
 }
 
+// Returns the names that cover the file, leaving out most of those that no job lists.
+pub fn Listings.covering(self, file: Str) -> List<Text> {
+  claim every name in result { covers(name, file) }
+  claim every name: Text {
+    if covers(name, file) and not @listing(name).is_empty() { result.has(name) }
+  }
+
+  file_names.covering(file, @name_sizes)
+}
+
 // Returns the jobs that list the file or a folder that holds it, once each and in order.
 pub fn Listings.of(self, file: Str) -> List<Size> {
-  var jobs = file_names.covering(file, @name_sizes).flat_map(name => @listing(name))
+  var jobs = @covering(file).flat_map(name => @listing(name))
   jobs.sort()
   jobs.dedup()
   jobs
@@ -50,7 +60,7 @@ pub fn Listings.of(self, file: Str) -> List<Size> {
 
 // Tests the same jobs as `of` returns, without gathering them first.
 pub inline fn Listings.any_of(self, file: Str, is_wanted: fn(Size) -> Bool) -> Bool {
-  file_names.covering(file, @name_sizes).any(name => @listing(name).any(is_wanted))
+  @covering(file).any(name => @listing(name).any(is_wanted))
 }
 
 pub fn Listings.names(self) -> List<Text> {

@@ -37,7 +37,8 @@ spec fn is_sound_under(loaded: Pipeline, trigger: Trigger) -> Bool {
   opaque
 
   any tasks: List<Task> {
-    loaded.has_tasks(trigger, tasks) and every finding: Finding { not is_true(finding, tasks) }
+    loaded.has_tasks(trigger, tasks)
+      and every finding: Finding { not is_true(finding, tasks, loaded.repository) }
   }
 }
 
@@ -45,7 +46,8 @@ spec fn goes_wrong_under(loaded: Pipeline, trigger: Trigger) -> Bool {
   opaque
 
   any tasks: List<Task> {
-    loaded.has_tasks(trigger, tasks) and any finding: Finding { is_true(finding, tasks) }
+    loaded.has_tasks(trigger, tasks)
+      and any finding: Finding { is_true(finding, tasks, loaded.repository) }
   }
 }
 

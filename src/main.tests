@@ -503,6 +503,58 @@ test "`*` and `?` are ordinary characters in an input, or from a variable" with 
     """)
 }
 
+test "a checked-in file passes, unless another job would make it" with scenarios {
+  pipeline = """
+    trigger push
+    trigger release tag=v1
+    repository src
+    job codegen
+      when tag == ""
+      output src/api.py
+    job build
+      after codegen
+      input src/api.py src/main.py
+    job lint
+      input src
+    """
+
+  expect wirecheck("check ci", pipeline) == found("""
+    ci:10: on push: missing input: lint reads src, which comes from codegen (not waited for)
+    ci:7: on release: missing input: build reads src/api.py, which comes from codegen (skipped)
+    ci:10: on release: missing input: lint reads src, which comes from codegen (skipped)
+    checked 3 jobs under 2 triggers: 3 findings
+    """)
+}
+
+test "an input passes if it holds a checked-in name, but not if it only begins alike"
+    with scenarios {
+  pipeline = """
+    repository ./docs//index.md .
+    trigger t
+    job site
+      input docs src/a doc src2 other .
+      output docs/out
+    repository src/
+    """
+
+  expect wirecheck("check ci", pipeline) == found("""
+    ci:3: on t: missing input: site reads doc, which no other job makes
+    ci:3: on t: missing input: site reads src2, which no other job makes
+    ci:3: on t: missing input: site reads other, which no other job makes
+    checked 1 job under 1 trigger: 3 findings
+    """)
+}
+
+test "a malformed `repository` line is refused" with scenarios {
+  (lines, message) = each(
+    ("repository", "3: expected a file's name at the end of the line"),
+    (`repository src v{tag}`, "3: variables aren't filled in here: `v\{tag}`"),
+    ("repository src\ninput src", "4: `input` has to be under a job or a template"),
+  )
+
+  expect wirecheck("check ci", "trigger t tag=v1\njob a\n{lines}") == refused("ci:{message}")
+}
+
 test "a matrix makes a job for each platform, which its conditions and files can use"
     with scenarios {
   pipeline = """

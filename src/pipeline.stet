@@ -28,7 +28,7 @@ pub data Job {
 }
 
 // Each job comes after those that it waits for.
-pub data Pipeline { triggers: Map<Text, Trigger>, jobs: List<Job> }
+pub data Pipeline { triggers: Map<Text, Trigger>, repository: List<Text>, jobs: List<Job> }
 
 pub fn read(text: Str) -> Pipeline { build(source.parse(text)) }
 
@@ -44,6 +44,13 @@ fn build(take written: Source) -> Pipeline {
     }
   }
 
+  claim if succeeds {
+    result.repository.size == (old written.repository).size
+      and every at, name in result.repository {
+        name == file_names.spelling((old written.repository)[at])
+      }
+  }
+
   // With no job nothing would be checked, and the pipeline would look clean.
   claim if succeeds { not result.jobs.is_empty() }
 
@@ -52,7 +59,8 @@ fn build(take written: Source) -> Pipeline {
   for _, block in written.jobs { names.check(written, axis_values, block) }
   jobs = expand_all(written.jobs)
   if jobs.is_empty() { fail Mistake { line: 1, message: "no job is listed" } }
-  Pipeline { jobs, triggers: written.triggers }
+  repository = written.repository.map(name => file_names.normalize(name))
+  Pipeline { jobs, repository, triggers: written.triggers }
 }
 
 // There's one job for each block on each platform that it runs on, with the lines of that block.

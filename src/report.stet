@@ -1,8 +1,7 @@
 // Puts plans and findings into words.
 import ./findings { Finding, is_true }
-import ./listings { Listings }
+import ./origins { Origins }
 import ./pipeline { Pipeline }
-import ./producers
 import ./schedule { Schedule }
 import ./source { Trigger }
 
@@ -14,16 +13,16 @@ pub type Report {
   pub readonly loaded: read Pipeline,
   pub readonly trigger: read Trigger,
   pub readonly run: Schedule,
-  made: Listings,
+  pub readonly origins: Origins,
 }
   claim @loaded.has_tasks(@trigger, @run.tasks)
+  claim @origins.are_of(@run.tasks) and @origins.repository == @loaded.repository
 
 pub fn Report.new(loaded: Pipeline, trigger: Trigger) -> Report {
   claim identical(result.loaded, loaded) and identical(result.trigger, trigger)
 
   run = loaded.schedule_for(trigger)
-  made = producers.outputs_of(run.tasks, counted: List.filled(run.tasks.size, true))
-  Report { loaded, trigger, run, made }
+  Report { loaded, trigger, origins: Origins(run.tasks, loaded.repository), run }
 }
 
 pub fn Report.plan_lines(self) -> List<Text> {
@@ -36,11 +35,12 @@ pub fn Report.selects(self, job: Size) -> Bool { @run.tasks[job].is_selected }
 
 // Returns one line for each finding, in the form that editors can jump from.
 pub fn Report.finding_lines(self, file_name: Str) -> List<Text> {
-  claim result.size == findings.find(@run).size
-  claim result.is_empty() == every finding: Finding { not is_true(finding, @run.tasks) }
+  claim result.size == findings.find(@run, @origins).size
+  claim result.is_empty()
+    == every finding: Finding { not is_true(finding, @run.tasks, @loaded.repository) }
   claim every line in result { @names_trigger(line, file_name) }
 
-  found = findings.find(@run)
+  found = findings.find(@run, @origins)
   found.map(finding => @finding_line(finding, file_name))
 }
 
@@ -63,7 +63,7 @@ fn Report.describe(self, finding: Finding) -> (Size, Text) {
     :waits_on_skipped(job) => (job, "waits on a skipped job: {@explain_wait(job)}")
     :missing_input(job, file) => (job, "missing input: {@explain_input(job, file)}")
     :competing_producers(file) => {
-      rivals = @made.of(file).filter(job => @run.runs[job])
+      rivals = @origins.makers(file).filter(job => @run.runs[job])
       (
         rivals[0],
         "competing producers: {file} is made by {listed(rivals, job => @loaded.jobs[job].name)}",
@@ -78,8 +78,8 @@ fn Report.explain_wait(self, job: Size) -> Text {
   "{@loaded.jobs[job].name} needs {listed(skipped, need => @name_and_fault(need))}"
 }
 
-fn Report.explain_input(self, job: Size, file: Str) -> Text {
-  others = @made.of(file).filter(producer => producer != job)
+fn Report.explain_input(self, job: Size, file: Text) -> Text {
+  others = @sources_at_fault(job, file)
   reason = if others.is_empty() {
     "which no other job makes"
   } else {
@@ -87,6 +87,16 @@ fn Report.explain_input(self, job: Size, file: Str) -> Text {
   }
 
   "{@loaded.jobs[job].name} reads {file}, {reason}"
+}
+
+fn Report.sources_at_fault(self, job: Size, input: Text) -> List<Size> {
+  if not @origins.is_checked_in(input) {
+    return @origins.makers(input).filter(producer => producer != job)
+  }
+
+  suppliers = @origins.suppliers(job, input)
+  racing = suppliers.filter(other => @run.races(other, job))
+  if racing.is_empty() { suppliers } else { racing }
 }
 
 fn Report.explain_deployment(self, job: Size) -> Text {

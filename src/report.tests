@@ -118,14 +118,21 @@ fn ModelJob.files(self, keyword: Str, settings: [Setting]) -> List<Text> {
   @sketch.files.filter(it => it.keyword == keyword).map(it => filled(it.name, settings))
 }
 
-fn ModelTask.makes(self, file: Str) -> Bool {
-  steps = file.split('/').list()
-  @outputs.any(output => {
-    folder = output.split('/').list()
-    holds_nothing = output == "." or output == "/" or folder.all(step => step == "..")
-    if holds_nothing { output == file } else { steps.first_items(folder.size) == folder }
-  })
+fn is_or_holds(name: Str, file: Str) -> Bool {
+  folder = name.split('/').list()
+  holds_nothing = name == "." or name == "/" or folder.all(step => step == "..")
+  if holds_nothing {
+    name == file
+  } else {
+    file.split('/').list().first_items(folder.size) == folder
+  }
 }
+
+fn overlaps_any(input: Str, names: [Text]) -> Bool {
+  names.any(name => is_or_holds(name, input) or is_or_holds(input, name))
+}
+
+fn ModelTask.makes(self, file: Str) -> Bool { @outputs.any(output => is_or_holds(output, file)) }
 
 data Played { started: Set<Text> = Set(), finished: Set<Text> = Set(), dropped: Set<Text> = Set() }
 
@@ -149,7 +156,7 @@ fn play(jobs: [ModelTask], held: Str) -> Played {
   }
 }
 
-fn model_findings(jobs: [ModelTask]) -> List<Text> {
+fn model_findings(jobs: [ModelTask], repository: [Text]) -> List<Text> {
   ran = play(jobs, "").finished
   running = jobs.filter(job => ran.has(job.name))
   started_without = Map.of(running, job => (job.name, play(jobs, job.name).started))
@@ -160,9 +167,16 @@ fn model_findings(jobs: [ModelTask]) -> List<Text> {
 
     reliable =
       Set.of(started_without.keys().filter(name => not started_without[name].has(job.name)))
+
+    // Two jobs race if each can start while the other is held.
+    racing = Set.of(
+      running
+        .map(other => other.name)
+        .filter(name => runs and name != job.name)
+        .filter(name => started_without[name].has(job.name) and started_without[job.name].has(name))
+    )
     for file in job.inputs {
-      if running.any(other => reliable.has(other.name) and other.makes(file)) { continue }
-      others = jobs.filter(other => other.name != job.name and other.makes(file))
+      others = job.faults(file, jobs, repository, reliable, racing) else continue
       reason = if others.is_empty() {
         "no other job makes"
       } else {
@@ -185,6 +199,29 @@ fn model_findings(jobs: [ModelTask]) -> List<Text> {
   }
 
   found.keys()
+}
+
+// Returns none if the input passes, or else the jobs that its finding lists.
+fn ModelTask.faults(
+  self,
+  input: Str,
+  jobs: [ModelTask],
+  repository: [Text],
+  reliable: Set<Text>,
+  racing: Set<Text>,
+) -> List<ModelTask>? {
+  others = jobs.filter(other => other.name != @name)
+  is_checked_in = overlaps_any(input, repository)
+  if not is_checked_in {
+    makers = others.filter(other => other.makes(input))
+    return if makers.any(other => reliable.has(other.name)) { none } else { makers }
+  }
+
+  suppliers = others.filter(other => overlaps_any(input, other.outputs))
+  if suppliers.is_empty() and is_checked_in { return none }
+  racers = suppliers.filter(other => racing.has(other.name))
+  if not racers.is_empty() { return racers }
+  if suppliers.any(other => reliable.has(other.name)) { none } else { suppliers }
 }
 
 fn ModelTask.name_and_fault(self, ran: Set<Text>) -> Text {
@@ -243,7 +280,9 @@ fn compare_with_model(seed: u64) -> Bool {
     tasks = ordered.map(job => job.task(jobs, event))
     expect outcome.plan_lines()[1..].sorted() == model_plan(tasks).sorted()
     expect outcome.finding_lines("ci").map(line => subject(line)).sorted()
-      == model_findings(tasks).map(finding => "on {event.name}: {finding}").sorted()
+      == model_findings(tasks, sample.repository)
+        .map(finding => "on {event.name}: {finding}")
+        .sorted()
   }
 
   true

@@ -47,7 +47,7 @@ pub data Sketch {
   files: List<FileLine> = [],
 }
 
-pub data Sample { events: List<Event>, blocks: List<Sketch> }
+pub data Sample { events: List<Event>, repository: List<Text>, blocks: List<Sketch> }
 
 // Returns the jobs, each with the lines of its templates.
 pub fn Sample.jobs(self) -> List<Sketch> { jobs_among(@blocks) }
@@ -98,7 +98,8 @@ pub fn random_sample(edit rng: Rng) -> Sample {
 
   variables =
     variable_names.filter(name => events.any(event => event.settings.any(it => it.name == name)))
-  Sample { events, blocks: random_blocks(edit rng, variables + ["trigger"]) }
+  repository = pick_several(edit rng, paths, pick<Size>(edit rng, [0, 0, 1, 2, 4]))
+  Sample { events, repository, blocks: random_blocks(edit rng, variables + ["trigger"]) }
 }
 
 // A block only extends earlier templates, and only uses the axes that it has.
@@ -240,6 +241,10 @@ fn random_files(edit rng: Rng, variables: [Text]) -> List<FileLine> {
 // Writes the blocks in any order, and their lines too, where that doesn't change the meaning.
 pub fn Sample.written(self, edit rng: Rng) -> Text {
   var blocks = @events.map(event => "trigger {event.name} {joined(event.settings, " ")}")
+  for names in @repository.chunks(2) {
+    blocks.push("repository {names.map(name => respelled(edit rng, name)).join(" ")}")
+  }
+
   for sketch in @blocks {
     var lines = sketch.unordered_lines(edit rng)
     rng.shuffle(edit lines)
@@ -260,12 +265,7 @@ pub fn Sample.written(self, edit rng: Rng) -> Text {
 fn Sketch.unordered_lines(self, edit rng: Rng) -> List<Text> {
   var lines = @exclusions.map(settings => "exclude {joined(settings, " ")}")
   lines += @conditions.map(condition => "when {condition.written()}")
-  var items = @files.map(file => {
-    start = if file.name.starts_with("/") { "" } else { pick(edit rng, same_folder) }
-    ending = if one_in(edit rng, 4) { "/" } else { "" }
-    (file.keyword, start + file.name + ending)
-  })
-
+  var items = @files.map(file => (file.keyword, respelled(edit rng, file.name)))
   for mention in @mentions {
     choices = if mention.choices.is_empty() { "" } else { "[{joined(mention.choices, ", ")}]" }
     items.push((mention.keyword, mention.job + choices))
@@ -278,6 +278,12 @@ fn Sketch.unordered_lines(self, edit rng: Rng) -> List<Text> {
   }
 
   lines
+}
+
+fn respelled(edit rng: Rng, name: Str) -> Text {
+  start = if name.starts_with("/") { "" } else { pick(edit rng, same_folder) }
+  ending = if one_in(edit rng, 4) { "/" } else { "" }
+  start + name + ending
 }
 
 // Only writes the parentheses that are needed.

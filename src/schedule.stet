@@ -41,6 +41,15 @@ pub spec fn sure_to_precede(tasks: [Task], first: Int, second: Int) -> Bool {
   }
 }
 
+// Both jobs run, and neither is sure to finish before the other starts.
+pub spec fn race(tasks: [Task], one: Int, other: Int) -> Bool {
+  one != other
+    and will_run(tasks, one)
+    and will_run(tasks, other)
+    and not sure_to_precede(tasks, one, other)
+    and not sure_to_precede(tasks, other, one)
+}
+
 // A job is held up by the jobs that it names, if they run.
 pub spec fn waits_for(tasks: [Task], job: Int, other: Int) -> Bool {
   0 <= job < tasks.size
@@ -76,6 +85,13 @@ pub fn Schedule.precedes(self, first: Size, second: Size) -> Bool {
   claim result == sure_to_precede(@tasks, first, second)
 
   @predecessors[second].has(first)
+}
+
+pub fn Schedule.races(self, one: Size, other: Size) -> Bool {
+  claim result == race(@tasks, one, other)
+
+  // Only the earlier of the two can precede the other.
+  one != other and @runs[one] and @runs[other] and not @precedes(min(one, other), max(one, other))
 }
 
 fn find_running(tasks: [Task]) -> List<Bool> {

@@ -1,4 +1,4 @@
-// Parses a pipeline file into its triggers, templates and jobs, as they're written.
+// Parses a pipeline file into its triggers, repository, templates and jobs, as they're written.
 import ./conditions { Condition }
 import ./variables { Phrase, Variables, trigger_variable }
 import ./words { Line, Mistake }
@@ -30,6 +30,7 @@ pub data Block {
 
 pub data Source {
   triggers: Map<Text, Trigger> = Map(),
+  repository: List<Text> = [],
   templates: Map<Text, Block> = Map(),
   jobs: Map<Text, Block> = Map(),
 }
@@ -65,6 +66,10 @@ pub fn parse(text: Str) -> Source {
     match line.name("a keyword")[..] {
       "trigger" => {
         source.add_trigger(edit line)
+        heading = :not_a_block
+      }
+      "repository" => {
+        source.repository += one_or_more(edit line, parse_checked_in)
         heading = :not_a_block
       }
       "template" => heading = :template(add_block(edit source.templates, edit line))
@@ -198,12 +203,23 @@ fn parse_input(edit line: Line) -> Phrase {
   Phrase.parse(name, line)
 }
 
-// Nothing says which files a wildcard stands for, so it could hide an overwrite.
 fn parse_output(edit line: Line) -> Phrase {
+  name = parse_exact_name(edit line)
+  Phrase.parse(name, line)
+}
+
+fn parse_checked_in(edit line: Line) -> Text {
+  name = parse_exact_name(edit line)
+  line.refuse_braces(name)
+  name
+}
+
+// Nothing says which files a wildcard stands for, so it could hide an overwrite.
+fn parse_exact_name(edit line: Line) -> Text {
   name = line.value_with_braces("a file's name")
   if name.has('*') or name.has('?') {
     fail line.mistake("`{name}` has a wildcard, so name the files or their folder instead")
   }
 
-  Phrase.parse(name, line)
+  name
 }

@@ -4,6 +4,7 @@ import unicode
 const marked_names = """
   trigger@ push@
   trigger@ release@ tag@=v1
+  repository@ src
   template@ base@
     matrix@ os@ = linux mac
     exclude@ os@=mac
@@ -44,6 +45,7 @@ test "a name or a keyword is refused if it has any character but those in README
 // Each @ is in a value that has no quotes, or at one of its ends.
 const marked_values = """
   trigger release tag=@v@1@
+  repository @src@ @docs/@index@
   job ship
     matrix os = @linux@ @mac@
     exclude os=@mac@
@@ -73,9 +75,10 @@ test "outside quotes, a value is refused if it has a character that can't be see
   }
 }
 
-// Each @ is in the name of an output.
-const marked_outputs = """
+// Each @ is in a name that has to be exact.
+const marked_exact_names = """
   trigger release tag=v1
+  repository @src@/@ "@read @me@" a@/../b
   template unused
     output @log@
   template base
@@ -86,8 +89,8 @@ const marked_outputs = """
     output @\{tag}
   """
 
-test "a wildcard is refused wherever it is in an output's name" {
-  expect_refused_at_each_mark(marked_outputs, each("*", "?", "**"), saying: "wildcard")
+test "a wildcard is refused wherever it is in a name that isn't an input" {
+  expect_refused_at_each_mark(marked_exact_names, each("*", "?", "**"), saying: "wildcard")
 }
 
 test "a curly quote is refused as a quote, wherever it is outside straight quotes and comments" {

@@ -8,6 +8,7 @@ import ./words { Mistake }
 // Each job has the lines of all its templates, and then its own. Nothing else has changed.
 pub spec fn are_applied(before: Source, after: Source) -> Bool {
   identical(after.triggers, before.triggers)
+    and identical(after.repository, before.repository)
     and identical(after.templates, before.templates)
     and after.jobs.keys() == before.jobs.keys()
     and every at, job in before.jobs.values() {

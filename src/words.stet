@@ -77,14 +77,18 @@ pub fn Line.name(edit self, what: Str) -> Text {
   name
 }
 
-// Reads a value that stands for itself. Braces are refused, since they'd look like a variable.
+// Reads a value that stands for itself.
 pub fn Line.value(edit self, what: Str) -> Text {
   value = @value_with_braces(what)
+  @refuse_braces(value)
+  value
+}
+
+// They'd look like a variable.
+pub fn Line.refuse_braces(self, value: Str) {
   if value.has('{') or value.has('}') {
     fail @mistake("variables aren't filled in here: `{value}`")
   }
-
-  value
 }
 
 // Reads a word, or any text between single or double quotes.

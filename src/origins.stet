@@ -1,0 +1,47 @@
+// Says where each input could come from under one trigger.
+import ./file_names { overlap }
+import ./listings { Listings }
+import ./overlaps { Index }
+import ./producers
+import ./schedule { Task }
+
+pub type Origins { pub readonly repository: List<Text>, checked_in: Index, made: Index }
+
+pub spec fn is_in(repository: [Text], input: Text) -> Bool {
+  any name in repository { overlap(input, name) }
+}
+
+// A supplier may not run.
+pub spec fn supplies(tasks: [Task], supplier: Int, reader: Int, input: Text) -> Bool {
+  0 <= supplier < tasks.size
+    and supplier != reader
+    and any output in tasks[supplier].outputs { overlap(input, output) }
+}
+
+pub spec fn Origins.are_of(self, tasks: [Task]) -> Bool {
+  every name: Text {
+    @checked_in.listings.listing(name).is_empty() == not @repository.has(name) and every job: Size {
+      @made.listings.listing(name).has(job) == producers.lists(tasks, job, name)
+    }
+  }
+}
+
+pub fn Origins.new(tasks: [Task], repository: [Text]) -> Origins {
+  claim result.are_of(tasks) and result.repository == repository
+
+  // The repository is indexed as if it were one job.
+  var checked_in = Listings()
+  checked_in.add(0, repository)
+
+  made = producers.outputs_of(tasks, counted: List.filled(tasks.size, true))
+  Origins { repository: copy repository, checked_in: Index(checked_in), made: Index(made) }
+}
+
+pub fn Origins.is_checked_in(self, input: Text) -> Bool { not @checked_in.of(input).is_empty() }
+
+// Returns the jobs that make the whole of this file, whether or not they run.
+pub fn Origins.makers(self, file: Str) -> List<Size> { @made.listings.of(file) }
+
+pub fn Origins.suppliers(self, reader: Size, input: Text) -> List<Size> {
+  @made.of(input).filter(job => job != reader)
+}
