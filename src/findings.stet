@@ -1,4 +1,5 @@
 // Decides what's wrong with a pipeline under one trigger.
+import ./inputs { Input }
 import ./listings { Listings }
 import ./origins { Origins, is_in, supplies }
 import ./producers { are_outputs, lists, makes }
@@ -6,7 +7,7 @@ import ./schedule { Schedule, Task, race, sure_to_precede, will_run }
 
 pub type Finding =
   | waits_on_skipped(job: Size)
-  | missing_input(job: Size, file: Text)
+  | missing_input(job: Size, input: Input)
   | competing_producers(file: Text)
   | early_deployment(job: Size)
 
@@ -17,19 +18,19 @@ pub spec fn is_true(finding: Finding, tasks: [Task], repository: [Text]) -> Bool
     :waits_on_skipped(job) => job < tasks.size
       and tasks[job].is_selected
       and any need in tasks[job].needs { not will_run(tasks, need) }
-    :missing_input(job, file) => job < tasks.size
+    :missing_input(job, input) => job < tasks.size
       and tasks[job].is_selected
-      and tasks[job].inputs.has(file)
-      and not is_available(tasks, repository, job, file)
+      and tasks[job].inputs.has(input)
+      and not is_available(tasks, repository, job, input)
     :competing_producers(file) => has_rivals(tasks, file)
     :early_deployment(job) => will_run(tasks, job)
       and any test_job in tasks[job].tests { not sure_to_precede(tasks, test_job, job) }
   }
 }
 
-spec fn is_available(tasks: [Task], repository: [Text], job: Int, input: Text) -> Bool {
-  if not is_in(repository, input) {
-    any other in 0..tasks.size { makes(tasks, other, input) and is_in_time(tasks, other, job) }
+spec fn is_available(tasks: [Task], repository: [Text], job: Int, input: Input) -> Bool {
+  if input is :plain(file) and not is_in(repository, input) {
+    any other in 0..tasks.size { makes(tasks, other, file) and is_in_time(tasks, other, job) }
   } else if any other in 0..tasks.size { supplies(tasks, other, job, input) } {
     any other in 0..tasks.size {
       supplies(tasks, other, job, input) and is_in_time(tasks, other, job)
@@ -112,27 +113,27 @@ fn find_missing_inputs(run: Schedule, origins: Origins, made: Listings) -> List<
   var found = List<Finding>()
   for job, task in run.tasks {
     if not task.is_selected { continue }
-    for done, file in task.inputs {
+    for done, input in task.inputs {
       invariant every finding: Finding {
         found.has(finding)
-          == (finding is :missing_input(at, name)
-            and (at < job or (at == job and task.inputs[..done].has(name)))
+          == (finding is :missing_input(at, missed)
+            and (at < job or (at == job and task.inputs[..done].has(missed)))
             and is_true(finding, run.tasks, origins.repository))
       }
 
-      if not is_supplied(run, origins, made, job, file) { found.push(:missing_input(job, file)) }
+      if not is_supplied(run, origins, made, job, input) { found.push(:missing_input(job, input)) }
     }
   }
 
   found
 }
 
-fn is_supplied(run: Schedule, origins: Origins, made: Listings, job: Size, input: Text) -> Bool {
+fn is_supplied(run: Schedule, origins: Origins, made: Listings, job: Size, input: Input) -> Bool {
   proved require origins.are_of(run.tasks), are_outputs(made, run.tasks, run.runs)
   claim result == is_available(run.tasks, origins.repository, job, input)
 
-  if not origins.is_checked_in(input) {
-    return made.any_of(input, producer => comes_in_time(run, producer, job))
+  if origins.whole_file(input) is some(file) {
+    return made.any_of(file, producer => comes_in_time(run, producer, job))
   }
 
   suppliers = origins.suppliers(job, input)

@@ -2,6 +2,7 @@
 // of clocks and not of chains of waits, so they would catch a mistake in that rule itself.
 import ./file_names { covers }
 import ./findings { Finding, is_true }
+import ./inputs { Input }
 import ./origins { Origins, is_in, supplies }
 import ./producers { makes }
 import ./schedule { Schedule, Task, is_in_dependency_order, sure_to_precede, waits_for, will_run }
@@ -30,19 +31,19 @@ spec fn has_ended_by_start(tasks: [Task], times: [Timing], first: Int, second: I
     and times[first].end <= times[second].start
 }
 
-// Another job has made the input, or it's checked in and no other job would make any of it. Unless
-// it's checked in, that job has to make the whole of it.
+// Another job has made the input, or it's checked in and no other job would make any of it. A plain
+// input that isn't checked in has to be made whole.
 spec fn is_there_at_start(
   tasks: [Task],
   repository: [Text],
   times: [Timing],
   job: Int,
-  input: Text,
+  input: Input,
 ) -> Bool {
   any other in 0..tasks.size {
     supplies(tasks, other, job, input)
       and has_ended_by_start(tasks, times, other, job)
-      and if not is_in(repository, input) { makes(tasks, other, input) }
+      and if input is :plain(file) and not is_in(repository, input) { makes(tasks, other, file) }
   }
     or (is_in(repository, input)
       and not any other in 0..tasks.size { supplies(tasks, other, job, input) })
@@ -55,8 +56,8 @@ pub proof fn a_clean_run_is_safe(run: Schedule, origins: Origins, times: [Timing
   require findings.find(run, origins).is_empty(), is_possible(run.tasks, times)
   require job < run.tasks.size, run.tasks[job].is_selected
   claim every need in run.tasks[job].needs { will_run(run.tasks, need) }
-  claim every file in run.tasks[job].inputs {
-    is_there_at_start(run.tasks, origins.repository, times, job, file)
+  claim every input in run.tasks[job].inputs {
+    is_there_at_start(run.tasks, origins.repository, times, job, input)
   }
 
   claim every test_job in run.tasks[job].tests {
@@ -65,8 +66,8 @@ pub proof fn a_clean_run_is_safe(run: Schedule, origins: Origins, times: [Timing
 
   prove not findings.find(run, origins).has(:waits_on_skipped(job))
   prove not findings.find(run, origins).has(:early_deployment(job))
-  prove every file in run.tasks[job].inputs {
-    not findings.find(run, origins).has(:missing_input(job, file))
+  prove every input in run.tasks[job].inputs {
+    not findings.find(run, origins).has(:missing_input(job, input))
   }
 
   prove every first in 0..run.tasks.size {
@@ -170,20 +171,22 @@ pub proof fn a_reported_race_can_happen(run: Schedule, job: Size) {
 // A job that's reported for an input really does start without it in that run, or before one of its
 // running suppliers has ended, unless it's blocked. An early deployment really does start before
 // one of its tests has ended.
-pub proof fn a_reported_harm_can_happen(run: Schedule, origins: Origins, job: Size, file: Text) {
+pub proof fn a_reported_harm_can_happen(run: Schedule, origins: Origins, job: Size, input: Input) {
   require origins.are_of(run.tasks)
   require job < run.tasks.size
 
   spec times = rushed(run.tasks, job)
   claim is_possible(run.tasks, times)
-  claim if findings.find(run, origins).has(:missing_input(job, file)) and will_run(run.tasks, job) {
-    run.tasks[job].inputs.has(file)
-      and (not is_there_at_start(run.tasks, origins.repository, times, job, file)
-        or (is_in(origins.repository, file) and any other in 0..run.tasks.size {
-          supplies(run.tasks, other, job, file)
-            and will_run(run.tasks, other)
-            and not has_ended_by_start(run.tasks, times, other, job)
-        }))
+  claim if findings.find(run, origins).has(:missing_input(job, input))
+      and will_run(run.tasks, job) {
+    run.tasks[job].inputs.has(input)
+      and (not is_there_at_start(run.tasks, origins.repository, times, job, input)
+        or ((input is not :plain(_) or is_in(origins.repository, input))
+          and any other in 0..run.tasks.size {
+            supplies(run.tasks, other, job, input)
+              and will_run(run.tasks, other)
+              and not has_ended_by_start(run.tasks, times, other, job)
+          }))
   }
 
   claim if findings.find(run, origins).has(:early_deployment(job)) {

@@ -555,6 +555,40 @@ test "a malformed `repository` line is refused" with scenarios {
   expect wirecheck("check ci", "trigger t tag=v1\njob a\n{lines}") == refused("ci:{message}")
 }
 
+test "a modified name is read once, from any job that makes part of it, and is never made"
+    with scenarios {
+  pipeline = """
+    trigger t
+    template signing
+      modifies dist key-\{trigger}
+    job build
+      output dist/app
+    job sign
+      extends signing
+      needs build
+      input ./dist key-t notes
+      modifies log
+    job publish
+      needs sign
+      input dist/app log
+    """
+
+  expect wirecheck("check ci", pipeline) == found("""
+    ci:6: on t: missing input: sign reads key-t, which no other job makes
+    ci:6: on t: missing input: sign reads notes, which no other job makes
+    ci:6: on t: missing input: sign reads log, which no other job makes
+    ci:11: on t: missing input: publish reads log, which no other job makes
+    checked 3 jobs under 1 trigger: 4 findings
+    """)
+}
+
+test "a wildcard is refused in what a job modifies" with scenarios {
+  pipeline =
+    "trigger push\njob build\n  output dist\njob sign\n  needs build\n  modifies dist/*.whl\n"
+  expect wirecheck("{each("check", "plan")} ci", pipeline)
+    == refused("ci:6: `dist/*.whl` has a wildcard, so name the files or their folder instead")
+}
+
 test "a matrix makes a job for each platform, which its conditions and files can use"
     with scenarios {
   pipeline = """
@@ -849,6 +883,7 @@ test "a name that's misspelled anywhere in a job or its template is refused" wit
       tested-by build@ build@[os@=linux@] build@[os@=\{system@}, arch@=\{chip@}, mode@=\{size@}]
       input \{tag@} \{system@} \{trigger@}-\{branch@}-\{chip@}
       output \{tag@} \{system@} \{trigger@}-\{branch@}-\{chip@}
+      modifies \{tag@} \{system@} \{trigger@}-\{branch@}-\{chip@}
     """
 
   scenarios.run(main, autostart: false, () => {

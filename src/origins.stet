@@ -1,21 +1,21 @@
 // Says where each input could come from under one trigger.
-import ./file_names { overlap }
+import ./inputs { Input, overlaps }
 import ./listings { Listings }
-import ./overlaps { Index }
+import ./name_index { Index }
 import ./producers
 import ./schedule { Task }
 
 pub type Origins { pub readonly repository: List<Text>, checked_in: Index, made: Index }
 
-pub spec fn is_in(repository: [Text], input: Text) -> Bool {
-  any name in repository { overlap(input, name) }
+pub spec fn is_in(repository: [Text], input: Input) -> Bool {
+  any name in repository { overlaps(input, name) }
 }
 
 // A supplier may not run.
-pub spec fn supplies(tasks: [Task], supplier: Int, reader: Int, input: Text) -> Bool {
+pub spec fn supplies(tasks: [Task], supplier: Int, reader: Int, input: Input) -> Bool {
   0 <= supplier < tasks.size
     and supplier != reader
-    and any output in tasks[supplier].outputs { overlap(input, output) }
+    and any output in tasks[supplier].outputs { overlaps(input, output) }
 }
 
 pub spec fn Origins.are_of(self, tasks: [Task]) -> Bool {
@@ -37,11 +37,17 @@ pub fn Origins.new(tasks: [Task], repository: [Text]) -> Origins {
   Origins { repository: copy repository, checked_in: Index(checked_in), made: Index(made) }
 }
 
-pub fn Origins.is_checked_in(self, input: Text) -> Bool { not @checked_in.of(input).is_empty() }
+pub fn Origins.is_checked_in(self, input: Input) -> Bool { not @checked_in.of(input).is_empty() }
+
+// Returns the input's name if one job has to make all of it. Any other input can be gathered from
+// several jobs, or be checked in.
+pub fn Origins.whole_file(self, input: Input) -> Str? {
+  if input is :plain(file) and not @is_checked_in(input) { file } else { none }
+}
 
 // Returns the jobs that make the whole of this file, whether or not they run.
 pub fn Origins.makers(self, file: Str) -> List<Size> { @made.listings.of(file) }
 
-pub fn Origins.suppliers(self, reader: Size, input: Text) -> List<Size> {
+pub fn Origins.suppliers(self, reader: Size, input: Input) -> List<Size> {
   @made.of(input).filter(job => job != reader)
 }

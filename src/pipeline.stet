@@ -4,6 +4,7 @@ part proofs/pipeline
 import ./block_order
 import ./conditions { Condition, is_met }
 import ./file_names
+import ./inputs { Input }
 import ./links { Axes, Family, chooses, is_target }
 import ./names
 import ./platforms { Platform, are_all_of, runs_on }
@@ -25,6 +26,7 @@ pub data Job {
   tests: List<Size>,
   inputs: List<Phrase>,
   outputs: List<Phrase>,
+  modified: List<Phrase>,
 }
 
 // Each job comes after those that it waits for.
@@ -92,6 +94,7 @@ spec fn Job.has_lines_of(self, block: Block) -> Bool {
     and identical(@conditions, block.conditions.map(when => when.condition))
     and identical(@inputs, block.inputs)
     and identical(@outputs, block.outputs)
+    and identical(@modified, block.modified)
 }
 
 // The targets are all the jobs that the references mean, and each reference means at least one.
@@ -193,6 +196,7 @@ fn expand(name: Text, block: Block, families: Map<Text, Family>) -> List<Job> {
       tests: links.follow(block.tests, platform, families),
       inputs: block.inputs,
       outputs: block.outputs,
+      modified: block.modified,
     }
 
     jobs.push(job)
@@ -214,8 +218,22 @@ spec fn Job.becomes(self, task: Task, trigger: Trigger) -> Bool {
     and task.needs == @needs
     and task.after == @after
     and task.tests == @tests
-    and are_named_by(task.inputs, @inputs, scope)
+    and @reads(task.inputs, scope)
     and are_named_by(task.outputs, @outputs, scope)
+}
+
+// A name that's both an input and modified counts once, as modified.
+spec fn Job.reads(self, inputs: [Input], scope: Scope) -> Bool {
+  inputs.all_distinct(input => input) and every input: Input {
+    inputs.has(input) == match input {
+      :plain(file) => is_among(file, @inputs, scope) and not is_among(file, @modified, scope)
+      :modified(file) => is_among(file, @modified, scope)
+    }
+  }
+}
+
+spec fn is_among(file: Text, phrases: [Phrase], scope: Scope) -> Bool {
+  any phrase in phrases { file == file_names.spelling(phrase.reads_as(scope)) }
 }
 
 spec fn are_named_by(files: [Text], phrases: [Phrase], scope: Scope) -> Bool {
@@ -243,9 +261,21 @@ fn Job.under(self, trigger: Trigger) -> Task {
     needs: @needs,
     after: @after,
     tests: @tests,
-    inputs: files_named(@inputs, scope),
+    inputs: @inputs_under(scope),
     outputs: files_named(@outputs, scope),
   }
+}
+
+fn Job.inputs_under(self, scope: Scope) -> List<Input> {
+  claim @reads(result, scope)
+
+  modified = Set.of(files_named(@modified, scope))
+  listed = @inputs.map(phrase => {
+    file = file_names.normalize(phrase.fill(scope))
+    if modified.has(file) { Input.modified(file) } else { Input.plain(file) }
+  })
+
+  Set.of(listed + modified.map(file => Input.modified(file))).keys()
 }
 
 fn files_named(phrases: [Phrase], scope: Scope) -> List<Text> {

@@ -1,5 +1,6 @@
 // Puts plans and findings into words.
 import ./findings { Finding, is_true }
+import ./inputs { Input }
 import ./origins { Origins }
 import ./pipeline { Pipeline }
 import ./schedule { Schedule }
@@ -61,7 +62,7 @@ fn Report.finding_line(self, finding: Finding, file_name: Str) -> Text {
 fn Report.describe(self, finding: Finding) -> (Size, Text) {
   match finding {
     :waits_on_skipped(job) => (job, "waits on a skipped job: {@explain_wait(job)}")
-    :missing_input(job, file) => (job, "missing input: {@explain_input(job, file)}")
+    :missing_input(job, input) => (job, "missing input: {@explain_input(job, input)}")
     :competing_producers(file) => {
       rivals = @origins.makers(file).filter(job => @run.runs[job])
       (
@@ -78,20 +79,20 @@ fn Report.explain_wait(self, job: Size) -> Text {
   "{@loaded.jobs[job].name} needs {listed(skipped, need => @name_and_fault(need))}"
 }
 
-fn Report.explain_input(self, job: Size, file: Text) -> Text {
-  others = @sources_at_fault(job, file)
+fn Report.explain_input(self, job: Size, input: Input) -> Text {
+  others = @sources_at_fault(job, input)
   reason = if others.is_empty() {
     "which no other job makes"
   } else {
     "which comes from {listed(others, producer => @name_and_fault(producer))}"
   }
 
-  "{@loaded.jobs[job].name} reads {file}, {reason}"
+  "{@loaded.jobs[job].name} reads {input.name()}, {reason}"
 }
 
-fn Report.sources_at_fault(self, job: Size, input: Text) -> List<Size> {
-  if not @origins.is_checked_in(input) {
-    return @origins.makers(input).filter(producer => producer != job)
+fn Report.sources_at_fault(self, job: Size, input: Input) -> List<Size> {
+  if @origins.whole_file(input) is some(file) {
+    return @origins.makers(file).filter(producer => producer != job)
   }
 
   suppliers = @origins.suppliers(job, input)

@@ -93,6 +93,7 @@ data ModelTask {
   tests: List<Text>,
   inputs: List<Text>,
   outputs: List<Text>,
+  modified: List<Text>,
 }
 
 fn ModelJob.task(self, jobs: [ModelJob], event: Event) -> ModelTask {
@@ -105,6 +106,7 @@ fn ModelJob.task(self, jobs: [ModelJob], event: Event) -> ModelTask {
     tests: @mentioned("tested-by", jobs),
     inputs: @files("input", settings),
     outputs: @files("output", settings),
+    modified: @files("modifies", settings),
   }
 }
 
@@ -175,7 +177,7 @@ fn model_findings(jobs: [ModelTask], repository: [Text]) -> List<Text> {
         .filter(name => runs and name != job.name)
         .filter(name => started_without[name].has(job.name) and started_without[job.name].has(name))
     )
-    for file in job.inputs {
+    for file in job.inputs + job.modified {
       others = job.faults(file, jobs, repository, reliable, racing) else continue
       reason = if others.is_empty() {
         "no other job makes"
@@ -212,7 +214,7 @@ fn ModelTask.faults(
 ) -> List<ModelTask>? {
   others = jobs.filter(other => other.name != @name)
   is_checked_in = overlaps_any(input, repository)
-  if not is_checked_in {
+  if not is_checked_in and not @modified.has(input) {
     makers = others.filter(other => other.makes(input))
     return if makers.any(other => reliable.has(other.name)) { none } else { makers }
   }

@@ -234,7 +234,8 @@ fn random_files(edit rng: Rng, variables: [Text]) -> List<FileLine> {
       pick<Text>(edit rng, ["app", "log"])
     }
 
-    FileLine { keyword: pick<Text>(edit rng, ["input", "output"]), name: path + endings.join("") }
+    keyword = pick<Text>(edit rng, ["input", "input", "output", "output", "modifies"])
+    FileLine { keyword, name: path + endings.join("") }
   })
 }
 

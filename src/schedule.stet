@@ -1,5 +1,6 @@
 // Works out which jobs run under one trigger, and which are sure to finish before others start.
 import bitset { BitSet }
+import ./inputs { Input }
 
 // A job as it is under one trigger. Tasks refer to each other by their positions in a list.
 pub data Task {
@@ -7,7 +8,7 @@ pub data Task {
   needs: List<Size> = [],    // It waits for these, and can't run without them.
   after: List<Size> = [],    // It waits for those of these that run.
   tests: List<Size> = [],    // It deploys, and these should have finished first. It may not wait.
-  inputs: List<Text> = [],
+  inputs: List<Input> = [],
   outputs: List<Text> = [],
 }
 
@@ -18,7 +19,7 @@ pub fn is_in_dependency_order(tasks: [Task]) -> Bool {
 }
 
 pub spec fn lists_inputs_once(tasks: [Task]) -> Bool {
-  every task in tasks { task.inputs.all_distinct(file => file) }
+  every task in tasks { task.inputs.all_distinct(input => input) }
 }
 
 // A job runs if its conditions hold and every job that it needs runs.

@@ -26,6 +26,7 @@ pub data Block {
   tests: List<Reference> = [],
   inputs: List<Phrase> = [],
   outputs: List<Phrase> = [],
+  modified: List<Phrase> = [],
 }
 
 pub data Source {
@@ -46,6 +47,7 @@ table Property | keyword: Str {
   tested_by    | "tested-by"
   input        | "input"
   output       | "output"
+  modifies     | "modifies"
 }
 
 pub fn Source.sets_variable(self, name: Str) -> Bool {
@@ -148,7 +150,8 @@ fn Block.add_property(edit self, property: Property, edit line: Line) {
     :after => @after += one_or_more(edit line, parse_reference)
     :tested_by => @tests += one_or_more(edit line, parse_reference)
     :input => @inputs += one_or_more(edit line, parse_input)
-    :output => @outputs += one_or_more(edit line, parse_output)
+    :output => @outputs += one_or_more(edit line, parse_written)
+    :modifies => @modified += one_or_more(edit line, parse_written)
   }
 }
 
@@ -203,7 +206,8 @@ fn parse_input(edit line: Line) -> Phrase {
   Phrase.parse(name, line)
 }
 
-fn parse_output(edit line: Line) -> Phrase {
+// Reads the name of a file that a job makes or modifies.
+fn parse_written(edit line: Line) -> Phrase {
   name = parse_exact_name(edit line)
   Phrase.parse(name, line)
 }

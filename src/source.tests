@@ -16,6 +16,7 @@ const marked_names = """
     tested-by@ unit@ smoke@
     input@ app
     output@ archive
+    modifies@ app
   """
 
 // Puts the text at each mark in turn, and expects a mistake on that line.
@@ -53,6 +54,7 @@ const marked_values = """
     needs build[os=@linux@]
     input @app@ @dist/@app@
     output @archive@
+    modifies @app@
   """
 
 fn characters_with(property: Str) -> List<Char> {
@@ -81,12 +83,14 @@ const marked_exact_names = """
   repository @src@/@ "@read @me@" a@/../b
   template unused
     output @log@
+    modifies @app@
   template base
     output @dist@/@app@.tar@ @\{tag}@-@\{tag}@
   job ship
     extends base
     output notes "@my @app@" '@dist/@' a@/../b c#@
     output @\{tag}
+    modifies @dist@/@\{tag}@ "@my @app@" a@/../b
   """
 
 test "a wildcard is refused wherever it is in a name that isn't an input" {

@@ -63,6 +63,7 @@ spec fn has_lines_of(merged: Block, blocks: [Block]) -> Bool {
     and identical(merged.tests, blocks.flat_map(block => block.tests))
     and identical(merged.inputs, blocks.flat_map(block => block.inputs))
     and identical(merged.outputs, blocks.flat_map(block => block.outputs))
+    and identical(merged.modified, blocks.flat_map(block => block.modified))
 }
 
 pub fn apply(edit written: Source) {
@@ -151,4 +152,5 @@ fn add_lines(edit merged: Block, from: Block) {
   merged.tests += from.tests
   merged.inputs += from.inputs
   merged.outputs += from.outputs
+  merged.modified += from.modified
 }

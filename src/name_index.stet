@@ -1,5 +1,6 @@
 // Finds the jobs that list a name which overlaps an input, without trying every name.
-import ./file_names { overlap }
+import ./file_names
+import ./inputs { Input, overlaps }
 import ./listings { Listings }
 
 pub type Index { pub readonly listings: Listings, sorted_names: List<Text> }
@@ -15,15 +16,15 @@ pub fn Index.new(take names: Listings) -> Index {
 }
 
 // Returns each job once, in order.
-pub fn Index.of(self, input: Text) -> List<Size> {
+pub fn Index.of(self, input: Input) -> List<Size> {
   claim every job: Size {
-    result.has(job) == any name: Text { @listings.listing(name).has(job) and overlap(input, name) }
+    result.has(job) == any name: Text { @listings.listing(name).has(job) and overlaps(input, name) }
   }
 
   var jobs = List<Size>()
-  for name in @listings.covering(input) { jobs.extend(@listings.listing(name)) }
-  for name in starting_with(input, @sorted_names) {
-    if file_names.holds(input, name) { jobs.extend(@listings.listing(name)) }
+  for name in @listings.covering(input.name()) { jobs.extend(@listings.listing(name)) }
+  for name in starting_with(input.name(), @sorted_names) {
+    if file_names.holds(input.name(), name) { jobs.extend(@listings.listing(name)) }
   }
 
   jobs.sort()
