@@ -1,7 +1,7 @@
 // Decides what's wrong with a pipeline under one trigger.
 import ./inputs { Input }
 import ./listings { Listings }
-import ./origins { Origins, is_in, supplies }
+import ./origins { Origins, changes, is_in, supplies }
 import ./producers { are_outputs, lists, makes }
 import ./schedule { Schedule, Task, race, sure_to_precede, will_run }
 
@@ -10,6 +10,7 @@ pub type Finding =
   | missing_input(job: Size, input: Input)
   | competing_producers(file: Text)
   | early_deployment(job: Size)
+  | unordered_change(job: Size, input: Input)
 
 // What each finding means. `find` is proved to return exactly the findings that are true, once
 // each.
@@ -25,6 +26,9 @@ pub spec fn is_true(finding: Finding, tasks: [Task], repository: [Text]) -> Bool
     :competing_producers(file) => has_rivals(tasks, file)
     :early_deployment(job) => will_run(tasks, job)
       and any test_job in tasks[job].tests { not sure_to_precede(tasks, test_job, job) }
+    :unordered_change(job, input) => will_run(tasks, job)
+      and tasks[job].inputs.has(input)
+      and any other in 0..tasks.size { changes(tasks, other, input) and race(tasks, other, job) }
   }
 }
 
@@ -74,6 +78,7 @@ pub fn find(run: Schedule, origins: Origins) -> List<Finding> {
     + find_missing_inputs(run, origins, made)
     + find_competing_producers(run, origins, made)
     + find_early_deployments(run, origins)
+    + find_unordered_changes(run, origins)
 }
 
 fn find_waits_on_skipped(run: Schedule, origins: Origins) -> List<Finding> {
@@ -205,4 +210,42 @@ fn find_early_deployments(run: Schedule, origins: Origins) -> List<Finding> {
   }
 
   found
+}
+
+fn find_unordered_changes(run: Schedule, origins: Origins) -> List<Finding> {
+  proved require origins.are_of(run.tasks)
+  claim every finding: Finding {
+    result.has(finding)
+      == (finding is :unordered_change(_, _) and is_true(finding, run.tasks, origins.repository))
+  }
+
+  claim result.all_distinct(finding => finding)
+
+  var found = List<Finding>()
+  for job, task in run.tasks {
+    if not run.runs[job] { continue }
+    for done, input in task.inputs {
+      invariant every finding: Finding {
+        found.has(finding)
+          == (finding is :unordered_change(at, changed)
+            and (at < job or (at == job and task.inputs[..done].has(changed)))
+            and is_true(finding, run.tasks, origins.repository))
+      }
+
+      if is_changed_meanwhile(run, origins, job, input) {
+        found.push(:unordered_change(job, input))
+      }
+    }
+  }
+
+  found
+}
+
+fn is_changed_meanwhile(run: Schedule, origins: Origins, job: Size, input: Input) -> Bool {
+  proved require origins.are_of(run.tasks)
+  claim result == any other in 0..run.tasks.size {
+    changes(run.tasks, other, input) and race(run.tasks, other, job)
+  }
+
+  origins.modifiers(input).any(other => run.races(other, job))
 }

@@ -582,6 +582,40 @@ test "a modified name is read once, from any job that makes part of it, and is n
     """)
 }
 
+test "a name can be both a missing input and an unordered change" with scenarios {
+  pipeline = "trigger push\njob sign\n  modifies app\njob publish\n  input app\n"
+  expect wirecheck("check ci", pipeline) == found("""
+    ci:2: on push: missing input: sign reads app, which no other job makes
+    ci:4: on push: missing input: publish reads app, which no other job makes
+    ci:4: on push: unordered change: publish reads app, which is modified by sign
+    checked 2 jobs under 1 trigger: 3 findings
+    """)
+}
+
+test "a change is unordered only under a trigger where both jobs run and neither waits"
+    with scenarios {
+  pipeline = """
+    trigger push
+    trigger nightly
+    trigger release
+    repository src
+    job format
+      when trigger != release
+      modifies src
+    job review
+      when trigger == push
+      after format
+    job build
+      after review
+      input src/main.c
+    """
+
+  expect wirecheck("check ci", pipeline) == found("""
+    ci:11: on nightly: unordered change: build reads src/main.c, which is modified by format
+    checked 3 jobs under 3 triggers: 1 finding
+    """)
+}
+
 test "a wildcard is refused in what a job modifies" with scenarios {
   pipeline =
     "trigger push\njob build\n  output dist\njob sign\n  needs build\n  modifies dist/*.whl\n"

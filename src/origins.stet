@@ -1,11 +1,16 @@
-// Says where each input could come from under one trigger.
+// Says where each input could come from under one trigger, and which jobs modify it.
 import ./inputs { Input, overlaps }
 import ./listings { Listings }
 import ./name_index { Index }
 import ./producers
 import ./schedule { Task }
 
-pub type Origins { pub readonly repository: List<Text>, checked_in: Index, made: Index }
+pub type Origins {
+  pub readonly repository: List<Text>,
+  checked_in: Index,
+  made: Index,
+  modified: Index,
+}
 
 pub spec fn is_in(repository: [Text], input: Input) -> Bool {
   any name in repository { overlaps(input, name) }
@@ -18,10 +23,17 @@ pub spec fn supplies(tasks: [Task], supplier: Int, reader: Int, input: Input) ->
     and any output in tasks[supplier].outputs { overlaps(input, output) }
 }
 
+pub spec fn changes(tasks: [Task], job: Int, input: Input) -> Bool {
+  0 <= job < tasks.size
+    and any own in tasks[job].inputs { own is :modified(name) and overlaps(input, name) }
+}
+
 pub spec fn Origins.are_of(self, tasks: [Task]) -> Bool {
   every name: Text {
     @checked_in.listings.listing(name).is_empty() == not @repository.has(name) and every job: Size {
       @made.listings.listing(name).has(job) == producers.lists(tasks, job, name)
+        and @modified.listings.listing(name).has(job)
+          == (job < tasks.size and tasks[job].inputs.has(:modified(name)))
     }
   }
 }
@@ -34,7 +46,21 @@ pub fn Origins.new(tasks: [Task], repository: [Text]) -> Origins {
   checked_in.add(0, repository)
 
   made = producers.outputs_of(tasks, counted: List.filled(tasks.size, true))
-  Origins { repository: copy repository, checked_in: Index(checked_in), made: Index(made) }
+  var modified = Listings()
+  for at, task in tasks {
+    modified.add(at, task.inputs.filter_map(input => if input is :modified(name) {
+      name
+    } else {
+      none
+    }))
+  }
+
+  Origins {
+    repository: copy repository,
+    checked_in: Index(checked_in),
+    made: Index(made),
+    modified: Index(modified),
+  }
 }
 
 pub fn Origins.is_checked_in(self, input: Input) -> Bool { not @checked_in.of(input).is_empty() }
@@ -51,3 +77,5 @@ pub fn Origins.makers(self, file: Str) -> List<Size> { @made.listings.of(file) }
 pub fn Origins.suppliers(self, reader: Size, input: Input) -> List<Size> {
   @made.of(input).filter(job => job != reader)
 }
+
+pub fn Origins.modifiers(self, input: Input) -> List<Size> { @modified.of(input) }

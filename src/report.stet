@@ -71,6 +71,7 @@ fn Report.describe(self, finding: Finding) -> (Size, Text) {
       )
     }
     :early_deployment(job) => (job, "early deployment: {@explain_deployment(job)}")
+    :unordered_change(job, input) => (job, "unordered change: {@explain_change(job, input)}")
   }
 }
 
@@ -103,6 +104,12 @@ fn Report.sources_at_fault(self, job: Size, input: Input) -> List<Size> {
 fn Report.explain_deployment(self, job: Size) -> Text {
   unfinished = @run.tasks[job].tests.filter(test_job => not @run.precedes(test_job, job))
   "{@loaded.jobs[job].name} can start without {listed(unfinished, test_job => @name_and_fault(test_job))}"
+}
+
+fn Report.explain_change(self, job: Size, input: Input) -> Text {
+  racing = @origins.modifiers(input).filter(other => @run.races(other, job))
+  names = listed(racing, other => @loaded.jobs[other].name)
+  "{@loaded.jobs[job].name} reads {input.name()}, which is modified by {names}"
 }
 
 // Names a job that another can't count on, and says why it can't.

@@ -188,6 +188,14 @@ fn model_findings(jobs: [ModelTask], repository: [Text]) -> List<Text> {
       found.add("missing input: {job.name} reads {file}, which {reason}")
     }
 
+    for file in job.inputs + job.modified {
+      modifiers =
+        jobs.filter(other => racing.has(other.name) and overlaps_any(file, other.modified))
+      if modifiers.is_empty() { continue }
+      names = shortened(modifiers.map(other => other.name))
+      found.add("unordered change: {job.name} reads {file}, which is modified by {names}")
+    }
+
     for file in job.outputs {
       rivals = running.filter(other => other.makes(file)).map(other => other.name)
       if runs and rivals.size > 1 {
