@@ -51,8 +51,10 @@ pub spec fn overlap(one: [u8], other: [u8]) -> Bool { covers(one, other) or cove
 
 // `.`, `/` and a name of only `..` steps hold nothing.
 spec fn can_hold_files(name: [u8]) -> Bool {
-  any step in name.parts('/') { step != "" and step != "." and step != ".." }
+  any step in name.parts('/') { is_named_step(step) }
 }
+
+pub spec fn is_named_step(step: [u8]) -> Bool { step != "" and step != "." and step != ".." }
 
 pub fn holds(folder: Str, file: Str) -> Bool {
   claim result == (covers(folder, file) and folder != file)

@@ -74,3 +74,14 @@ pub fn Phrase.fill(self, scope: Scope) -> Text {
 
   text
 }
+
+// Escapes all that glob would treat as special, except for the wildcards written in the phrase.
+pub fn Phrase.fill_for_glob(self, scope: Scope) -> Text {
+  @pieces
+    .map(piece => match piece {
+      :literal(literal) => literal.replace(`\`, `\\`)
+      :variable(name) =>
+        scope.value_of(name).replace(`\`, `\\`).replace("*", `\*`).replace("?", `\?`)
+    })
+    .join("")
+}

@@ -1,0 +1,58 @@
+// Inputs with wildcards, such as dist/*.whl, and the names that they overlap.
+import glob
+import ./file_names { covers, is_named_step }
+import ./variables { Phrase, Scope }
+
+pub type Pattern {
+  pub readonly text: Text,  // As a finding shows it, where a variable's `*` looks like any other.
+  pub readonly stem: Text,  // All that it could match begins with this.
+  steps: List<Text>,        // As glob reads them.
+}
+
+const stem_endings = ascii_set(`*?\`)
+
+pub fn Pattern.new(phrase: Phrase, scope: Scope) -> Pattern {
+  claim result.text == file_names.spelling(phrase.reads_as(scope))
+
+  escaped = file_names.normalize(phrase.fill_for_glob(scope))
+  Pattern {
+    text: file_names.normalize(phrase.fill(scope)),
+    stem: escaped.cut_in(stem_endings).0,
+    steps: escaped.split('/').map(step => step),
+  }
+}
+
+// Something that it could match is this name, holds it or is held by it.
+pub spec fn Pattern.could_overlap(self, name: Text) -> Bool {
+  (name.starts_with(@stem) or covers(name, @stem)) and @agrees_with(name.parts('/'))
+}
+
+// They match for as many steps as both have. If one goes on, the other has to be able to hold it.
+spec fn Pattern.agrees_with(self, steps: [[u8]]) -> Bool {
+  shared = min(@steps.size, steps.size)
+  every at in 0..shared { step_matches(@steps[at], steps[at]) }
+    and (@steps.size == steps.size or any at in 0..shared { is_named_step(steps[at]) })
+}
+
+// A wildcard never matches `.`, `..` or the root.
+spec fn step_matches(wanted: Text, step: [u8]) -> Bool {
+  if is_named_step(step) { glob.matches_wildcard(wanted, step) } else { wanted == step }
+}
+
+pub fn Pattern.overlaps(self, name: Text) -> Bool {
+  claim result == @could_overlap(name)
+
+  if not name.starts_with(@stem) and not file_names.holds(name, @stem) { return false }
+  steps = name.split('/').list()
+  var can_hold = false
+  for at, step in steps.first_items(@steps.size) {
+    if step is "" | "." | ".." {
+      if @steps[at] != step { return false }
+    } else {
+      if not glob.matches_wildcard(@steps[at], step) { return false }
+      can_hold = true
+    }
+  }
+
+  can_hold or @steps.size == steps.size
+}
