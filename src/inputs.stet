@@ -1,19 +1,41 @@
 // What a job reads, with its variables filled in and its steps resolved.
 import ./file_names { overlap }
+import ./patterns { Pattern }
 
 pub type Input =
   | plain(Text)
   | modified(Text)  // The job also rewrites it in place.
+  | pattern(Pattern)
 
 // Returns it as a finding shows it.
 pub fn Input.name(self) -> Str {
   match self {
     :plain(name) | :modified(name) => name
+    :pattern(pattern) => pattern.text
+  }
+}
+
+// Each name that it overlaps begins with this, or holds it.
+pub fn Input.stem(self) -> Str {
+  match self {
+    :plain(name) | :modified(name) => name
+    :pattern(pattern) => pattern.stem
   }
 }
 
 pub spec fn overlaps(input: Input, other: Text) -> Bool {
   match input {
     :plain(name) | :modified(name) => overlap(name, other)
+    :pattern(pattern) => pattern.could_overlap(other)
+  }
+}
+
+pub fn Input.overlaps(self, other: Text) -> Bool {
+  claim result == overlaps(self, other)
+
+  match self {
+    :plain(name) | :modified(name) =>
+      name == other or file_names.holds(name, other) or file_names.holds(other, name)
+    :pattern(pattern) => pattern.overlaps(other)
   }
 }

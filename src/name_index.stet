@@ -1,5 +1,4 @@
 // Finds the jobs that list a name which overlaps an input, without trying every name.
-import ./file_names
 import ./inputs { Input, overlaps }
 import ./listings { Listings }
 
@@ -21,10 +20,14 @@ pub fn Index.of(self, input: Input) -> List<Size> {
     result.has(job) == any name: Text { @listings.listing(name).has(job) and overlaps(input, name) }
   }
 
+  stem = input.stem()
   var jobs = List<Size>()
-  for name in @listings.covering(input.name()) { jobs.extend(@listings.listing(name)) }
-  for name in starting_with(input.name(), @sorted_names) {
-    if file_names.holds(input.name(), name) { jobs.extend(@listings.listing(name)) }
+  for name in @listings.covering(stem) {
+    if input.overlaps(name) { jobs.extend(@listings.listing(name)) }
+  }
+
+  for name in starting_with(stem, @sorted_names) {
+    if name != stem and input.overlaps(name) { jobs.extend(@listings.listing(name)) }
   }
 
   jobs.sort()

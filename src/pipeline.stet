@@ -7,6 +7,7 @@ import ./file_names
 import ./inputs { Input }
 import ./links { Axes, Family, chooses, is_target }
 import ./names
+import ./patterns { Pattern }
 import ./platforms { Platform, are_all_of, runs_on }
 import ./schedule { Schedule, Task }
 import ./source { Block, Reference, Source, Trigger }
@@ -224,11 +225,26 @@ spec fn Job.becomes(self, task: Task, trigger: Trigger) -> Bool {
 
 // A name that's both an input and modified counts once, as modified.
 spec fn Job.reads(self, inputs: [Input], scope: Scope) -> Bool {
-  inputs.all_distinct(input => input) and every input: Input {
-    inputs.has(input) == match input {
-      :plain(file) => is_among(file, @inputs, scope) and not is_among(file, @modified, scope)
-      :modified(file) => is_among(file, @modified, scope)
+  inputs.all_distinct(input => input)
+    and every phrase in @inputs {
+      any input in inputs { @reads_as(phrase, input, scope) }
     }
+    and every phrase in @modified {
+      any input in inputs {
+        input is :modified(file) and file == file_names.spelling(phrase.reads_as(scope))
+      }
+    }
+    and every input in inputs {
+      (input is :modified(file) and is_among(file, @modified, scope))
+        or any phrase in @inputs { @reads_as(phrase, input, scope) }
+    }
+}
+
+spec fn Job.reads_as(self, phrase: Phrase, input: Input, scope: Scope) -> Bool {
+  input.name() == file_names.spelling(phrase.reads_as(scope)) and match input {
+    :plain(file) => not phrase.has_wildcard() and not is_among(file, @modified, scope)
+    :modified(file) => not phrase.has_wildcard() and is_among(file, @modified, scope)
+    :pattern(_) => phrase.has_wildcard()
   }
 }
 
@@ -271,6 +287,7 @@ fn Job.inputs_under(self, scope: Scope) -> List<Input> {
 
   modified = Set.of(files_named(@modified, scope))
   listed = @inputs.map(phrase => {
+    if phrase.has_wildcard() { return Input.pattern(Pattern(phrase, scope)) }
     file = file_names.normalize(phrase.fill(scope))
     if modified.has(file) { Input.modified(file) } else { Input.plain(file) }
   })

@@ -1,5 +1,6 @@
 // Compares reports on random pipelines with a slow model that's written from SPEC.md. The model
 // follows no chains of waits. It plays a run with one job held back, and sees which others start.
+import glob
 import random
 import ./samples { Event, Mention, Sample, Setting, Sketch, Test, joined }
 import ./words { Mistake }
@@ -131,7 +132,25 @@ fn is_or_holds(name: Str, file: Str) -> Bool {
 }
 
 fn overlaps_any(input: Str, names: [Text]) -> Bool {
-  names.any(name => is_or_holds(name, input) or is_or_holds(input, name))
+  names.any(name => {
+    file = closest_match(input, name)
+    is_or_holds(name, file) or is_or_holds(file, name)
+  })
+}
+
+// No variable in a sample has a wildcard in its value.
+fn is_pattern(input: Str) -> Bool { input.has('*') or input.has('?') }
+
+// Returns a file that the input could match, with as many of the name's steps as possible.
+fn closest_match(input: Str, name: Str) -> Text {
+  var steps = List<Text>()
+  for at, wanted in input.split('/').list() {
+    step = name.split('/').get(at) else ""
+    is_match = step is not "" | "." | ".." and glob.matches_wildcard(wanted, step)
+    steps.push(if is_match { step } else { wanted.replace("*", "q").replace("?", "q") })
+  }
+
+  steps.join("/")
 }
 
 fn ModelTask.makes(self, file: Str) -> Bool { @outputs.any(output => is_or_holds(output, file)) }
@@ -222,7 +241,7 @@ fn ModelTask.faults(
 ) -> List<ModelTask>? {
   others = jobs.filter(other => other.name != @name)
   is_checked_in = overlaps_any(input, repository)
-  if not is_checked_in and not @modified.has(input) {
+  if not is_checked_in and not @modified.has(input) and not is_pattern(input) {
     makers = others.filter(other => other.makes(input))
     return if makers.any(other => reliable.has(other.name)) { none } else { makers }
   }

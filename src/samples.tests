@@ -16,6 +16,11 @@ const paths: List<Text> = [
   "/app", "/app/log",
 ]
 
+// Some of these match those paths, some match what they hold, and some match neither.
+const patterns: List<Text> = [
+  "*", "app*", "???", "app/*", "*/app", "a*/l?g/*", "app-?", "*-x*", "../*", "/*", ".?", "*.xml",
+]
+
 pub data Axis { name: Text, values: List<Text> }
 
 // In a mention, the value may be a variable in braces.
@@ -228,13 +233,15 @@ fn random_files(edit rng: Rng, variables: [Text]) -> List<FileLine> {
   List.filled_by(rng.below(6), _ => {
     count = pick<Size>(edit rng, [0, 0, 0, 1, 1, 2, 3])
     endings = pick_several(edit rng, variables, count).map(name => "-\{{name}}")
-    path = if one_in(edit rng, 2) {
+    keyword = pick<Text>(edit rng, ["input", "input", "output", "output", "modifies"])
+    path = if keyword == "input" and one_in(edit rng, 4) {
+      pick(edit rng, patterns)
+    } else if one_in(edit rng, 2) {
       pick(edit rng, paths)
     } else {
       pick<Text>(edit rng, ["app", "log"])
     }
 
-    keyword = pick<Text>(edit rng, ["input", "input", "output", "output", "modifies"])
     FileLine { keyword, name: path + endings.join("") }
   })
 }

@@ -203,6 +203,10 @@ fn parse_choice(edit line: Line) -> Phrase {
 
 fn parse_input(edit line: Line) -> Phrase {
   name = line.value_with_braces("a file's name")
+  if name.contains("**") {
+    fail line.mistake("`{name}` has the wildcard `**`, so name the folder instead")
+  }
+
   Phrase.parse(name, line)
 }
 

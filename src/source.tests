@@ -108,3 +108,9 @@ test "a curly quote is refused beside straight quotes, and before a comment" {
   marked = "trigger t\njob a @# b\noutput @'a'@ @\"b\"@ c#@ @# d"
   expect_refused_at_each_mark(marked, each("“", "”", "‘", "’"), saying: "quote")
 }
+
+test "`**` is refused wherever it is in an input's name" {
+  marked =
+    "trigger t\ntemplate unused\ninput @log@\njob a\ninput notes @dist@/@*@.whl '@my @app@' a@/../b"
+  expect_refused_at_each_mark(marked, "**", saying: "wildcard")
+}

@@ -50,6 +50,11 @@ pub fn Phrase.variable_names(self) -> List<Text> {
   @pieces.filter_map(piece => if piece is :variable(name) { name } else { none })
 }
 
+// One that comes from a variable's value doesn't count.
+pub fn Phrase.has_wildcard(self) -> Bool {
+  @pieces.any(piece => piece is :literal(literal) and (literal.has('*') or literal.has('?')))
+}
+
 pub spec fn Phrase.reads_as(self, scope: Scope) -> [u8] {
   @pieces.flat_map(piece => piece.reads_as(scope))
 }
