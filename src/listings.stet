@@ -63,6 +63,14 @@ pub inline fn Listings.any_of(self, file: Str, is_wanted: fn(Size) -> Bool) -> B
   @covering(file).any(name => @listing(name).any(is_wanted))
 }
 
+pub fn Listings.is_empty(self) -> Bool {
+  claim every name: Text {
+    if result { @listing(name).is_empty() }
+  }
+
+  @by_name.is_empty()
+}
+
 pub fn Listings.names(self) -> List<Text> {
   claim every name: Text { @listing(name).is_empty() or result.has(name) }
   claim result.all_distinct(name => name)

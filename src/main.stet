@@ -82,7 +82,7 @@ fn check(loaded: Pipeline, file_name: Str) -> u8 {
 
 fn plan(loaded: Pipeline) -> u8 {
   for _, trigger in loaded.triggers {
-    for line in Report(loaded, trigger).plan_lines() { Console.print(line) }
+    for line in report.plan_lines(loaded, trigger) { Console.print(line) }
   }
 
   exit_clean

@@ -1,33 +1,56 @@
 // Finds the jobs that list a name which overlaps an input, without trying every name.
 import ./inputs { Input, overlaps }
 import ./listings { Listings }
+import ./schedule { Task }
 
-pub type Index { pub readonly listings: Listings, sorted_names: List<Text> }
-  claim @sorted_names.is_sorted()
-  claim every name: Text {
-    @listings.listing(name).is_empty() or @sorted_names.has(name)
+// All jobs that read the same input share one search.
+pub type Index { pub readonly listings: Listings, found: Map<Input, List<Size>> }
+  claim every input, jobs in @found { are_overlapping(jobs, input, @listings) }
+
+pub spec fn are_overlapping(jobs: [Size], input: Input, listed: Listings) -> Bool {
+  every job: Size {
+    jobs.has(job) == any name: Text { listed.listing(name).has(job) and overlaps(input, name) }
+  }
+}
+
+// The index can only be asked about those of the tasks' inputs that are wanted.
+pub fn Index.new(take listed: Listings, tasks: [Task], is_wanted: fn(Input) -> Bool) -> Index {
+  claim identical(result.listings, old listed)
+
+  var found = Map<Input, List<Size>>()
+  if not listed.is_empty() and tasks.any(task => task.inputs.any(is_wanted)) {
+    names = listed.names().sorted()
+    for task in tasks {
+      for input in task.inputs {
+        if is_wanted(input) and not found.has(input) { found[input] = search(input, listed, names) }
+      }
+    }
   }
 
-pub fn Index.new(take names: Listings) -> Index {
-  claim identical(result.listings, old names)
-
-  Index { sorted_names: names.names().sorted(), listings: names }
+  Index { listings: listed, found }
 }
 
 // Returns each job once, in order.
-pub fn Index.of(self, input: Input) -> List<Size> {
-  claim every job: Size {
-    result.has(job) == any name: Text { @listings.listing(name).has(job) and overlaps(input, name) }
-  }
+pub fn Index.of(self, input: Input) -> [Size] {
+  claim are_overlapping(result, input, @listings)
+
+  if @listings.is_empty() { return [] }
+  @found.get(input) else panic("Index.new was given every input that's asked about")
+}
+
+fn search(input: Input, listed: Listings, sorted_names: [Text]) -> List<Size> {
+  proved require sorted_names.is_sorted()
+  proved require every name: Text { listed.listing(name).is_empty() or sorted_names.has(name) }
+  claim are_overlapping(result, input, listed)
 
   stem = input.stem()
   var jobs = List<Size>()
-  for name in @listings.covering(stem) {
-    if input.overlaps(name) { jobs.extend(@listings.listing(name)) }
+  for name in listed.covering(stem) {
+    if input.overlaps(name) { jobs.extend(listed.listing(name)) }
   }
 
-  for name in starting_with(stem, @sorted_names) {
-    if name != stem and input.overlaps(name) { jobs.extend(@listings.listing(name)) }
+  for name in starting_with(stem, sorted_names) {
+    if name != stem and input.overlaps(name) { jobs.extend(listed.listing(name)) }
   }
 
   jobs.sort()

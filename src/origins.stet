@@ -23,6 +23,10 @@ pub spec fn supplies(tasks: [Task], supplier: Int, reader: Int, input: Input) ->
     and any output in tasks[supplier].outputs { overlaps(input, output) }
 }
 
+pub spec fn modifies(tasks: [Task], job: Int, name: Text) -> Bool {
+  0 <= job < tasks.size and tasks[job].inputs.has(:modified(name))
+}
+
 pub spec fn changes(tasks: [Task], job: Int, input: Input) -> Bool {
   0 <= job < tasks.size
     and any own in tasks[job].inputs { own is :modified(name) and overlaps(input, name) }
@@ -32,8 +36,7 @@ pub spec fn Origins.are_of(self, tasks: [Task]) -> Bool {
   every name: Text {
     @checked_in.listings.listing(name).is_empty() == not @repository.has(name) and every job: Size {
       @made.listings.listing(name).has(job) == producers.lists(tasks, job, name)
-        and @modified.listings.listing(name).has(job)
-          == (job < tasks.size and tasks[job].inputs.has(:modified(name)))
+        and @modified.listings.listing(name).has(job) == modifies(tasks, job, name)
     }
   }
 }
@@ -42,10 +45,22 @@ pub fn Origins.new(tasks: [Task], repository: [Text]) -> Origins {
   claim result.are_of(tasks) and result.repository == repository
 
   // The repository is indexed as if it were one job.
-  var checked_in = Listings()
-  checked_in.add(0, repository)
+  var kept = Listings()
+  kept.add(0, repository)
+  checked_in = Index(kept, tasks, _ => true)
 
-  made = producers.outputs_of(tasks, counted: List.filled(tasks.size, true))
+  outputs = producers.outputs_of(tasks, counted: List.filled(tasks.size, true))
+  made =
+    Index(outputs, tasks, input => input is not :plain(_) or not checked_in.of(input).is_empty())
+  modified = Index(modified_by(tasks), tasks, _ => true)
+  Origins { repository: copy repository, checked_in, made, modified }
+}
+
+fn modified_by(tasks: [Task]) -> Listings {
+  claim every name: Text {
+    every job: Size { result.listing(name).has(job) == modifies(tasks, job, name) }
+  }
+
   var modified = Listings()
   for at, task in tasks {
     modified.add(at, task.inputs.filter_map(input => if input is :modified(name) {
@@ -55,12 +70,7 @@ pub fn Origins.new(tasks: [Task], repository: [Text]) -> Origins {
     }))
   }
 
-  Origins {
-    repository: copy repository,
-    checked_in: Index(checked_in),
-    made: Index(made),
-    modified: Index(modified),
-  }
+  modified
 }
 
 pub fn Origins.is_checked_in(self, input: Input) -> Bool { not @checked_in.of(input).is_empty() }
@@ -78,4 +88,4 @@ pub fn Origins.suppliers(self, reader: Size, input: Input) -> List<Size> {
   @made.of(input).filter(job => job != reader)
 }
 
-pub fn Origins.modifiers(self, input: Input) -> List<Size> { @modified.of(input) }
+pub fn Origins.modifiers(self, input: Input) -> [Size] { @modified.of(input) }

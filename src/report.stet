@@ -26,9 +26,11 @@ pub fn Report.new(loaded: Pipeline, trigger: Trigger) -> Report {
   Report { loaded, trigger, origins: Origins(run.tasks, loaded.repository), run }
 }
 
-pub fn Report.plan_lines(self) -> List<Text> {
-  var lines: List<Text> = ["on {@trigger.name}:"]
-  for at, job in @loaded.jobs { lines.push("  {@run.state(at).name.pad_end(7)}  {job.name}") }
+// This makes no Report, since a plan doesn't need to know where files come from.
+pub fn plan_lines(loaded: Pipeline, trigger: Trigger) -> List<Text> {
+  run = loaded.schedule_for(trigger)
+  var lines: List<Text> = ["on {trigger.name}:"]
+  for at, job in loaded.jobs { lines.push("  {run.state(at).name.pad_end(7)}  {job.name}") }
   lines
 }
 

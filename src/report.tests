@@ -307,7 +307,7 @@ fn compare_with_model(seed: u64) -> Bool {
   for event in sample.events {
     outcome = Report(loaded, loaded.triggers[event.name])
     tasks = ordered.map(job => job.task(jobs, event))
-    expect outcome.plan_lines()[1..].sorted() == model_plan(tasks).sorted()
+    expect plan_lines(loaded, outcome.trigger)[1..].sorted() == model_plan(tasks).sorted()
     expect outcome.finding_lines("ci").map(line => subject(line)).sorted()
       == model_findings(tasks, sample.repository)
         .map(finding => "on {event.name}: {finding}")

@@ -115,3 +115,56 @@ for step in a ..; do
   printf 'trigger push\njob a\noutput %s\njob b\nneeds a\ninput %s\n' "${deep}x" "${deep}x/y" |
     expect_summary 0 'checked 2 jobs under 1 trigger: 0 findings' 10
 done
+
+# Prints a trigger, and a template that makes a job for each number up to this one.
+wide() {
+  printf 'trigger push\ntemplate wide\nmatrix n = %s\n' "$(seq -s ' ' "$1")"
+}
+
+# Each platform has its own checked-in folder, its own folder to sign and its own pattern.
+expect_summary 0 'checked 90,001 jobs under 1 trigger: 0 findings' 15 <<END
+$(wide 30000)
+$(seq 30000 | sed 's|.*|repository src/&/main.c|')
+job build
+  extends wide
+  input src/{n}
+  output dist/{n}/app.whl
+job sign
+  extends wide
+  needs build[n={n}]
+  modifies dist/{n}
+job test
+  extends wide
+  needs sign[n={n}]
+  input dist/{n}/*.whl
+job publish
+  needs sign
+  input dist/*/*.whl
+END
+
+# Many jobs read one pattern that as many supply, and one folder with as many checked-in files.
+expect_summary 0 'checked 20,001 jobs under 1 trigger: 0 findings' 15 <<END
+$(wide 10000)
+$(seq 10000 | sed 's|.*|repository src/&.c|')
+job build
+  extends wide
+  output dist/{n}.whl
+job built
+  needs build
+job test
+  extends wide
+  needs built
+  input dist/*.whl src
+END
+
+# Many jobs all race to modify one file.
+{ wide 10000; printf 'repository app\njob sign\nextends wide\nmodifies app\n'; } |
+  expect_summary 1 'checked 10,000 jobs under 1 trigger: 10,000 findings' 15
+
+# A pattern has half a million steps, or as many wildcards in one step.
+for step in / -; do
+  deep=$(yes a | head -n 500000 | tr '\n' "$step")
+  printf 'trigger push\njob a\noutput %s\njob b\nneeds a\ninput %s\n' \
+    "${deep}x" "$(echo "$deep" | tr a '*')?" |
+    expect_summary 0 'checked 2 jobs under 1 trigger: 0 findings' 10
+done
