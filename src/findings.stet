@@ -142,6 +142,10 @@ fn is_supplied(run: Schedule, origins: Origins, made: Listings, job: Size, input
   }
 
   suppliers = origins.suppliers(job, input)
+  prove every other: Size {
+    suppliers.has(other) == supplies(run.tasks, other, job, input)
+  }
+
   if suppliers.is_empty() { return origins.is_checked_in(input) }
   suppliers.any(other => comes_in_time(run, other, job))
     and not suppliers.any(other => run.races(other, job))
@@ -247,5 +251,7 @@ fn is_changed_meanwhile(run: Schedule, origins: Origins, job: Size, input: Input
     changes(run.tasks, other, input) and race(run.tasks, other, job)
   }
 
-  origins.modifiers(input).any(other => run.races(other, job))
+  modifiers = origins.modifiers(input)
+  prove every other: Size { modifiers.has(other) == changes(run.tasks, other, input) }
+  modifiers.any(other => run.races(other, job))
 }

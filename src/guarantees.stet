@@ -89,10 +89,12 @@ pub proof fn an_overwrite_is_reported(
   require origins.are_of(run.tasks)
   require one != other, will_run(run.tasks, one), will_run(run.tasks, other)
   require makes(run.tasks, one, file), makes(run.tasks, other, file)
-  claim any finding in findings.find(run, origins) {
-    finding is :competing_producers(name)
-      and makes(run.tasks, one, name)
-      and makes(run.tasks, other, name)
+  claim if findings.find(run, origins) returns found {
+    any finding in found {
+      finding is :competing_producers(name)
+        and makes(run.tasks, one, name)
+        and makes(run.tasks, other, name)
+    }
   }
 
   // Both jobs list a name that covers the file, and the shorter of the two covers the longer.

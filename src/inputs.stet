@@ -24,6 +24,8 @@ pub fn Input.stem(self) -> Str {
 }
 
 pub spec fn overlaps(input: Input, other: Text) -> Bool {
+  opaque
+
   match input {
     :plain(name) | :modified(name) => overlap(name, other)
     :pattern(pattern) => pattern.could_overlap(other)

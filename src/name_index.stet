@@ -1,4 +1,5 @@
 // Finds the jobs that list a name which overlaps an input, without trying every name.
+import ./file_names { covers }
 import ./inputs { Input, overlaps }
 import ./listings { Listings }
 import ./schedule { Task }
@@ -44,18 +45,34 @@ fn search(input: Input, listed: Listings, sorted_names: [Text]) -> List<Size> {
   claim are_overlapping(result, input, listed)
 
   stem = input.stem()
+  prove every name: Text {
+    if overlaps(input, name) { name.starts_with(stem) or covers(name, stem) }
+  }
+
   var jobs = List<Size>()
-  for name in listed.covering(stem) {
-    if input.overlaps(name) { jobs.extend(listed.listing(name)) }
-  }
-
-  for name in starting_with(stem, sorted_names) {
-    if name != stem and input.overlaps(name) { jobs.extend(listed.listing(name)) }
-  }
-
+  add_overlapping(edit jobs, input, listed, listed.covering(stem))
+  add_overlapping(edit jobs, input, listed, starting_with(stem, sorted_names))
   jobs.sort()
   jobs.dedup()
   jobs
+}
+
+fn add_overlapping(edit jobs: List<Size>, input: Input, listed: Listings, names: [Text]) {
+  claim every job: Size {
+    jobs.has(job)
+      == ((old jobs).has(job)
+        or any name in names { listed.listing(name).has(job) and overlaps(input, name) })
+  }
+
+  for done, next in names {
+    invariant every job: Size {
+      jobs.has(job)
+        == ((old jobs).has(job)
+          or any name in names[..done] { listed.listing(name).has(job) and overlaps(input, name) })
+    }
+
+    if input.overlaps(next) { jobs.extend(listed.listing(next)) }
+  }
 }
 
 fn starting_with(start: Str, names: [Text]) -> [Text] {

@@ -11,6 +11,11 @@ pub type Origins {
   made: Index,
   modified: Index,
 }
+  claim every name: Text {
+    every job: Size {
+      @checked_in.listings.listing(name).has(job) == (job == 0 and @repository.has(name))
+    }
+  }
 
 pub spec fn is_in(repository: [Text], input: Input) -> Bool {
   any name in repository { overlaps(input, name) }
@@ -34,7 +39,7 @@ pub spec fn changes(tasks: [Task], job: Int, input: Input) -> Bool {
 
 pub spec fn Origins.are_of(self, tasks: [Task]) -> Bool {
   every name: Text {
-    @checked_in.listings.listing(name).is_empty() == not @repository.has(name) and every job: Size {
+    every job: Size {
       @made.listings.listing(name).has(job) == producers.lists(tasks, job, name)
         and @modified.listings.listing(name).has(job) == modifies(tasks, job, name)
     }
@@ -73,7 +78,11 @@ fn modified_by(tasks: [Task]) -> Listings {
   modified
 }
 
-pub fn Origins.is_checked_in(self, input: Input) -> Bool { not @checked_in.of(input).is_empty() }
+pub fn Origins.is_checked_in(self, input: Input) -> Bool {
+  claim result == is_in(@repository, input)
+
+  not @checked_in.of(input).is_empty()
+}
 
 // Returns the input's name if one job has to make all of it. Any other input can be gathered from
 // several jobs, or be checked in.

@@ -36,7 +36,12 @@ spec fn Pattern.agrees_with(self, steps: [[u8]]) -> Bool {
 
 // A wildcard never matches `.`, `..` or the root.
 spec fn step_matches(wanted: Text, step: [u8]) -> Bool {
-  if is_named_step(step) { glob.matches_wildcard(wanted, step) } else { wanted == step }
+  if is_named_step(step) { matched(wanted, step) is not none } else { wanted == step }
+}
+
+// The result is optional so that a claim can call this, though glob could run out of memory.
+fn matched(wanted: Str, step: [u8]) -> [u8]? {
+  if glob.matches_wildcard(wanted, step) { step } else { none }
 }
 
 pub fn Pattern.overlaps(self, name: Text) -> Bool {
@@ -49,7 +54,7 @@ pub fn Pattern.overlaps(self, name: Text) -> Bool {
     if step is "" | "." | ".." {
       if @steps[at] != step { return false }
     } else {
-      if not glob.matches_wildcard(@steps[at], step) { return false }
+      if matched(@steps[at], step) is none { return false }
       can_hold = true
     }
   }

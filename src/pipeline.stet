@@ -219,16 +219,16 @@ spec fn Job.becomes(self, task: Task, trigger: Trigger) -> Bool {
     and task.needs == @needs
     and task.after == @after
     and task.tests == @tests
+    and task.inputs.all_distinct(input => input)
     and @reads(task.inputs, scope)
     and are_named_by(task.outputs, @outputs, scope)
 }
 
 // A name that's both an input and modified counts once, as modified.
 spec fn Job.reads(self, inputs: [Input], scope: Scope) -> Bool {
-  inputs.all_distinct(input => input)
-    and every phrase in @inputs {
-      any input in inputs { @reads_as(phrase, input, scope) }
-    }
+  every phrase in @inputs {
+    any input in inputs { @reads_as(phrase, input, scope) }
+  }
     and every phrase in @modified {
       any input in inputs {
         input is :modified(file) and file == file_names.spelling(phrase.reads_as(scope))
@@ -283,16 +283,24 @@ fn Job.under(self, trigger: Trigger) -> Task {
 }
 
 fn Job.inputs_under(self, scope: Scope) -> List<Input> {
-  claim @reads(result, scope)
+  claim @reads(result, scope) and result.all_distinct(input => input)
 
-  modified = Set.of(files_named(@modified, scope))
-  listed = @inputs.map(phrase => {
-    if phrase.has_wildcard() { return Input.pattern(Pattern(phrase, scope)) }
-    file = file_names.normalize(phrase.fill(scope))
-    if modified.has(file) { Input.modified(file) } else { Input.plain(file) }
-  })
+  modified = files_named(@modified, scope)
+  modified_set = Set.of(modified)
+  prove every file: Text { modified_set.has(file) == is_among(file, @modified, scope) }
+  listed = @inputs.map(phrase => input_named(phrase, scope, modified_set))
+  prove every at, phrase in @inputs { @reads_as(phrase, listed[at], scope) }
+  rewritten = modified.map(file => Input.modified(file))
+  prove every file in modified { rewritten.has(:modified(file)) }
+  all = listed + rewritten
+  prove @reads(all, scope)
+  Set.of(all).keys()
+}
 
-  Set.of(listed + modified.map(file => Input.modified(file))).keys()
+fn input_named(phrase: Phrase, scope: Scope, modified: Set<Text>) -> Input {
+  if phrase.has_wildcard() { return :pattern(Pattern(phrase, scope)) }
+  file = file_names.normalize(phrase.fill(scope))
+  if modified.has(file) { :modified(file) } else { :plain(file) }
 }
 
 fn files_named(phrases: [Phrase], scope: Scope) -> List<Text> {

@@ -34,7 +34,7 @@ pub spec fn will_run(tasks: [Task], at: Int) -> Bool {
 // A job is sure to finish before another starts if a chain of waits leads from the second to the
 // first, and every job on it runs. A skipped job holds nobody up, so it breaks the chain.
 pub spec fn sure_to_precede(tasks: [Task], first: Int, second: Int) -> Bool {
-  claim if result { will_run(tasks, first) }
+  claim if result { will_run(tasks, first) and first < second }
   decreases max(second + 1, 0)
 
   will_run(tasks, second) and any other in 0..second {
