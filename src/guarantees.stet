@@ -2,10 +2,12 @@
 // of clocks and not of chains of waits, so they would catch a mistake in that rule itself.
 import ./file_names { covers }
 import ./findings { Finding, is_true }
-import ./inputs { Input }
-import ./origins { Origins, is_in, supplies }
-import ./producers { makes }
-import ./schedule { Schedule, Task, is_in_dependency_order, sure_to_precede, waits_for, will_run }
+import ./inputs { Input, includes }
+import ./origins { Origins, changes, is_in, modifies, supplies }
+import ./producers { lists, makes }
+import ./schedule {
+  Schedule, Task, is_in_dependency_order, race, sure_to_precede, waits_for, will_run,
+}
 
 pub spec data Timing { start: Int, end: Int }
 
@@ -126,6 +128,56 @@ pub proof fn a_clean_run_overwrites_nothing(
   }
 }
 
+spec fn are_apart(one: Timing, other: Timing) -> Bool {
+  one.end <= other.start or other.end <= one.start
+}
+
+// If nothing is found, then however long each job takes, no job makes or modifies a file while
+// another reads or modifies it. What a job modifies is among its inputs.
+pub proof fn a_clean_run_writes_nothing_in_use(
+  run: Schedule,
+  origins: Origins,
+  times: [Timing],
+  reader: Size,
+  input: Input,
+  writer: Size,
+  written: Text,
+  file: Text,
+) {
+  require origins.are_of(run.tasks)
+  require findings.find(run, origins).is_empty(), is_possible(run.tasks, times)
+  require reader != writer, will_run(run.tasks, reader), will_run(run.tasks, writer)
+  require run.tasks[reader].inputs.has(input), includes(input, file)
+  require lists(run.tasks, writer, written) or modifies(run.tasks, writer, written)
+  require covers(written, file)
+  claim are_apart(times[reader], times[writer])
+
+  inputs.sharing_means_overlap(input, written, file)
+  prove not findings.find(run, origins).has(:unordered_change(reader, input))
+  prove not findings.find(run, origins).has(:missing_input(reader, input))
+  if modifies(run.tasks, writer, written) {
+    prove changes(run.tasks, writer, input)
+  } else if input is :plain(name) and not is_in(origins.repository, input) {
+    // The input's own rule says nothing of a second maker, but that would compete with the first.
+    prove every maker in 0..run.tasks.size {
+      if sure_to_precede(run.tasks, maker, reader) and makes(run.tasks, maker, name) {
+        maker == writer
+      }
+    } by {
+      if sure_to_precede(run.tasks, maker, reader) and makes(run.tasks, maker, name) {
+        prove makes(run.tasks, maker, file)
+        a_clean_run_overwrites_nothing(run, origins, maker, writer, file)
+      }
+    }
+  } else {
+    prove supplies(run.tasks, writer, reader, input)
+  }
+
+  prove not race(run.tasks, writer, reader)
+  sure_order_always_happens(run.tasks, times, writer, reader)
+  sure_order_always_happens(run.tasks, times, reader, writer)
+}
+
 proof fn sure_order_always_happens(tasks: [Task], times: [Timing], first: Int, second: Int) {
   require is_possible(tasks, times)
   claim if sure_to_precede(tasks, first, second) { has_ended_by_start(tasks, times, first, second) }
@@ -198,6 +250,42 @@ pub proof fn a_reported_harm_can_happen(run: Schedule, origins: Origins, job: Si
   }
 
   a_reported_race_can_happen(run, job)
+}
+
+// A run in which two jobs start together, after all that they wait for and before everything else.
+pub spec fn side_by_side(tasks: [Task], one: Int, other: Int) -> [Timing] {
+  range_list(0, tasks.size).map(at => {
+    start = if at == one or at == other {
+      tasks.size
+    } else if sure_to_precede(tasks, at, one) or sure_to_precede(tasks, at, other) {
+      at
+    } else {
+      tasks.size + 1 + at
+    }
+
+    Timing { start, end: start + 1 }
+  })
+}
+
+// Two jobs that race, as those in an unordered change do, really can run at the same time.
+pub proof fn racing_jobs_can_meet(run: Schedule, one: Size, other: Size) {
+  require race(run.tasks, one, other)
+
+  spec times = side_by_side(run.tasks, one, other)
+  claim is_possible(run.tasks, times) and not are_apart(times[one], times[other])
+
+  prove every middle in 0..run.tasks.size {
+    every first in 0..middle {
+      if waits_for(run.tasks, middle, first) {
+        (not sure_to_precede(run.tasks, middle, one) or sure_to_precede(run.tasks, first, one))
+          and (not sure_to_precede(run.tasks, middle, other)
+            or sure_to_precede(run.tasks, first, other))
+      }
+    }
+  } by {
+    chains_extend(run.tasks, middle, one)
+    chains_extend(run.tasks, middle, other)
+  }
 }
 
 proof fn chains_extend(tasks: [Task], middle: Int, last: Int) {

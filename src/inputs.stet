@@ -1,5 +1,5 @@
 // What a job reads, with its variables filled in and its steps resolved.
-import ./file_names { overlap }
+import ./file_names { covers, overlap }
 import ./patterns { Pattern }
 
 pub type Input =
@@ -40,4 +40,20 @@ pub fn Input.overlaps(self, other: Text) -> Bool {
       name == other or file_names.holds(name, other) or file_names.holds(other, name)
     :pattern(pattern) => pattern.overlaps(other)
   }
+}
+
+// A job that reads the input may read this file.
+pub spec fn includes(input: Input, file: Text) -> Bool {
+  match input {
+    :plain(name) | :modified(name) => covers(name, file)
+    :pattern(pattern) => pattern.reaches(file)
+  }
+}
+
+// An input and a name can't have a file in common unless they overlap.
+pub proof fn sharing_means_overlap(input: Input, name: Text, file: Text) {
+  require includes(input, file), covers(name, file)
+  claim overlaps(input, name)
+
+  if input is :pattern(pattern) { patterns.overlaps_all_that_cover(pattern, file, name) }
 }

@@ -27,6 +27,11 @@ pub spec fn Pattern.could_overlap(self, name: Text) -> Bool {
   (name.starts_with(@stem) or covers(name, @stem)) and @agrees_with(name.parts('/'))
 }
 
+// It matches this file, or a folder that holds it.
+pub spec fn Pattern.reaches(self, file: Text) -> Bool {
+  file.starts_with(@stem) and @steps.size <= file.parts('/').size and @agrees_with(file.parts('/'))
+}
+
 // They match for as many steps as both have. If one goes on, the other has to be able to hold it.
 spec fn Pattern.agrees_with(self, steps: [[u8]]) -> Bool {
   shared = min(@steps.size, steps.size)
@@ -60,4 +65,18 @@ pub fn Pattern.overlaps(self, name: Text) -> Bool {
   }
 
   can_hold or @steps.size == steps.size
+}
+
+pub proof fn overlaps_all_that_cover(pattern: Pattern, file: Text, name: Text) {
+  require pattern.reaches(file), covers(name, file)
+  claim pattern.could_overlap(name)
+
+  if name != file {
+    spec rest = file.bytes[name.size + 1..]
+    prove file.bytes == name.bytes + ['/'] + rest
+    parts_join(name, '/', rest)
+    prove every at, step in name.parts('/') { step == file.parts('/')[at] }
+    prove name.starts_with(pattern.stem) or covers(name, pattern.stem)
+    prove any step in name.parts('/') { is_named_step(step) }
+  }
 }
