@@ -156,6 +156,7 @@ pub proof fn a_clean_run_writes_nothing_in_use(
   prove not findings.find(run, origins).has(:unordered_change(reader, input))
   prove not findings.find(run, origins).has(:missing_input(reader, input))
   if modifies(run.tasks, writer, written) {
+    // So a race would be an unordered change.
     prove changes(run.tasks, writer, input)
   } else if input is :plain(name) and not is_in(origins.repository, input) {
     // The input's own rule says nothing of a second maker, but that would compete with the first.
@@ -165,15 +166,14 @@ pub proof fn a_clean_run_writes_nothing_in_use(
       }
     } by {
       if sure_to_precede(run.tasks, maker, reader) and makes(run.tasks, maker, name) {
-        prove makes(run.tasks, maker, file)
         a_clean_run_overwrites_nothing(run, origins, maker, writer, file)
       }
     }
   } else {
+    // So a race would be a missing input.
     prove supplies(run.tasks, writer, reader, input)
   }
 
-  prove not race(run.tasks, writer, reader)
   sure_order_always_happens(run.tasks, times, writer, reader)
   sure_order_always_happens(run.tasks, times, reader, writer)
 }

@@ -64,13 +64,7 @@ fn add_overlapping(edit jobs: List<Size>, input: Input, listed: Listings, names:
         or any name in names { listed.listing(name).has(job) and overlaps(input, name) })
   }
 
-  for done, next in names {
-    invariant every job: Size {
-      jobs.has(job)
-        == ((old jobs).has(job)
-          or any name in names[..done] { listed.listing(name).has(job) and overlaps(input, name) })
-    }
-
+  for next in names {
     if input.overlaps(next) { jobs.extend(listed.listing(next)) }
   }
 }

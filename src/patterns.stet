@@ -74,9 +74,5 @@ pub proof fn overlaps_all_that_cover(pattern: Pattern, file: Text, name: Text) {
   if name != file {
     spec rest = file.bytes[name.size + 1..]
     prove file.bytes == name.bytes + ['/'] + rest
-    parts_join(name, '/', rest)
-    prove every at, step in name.parts('/') { step == file.parts('/')[at] }
-    prove name.starts_with(pattern.stem) or covers(name, pattern.stem)
-    prove any step in name.parts('/') { is_named_step(step) }
   }
 }
