@@ -31,7 +31,7 @@
 - An input is a pattern if it's written with a wildcard, even one that a later `..` cancels, as in `dist/*/..`.
 - A pattern and a name are different inputs even if they're printed alike, as `*.tar` and `{name}.tar` are when `name` is `*`. Each can get a finding.
 - A job's findings of one kind follow the order of its inputs, and then of the other names that it modifies.
-- A missing input that isn't a pattern, isn't modified and doesn't overlap the repository lists every other job that makes it. Any other lists the suppliers that race with its reader, or all of them if none does.
+- A missing input that isn't a pattern, isn't modified and doesn't overlap the repository lists every other job that makes it, whether or not any races with the reader.
 - File names are compared after `.`, `..` and extra slashes are resolved, so `/../a` is `/a`, and an empty name is `.`.
 - Findings are listed by trigger and then by kind, with unordered changes last. Each points at a job's heading, names up to four related jobs, and counts the rest.
 - In a finding or a note, a control character in the pipeline file's own name is printed as U+FFFD.

@@ -1,6 +1,6 @@
 # wirecheck
 
-Works out which jobs of a build pipeline run under each trigger, and reports jobs that wait on skipped jobs, missing inputs, competing producers and deployments that can start before their tests finish.
+Works out which jobs of a build pipeline run under each trigger, and reports jobs that wait on skipped jobs, missing inputs, competing producers, deployments that can start before their tests finish, and files that one job can modify while another reads them.
 
     stet build
     tmp/main check examples/release.ci    # report what goes wrong under each trigger
@@ -39,15 +39,16 @@ The check prints:
       tested-by test
       input app-linux app-windows
 
-`trigger NAME variable=value ...` lists one way in which the pipeline can start. `job NAME` and `template NAME` each begin a block, which can have any number of these lines:
+`trigger NAME variable=value ...` lists one way in which the pipeline can start. `repository NAME ...` lists checked-in files or folders, and can't use variables. Both stand on their own, any number of times. `job NAME` and `template NAME` each begin a block, which can have any number of these lines:
 
 | Line | Meaning |
 |-|-|
 | `when CONDITION` | The job is *skipped* unless all of its conditions hold. |
 | `needs JOB ...` | It waits for these jobs. If one doesn't run, this job is *blocked*: it's reported, and doesn't run either. |
 | `after JOB ...` | It waits for those of these jobs that run. |
-| `input FILE ...` | It reads these files. Each has to come from a job that runs and that it waits for, directly or through other jobs that run. |
+| `input FILE ...` | It reads these files, folders or patterns. Each has to come from a job that runs and that it waits for, directly or through other jobs that run, or else from the repository, as described below. |
 | `output FILE ...` | It makes these files or folders. No other job that runs may make them too. |
+| `modifies FILE ...` | It reads these files or folders, and rewrites them in place. That isn't making them, so it never supplies or competes. A name that's also its input counts once, as modified. |
 | `tested-by JOB ...` | It's a deployment, and these tests have to run and finish first. This states the rule, and doesn't make it wait. |
 | `matrix AXIS = VALUE ...` | It becomes one job for each combination of its axes' values. |
 | `exclude AXIS=VALUE ...` | The combinations that have all of these values are left out. |
@@ -56,9 +57,43 @@ The check prints:
 - **Conditions** compare a variable to a value by `==`, `!=` or `matches`, in whose patterns `*` is any text, `?` is any one character, and nothing else is special. Combine them with `not`, `and`, `or` and parentheses. A job is refused if it compares one of its axes, by `==` or `!=`, to a value that no `matrix` line in the file gives to an axis of that name. Patterns, and the values of triggers' variables, aren't checked.
 - **Variables** are the job's axes, the triggers' variables, and `trigger`, which is the trigger's name. One that only other triggers set is empty, as in `when tag == ""`. A file's name can use them, as in `app-{os}-{tag}`.
 - **Any output may be a folder,** with or without a final slash, and its job then makes everything in it, at any depth. So `output dist` competes with another job's `output dist/app.tar`, and supplies `input dist/a/b`. A folder's producer is trusted to make whatever is read from it. Making `dist/app.tar` doesn't make `dist`. `.`, `/` and a name of only `..` steps hold nothing, and match only themselves.
-- **An output can't have a wildcard,** `*` or `?`, even in quotes, so name the files or their folder. In an input, or in a variable's value, these are ordinary characters.
+- **An input with a wildcard is a pattern.** `*` is any text and `?` is one character. They match within one step, and never match `.`, `..` or the root. `**` is refused. So is any wildcard on an `output`, `modifies` or `repository` line, even in quotes, so name the files or their folder. From a variable's value, `*` and `?` are ordinary characters.
 - **A job's name** stands for all of its combinations. `build[os=linux]` chooses some, and `build[os={os}, arch={arch}]` those that match this job's own. A combination is printed in the same form, with quotes where a file would need them.
 - **Names** have ASCII letters, digits, `_`, `-` and `.`. Put a value or a file's name in quotes if it has a blank or any of `( ) [ ] , = ! ' "`. The curly quotes `“ ” ‘ ’` are refused outside straight quotes and comments. `#` begins a comment, except inside quotes or a word, so `c#` is a value and isn't a name. Indentation is optional.
+
+## Files that are gathered, modified or checked in
+
+    trigger push
+    repository pyproject.toml src/
+
+    job wheel
+      matrix os = linux mac
+      input pyproject.toml src/pkg
+      output dist/pkg-{os}.whl
+
+    job sign
+      needs wheel
+      modifies dist
+
+    job publish
+      needs sign
+      input dist/*.whl
+
+Two names *overlap* if they're equal or one holds the other. A pattern overlaps a name if anything that it could match does, so `dist/*.whl` overlaps `dist/a.whl` and `dist`, and `dist/*` overlaps `dist/a/b`. Two running jobs *race* if neither is sure to finish before the other starts.
+
+**Beware that `dist/*/app` overlaps `dist/notes.txt`,** which might be a folder. The job that makes the notes then counts as a supplier of that pattern.
+
+A pattern, a modified name, and an input that overlaps a repository name are checked against their *suppliers*: the other jobs, running or not, that list an overlapping output. Any other input has to be made whole by one job.
+
+- With no supplier, it passes only if it overlaps a repository name.
+- Otherwise the repository doesn't count. Some supplier has to be sure to finish first, and none may race with the reader. So a pattern tolerates a skipped platform, or a further supplier that waits for the reader.
+- For a blocked reader, any running supplier is enough.
+
+If it fails, it's a missing input. The finding lists the suppliers that race with the reader, or all of them if none does.
+
+A running job also gets a finding for each name or pattern that it reads or modifies, if it races with a job that modifies an overlapping name. If `publish` needed `wheel` in place of `sign`, the check would print:
+
+    p.ci:13: on push: unordered change: publish reads dist/*.whl, which is modified by sign
 
 ## What's proved, and what's only tested
 
@@ -72,29 +107,34 @@ The proofs start from the parsed file, and end at the findings and the code that
 - A matrix is refused exactly if an exclusion has an unknown axis or value, or no combination is left.
 
 **Proved, under each trigger:**
-- A job is skipped exactly if one of its conditions doesn't hold. Its files are those that its lines name, with the variables filled in and `.`, `..` and extra slashes resolved.
-- The findings are exactly these, once each: each blocked job, each output of a running job that another running job makes too, each input and deployment of a running job that breaks its rule above, and each input of a blocked job that no running job makes. There are as many lines as findings, and each line names that trigger.
+- A job is skipped exactly if one of its conditions doesn't hold. Its files are those that its lines name, with the variables filled in and `.`, `..` and extra slashes resolved. For a pattern, that covers only the text that a finding shows.
+- The findings are exactly these, once each: each blocked job, each output of a running job that another running job makes too, each input, modified name and deployment of a running job that breaks its rule above, each input or modified name of a blocked job that neither a running job nor the repository supplies by those rules, and each unordered change. There are as many lines as findings, and each line names that trigger.
 - Two running jobs that make the same file, by its own name or through a folder, always get a finding for a name that they both make.
-- If nothing is found, then however long each job takes, every job whose conditions hold has all the jobs that it needs running, starts with its inputs made and its required tests finished, and makes no file that another of them makes.
-- If a running job is reported for an input or as an early deployment, there's a possible run in which it starts without that input, or before one of its tests has ended.
+- If nothing is found, then however long each job takes, every job whose conditions hold has all the jobs that it needs running, starts with its required tests finished, and makes no file that another of them makes. For each of its inputs, a job that supplies it has finished by then, or else it overlaps the repository and no other job's output.
+- If nothing is found, then however long each job takes, no job makes or modifies a file while another reads or modifies it.
+- If a running job is reported for an input or as an early deployment, there's a possible run in which it starts without that input, or before one of the input's running suppliers or one of its tests has ended. Two jobs that race, as those in an unordered change do, can really run at the same time.
 - The check's result is 0 only if there's no finding under any trigger, and 1 only if there is one.
 
 **Checked on every run:** that sorting the jobs loses and repeats none, and puts each after those that it waits for.
 
 **Only tested:**
-- Parsing, including which of `not`, `and` and `or` binds tightest, and refusing a malformed file, a wildcard in an output or a curly quote.
-- Which values a pattern matches.
+- Parsing, including which of `not`, `and` and `or` binds tightest, and refusing a malformed file, a misplaced wildcard, a variable on a `repository` line or a curly quote.
+- Which values a condition's pattern matches.
+- Which inputs are patterns, and which files each one matches. The proofs above take that as given.
+- The order of the findings.
 - The order of a job's templates, which decides whose axis wins, and refusing a circle or a missing template.
 - That a pipeline with no mistake is accepted.
 - That two combinations never get the same name, the wording of a finding and the jobs that it names, the notes, and the text of `plan`.
 - Reading the file, printing, and turning the check's result or a refusal into the exit code.
 
-The tests compare plans, findings and refusals with a model that plays each run, on random pipelines with shared and nested templates, up to four axes, nested conditions, trigger variables and files inside folders. Another misspells a name at each kind of place where a job can use one.
+The tests compare plans, findings and refusals with a model that plays each run, on random pipelines with shared and nested templates, up to four axes, nested conditions, trigger variables, files inside folders, patterns, modified files and a repository. Another misspells a name at each kind of place where a job can use one. Short patterns are compared with a list of what each could match.
 
 ## Size
 
 Memory can grow with the square of the number of jobs. A chain of 100,000 jobs under three triggers takes about 2 seconds and 730 MB.
 
 Wording a finding about a file takes time for each job that makes it. If 20,000 jobs all list one folder, and each lists its own file in it too, their 20,001 findings take about 2 seconds.
+
+Each different pattern is tried once on each name that begins as it does, up to its first wildcard. So 30,000 patterns like `dist/{n}/*.whl` take under a second, but 10,000 like `dist/*-{n}.whl`, over as many files in `dist`, take about 9 seconds. Each reader is then compared with each of its suppliers and modifiers, which takes under a second for 10,000 of each.
 
 A matrix is built one axis at a time, and an exclusion is applied as soon as all of its axes are in. So list early the axes that its exclusions name most. If 20 on/off axes come before the one that rules out nearly all of their combinations, the check needs more than 5 GB. With that one first, it needs almost nothing.

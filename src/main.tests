@@ -1073,7 +1073,7 @@ test "a job that no trigger selects gets a note, which doesn't fail the check" w
 
 const example: Str = embed "../examples/release.ci"
 
-test "the example has one finding of each kind" with scenarios {
+test "the example has the findings that README.md shows" with scenarios {
   expect wirecheck("check ci", example) == found("""
     ci:11: on nightly: competing producers: dist/app-linux-x64 is made by build[os=linux,arch=x64], fuzz
     ci:28: on release: waits on a skipped job: announce needs manual (skipped)
