@@ -135,6 +135,6 @@ Memory can grow with the square of the number of jobs. A chain of 100,000 jobs u
 
 Wording a finding about a file takes time for each job that makes it. If 20,000 jobs all list one folder, and each lists its own file in it too, their 20,001 findings take about 2 seconds.
 
-Each different pattern is tried once on each name that begins as it does, up to its first wildcard. So 30,000 patterns like `dist/{n}/*.whl` take under a second, but 10,000 like `dist/*-{n}.whl`, over as many files in `dist`, take about 9 seconds. Each reader is then compared with each of its suppliers and modifiers, which takes under a second for 10,000 of each.
+Each different pattern is tried once on each name that begins as it does, up to its first wildcard. So 30,000 patterns like `dist/{n}/*.whl` take under a second, but 10,000 like `dist/*-{n}.whl`, over as many files in `dist`, take about 10 seconds. Each reader is then compared with each of its suppliers and modifiers, which takes under a second for 10,000 of each.
 
 A matrix is built one axis at a time, and an exclusion is applied as soon as all of its axes are in. So list early the axes that its exclusions name most. If 20 on/off axes come before the one that rules out nearly all of their combinations, the check needs more than 5 GB. With that one first, it needs almost nothing.
