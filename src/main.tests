@@ -478,6 +478,103 @@ test "`.`, `/` and a name of only `..` steps match only themselves" with scenari
     """)
 }
 
+fn refused_as_too_wide(subject: Str) -> CommandResult {
+  refused("ci:{subject} could hold any file, so name the files or folders instead")
+}
+
+test "`.` doesn't hide a race or a competing producer" with scenarios {
+  (lines, subject) = each(
+    ("repository src .\njob format\n  modifies .\njob test\n  input src\n", "2: `.`"),
+    ("job build\n  output dist/app\njob image\n  input .\nrepository .\n", "5: `.`"),
+    ("repository src\njob unpack\n  output ./\njob build\n  input src\n  output dist\n", "4: `./`"),
+    ("template unused\n  input src/../..\njob build\n  output dist\n", "3: `src/../..`"),
+    ("job build\n  output dist \"\"\n", "3: `\"\"`"),
+  )
+
+  expect wirecheck("{each("check", "plan")} ci", "trigger push\n{lines}")
+    == refused_as_too_wide(subject)
+}
+
+test "a name is refused if a variable makes it `.` for a job that isn't skipped" with scenarios {
+  (pipeline, subject) = each(
+    (
+      "trigger push\nrepository docs\njob format\n  matrix dir = docs .\n  modifies \{dir}\n",
+      "5: `\{dir}` is `.` for format[dir=.] on push, and",
+    ),
+    (
+      "trigger release tag=v1\ntrigger nightly\njob pack\n  input notes.txt\n  output \{tag}\n",
+      "5: `\{tag}` is `.` for pack on nightly, and",
+    ),
+    (
+      "trigger t up=..\ntemplate wide\ninput a */\{up}/\{up}\njob image\nextends wide",
+      "3: `*/\{up}/\{up}` is `..` for image on t, and",
+    ),
+    (
+      "trigger t dir=''\njob off\nwhen trigger != t\njob blocked\nneeds off\noutput \{dir}/",
+      "6: `\{dir}/` is `/` for blocked on t, and",
+    ),
+  )
+
+  expect wirecheck("{each("check", "plan")} ci", pipeline) == refused_as_too_wide(subject)
+}
+
+test "a name can be empty while its job is skipped, or lead out of the workspace" with scenarios {
+  pipeline = """
+    trigger release tag=v1
+    trigger nightly
+    repository ./src /opt/sdk
+    job pack
+      when tag != ""
+      input src /opt/sdk/bin
+      output \{tag} ../cache
+    job publish
+      when tag != ""
+      needs pack
+      input \{tag} ../cache/index
+    """
+
+  expect wirecheck("check ci", pipeline) == printed("checked 2 jobs under 2 triggers: 0 findings")
+}
+
+test "a name with a variable is only judged for the jobs that have it" with scenarios {
+  pipeline = """
+    trigger t
+    template unused
+      output \{dir}/..
+    job format
+      matrix dir = docs . ..
+      exclude dir=.
+      when dir != ..
+      output \{dir}
+    """
+
+  expect wirecheck("check ci", pipeline) == printed("""
+    ci:4: note: format[dir=..] is skipped under every trigger, so it wasn't checked
+    checked 2 jobs under 1 trigger: 0 findings
+    """)
+}
+
+test "`input *` reads the whole workspace" with scenarios {
+  pipeline = """
+    trigger push
+    repository src
+    job build
+      matrix os = linux mac
+      output dist/\{os}
+    job image
+      input *
+    job publish
+      needs build
+      input dist/linux/app dist/mac/app dist
+    """
+
+  expect wirecheck("check ci", pipeline) == found("""
+    ci:6: on push: missing input: image reads *, which comes from build[os=linux] (not waited for), build[os=mac] (not waited for)
+    ci:8: on push: missing input: publish reads dist, which no other job makes
+    checked 4 jobs under 1 trigger: 2 findings
+    """)
+}
+
 test "a wildcard doesn't hide a competing producer" with scenarios {
   pipeline = "trigger push\njob site\n  output dist/*.tar\njob pack\n  output dist/app.tar\n"
   expect wirecheck("{each("check", "plan")} ci", pipeline)
