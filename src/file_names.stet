@@ -49,6 +49,17 @@ pub spec fn covers(output: [u8], file: [u8]) -> Bool {
 // They're equal, or one holds the other.
 pub spec fn overlap(one: [u8], other: [u8]) -> Bool { covers(one, other) or covers(other, one) }
 
+// Whatever can be put in a folder of this name counts as a part of it.
+pub spec fn covers_its_contents(name: [u8]) -> Bool {
+  opaque
+
+  every entry: List<u8> {
+    if is_named_step(entry) and not entry.has('/') {
+      covers(spelling(name), spelling(name + ['/'] + entry))
+    }
+  }
+}
+
 // `.`, `/` and a name of only `..` steps hold nothing.
 spec fn can_hold_files(name: [u8]) -> Bool {
   any step in name.parts('/') { is_named_step(step) }

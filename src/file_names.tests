@@ -1,3 +1,6 @@
+import ./pipeline
+import ./report { Report }
+
 expect normalize("./dist//linux/../app/") == "dist/app"
 expect normalize("a/../../../b") == "../../b"
 expect normalize("//opt/./App") == "/opt/App"
@@ -18,16 +21,60 @@ fn destination(name: Str) -> List<Str> {
   folders
 }
 
-test "short names are spelled alike exactly when they lead to the same file" {
+fn short_names(most_steps: Int) -> List<Text> {
   steps: List<Text> = ["a", "b", ".", "..", ""]
-  var names = steps, spellings = Map<Text, Text>()
-  for _ in 0..4 {
+  var names = steps
+  for _ in 1..most_steps {
     names = steps + names.flat_map(name => steps.map(step => "{name}/{step}"))
   }
 
-  for name in names {
+  names
+}
+
+test "short names are spelled alike exactly when they lead to the same file" {
+  var spellings = Map<Text, Text>()
+  for name in short_names(5) {
     spelling = normalize(name)
     expect destination(spelling) == destination(name)
     expect spellings.get_or_insert(destination(name).join("/"), spelling) == spelling
   }
+}
+
+fn leads_into(name: Str, folder: Str) -> Bool {
+  steps = destination(folder)
+  destination(name).first_items(steps.size) == steps
+}
+
+fn share_a_file(one: Str, two: Str) -> Bool { leads_into(one, two) or leads_into(two, one) }
+
+fn is_called_clean(text: Str) -> Bool {
+  loaded = pipeline.read(text) catch _ { return false }
+  loaded.triggers.all((_, trigger) => Report(loaded, trigger).finding_lines("ci").is_empty())
+}
+
+// This knows nothing of the checker's rule for folders. It only follows each name to where it
+// leads.
+test "two jobs that race over a file are never called clean, however its name is spelled" {
+  // Whatever is read is there at the start, so the race is all that can be wrong. ONE and TWO stand
+  // for the names, and so do the variables.
+  lines = each(
+    "job one\noutput 'ONE'\njob two\noutput 'TWO'",
+    "job one\noutput \{one}\njob two\noutput \{two}",
+    "repository 'ONE'\njob one\ninput 'ONE'\njob two\noutput 'TWO'",
+    "repository 'ONE' 'TWO'\njob one\ninput 'ONE'\njob two\nmodifies 'TWO'",
+    "repository 'ONE' 'TWO'\njob one\nmodifies 'ONE'\njob two\nmodifies 'TWO'",
+    "job fetch\noutput \{one}\njob one\nneeds fetch\ninput \{one}\njob two\noutput \{two}",
+    "job fetch\noutput \{one} \{two}\njob one\nneeds fetch\ninput \{one}\njob two\nneeds fetch\nmodifies \{two}",
+  )
+
+  names = short_names(3)
+  one = each(names)
+  text = "trigger t one='ONE' two='TWO'\n{lines}".replace("ONE", one)
+  clean = names.filter(two => is_called_clean(text.replace("TWO", two)))
+  expect clean.filter(two => share_a_file(one, two)) == []
+
+  // Any other pair is clean, unless one of them holds the workspace itself.
+  expect clean == names.filter(
+    two => not share_a_file(one, two) and not leads_into(".", one) and not leads_into(".", two)
+  )
 }

@@ -57,6 +57,13 @@ fn build(take written: Source) -> Pipeline {
   // With no job nothing would be checked, and the pipeline would look clean.
   claim if succeeds { not result.jobs.is_empty() }
 
+  // A race or an overwrite is found by comparing names, so a name mustn't hide what's in it.
+  claim if succeeds {
+    every _, trigger in result.triggers {
+      every job in result.jobs { job.hides_no_file(trigger) }
+    }
+  }
+
   axis_values = names.axis_values(written)
   templates.apply(edit written)
   for _, block in written.jobs { names.check(written, axis_values, block) }
@@ -64,6 +71,15 @@ fn build(take written: Source) -> Pipeline {
   if jobs.is_empty() { fail Mistake { line: 1, message: "no job is listed" } }
   repository = written.repository.map(name => file_names.normalize(name))
   Pipeline { jobs, repository, triggers: written.triggers }
+}
+
+spec fn Job.hides_no_file(self, trigger: Trigger) -> Bool {
+  scope = Scope { axes: @platform, trigger: trigger.variables }
+  if every condition in @conditions { is_met(condition, scope) } {
+    every phrase in @inputs + @outputs + @modified {
+      file_names.covers_its_contents(phrase.reads_as(scope))
+    }
+  }
 }
 
 // There's one job for each block on each platform that it runs on, with the lines of that block.

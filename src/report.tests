@@ -83,6 +83,21 @@ fn misspells_platform(job: Sketch, sample: Sample) -> Bool {
 fn is_refused(sample: Sample, jobs: [ModelJob]) -> Bool {
   sample.jobs().any(sketch => model_jobs(sketch).is_empty() or misspells_platform(sketch, sample))
     or jobs.any(job => job.sketch.mentions.any(it => not jobs.any(other => job.means(it, other))))
+    or has_wide_name(sample, jobs)
+}
+
+// A name with a variable isn't wide as it's written, since it has braces.
+fn has_wide_name(sample: Sample, jobs: [ModelJob]) -> Bool {
+  sample.repository.any(name => is_wide(name))
+    or sample.blocks.any(block => block.files.any(file => is_wide(file.name)))
+    or sample.events.any(event => jobs.any(job => {
+      task = job.task([], event)
+      task.is_wanted and (task.inputs + task.outputs + task.modified).any(name => is_wide(name))
+    }))
+}
+
+fn is_wide(name: Str) -> Bool {
+  name is "" | "." | "/" or name.split('/').all(step => step == "..")
 }
 
 // A job under one trigger.
@@ -121,14 +136,10 @@ fn ModelJob.files(self, keyword: Str, settings: [Setting]) -> List<Text> {
   @sketch.files.filter(it => it.keyword == keyword).map(it => filled(it.name, settings))
 }
 
+// Only a skipped job can have a wide name, and it supplies nothing by it.
 fn is_or_holds(name: Str, file: Str) -> Bool {
   folder = name.split('/').list()
-  holds_nothing = name == "." or name == "/" or folder.all(step => step == "..")
-  if holds_nothing {
-    name == file
-  } else {
-    file.split('/').list().first_items(folder.size) == folder
-  }
+  not is_wide(name) and file.split('/').list().first_items(folder.size) == folder
 }
 
 fn overlaps_any(input: Str, names: [Text]) -> Bool {

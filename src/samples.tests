@@ -10,11 +10,14 @@ const values: List<Text> = ["x", "y", "xy"]
 // These all mean the folder that the job starts in.
 const same_folder: List<Text> = ["", "", "./", ".//", "dist/../"]
 
-// Some of these hold others, some only begin alike, and some can hold nothing.
+// Some of these hold others, and some only begin alike.
 const paths: List<Text> = [
-  "app", "app/log", "app/log/app", "app/app", "apps", "log", ".", "..", "../app", "../app/log", "/",
-  "/app", "/app/log",
+  "app", "app/log", "app/log/app", "app/app", "apps", "log", "../app", "../app/log", "/app",
+  "/app/log",
 ]
+
+// These are refused unless something is added to them, so they're drawn less often.
+const wide_paths: List<Text> = ["", ".", "..", "../..", "/"]
 
 // Some of these match those paths, some match what they hold, and some match neither.
 const patterns: List<Text> = [
@@ -103,7 +106,8 @@ pub fn random_sample(edit rng: Rng) -> Sample {
 
   variables =
     variable_names.filter(name => events.any(event => event.settings.any(it => it.name == name)))
-  repository = pick_several(edit rng, paths, pick<Size>(edit rng, [0, 0, 1, 2, 4]))
+  var repository = pick_several(edit rng, paths, pick<Size>(edit rng, [0, 0, 1, 2, 4]))
+  if one_in(edit rng, 50) { repository.push(pick(edit rng, wide_paths)) }
   Sample { events, repository, blocks: random_blocks(edit rng, variables + ["trigger"]) }
 }
 
@@ -236,6 +240,9 @@ fn random_files(edit rng: Rng, variables: [Text]) -> List<FileLine> {
     keyword = pick<Text>(edit rng, ["input", "input", "output", "output", "modifies"])
     path = if keyword == "input" and one_in(edit rng, 4) {
       pick(edit rng, patterns)
+    } else if one_in(edit rng, 30) {
+      ending = if one_in(edit rng, 8) { "" } else { "\{{pick(edit rng, variables)}}" }
+      pick(edit rng, wide_paths) + ending
     } else if one_in(edit rng, 2) {
       pick(edit rng, paths)
     } else {
@@ -291,7 +298,8 @@ fn Sketch.unordered_lines(self, edit rng: Rng) -> List<Text> {
 fn respelled(edit rng: Rng, name: Str) -> Text {
   start = if name.starts_with("/") { "" } else { pick(edit rng, same_folder) }
   ending = if one_in(edit rng, 4) { "/" } else { "" }
-  start + name + ending
+  spelled = start + name + ending
+  if spelled.is_empty() { "''" } else { spelled }
 }
 
 // Only writes the parentheses that are needed.
