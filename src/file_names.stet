@@ -60,7 +60,15 @@ pub spec fn covers_its_contents(name: [u8]) -> Bool {
   }
 }
 
-// `.`, `/` and a name of only `..` steps hold nothing.
+// Returns whether the name comes out as `.`, `/` or only `..` steps. A pipeline can't say what's in
+// those, so it mustn't use them.
+pub fn is_too_wide(name: Str) -> Bool {
+  claim result == not covers_its_contents(name)
+
+  not has_named_step(normalize(name))
+}
+
+// A skipped job can still list a name that's too wide, and it supplies nothing by it.
 spec fn can_hold_files(name: [u8]) -> Bool {
   any step in name.parts('/') { is_named_step(step) }
 }

@@ -441,7 +441,7 @@ test "an input can come from the job that makes its folder" with scenarios {
     """)
 }
 
-test "a folder isn't made by a job that makes something in it, or by `.`" with scenarios {
+test "`.` is refused as the maker of a folder" with scenarios {
   pipeline = """
     trigger push
     job build
@@ -454,27 +454,23 @@ test "a folder isn't made by a job that makes something in it, or by `.`" with s
       input dist/linux/app dist/mac/app dist
     """
 
-  expect wirecheck("check ci", pipeline) == found("""
-    ci:7: on push: missing input: publish reads dist, which no other job makes
-    checked 4 jobs under 1 trigger: 1 finding
-    """)
+  expect wirecheck("check ci", pipeline) == refused_as_too_wide("6: `.`")
 }
 
-test "`.`, `/` and a name of only `..` steps match only themselves" with scenarios {
+test "a folder outside the workspace, or one named `...`, holds only its own files" with scenarios {
   pipeline = """
     trigger t
     job wide
-      output . / .. ../.. ... ../up /opt
+      output ... ../up /opt
     job narrow
-      output a /a ../a ../../a ../../.. .../a ../up/a /opt/a ../
+      output a /a ../a ../../a .../a ../up/a /opt/a
     """
 
   expect wirecheck("check ci", pipeline) == found("""
-    ci:2: on t: competing producers: .. is made by wide, narrow
     ci:2: on t: competing producers: .../a is made by wide, narrow
     ci:2: on t: competing producers: ../up/a is made by wide, narrow
     ci:2: on t: competing producers: /opt/a is made by wide, narrow
-    checked 2 jobs under 1 trigger: 4 findings
+    checked 2 jobs under 1 trigger: 3 findings
     """)
 }
 
@@ -554,7 +550,8 @@ test "a name with a variable is only judged for the jobs that have it" with scen
     """)
 }
 
-test "`input *` reads the whole workspace" with scenarios {
+test "`*` reads the whole workspace, and making a file in a folder doesn't make the folder"
+    with scenarios {
   pipeline = """
     trigger push
     repository src
@@ -626,10 +623,10 @@ test "a checked-in file passes, unless another job would make it" with scenarios
 test "an input passes if it holds a checked-in name, but not if it only begins alike"
     with scenarios {
   pipeline = """
-    repository ./docs//index.md .
+    repository ./docs//index.md
     trigger t
     job site
-      input docs src/a doc src2 other .
+      input docs src/a doc src2 other
       output docs/out
     repository src/
     """

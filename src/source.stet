@@ -1,5 +1,6 @@
 // Parses a pipeline file into its triggers, repository, templates and jobs, as they're written.
 import ./conditions { Condition }
+import ./file_names
 import ./variables { Phrase, Variables, trigger_variable }
 import ./words { Line, Mistake }
 
@@ -207,19 +208,32 @@ fn parse_input(edit line: Line) -> Phrase {
     fail line.mistake("`{name}` has the wildcard `**`, so name the folder instead")
   }
 
-  Phrase.parse(name, line)
+  file_phrase(name, line)
 }
 
 // Reads the name of a file that a job makes or modifies.
 fn parse_written(edit line: Line) -> Phrase {
   name = parse_exact_name(edit line)
-  Phrase.parse(name, line)
+  file_phrase(name, line)
+}
+
+fn file_phrase(name: Str, line: Line) -> Phrase {
+  phrase = Phrase.parse(name, line)
+  if phrase.variable_names().is_empty() { refuse_too_wide(name, line) }
+  phrase
 }
 
 fn parse_checked_in(edit line: Line) -> Text {
   name = parse_exact_name(edit line)
   line.refuse_braces(name)
+  refuse_too_wide(name, line)
   name
+}
+
+fn refuse_too_wide(name: Str, line: Line) {
+  if file_names.is_too_wide(name) {
+    fail line.mistake("`{words.as_written(name)}` {words.too_wide}")
+  }
 }
 
 // Nothing says which files a wildcard stands for, so it could hide an overwrite.

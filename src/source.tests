@@ -114,3 +114,29 @@ test "`**` is refused wherever it is in an input's name" {
     "trigger t\ntemplate unused\ninput @log@\njob a\ninput notes @dist@/@*@.whl '@my @app@' a@/../b"
   expect_refused_at_each_mark(marked, "**", saying: "wildcard")
 }
+
+// Each @ is a place for one more name.
+const marked_file_lines = """
+  trigger t
+  repository @ src @
+  template unused
+    input @ src @
+    output @ log @
+    modifies @ app @
+  job off
+    when trigger != t
+    input @ *.c @
+    output @ dist-\{trigger} @
+    modifies @ app @
+  """
+
+test "a name that's only `.`, `/` or `..` steps is refused on any line, even one that's never used" {
+  name =
+    each(".", "./", "''", "/", "//", "/..", "/a/..", "..", "../../", "src/..", "a/../..", "*/..")
+  expect_refused_at_each_mark(marked_file_lines, name, saying: "instead")
+}
+
+test "a name is accepted on any line if it has a step of its own" {
+  name = each("./src", "../cache", "/opt/sdk", "...", "' '", "a/b/..", "../a/../b")
+  expect mistake_in(marked_file_lines.replace("@", name)) is none
+}

@@ -5,6 +5,9 @@ import unicode
 // Something in a pipeline file that stops it from being checked.
 pub data Mistake { line: Int, message: Text }
 
+// How a refusal ends, for a name such as `.`.
+pub const too_wide = "could hold any file, so name the files or folders instead"
+
 // What's left to read of one line.
 pub type Line { pub readonly number: Int, input: scan.Scanner }
 
