@@ -65,6 +65,8 @@ pub spec fn covers_its_contents(name: [u8]) -> Bool {
 pub fn is_too_wide(name: Str) -> Bool {
   claim result == not covers_its_contents(name)
 
+  // Nearly every name ends in a step of its own, and needn't be resolved.
+  if name.bytes.last() is some(last) and last is not '.' | '/' { return false }
   not has_named_step(normalize(name))
 }
 

@@ -69,6 +69,10 @@ fn build(take written: Source) -> Pipeline {
   for _, block in written.jobs { names.check(written, axis_values, block) }
   jobs = expand_all(written.jobs)
   if jobs.is_empty() { fail Mistake { line: 1, message: "no job is listed" } }
+  for _, trigger in written.triggers {
+    for job in jobs { job.check_files(trigger) }
+  }
+
   repository = written.repository.map(name => file_names.normalize(name))
   Pipeline { jobs, repository, triggers: written.triggers }
 }
@@ -79,6 +83,26 @@ spec fn Job.hides_no_file(self, trigger: Trigger) -> Bool {
     every phrase in @inputs + @outputs + @modified {
       file_names.covers_its_contents(phrase.reads_as(scope))
     }
+  }
+}
+
+fn Job.check_files(self, trigger: Trigger) {
+  claim succeeds == @hides_no_file(trigger)
+
+  scope = Scope { axes: @platform, trigger: trigger.variables }
+  if not @conditions.all(condition => condition.holds(scope)) { return }
+  for phrase in @inputs { @check_file(phrase, scope, trigger) }
+  for phrase in @outputs { @check_file(phrase, scope, trigger) }
+  for phrase in @modified { @check_file(phrase, scope, trigger) }
+}
+
+fn Job.check_file(self, phrase: Phrase, scope: Scope, trigger: Trigger) {
+  claim succeeds == file_names.covers_its_contents(phrase.reads_as(scope))
+
+  name = phrase.fill(scope)
+  if file_names.is_too_wide(name) {
+    cause = "`{phrase.as_written()}` is `{file_names.normalize(name)}` for {@name}"
+    fail Mistake { line: phrase.line, message: "{cause} on {trigger.name}, and {words.too_wide}" }
   }
 }
 

@@ -40,6 +40,15 @@ pub fn Phrase.parse(text: Str, line: Line) -> Phrase {
   Phrase { line: line.number, pieces }
 }
 
+pub fn Phrase.as_written(self) -> Text {
+  @pieces
+    .map(piece => match piece {
+      :literal(literal) => literal
+      :variable(name) => "\{{name}}"
+    })
+    .join("")
+}
+
 pub spec fn Phrase.mentions(self, name: Text) -> Bool {
   any piece in @pieces { piece is :variable(used) and used == name }
 }
