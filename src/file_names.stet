@@ -1,5 +1,7 @@
 // Gives each file one spelling, so that ./dist//app and dist/app are seen to be the same, and
 // says which folders hold it.
+part proofs/file_names
+
 import bitset { BitSet }
 
 pub spec fn spelling(name: [u8]) -> [u8] {
@@ -65,8 +67,15 @@ pub spec fn covers_its_contents(name: [u8]) -> Bool {
 pub fn is_too_wide(name: Str) -> Bool {
   claim result == not covers_its_contents(name)
 
+  proof only_named_folders_cover(name)
+
   // Nearly every name ends in a step of its own, and needn't be resolved.
-  if name.bytes.last() is some(last) and last is not '.' | '/' { return false }
+  if name.bytes.last() is some(last) and last is not '.' | '/' {
+    proof last_byte_is_in_last_step(name)
+    proof last_named_step_stays(name)
+    return false
+  }
+
   not has_named_step(normalize(name))
 }
 
