@@ -71,7 +71,6 @@ pub fn is_too_wide(name: Str) -> Bool {
 
   // Nearly every name ends in a step of its own, and needn't be resolved.
   if name.bytes.last() is some(last) and last is not '.' | '/' {
-    proof last_byte_is_in_last_step(name)
     proof last_named_step_stays(name)
     return false
   }

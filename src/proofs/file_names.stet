@@ -4,14 +4,6 @@ part of file_names
 proof fn only_named_folders_cover(name: [u8]) {
   claim covers_its_contents(name) == can_hold_files(spelling(name))
 
-  prove every entry: List<u8> {
-    if is_named_step(entry) and not entry.has('/') {
-      covers(spelling(name), spelling(name + ['/'] + entry)) == can_hold_files(spelling(name))
-    }
-  } by {
-    entry_is_covered(name, entry)
-  }
-
   spec example: List<u8> = ['x']
   entry_is_covered(name, example)
 }
@@ -42,18 +34,5 @@ proof fn last_named_step_stays(name: [u8]) {
 
   spec parts = name.parts('/')
   spec step = parts[parts.size - 1]
-  spec before = resolved(parts[..parts.size - 1], name.starts_with("/"))
-  spec path = (before + [step]).join("/")
-  prove resolved(parts, name.starts_with("/")) == before + [step]
-  parts_join(before.join("/"), '/', step)
-  prove path.parts('/').has(step)
-  parts_join([], '/', path)
-  prove spelling(name).parts('/').has(step) by { unfold spelling(name) }
-}
-
-proof fn last_byte_is_in_last_step(name: [u8]) {
-  require name.last() is some(last) and last != '.' and last != '/'
-  claim name.parts('/').last() is some(step) and is_named_step(step)
-
-  parts_rejoin(name, name.parts('/'), "/")
+  prove spelling(name).parts('/').has(step)
 }
