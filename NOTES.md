@@ -1,7 +1,7 @@
 # Notes
 
 ## Open questions
-- **Should `.` hold files on the `repository` and `modifies` lines?** By the rule for folders it holds nothing. So `repository .` doesn't cover `input src`, and a formatter with `modifies .` isn't reported for racing with a job that reads `src`.
+- **Should a name that can lead back into the workspace be refused too?** The file doesn't say where the workspace is, so `src`, `../repo/src` and `/home/ci/repo/src` count as three files. `../*` and `/*` are sure to hold the workspace, yet `input ../*` isn't reported for racing with `modifies src`. Rule 8 can't hold for such names unless they're refused or reported, and rule 9 says that their answers stay, so they're accepted.
 
 ## Rules that must always hold
 1. An input passes only if a job that supplies it runs under the same trigger and is sure to finish first, or it's in the repository and no other job's output overlaps it.
@@ -11,8 +11,8 @@
 5. Each platform combination is expanded exactly once, under a name of its own, unless it's excluded, and then never.
 6. Every finding names a trigger under which it really happens, and is listed once for that trigger.
 7. A pipeline that can't be understood is refused, and never called clean.
-8. If nothing is found, then however long each job takes, no job makes or modifies a file while another reads or modifies it.
-9. A pipeline with no pattern, no `repository` line and no `modifies` line gets the same answers as it did before those were added.
+8. If nothing is found, then however long each job takes, no job makes or modifies a file while another reads or modifies it, and no two jobs make the same file, however the names are spelled.
+9. A pipeline that isn't refused for a name such as `.` gets the same answers as it did before such names were refused. If it has no pattern, no `repository` line and no `modifies` line, those are the answers that it got before those were added.
 
 ## Other rules
 - The checker reads only its own format, and no CI service's YAML.
@@ -33,6 +33,8 @@
 - A job's findings of one kind follow the order of its inputs, and then of the other names that it modifies.
 - A missing input that isn't a pattern, isn't modified and doesn't overlap the repository lists every other job that makes it, whether or not any races with the reader.
 - File names are compared after `.`, `..` and extra slashes are resolved, so `/../a` is `/a`, and an empty name is `.`.
+- A blocked job isn't skipped, so it's refused too if a variable makes one of its names `.`, `/` or only `..` steps. A skipped job's output of that kind supplies nothing.
+- Such a refusal names the first trigger that has one, and the first such job in its plan. Its line is the template's, if the name comes from one.
 - Findings are listed by trigger and then by kind, with unordered changes last. Each points at a job's heading, names up to four related jobs, and counts the rest.
 - In a finding or a note, a control character in the pipeline file's own name is printed as U+FFFD.
 - Lines end with LF or CR LF. Any other line break, such as a lone CR or U+2028, is refused, even in a comment.

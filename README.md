@@ -56,7 +56,9 @@ The check prints:
 
 - **Conditions** compare a variable to a value by `==`, `!=` or `matches`, in whose patterns `*` is any text, `?` is any one character, and nothing else is special. Combine them with `not`, `and`, `or` and parentheses. A job is refused if it compares one of its axes, by `==` or `!=`, to a value that no `matrix` line in the file gives to an axis of that name. Patterns, and the values of triggers' variables, aren't checked.
 - **Variables** are the job's axes, the triggers' variables, and `trigger`, which is the trigger's name. One that only other triggers set is empty, as in `when tag == ""`. A file's name can use them, as in `app-{os}-{tag}`.
-- **Any output may be a folder,** with or without a final slash, and its job then makes everything in it, at any depth. So `output dist` competes with another job's `output dist/app.tar`, and supplies `input dist/a/b`. A folder's producer is trusted to make whatever is read from it. Making `dist/app.tar` doesn't make `dist`. `.`, `/` and a name of only `..` steps hold nothing, and match only themselves.
+- **Any output may be a folder,** with or without a final slash, and its job then makes everything in it, at any depth. So `output dist` competes with another job's `output dist/app.tar`, and supplies `input dist/a/b`. A folder's producer is trusted to make whatever is read from it. Making `dist/app.tar` doesn't make `dist`.
+- **A name or a pattern is refused if it's `.`, `/` or only `..` steps** once its steps are resolved, as `""`, `./`, `src/..` and `*/..` are. The file can't say what those hold, so name the files or folders instead. A name with a variable is refused if it comes out so for any combination, under any trigger that doesn't skip its job. So `output {tag}` is fine under `when tag != ""`.
+- **To read the whole workspace, write `input *`.** Names outside it, such as `../cache` and `/opt/sdk`, are taken not to lead back in, so `input ../*` doesn't count as reading `src`.
 - **An input with a wildcard is a pattern.** `*` is any text and `?` is one character. They match within one step, and never match `.`, `..` or the root. `**` is refused. So is any wildcard on an `output`, `modifies` or `repository` line, even in quotes, so name the files or their folder. From a variable's value, `*` and `?` are ordinary characters.
 - **A job's name** stands for all of its combinations. `build[os=linux]` chooses some, and `build[os={os}, arch={arch}]` those that match this job's own. A combination is printed in the same form, with quotes where a file would need them.
 - **Names** have ASCII letters, digits, `_`, `-` and `.`. Put a value or a file's name in quotes if it has a blank or any of `( ) [ ] , = ! ' "`. The curly quotes `“ ” ‘ ’` are refused outside straight quotes and comments. `#` begins a comment, except inside quotes or a word, so `c#` is a value and isn't a name. Indentation is optional.
@@ -97,13 +99,14 @@ A running job also gets a finding for each name or pattern that it reads or modi
 
 ## What's proved, and what's only tested
 
-The proofs start from the parsed file, and end at the findings and the code that `check` returns. They cover the runs that finish, so they don't rule out a panic or running out of memory.
+The proofs start from the parsed file, and end at the findings and the code that `check` returns. They cover the runs that finish, so they don't rule out a panic or running out of memory. They take it that no name leads back into the workspace from outside, or through a link.
 
 **Proved, from the parsed file to its jobs:**
 - A job has all the lines of each template that it extends, directly or not, once each and before its own. It has no others.
 - It's expanded exactly once for each combination of its axes, unless one of its `exclude` lines covers that combination, and for nothing else.
 - Its `needs`, `after` and `tested-by` stand for exactly the jobs and combinations that they name.
 - A pipeline is never accepted if it has no job, or if a job uses an unknown job, variable or axis in a condition, a reference or a file's name, compares `trigger` by `==` or `!=` to one that isn't listed, compares an axis in that way to a value that no `matrix` line gives it, or has a reference that matches no combination.
+- A pipeline is never accepted if a job that a trigger doesn't skip reads, makes or modifies a name, such as `.`, whose contents wouldn't count as a part of it.
 - A matrix is refused exactly if an exclusion has an unknown axis or value, or no combination is left.
 
 **Proved, under each trigger:**
@@ -119,6 +122,7 @@ The proofs start from the parsed file, and end at the findings and the code that
 
 **Only tested:**
 - Parsing, including which of `not`, `and` and `or` binds tightest, and refusing a malformed file, a misplaced wildcard, a variable on a `repository` line or a curly quote.
+- Refusing a name such as `.` on a `repository` line, in a template that no job extends or in a job that's always skipped.
 - Which values a condition's pattern matches.
 - Which inputs are patterns, and which files each one matches. The proofs above take that as given.
 - The order of the findings.
@@ -127,7 +131,7 @@ The proofs start from the parsed file, and end at the findings and the code that
 - That two combinations never get the same name, the wording of a finding and the jobs that it names, the notes, and the text of `plan`.
 - Reading the file, printing, and turning the check's result or a refusal into the exit code.
 
-The tests compare plans, findings and refusals with a model that plays each run, on random pipelines with shared and nested templates, up to four axes, nested conditions, trigger variables, files inside folders, patterns, modified files and a repository. Another misspells a name at each kind of place where a job can use one. Short patterns are compared with a list of what each could match.
+The tests compare plans, findings and refusals with a model that plays each run, on random pipelines with shared and nested templates, up to four axes, nested conditions, trigger variables, files inside folders, patterns, modified files and a repository. Another misspells a name at each kind of place where a job can use one. Short patterns are compared with a list of what each could match. Each pair of short names is given to two racing jobs, which mustn't be called clean if the names lead to the same file.
 
 ## Size
 
