@@ -1,18 +1,19 @@
 # Notes
 
 ## Open questions
-- **Should a name that can lead back into the workspace be refused too?** The file doesn't say where the workspace is, so `src`, `../repo/src` and `/home/ci/repo/src` count as three files. `../*` and `/*` are sure to hold the workspace, yet `input ../*` isn't reported for racing with `modifies src`. Rule 8 can't hold for such names unless they're refused or reported, and rule 9 says that their answers stay, so they're accepted.
+- **May a job read an optional input while another job is making it?** The ticket for `optional-input` excuses a maker that's absent, skipped, blocked or waiting for the reader, and says that such an input is never a missing input. It doesn't mention a maker that races with the reader, who could then read half a file. Rule 8 forbids calling that clean, so it's reported, as an unordered change: `build reads cache/deps, which is made by warm`. An `after` line in either job mends it. To allow such a race, rule 8 would have to leave out optional inputs.
 
 ## Rules that must always hold
-1. An input passes only if a job that supplies it runs under the same trigger and is sure to finish first, or it's in the repository and no other job's output overlaps it.
+1. A required input passes only if a job that supplies it runs under the same trigger and is sure to finish first, or it's in the repository and no other job's output overlaps it. It's reported in the same way whatever is optional beside it.
 2. A deployment passes only if each of its required tests runs, and is sure to finish before it starts.
 3. A job that waits on a skipped job is always reported, and nothing that it would have made or tested is counted on.
 4. Two running jobs are always reported if one makes a file or folder that the other makes too, by its own name or through a folder.
 5. Each platform combination is expanded exactly once, under a name of its own, unless it's excluded, and then never.
 6. Every finding names a trigger under which it really happens, and is listed once for that trigger.
 7. A pipeline that can't be understood is refused, and never called clean.
-8. If nothing is found, then however long each job takes, no job makes or modifies a file while another reads or modifies it, and no two jobs make the same file, however the names are spelled.
-9. A pipeline that isn't refused for a name such as `.` gets the same answers as it did before such names were refused. If it has no pattern, no `repository` line and no `modifies` line, those are the answers that it got before those were added.
+8. If nothing is found, then however long each job takes, no job makes or modifies a file while another reads or modifies it, and no two jobs make the same file, however the names are spelled. That includes a file that's read as an optional input. A name outside the workspace, `../*` included, is taken never to lead back in.
+9. A pipeline that isn't refused for a name such as `.` gets the same answers as it did before such names were refused. If it has no pattern, no `repository` line and no `modifies` line, those are the answers that it got before those were added. A pipeline with no `optional-input` line gets the same answers as it did before that line was added.
+10. An optional input is never reported as a missing input, makes no job wait, and changes no plan. A name that the job also has on an `input` or `modifies` line is required, and counts once.
 
 ## Other rules
 - The checker reads only its own format, and no CI service's YAML.
@@ -22,15 +23,16 @@
 - A job that no trigger runs, as with `when branch == mian`, gets only a note, and the exit code can be 0.
 - Any circle of jobs is refused, even one of `after` lines that no trigger runs all of.
 - These are refused too: a circle of templates; an unknown job, template, variable, axis or trigger; an exclusion of a value that its axis never had; a matrix with every combination excluded; a reference that matches no combination; an axis with a trigger variable's name; and a file with no trigger or no job, for which line 1 is named. Only the first mistake is reported.
-- A template's `when`, `needs` and other lines are checked for unknown names only in the jobs that extend it, but a wildcard in its output or in what it modifies, or `**` in its input, is always refused. A template that's reached by two routes counts once, at the first.
+- A template's `when`, `needs` and other lines are checked for unknown names only in the jobs that extend it, but a wildcard in its output or in what it modifies, or `**` in its input, optional or not, is always refused. A template that's reached by two routes counts once, at the first.
 - For the values that a condition may compare an axis to, a `matrix` line counts even if it's replaced, or is in a template that no job extends. An empty value is no exception, so `when os != ""` is refused unless such a line lists it.
 - A value that's listed twice on an axis counts once.
 - A blocked job is never reported for an input that a running job supplies, as an early deployment, or for an unordered change.
 - Each name that a running job lists as an output gets one finding if two or more running jobs make it, and that finding lists each of them once.
 - A job's own output never counts as its input.
 - An input is a pattern if it's written with a wildcard, even one that a later `..` cancels, as in `dist/*/..`.
-- A pattern and a name are different inputs even if they're printed alike, as `*.tar` and `{name}.tar` are when `name` is `*`. Each can get a finding.
-- A job's findings of one kind follow the order of its inputs, and then of the other names that it modifies.
+- A pattern and a name are different inputs even if they're printed alike, as `*.tar` and `{name}.tar` are when `name` is `*`. Each can get a finding, and requiring one doesn't make the other required.
+- A job's findings of one kind follow the order of its required inputs, then of the other names that it modifies, and then of its optional inputs.
+- An optional input gets at most one unordered change. It lists the racing jobs that modify it, or if there are none, the racing jobs that make it.
 - A missing input that isn't a pattern, isn't modified and doesn't overlap the repository lists every other job that makes it, whether or not any races with the reader.
 - File names are compared after `.`, `..` and extra slashes are resolved, so `/../a` is `/a`, and an empty name is `.`.
 - A blocked job isn't skipped, so it's refused too if a variable makes one of its names `.`, `/` or only `..` steps. A skipped job's output of that kind supplies nothing.
