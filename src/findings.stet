@@ -22,6 +22,7 @@ pub spec fn is_true(finding: Finding, tasks: [Task], repository: [Text]) -> Bool
     :missing_input(job, input) => job < tasks.size
       and tasks[job].is_selected
       and tasks[job].inputs.has(input)
+      and not input.is_optional()
       and not is_available(tasks, repository, job, input)
     :competing_producers(file) => has_rivals(tasks, file)
     :early_deployment(job) => will_run(tasks, job)
@@ -126,6 +127,7 @@ fn find_missing_inputs(run: Schedule, origins: Origins, made: Listings) -> List<
             and is_true(finding, run.tasks, origins.repository))
       }
 
+      if input.is_optional() { continue }
       if not is_supplied(run, origins, made, job, input) { found.push(:missing_input(job, input)) }
     }
   }

@@ -6,20 +6,24 @@ pub type Input =
   | plain(Text)
   | modified(Text)  // The job also rewrites it in place.
   | pattern(Pattern)
+  | optional(Text)  // The job can do without it.
+  | optional_pattern(Pattern)
+
+pub fn Input.is_optional(self) -> Bool { self is :optional(_) | :optional_pattern(_) }
 
 // Returns it as a finding shows it.
 pub fn Input.name(self) -> Str {
   match self {
-    :plain(name) | :modified(name) => name
-    :pattern(pattern) => pattern.text
+    :plain(name) | :modified(name) | :optional(name) => name
+    :pattern(pattern) | :optional_pattern(pattern) => pattern.text
   }
 }
 
 // Each name that it overlaps begins with this, or holds it.
 pub fn Input.stem(self) -> Str {
   match self {
-    :plain(name) | :modified(name) => name
-    :pattern(pattern) => pattern.stem
+    :plain(name) | :modified(name) | :optional(name) => name
+    :pattern(pattern) | :optional_pattern(pattern) => pattern.stem
   }
 }
 
@@ -27,8 +31,8 @@ pub spec fn overlaps(input: Input, other: Text) -> Bool {
   opaque
 
   match input {
-    :plain(name) | :modified(name) => overlap(name, other)
-    :pattern(pattern) => pattern.could_overlap(other)
+    :plain(name) | :modified(name) | :optional(name) => overlap(name, other)
+    :pattern(pattern) | :optional_pattern(pattern) => pattern.could_overlap(other)
   }
 }
 
@@ -36,17 +40,17 @@ pub fn Input.overlaps(self, other: Text) -> Bool {
   claim result == overlaps(self, other)
 
   match self {
-    :plain(name) | :modified(name) =>
+    :plain(name) | :modified(name) | :optional(name) =>
       name == other or file_names.holds(name, other) or file_names.holds(other, name)
-    :pattern(pattern) => pattern.overlaps(other)
+    :pattern(pattern) | :optional_pattern(pattern) => pattern.overlaps(other)
   }
 }
 
 // A job that reads the input may read this file.
 pub spec fn includes(input: Input, file: Text) -> Bool {
   match input {
-    :plain(name) | :modified(name) => covers(name, file)
-    :pattern(pattern) => pattern.reaches(file)
+    :plain(name) | :modified(name) | :optional(name) => covers(name, file)
+    :pattern(pattern) | :optional_pattern(pattern) => pattern.reaches(file)
   }
 }
 
@@ -55,5 +59,7 @@ pub proof fn sharing_means_overlap(input: Input, name: Text, file: Text) {
   require includes(input, file), covers(name, file)
   claim overlaps(input, name)
 
-  if input is :pattern(pattern) { patterns.overlaps_all_that_cover(pattern, file, name) }
+  if input is :pattern(pattern) | :optional_pattern(pattern) {
+    patterns.overlaps_all_that_cover(pattern, file, name)
+  }
 }

@@ -12,7 +12,7 @@ pub spec fn are_known(written: Source, known: AxisValues, block: Block) -> Bool 
     and every reference in block.needs + block.after + block.tests {
       is_known_reference(written, block, reference)
     }
-    and every file in block.inputs + block.outputs + block.modified {
+    and every file in block.inputs + block.optional_inputs + block.outputs + block.modified {
       is_known_file(written, block, file)
     }
     and every when in block.conditions { is_known_condition(written, known, block, when) }
@@ -100,7 +100,10 @@ pub fn check(written: Source, known: AxisValues, block: Block) {
     check_reference(written, block, reference)
   }
 
-  for file in block.inputs + block.outputs + block.modified { check_file(written, block, file) }
+  for file in block.inputs + block.optional_inputs + block.outputs + block.modified {
+    check_file(written, block, file)
+  }
+
   for when in block.conditions { check_condition(written, known, block, when) }
 }
 

@@ -26,6 +26,7 @@ pub data Job {
   after: List<Size>,
   tests: List<Size>,
   inputs: List<Phrase>,
+  optional_inputs: List<Phrase>,
   outputs: List<Phrase>,
   modified: List<Phrase>,
 }
@@ -80,7 +81,7 @@ fn build(take written: Source) -> Pipeline {
 spec fn Job.hides_no_file(self, trigger: Trigger) -> Bool {
   scope = Scope { axes: @platform, trigger: trigger.variables }
   if every condition in @conditions { is_met(condition, scope) } {
-    every phrase in @inputs + @outputs + @modified {
+    every phrase in @inputs + @optional_inputs + @outputs + @modified {
       file_names.covers_its_contents(phrase.reads_as(scope))
     }
   }
@@ -92,6 +93,7 @@ fn Job.check_files(self, trigger: Trigger) {
   scope = Scope { axes: @platform, trigger: trigger.variables }
   if not @conditions.all(condition => condition.holds(scope)) { return }
   for phrase in @inputs { @check_file(phrase, scope, trigger) }
+  for phrase in @optional_inputs { @check_file(phrase, scope, trigger) }
   for phrase in @outputs { @check_file(phrase, scope, trigger) }
   for phrase in @modified { @check_file(phrase, scope, trigger) }
 }
@@ -134,6 +136,7 @@ spec fn Job.has_lines_of(self, block: Block) -> Bool {
   @line == block.line
     and identical(@conditions, block.conditions.map(when => when.condition))
     and identical(@inputs, block.inputs)
+    and identical(@optional_inputs, block.optional_inputs)
     and identical(@outputs, block.outputs)
     and identical(@modified, block.modified)
 }
@@ -236,6 +239,7 @@ fn expand(name: Text, block: Block, families: Map<Text, Family>) -> List<Job> {
       after: links.follow(block.after, platform, families),
       tests: links.follow(block.tests, platform, families),
       inputs: block.inputs,
+      optional_inputs: block.optional_inputs,
       outputs: block.outputs,
       modified: block.modified,
     }
@@ -285,6 +289,7 @@ spec fn Job.reads_as(self, phrase: Phrase, input: Input, scope: Scope) -> Bool {
     :plain(file) => not phrase.has_wildcard() and not is_among(file, @modified, scope)
     :modified(file) => not phrase.has_wildcard() and is_among(file, @modified, scope)
     :pattern(_) => phrase.has_wildcard()
+    :optional(_) | :optional_pattern(_) => false
   }
 }
 
@@ -334,7 +339,22 @@ fn Job.inputs_under(self, scope: Scope) -> List<Input> {
   prove every file in modified { rewritten.has(:modified(file)) }
   all = listed + rewritten
   prove @reads(all, scope)
-  Set.of(all).keys()
+  var inputs = Set.of(all)
+  for phrase in @optional_inputs { add_optional(edit inputs, phrase, scope) }
+  inputs.keys()
+}
+
+// A name that's already required stays so, and counts once.
+fn add_optional(edit inputs: Set<Input>, phrase: Phrase, scope: Scope) {
+  if phrase.has_wildcard() {
+    pattern = Pattern(phrase, scope)
+    if not inputs.has(:pattern(pattern)) { inputs.add(:optional_pattern(pattern)) }
+  } else {
+    file = file_names.normalize(phrase.fill(scope))
+    if not inputs.has(:plain(file)) and not inputs.has(:modified(file)) {
+      inputs.add(:optional(file))
+    }
+  }
 }
 
 fn input_named(phrase: Phrase, scope: Scope, modified: Set<Text>) -> Input {

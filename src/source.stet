@@ -26,6 +26,7 @@ pub data Block {
   after: List<Reference> = [],
   tests: List<Reference> = [],
   inputs: List<Phrase> = [],
+  optional_inputs: List<Phrase> = [],
   outputs: List<Phrase> = [],
   modified: List<Phrase> = [],
 }
@@ -47,6 +48,7 @@ table Property | keyword: Str {
   after        | "after"
   tested_by    | "tested-by"
   input        | "input"
+  optional     | "optional-input"
   output       | "output"
   modifies     | "modifies"
 }
@@ -151,6 +153,7 @@ fn Block.add_property(edit self, property: Property, edit line: Line) {
     :after => @after += one_or_more(edit line, parse_reference)
     :tested_by => @tests += one_or_more(edit line, parse_reference)
     :input => @inputs += one_or_more(edit line, parse_input)
+    :optional => @optional_inputs += one_or_more(edit line, parse_input)
     :output => @outputs += one_or_more(edit line, parse_written)
     :modifies => @modified += one_or_more(edit line, parse_written)
   }

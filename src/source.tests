@@ -15,6 +15,7 @@ const marked_names = """
     after@ build@ lint@
     tested-by@ unit@ smoke@
     input@ app
+    optional-input@ cache
     output@ archive
     modifies@ app
   """
@@ -53,6 +54,7 @@ const marked_values = """
     when tag == @v1@ or tag matches @v*@
     needs build[os=@linux@]
     input @app@ @dist/@app@
+    optional-input @cache@ @cache/@deps@
     output @archive@
     modifies @app@
   """
@@ -112,7 +114,8 @@ test "a curly quote is refused beside straight quotes, and before a comment" {
 test "`**` is refused wherever it is in an input's name" {
   marked =
     "trigger t\ntemplate unused\ninput @log@\njob a\ninput notes @dist@/@*@.whl '@my @app@' a@/../b"
-  expect_refused_at_each_mark(marked, "**", saying: "wildcard")
+  keyword = each("input", "optional-input")
+  expect_refused_at_each_mark(marked.replace("input", keyword), "**", saying: "wildcard")
 }
 
 // Each @ is a place for one more name.
@@ -121,11 +124,13 @@ const marked_file_lines = """
   repository @ src @
   template unused
     input @ src @
+    optional-input @ cache @
     output @ log @
     modifies @ app @
   job off
     when trigger != t
     input @ *.c @
+    optional-input @ *.o @
     output @ dist-\{trigger} @
     modifies @ app @
   """

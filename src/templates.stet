@@ -62,6 +62,7 @@ spec fn has_lines_of(merged: Block, blocks: [Block]) -> Bool {
     and identical(merged.after, blocks.flat_map(block => block.after))
     and identical(merged.tests, blocks.flat_map(block => block.tests))
     and identical(merged.inputs, blocks.flat_map(block => block.inputs))
+    and identical(merged.optional_inputs, blocks.flat_map(block => block.optional_inputs))
     and identical(merged.outputs, blocks.flat_map(block => block.outputs))
     and identical(merged.modified, blocks.flat_map(block => block.modified))
 }
@@ -151,6 +152,7 @@ fn add_lines(edit merged: Block, from: Block) {
   merged.after += from.after
   merged.tests += from.tests
   merged.inputs += from.inputs
+  merged.optional_inputs += from.optional_inputs
   merged.outputs += from.outputs
   merged.modified += from.modified
 }
