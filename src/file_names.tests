@@ -55,8 +55,8 @@ fn is_called_clean(text: Str) -> Bool {
 // This knows nothing of the checker's rule for folders. It only follows each name to where it
 // leads.
 test "two jobs that race over a file are never called clean, however its name is spelled" {
-  // Whatever is read is there at the start, so the race is all that can be wrong. ONE and TWO stand
-  // for the names, and so do the variables.
+  // Whatever is required is there at the start, so the race is all that can be wrong. ONE and TWO
+  // stand for the names, and so do the variables.
   lines = each(
     "job one\noutput 'ONE'\njob two\noutput 'TWO'",
     "job one\noutput \{one}\njob two\noutput \{two}",
@@ -65,6 +65,8 @@ test "two jobs that race over a file are never called clean, however its name is
     "repository 'ONE' 'TWO'\njob one\nmodifies 'ONE'\njob two\nmodifies 'TWO'",
     "job fetch\noutput \{one}\njob one\nneeds fetch\ninput \{one}\njob two\noutput \{two}",
     "job fetch\noutput \{one} \{two}\njob one\nneeds fetch\ninput \{one}\njob two\nneeds fetch\nmodifies \{two}",
+    "job one\noptional-input \{one}\njob two\noutput \{two}",
+    "repository 'TWO'\njob one\noptional-input 'ONE'\njob two\nmodifies 'TWO'",
   )
 
   names = short_names(3)

@@ -29,8 +29,17 @@ pub spec fn is_true(finding: Finding, tasks: [Task], repository: [Text]) -> Bool
       and any test_job in tasks[job].tests { not sure_to_precede(tasks, test_job, job) }
     :unordered_change(job, input) => will_run(tasks, job)
       and tasks[job].inputs.has(input)
-      and any other in 0..tasks.size { changes(tasks, other, input) and race(tasks, other, job) }
+      and can_change_meanwhile(tasks, job, input)
   }
+}
+
+// A job can do without an optional input, but could still read half of one that's being made. For a
+// required input, that race is a missing input or a competing producer.
+spec fn can_change_meanwhile(tasks: [Task], job: Int, input: Input) -> Bool {
+  any other in 0..tasks.size { changes(tasks, other, input) and race(tasks, other, job) }
+    or (input.is_optional() and any other in 0..tasks.size {
+      supplies(tasks, other, job, input) and race(tasks, other, job)
+    })
 }
 
 spec fn is_available(tasks: [Task], repository: [Text], job: Int, input: Input) -> Bool {
@@ -249,11 +258,10 @@ fn find_unordered_changes(run: Schedule, origins: Origins) -> List<Finding> {
 
 fn is_changed_meanwhile(run: Schedule, origins: Origins, job: Size, input: Input) -> Bool {
   proved require origins.are_of(run.tasks)
-  claim result == any other in 0..run.tasks.size {
-    changes(run.tasks, other, input) and race(run.tasks, other, job)
-  }
+  claim result == can_change_meanwhile(run.tasks, job, input)
 
   modifiers = origins.modifiers(input)
   prove every other: Size { modifiers.has(other) == changes(run.tasks, other, input) }
   modifiers.any(other => run.races(other, job))
+    or (input.is_optional() and origins.suppliers(job, input).any(other => run.races(other, job)))
 }

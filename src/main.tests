@@ -987,6 +987,66 @@ test "a name that's both optional and required counts once, in its required plac
     """)
 }
 
+test "an optional input can't be read while another job is making it" with scenarios {
+  name = each("cache/deps", "cache", "cache/deps/index", "cache/*", "*")
+  pipeline = """
+    trigger push
+    trigger nightly
+    job warm
+      when trigger == nightly
+      output cache/deps
+    job build
+      optional-input {name}
+      output cache/own
+    """
+
+  expect wirecheck("check ci", pipeline) == found("""
+    ci:6: on nightly: unordered change: build reads {name}, which is made by warm
+    checked 2 jobs under 2 triggers: 1 finding
+    """)
+}
+
+test "an optional input gets one finding, which names its racing modifiers or else its makers"
+    with scenarios {
+  pipeline = """
+    trigger t
+    job warm
+      matrix os = linux mac bsd
+      output cache/\{os}
+    job trim
+      needs warm
+      modifies cache/mac
+    job build
+      after warm[os=linux]
+      optional-input cache cache/*s* cache/linux
+    """
+
+  expect wirecheck("check ci", pipeline) == found("""
+    ci:8: on t: unordered change: build reads cache, which is modified by trim
+    ci:8: on t: unordered change: build reads cache/*s*, which is made by warm[os=bsd]
+    checked 5 jobs under 1 trigger: 2 findings
+    """)
+}
+
+test "a required name that races with its maker is only a missing input" with scenarios {
+  pipeline = """
+    trigger t
+    template strict
+      input cache
+    job warm
+      output cache
+    job build
+      extends strict
+      optional-input cache/ cache/deps
+    """
+
+  expect wirecheck("check ci", pipeline) == found("""
+    ci:6: on t: missing input: build reads cache, which comes from warm (not waited for)
+    ci:6: on t: unordered change: build reads cache/deps, which is made by warm
+    checked 2 jobs under 1 trigger: 2 findings
+    """)
+}
+
 test "an optional input changes nothing in the plan" with scenarios {
   pipeline = """
     trigger push

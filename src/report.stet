@@ -109,9 +109,15 @@ fn Report.explain_deployment(self, job: Size) -> Text {
 }
 
 fn Report.explain_change(self, job: Size, input: Input) -> Text {
-  racing = @origins.modifiers(input).filter(other => @run.races(other, job))
+  modifiers = @origins.modifiers(input).filter(other => @run.races(other, job))
+  (verb, racing) = if modifiers.is_empty() {
+    ("made", @origins.suppliers(job, input).filter(other => @run.races(other, job)))
+  } else {
+    ("modified", modifiers)
+  }
+
   names = listed(racing, other => @loaded.jobs[other].name)
-  "{@loaded.jobs[job].name} reads {input.name()}, which is modified by {names}"
+  "{@loaded.jobs[job].name} reads {input.name()}, which is {verb} by {names}"
 }
 
 // Names a job that another can't count on, and says why it can't.
