@@ -92,7 +92,8 @@ fn has_wide_name(sample: Sample, jobs: [ModelJob]) -> Bool {
     or sample.blocks.any(block => block.files.any(file => is_wide(file.name)))
     or sample.events.any(event => jobs.any(job => {
       task = job.task([], event)
-      task.is_wanted and (task.inputs + task.outputs + task.modified).any(name => is_wide(name))
+      names = task.inputs + task.optional + task.outputs + task.modified
+      task.is_wanted and names.any(name => is_wide(name))
     }))
 }
 
@@ -108,6 +109,7 @@ data ModelTask {
   after: List<Text>,
   tests: List<Text>,
   inputs: List<Text>,
+  optional: List<Text>,
   outputs: List<Text>,
   modified: List<Text>,
 }
@@ -121,6 +123,7 @@ fn ModelJob.task(self, jobs: [ModelJob], event: Event) -> ModelTask {
     after: @mentioned("after", jobs),
     tests: @mentioned("tested-by", jobs),
     inputs: @files("input", settings),
+    optional: @files("optional-input", settings),
     outputs: @files("output", settings),
     modified: @files("modifies", settings),
   }
@@ -218,12 +221,16 @@ fn model_findings(jobs: [ModelTask], repository: [Text]) -> List<Text> {
       found.add("missing input: {job.name} reads {file}, which {reason}")
     }
 
-    for file in job.inputs + job.modified {
-      modifiers =
-        jobs.filter(other => racing.has(other.name) and overlaps_any(file, other.modified))
-      if modifiers.is_empty() { continue }
-      names = shortened(modifiers.map(other => other.name))
-      found.add("unordered change: {job.name} reads {file}, which is modified by {names}")
+    racers = jobs.filter(other => racing.has(other.name))
+    for file in job.inputs + job.modified + job.optional {
+      modifiers = racers.filter(other => overlaps_any(file, other.modified)).map(it => it.name)
+      makers = racers.filter(other => overlaps_any(file, other.outputs)).map(it => it.name)
+      start = "unordered change: {job.name} reads {file}, which is"
+      if not modifiers.is_empty() {
+        found.add("{start} modified by {shortened(modifiers)}")
+      } else if not makers.is_empty() and not (job.inputs + job.modified).has(file) {
+        found.add("{start} made by {shortened(makers)}")
+      }
     }
 
     for file in job.outputs {
@@ -330,6 +337,21 @@ fn compare_with_model(seed: u64) -> Bool {
 
 test "plans and findings match a model that plays each run" (seed: u64) {
   _ = compare_with_model(seed)
+}
+
+test "optional inputs change no plan, and can only add unordered changes" (seed: u64) {
+  var rng = random.new(seed)
+  text = samples.random_sample(edit rng).written(edit rng)
+  lenient = pipeline.read(text) catch _ { return }
+  bare = pipeline.read(text.replace("optional-input", "#"))
+  for _, trigger in bare.triggers {
+    expect plan_lines(lenient, trigger) == plan_lines(bare, trigger)
+
+    before = Report(bare, trigger).finding_lines("ci")
+    after = Report(lenient, trigger).finding_lines("ci")
+    expect after.filter(line => before.has(line)) == before
+    expect after.all(line => before.has(line) or line.contains(": unordered change: "))
+  }
 }
 
 // A refused pipeline compares very little, so this fails if the samples drift toward those.

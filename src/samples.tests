@@ -108,7 +108,13 @@ pub fn random_sample(edit rng: Rng) -> Sample {
     variable_names.filter(name => events.any(event => event.settings.any(it => it.name == name)))
   var repository = pick_several(edit rng, paths, pick<Size>(edit rng, [0, 0, 1, 2, 4]))
   if one_in(edit rng, 50) { repository.push(pick(edit rng, wide_paths)) }
-  Sample { events, repository, blocks: random_blocks(edit rng, variables + ["trigger"]) }
+  var blocks = random_blocks(edit rng, variables + ["trigger"])
+  for at in 0..blocks.size {
+    optional = random_optional_inputs(edit rng, flattened(blocks[at], blocks))
+    blocks[at].files += optional
+  }
+
+  Sample { events, repository, blocks }
 }
 
 // A block only extends earlier templates, and only uses the axes that it has.
@@ -250,6 +256,21 @@ fn random_files(edit rng: Rng, variables: [Text]) -> List<FileLine> {
     }
 
     FileLine { keyword, name: path + endings.join("") }
+  })
+}
+
+// Many of these repeat a name that the block or one of its templates already has.
+fn random_optional_inputs(edit rng: Rng, block: Sketch) -> List<FileLine> {
+  List.filled_by(rng.below(3), _ => {
+    name = if not block.files.is_empty() and one_in(edit rng, 2) {
+      pick(edit rng, block.files).name
+    } else if one_in(edit rng, 240) {
+      pick(edit rng, wide_paths)
+    } else {
+      pick(edit rng, paths + patterns)
+    }
+
+    FileLine { keyword: "optional-input", name }
   })
 }
 
