@@ -1,5 +1,5 @@
 // Decides what's wrong with a pipeline under one trigger.
-import ./inputs { Input }
+import ./inputs { Input, is_required }
 import ./listings { Listings }
 import ./origins { Origins, changes, is_in, supplies }
 import ./producers { are_outputs, lists, makes }
@@ -22,7 +22,7 @@ pub spec fn is_true(finding: Finding, tasks: [Task], repository: [Text]) -> Bool
     :missing_input(job, input) => job < tasks.size
       and tasks[job].is_selected
       and tasks[job].inputs.has(input)
-      and not input.is_optional()
+      and is_required(input)
       and not is_available(tasks, repository, job, input)
     :competing_producers(file) => has_rivals(tasks, file)
     :early_deployment(job) => will_run(tasks, job)
@@ -37,7 +37,7 @@ pub spec fn is_true(finding: Finding, tasks: [Task], repository: [Text]) -> Bool
 // required input, that race is a missing input or a competing producer.
 spec fn can_change_meanwhile(tasks: [Task], job: Int, input: Input) -> Bool {
   any other in 0..tasks.size { changes(tasks, other, input) and race(tasks, other, job) }
-    or (input.is_optional() and any other in 0..tasks.size {
+    or (not is_required(input) and any other in 0..tasks.size {
       supplies(tasks, other, job, input) and race(tasks, other, job)
     })
 }
@@ -262,6 +262,13 @@ fn is_changed_meanwhile(run: Schedule, origins: Origins, job: Size, input: Input
 
   modifiers = origins.modifiers(input)
   prove every other: Size { modifiers.has(other) == changes(run.tasks, other, input) }
-  modifiers.any(other => run.races(other, job))
-    or (input.is_optional() and origins.suppliers(job, input).any(other => run.races(other, job)))
+  if modifiers.any(other => run.races(other, job)) { return true }
+  if not input.is_optional() { return false }
+
+  suppliers = origins.suppliers(job, input)
+  prove every other: Size {
+    suppliers.has(other) == supplies(run.tasks, other, job, input)
+  }
+
+  suppliers.any(other => run.races(other, job))
 }

@@ -2,7 +2,7 @@
 // of clocks and not of chains of waits, so they would catch a mistake in that rule itself.
 import ./file_names { covers }
 import ./findings { Finding, is_true }
-import ./inputs { Input, includes }
+import ./inputs { Input, includes, is_required }
 import ./origins { Origins, changes, is_in, modifies, supplies }
 import ./producers { lists, makes }
 import ./schedule {
@@ -52,14 +52,16 @@ spec fn is_there_at_start(
 }
 
 // If nothing is found, then however long each job takes, every job that's meant to run does, and
-// starts with its inputs made and its tests finished.
+// starts with its required inputs made and its tests finished.
 pub proof fn a_clean_run_is_safe(run: Schedule, origins: Origins, times: [Timing], job: Size) {
   require origins.are_of(run.tasks)
   require findings.find(run, origins).is_empty(), is_possible(run.tasks, times)
   require job < run.tasks.size, run.tasks[job].is_selected
   claim every need in run.tasks[job].needs { will_run(run.tasks, need) }
   claim every input in run.tasks[job].inputs {
-    is_there_at_start(run.tasks, origins.repository, times, job, input)
+    if is_required(input) {
+      is_there_at_start(run.tasks, origins.repository, times, job, input)
+    }
   }
 
   claim every test_job in run.tasks[job].tests {
@@ -133,7 +135,7 @@ spec fn are_apart(one: Timing, other: Timing) -> Bool {
 }
 
 // If nothing is found, then however long each job takes, no job makes or modifies a file while
-// another reads or modifies it. What a job modifies is among its inputs.
+// another reads or modifies it. Its inputs include what it modifies, and the optional ones.
 pub proof fn a_clean_run_writes_nothing_in_use(
   run: Schedule,
   origins: Origins,
@@ -170,7 +172,7 @@ pub proof fn a_clean_run_writes_nothing_in_use(
       }
     }
   } else {
-    // So a race would be a missing input.
+    // So a race would be a missing input, or for an optional one, an unordered change.
     prove supplies(run.tasks, writer, reader, input)
   }
 
@@ -250,6 +252,14 @@ pub proof fn a_reported_harm_can_happen(run: Schedule, origins: Origins, job: Si
   }
 
   a_reported_race_can_happen(run, job)
+}
+
+// A job is never told that it lacks a file that it can do without, even if it's blocked.
+pub proof fn an_optional_input_is_never_missing(run: Schedule, origins: Origins) {
+  require origins.are_of(run.tasks)
+  claim every finding in findings.find(run, origins) {
+    finding is not :missing_input(_, :optional(_) | :optional_pattern(_))
+  }
 }
 
 // A run in which two jobs start together, after all that they wait for and before everything else.

@@ -9,7 +9,13 @@ pub type Input =
   | optional(Text)  // The job can do without it.
   | optional_pattern(Pattern)
 
-pub fn Input.is_optional(self) -> Bool { self is :optional(_) | :optional_pattern(_) }
+pub spec fn is_required(input: Input) -> Bool { input is :plain(_) | :modified(_) | :pattern(_) }
+
+pub fn Input.is_optional(self) -> Bool {
+  claim result == not is_required(self)
+
+  self is :optional(_) | :optional_pattern(_)
+}
 
 // Returns it as a finding shows it.
 pub fn Input.name(self) -> Str {

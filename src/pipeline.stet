@@ -4,7 +4,7 @@ part proofs/pipeline
 import ./block_order
 import ./conditions { Condition, is_met }
 import ./file_names
-import ./inputs { Input }
+import ./inputs { Input, is_required }
 import ./links { Axes, Family, chooses, is_target }
 import ./names
 import ./patterns { Pattern }
@@ -265,10 +265,11 @@ spec fn Job.becomes(self, task: Task, trigger: Trigger) -> Bool {
     and task.tests == @tests
     and task.inputs.all_distinct(input => input)
     and @reads(task.inputs, scope)
+    and @may_read(task.inputs, scope)
     and are_named_by(task.outputs, @outputs, scope)
 }
 
-// A name that's both an input and modified counts once, as modified.
+// The required inputs. A name that's both an input and modified counts once, as modified.
 spec fn Job.reads(self, inputs: [Input], scope: Scope) -> Bool {
   every phrase in @inputs {
     any input in inputs { @reads_as(phrase, input, scope) }
@@ -279,7 +280,8 @@ spec fn Job.reads(self, inputs: [Input], scope: Scope) -> Bool {
       }
     }
     and every input in inputs {
-      (input is :modified(file) and is_among(file, @modified, scope))
+      not is_required(input)
+        or (input is :modified(file) and is_among(file, @modified, scope))
         or any phrase in @inputs { @reads_as(phrase, input, scope) }
     }
 }
@@ -291,6 +293,28 @@ spec fn Job.reads_as(self, phrase: Phrase, input: Input, scope: Scope) -> Bool {
     :pattern(_) => phrase.has_wildcard()
     :optional(_) | :optional_pattern(_) => false
   }
+}
+
+// The optional inputs. A name that's also required counts once, as required.
+spec fn Job.may_read(self, inputs: [Input], scope: Scope) -> Bool {
+  every phrase in @optional_inputs {
+    any input in inputs { stands_for(input, phrase, scope) }
+  }
+    and every input in inputs {
+      is_required(input) or any phrase in @optional_inputs { stands_for(input, phrase, scope) }
+    }
+    and every input in inputs {
+      match input {
+        :optional(file) => not inputs.has(:plain(file)) and not inputs.has(:modified(file))
+        :optional_pattern(pattern) => not inputs.has(:pattern(pattern))
+        else => true
+      }
+    }
+}
+
+spec fn stands_for(input: Input, phrase: Phrase, scope: Scope) -> Bool {
+  input.name() == file_names.spelling(phrase.reads_as(scope))
+    and phrase.has_wildcard() == (input is :pattern(_) | :optional_pattern(_))
 }
 
 spec fn is_among(file: Text, phrases: [Phrase], scope: Scope) -> Bool {
@@ -328,7 +352,7 @@ fn Job.under(self, trigger: Trigger) -> Task {
 }
 
 fn Job.inputs_under(self, scope: Scope) -> List<Input> {
-  claim @reads(result, scope) and result.all_distinct(input => input)
+  claim @reads(result, scope) and @may_read(result, scope) and result.all_distinct(input => input)
 
   modified = files_named(@modified, scope)
   modified_set = Set.of(modified)
@@ -340,21 +364,24 @@ fn Job.inputs_under(self, scope: Scope) -> List<Input> {
   all = listed + rewritten
   prove @reads(all, scope)
   var inputs = Set.of(all)
-  for phrase in @optional_inputs { add_optional(edit inputs, phrase, scope) }
+  optional = @optional_inputs.map(phrase => optional_named(phrase, scope, inputs))
+  prove every at, phrase in @optional_inputs { stands_for(optional[at], phrase, scope) }
+  prove every input in optional { is_required(input) == all.has(input) }
+  inputs.extend(optional)
   inputs.keys()
 }
 
 // A name that's already required stays so, and counts once.
-fn add_optional(edit inputs: Set<Input>, phrase: Phrase, scope: Scope) {
+fn optional_named(phrase: Phrase, scope: Scope, required: Set<Input>) -> Input {
   if phrase.has_wildcard() {
     pattern = Pattern(phrase, scope)
-    if not inputs.has(:pattern(pattern)) { inputs.add(:optional_pattern(pattern)) }
-  } else {
-    file = file_names.normalize(phrase.fill(scope))
-    if not inputs.has(:plain(file)) and not inputs.has(:modified(file)) {
-      inputs.add(:optional(file))
-    }
+    if required.has(:pattern(pattern)) { return :pattern(pattern) }
+    return :optional_pattern(pattern)
   }
+
+  file = file_names.normalize(phrase.fill(scope))
+  if required.has(:modified(file)) { return :modified(file) }
+  if required.has(:plain(file)) { :plain(file) } else { :optional(file) }
 }
 
 fn input_named(phrase: Phrase, scope: Scope, modified: Set<Text>) -> Input {
