@@ -576,6 +576,19 @@ test "`*` reads the whole workspace, and making a file in a folder doesn't make 
     """)
 }
 
+test "a name outside the workspace is taken never to lead back in" with scenarios {
+  pipeline = """
+    trigger push
+    repository src ../sdk /opt
+    job format
+      modifies src
+    job scan
+      {each("input", "optional-input")} ../* /*
+    """
+
+  expect wirecheck("check ci", pipeline) == printed("checked 2 jobs under 1 trigger: 0 findings")
+}
+
 test "a wildcard doesn't hide a competing producer" with scenarios {
   pipeline = "trigger push\njob site\n  output dist/*.tar\njob pack\n  output dist/app.tar\n"
   expect wirecheck("{each("check", "plan")} ci", pipeline)

@@ -161,6 +161,38 @@ END
 { wide 10000; printf 'repository app\njob sign\nextends wide\nmodifies app\n'; } |
   expect_summary 1 'checked 10,000 jobs under 1 trigger: 10,000 findings' 15
 
+# Each platform can do without its own cache, and gets it under only one trigger.
+expect_summary 0 'checked 60,000 jobs under 2 triggers: 0 findings' 15 <<END
+$(wide 30000)
+trigger nightly
+job warm
+  extends wide
+  when trigger == nightly
+  output cache/{n}/deps
+job build
+  extends wide
+  after warm[n={n}]
+  optional-input cache/{n} cache/{n}/*.idx timings/{n}
+END
+
+# Many jobs can do without a folder, and all race with as many that fill it.
+expect_summary 1 'checked 20,000 jobs under 1 trigger: 10,000 findings' 15 <<END
+$(wide 10000)
+job warm
+  extends wide
+  output cache/{n}
+job build
+  extends wide
+  optional-input cache
+END
+
+# One job has a huge number of optional inputs, and requires every other one.
+{
+  printf 'trigger push\njob build\n'
+  seq 200000 | sed 's/^/optional-input file-/'
+  seq 1 2 200000 | sed 's/^/input file-/'
+} | expect_summary 1 'checked 1 job under 1 trigger: 100,000 findings' 15
+
 # A pattern has half a million steps, or as many wildcards in one step.
 for step in / -; do
   deep=$(yes a | head -n 500000 | tr '\n' "$step")
