@@ -1,6 +1,6 @@
 # wirecheck
 
-Works out which jobs of a build pipeline run under each trigger, and reports jobs that wait on skipped jobs, missing inputs, competing producers, deployments that can start before their tests finish, and files that one job can modify while another reads them.
+Works out which jobs of a build pipeline run under each trigger, and reports jobs that wait on skipped jobs, missing inputs, competing producers, deployments that can start before their tests finish, and files that one job can change while another reads them.
 
     stet build
     tmp/main check examples/release.ci    # report what goes wrong under each trigger
@@ -47,6 +47,7 @@ The check prints:
 | `needs JOB ...` | It waits for these jobs. If one doesn't run, this job is *blocked*: it's reported, and doesn't run either. |
 | `after JOB ...` | It waits for those of these jobs that run. |
 | `input FILE ...` | It reads these files, folders or patterns. Each has to come from a job that runs and that it waits for, directly or through other jobs that run, or else from the repository, as described below. |
+| `optional-input FILE ...` | It reads these files, folders or patterns if they're there, and copes without them, as described below. |
 | `output FILE ...` | It makes these files or folders. No other job that runs may make them too. |
 | `modifies FILE ...` | It reads these files or folders, and rewrites them in place. That isn't making them, so it never supplies or competes. A name that's also its input counts once, as modified. |
 | `tested-by JOB ...` | It's a deployment, and these tests have to run and finish first. This states the rule, and doesn't make it wait. |
@@ -58,7 +59,7 @@ The check prints:
 - **Variables** are the job's axes, the triggers' variables, and `trigger`, which is the trigger's name. One that only other triggers set is empty, as in `when tag == ""`. A file's name can use them, as in `app-{os}-{tag}`.
 - **Any output may be a folder,** with or without a final slash, and its job then makes everything in it, at any depth. So `output dist` competes with another job's `output dist/app.tar`, and supplies `input dist/a/b`. A folder's producer is trusted to make whatever is read from it. Making `dist/app.tar` doesn't make `dist`.
 - **A name or a pattern is refused if it's `.`, `/` or only `..` steps** once its steps are resolved, as `""`, `./`, `src/..` and `*/..` are. The file can't say what those hold, so name the files or folders instead. A name with a variable is refused if it comes out so for any combination, under any trigger that doesn't skip its job. So `output {tag}` is fine under `when tag != ""`.
-- **To read the whole workspace, write `input *`.** Names outside it, such as `../cache` and `/opt/sdk`, are taken not to lead back in, so `input ../*` doesn't count as reading `src`.
+- **To read the whole workspace, write `input *` or `optional-input *`.** Names outside it, such as `../cache` and `/opt/sdk`, are taken never to lead back in, so `input ../*` doesn't count as reading `src`.
 - **An input with a wildcard is a pattern.** `*` is any text and `?` is one character. They match within one step, and never match `.`, `..` or the root. `**` is refused. So is any wildcard on an `output`, `modifies` or `repository` line, even in quotes, so name the files or their folder. From a variable's value, `*` and `?` are ordinary characters.
 - **A job's name** stands for all of its combinations. `build[os=linux]` chooses some, and `build[os={os}, arch={arch}]` those that match this job's own. A combination is printed in the same form, with quotes where a file would need them.
 - **Names** have ASCII letters, digits, `_`, `-` and `.`. Put a value or a file's name in quotes if it has a blank or any of `( ) [ ] , = ! ' "`. The curly quotes `“ ” ‘ ’` are refused outside straight quotes and comments. `#` begins a comment, except inside quotes or a word, so `c#` is a value and isn't a name. Indentation is optional.
@@ -85,7 +86,7 @@ Two names *overlap* if they're equal or one holds the other. A pattern overlaps 
 
 **Beware that `dist/*/app` overlaps `dist/notes.txt`,** which might be a folder. The job that makes the notes then counts as a supplier of that pattern.
 
-A pattern, a modified name, and an input that overlaps a repository name are checked against their *suppliers*: the other jobs, running or not, that list an overlapping output. Any other input has to be made whole by one job.
+Unless they're optional, a pattern, a modified name, and an input that overlaps a repository name are checked against their *suppliers*: the other jobs, running or not, that list an overlapping output. Any other required input has to be made whole by one job.
 
 - With no supplier, it passes only if it overlaps a repository name.
 - Otherwise the repository doesn't count. Some supplier has to be sure to finish first, and none may race with the reader. So a pattern tolerates a skipped platform, or a further supplier that waits for the reader.
@@ -96,6 +97,27 @@ If it fails, it's a missing input. The finding lists the suppliers that race wit
 A running job also gets a finding for each name or pattern that it reads or modifies, if it races with a job that modifies an overlapping name. If `publish` needed `wheel` in place of `sign`, the check would print:
 
     p.ci:13: on push: unordered change: publish reads dist/*.whl, which is modified by sign
+
+## Files that a job can do without
+
+    trigger push
+    trigger nightly
+
+    job warm
+      when trigger == nightly
+      output cache/
+
+    job build
+      after warm
+      optional-input cache/deps
+
+`optional-input` takes the same names as `input`, and has the same refusals. It makes no job wait. An optional input is never a missing input, so its maker can be absent, skipped or blocked, or can wait for the reader.
+
+A name that the job also has on an `input` or `modifies` line, its own or a template's, is *required*, and counts once. Names are compared with their variables filled in and their steps resolved. One that only overlaps a required name stays optional.
+
+An optional input can get an unordered change, which follows those for the job's other names. **It gets one too if it races with a job that makes an overlapping name,** since it could be read half written. Without `after warm`, the check would print:
+
+    p.ci:8: on nightly: unordered change: build reads cache/deps, which is made by warm
 
 ## What's proved, and what's only tested
 
@@ -110,11 +132,11 @@ The proofs start from the parsed file, and end at the findings and the code that
 - A matrix is refused exactly if an exclusion has an unknown axis or value, or no combination is left.
 
 **Proved, under each trigger:**
-- A job is skipped exactly if one of its conditions doesn't hold. Its files are those that its lines name, with the variables filled in and `.`, `..` and extra slashes resolved. For a pattern, that covers only the text that a finding shows.
-- The findings are exactly these, once each: each blocked job, each output of a running job that another running job makes too, each input, modified name and deployment of a running job that breaks its rule above, each input or modified name of a blocked job that neither a running job nor the repository supplies by those rules, and each unordered change. There are as many lines as findings, and each line names that trigger.
+- A job is skipped exactly if one of its conditions doesn't hold. Its files are those that its lines name, with the variables filled in and `.`, `..` and extra slashes resolved. It requires just those on its `input` and `modifies` lines, and none of those is optional too. For a pattern, that covers only the text that a finding shows.
+- The findings are exactly these, once each: each blocked job, each output of a running job that another running job makes too, each required input, modified name and deployment of a running job that breaks its rule above, each required input or modified name of a blocked job that neither a running job nor the repository supplies by those rules, and each unordered change. So an optional input is never a missing input. There are as many lines as findings, and each line names that trigger.
 - Two running jobs that make the same file, by its own name or through a folder, always get a finding for a name that they both make.
-- If nothing is found, then however long each job takes, every job whose conditions hold has all the jobs that it needs running, starts with its required tests finished, and makes no file that another of them makes. For each of its inputs, a job that supplies it has finished by then, or else it overlaps the repository and no other job's output.
-- If nothing is found, then however long each job takes, no job makes or modifies a file while another reads or modifies it.
+- If nothing is found, then however long each job takes, every job whose conditions hold has all the jobs that it needs running, starts with its required tests finished, and makes no file that another of them makes. For each of its required inputs, a job that supplies it has finished by then, or else it overlaps the repository and no other job's output.
+- If nothing is found, then however long each job takes, no job makes or modifies a file while another reads or modifies it, even as an optional input.
 - If a running job is reported for an input or as an early deployment, there's a possible run in which it starts without that input, or before one of the input's running suppliers or one of its tests has ended. Two jobs that race, as those in an unordered change do, can really run at the same time.
 - The check's result is 0 only if there's no finding under any trigger, and 1 only if there is one.
 
@@ -126,12 +148,13 @@ The proofs start from the parsed file, and end at the findings and the code that
 - Which values a condition's pattern matches.
 - Which inputs are patterns, and which files each one matches. The proofs above take that as given.
 - The order of the findings.
+- That optional inputs change no plan, and no other finding's words or order.
 - The order of a job's templates, which decides whose axis wins, and refusing a circle or a missing template.
 - That a pipeline with no mistake is accepted.
 - That two combinations never get the same name, the wording of a finding and the jobs that it names, the notes, and the text of `plan`.
 - Reading the file, printing, and turning the check's result or a refusal into the exit code.
 
-The tests compare plans, findings and refusals with a model that plays each run, on random pipelines with shared and nested templates, up to four axes, nested conditions, trigger variables, files inside folders, patterns, modified files and a repository. Another misspells a name at each kind of place where a job can use one. Short patterns are compared with a list of what each could match. Each pair of short names is given to two racing jobs, which mustn't be called clean if the names lead to the same file.
+The tests compare plans, findings and refusals with a model that plays each run, on random pipelines with shared and nested templates, up to four axes, nested conditions, trigger variables, files inside folders, patterns, modified files, optional inputs and a repository. Another misspells a name at each kind of place where a job can use one. Short patterns are compared with a list of what each could match. Each pair of short names is given to two racing jobs, which mustn't be called clean if the names lead to the same file.
 
 ## Size
 
