@@ -121,24 +121,43 @@ An optional input can get an unordered change, which follows those for the job's
 
 ## What's proved, and what's only tested
 
-The proofs start from the parsed file, and end at the findings and the code that `check` returns. They cover the runs that finish, so they don't rule out a panic or running out of memory. They take it that no name leads back into the workspace from outside, or through a link.
+The proofs start from the parsed file, and end at the findings and the code that `check` returns. They don't rule out a panic or running out of memory.
+
+**They're about names, and not real files.** Two names that still differ once their steps are resolved count as different files, even if a link, a disk that ignores case or a path outside the workspace makes them one. An input counts as supplied by the rules above, so nothing proves that a folder holds what's read from it, or that a pattern matches any file.
 
 **Proved, from the parsed file to its jobs:**
-- A job has all the lines of each template that it extends, directly or not, once each and before its own. It has no others.
-- It's expanded exactly once for each combination of its axes, unless one of its `exclude` lines covers that combination, and for nothing else.
+- A job has all the lines of each template that it extends, directly or not, once each and before its own. It gets no others.
+- It's expanded exactly once for each combination of its axes that isn't excluded, and for nothing else.
 - Its `needs`, `after` and `tested-by` stand for exactly the jobs and combinations that they name.
-- A pipeline is never accepted if it has no job, or if a job uses an unknown job, variable or axis in a condition, a reference or a file's name, compares `trigger` by `==` or `!=` to one that isn't listed, compares an axis in that way to a value that no `matrix` line gives it, or has a reference that matches no combination.
-- A pipeline is never accepted if a job that a trigger doesn't skip reads, makes or modifies a name, such as `.`, whose contents wouldn't count as a part of it.
-- A matrix is refused exactly if an exclusion has an unknown axis or value, or no combination is left.
+- A pipeline is refused if it has no job, or if a job:
+  - uses an unknown job, variable or axis
+  - compares `trigger` or an axis, by `==` or `!=`, to a value that no `trigger` or `matrix` line gives it
+  - refers to a combination that doesn't exist
+  - excludes an unknown axis or value, or all of its combinations
+  - reads, makes or modifies `.`, `/` or only `..` steps, under a trigger that doesn't skip it
 
 **Proved, under each trigger:**
-- A job is skipped exactly if one of its conditions doesn't hold. Its files are those that its lines name, with the variables filled in and `.`, `..` and extra slashes resolved. It requires just those on its `input` and `modifies` lines, and none of those is optional too. For a pattern, that covers only the text that a finding shows.
-- The findings are exactly these, once each: each blocked job, each output of a running job that another running job makes too, each required input, modified name and deployment of a running job that breaks its rule above, each required input or modified name of a blocked job that neither a running job nor the repository supplies by those rules, and each unordered change. So an optional input is never a missing input. There are as many lines as findings, and each line names that trigger.
-- Two running jobs that make the same file, by its own name or through a folder, always get a finding for a name that they both make.
-- If nothing is found, then however long each job takes, every job whose conditions hold has all the jobs that it needs running, starts with its required tests finished, and makes no file that another of them makes. For each of its required inputs, a job that supplies it has finished by then, or else it overlaps the repository and no other job's output.
-- If nothing is found, then however long each job takes, no job makes or modifies a file while another reads or modifies it, even as an optional input.
-- If a running job is reported for an input or as an early deployment, there's a possible run in which it starts without that input, or before one of the input's running suppliers or one of its tests has ended. Two jobs that race, as those in an unordered change do, can really run at the same time.
-- The check's result is 0 only if there's no finding under any trigger, and 1 only if there is one.
+- A job is skipped exactly if one of its conditions doesn't hold.
+- Its files are those that its lines name, with their steps resolved and this trigger's variables filled in, even if the job is skipped.
+- It requires just the names on its `input` and `modifies` lines, and none of those is optional too.
+- These are all found, once each, and nothing else is:
+  - a blocked job
+  - a running job's output that another running job makes too, by its own name or through a folder
+  - a required input of a running or blocked job that isn't supplied by the rules above
+  - a running deployment with a test that isn't sure to finish first
+  - an unordered change
+- An optional input is never a missing input.
+- There are as many lines as findings, and each line names the trigger.
+- Two running jobs that make the same file always get a finding, for a name that they both make.
+- If nothing is found, then however long each job takes:
+  - no job is blocked, and each deployment starts with its tests finished
+  - each required input has a supplier that has finished when its reader starts, or else it overlaps the repository and no other job's output
+  - no two jobs make the same file
+  - no job makes or modifies a file while another reads or modifies it, even as an optional input
+- An early deployment can really start before one of its tests has ended, and the jobs in an unordered change can really run at the same time.
+- A running job with a missing input can really start before it's supplied by the rules above, or before one of its running suppliers has ended. That doesn't prove that the file is absent. A checked-in file is reported too if its only supplier is skipped.
+
+**Proved, for the whole check:** its result is 0 only if no trigger has a finding, and 1 only if one has.
 
 **Checked on every run:** that sorting the jobs loses and repeats none, and puts each after those that it waits for.
 
@@ -146,7 +165,7 @@ The proofs start from the parsed file, and end at the findings and the code that
 - Parsing, including which of `not`, `and` and `or` binds tightest, and refusing a malformed file, a misplaced wildcard, a variable on a `repository` line or a curly quote.
 - Refusing a name such as `.` on a `repository` line, in a template that no job extends or in a job that's always skipped.
 - Which values a condition's pattern matches.
-- Which inputs are patterns, and which files each one matches. The proofs above take that as given.
+- Which inputs are patterns, which files each one matches, and when two that print alike count as one. The proofs above take that as given.
 - The order of the findings.
 - That optional inputs change no plan, and no other finding's words or order.
 - The order of a job's templates, which decides whose axis wins, and refusing a circle or a missing template.
