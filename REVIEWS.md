@@ -45,3 +45,47 @@ Each of these was seen, and is what README.md or NOTES.md describes. The first f
 - About 45 pipelines by hand, at the edges of the rules.
 - A file through a link, a pipe and `/dev/stdin`; a folder; an empty file; the same file twice; `plan` piped into `check`; and a full or closed output.
 - A 120 MB file, 50,000 nested templates, a circle of 100,000 jobs, 3,000 triggers, 39,800 exclusions and a name of 500,000 steps. Each took under 4 s. README.md's times for a long chain and for 10,000 patterns held.
+
+## 2027-01-07, second review, at e73e6e9
+
+### Bugs
+
+No new bug was found. Bug 1 above is still there, since the code hasn't changed.
+
+### For the owner to decide
+
+These add to the nine above. Each was seen, and 10 to 15 follow README.md or NOTES.md.
+
+10. **A condition written as a CI service would take it hides the release-day failure.** This gets "0 findings" and no note:
+
+        trigger push
+        trigger release tag=v1.0
+        job build
+          when not tag matches "v[0-9]*"
+          output app
+        job publish
+          when tag != ""
+          after build
+          input app
+
+    The brackets are ordinary characters, so `build` is taken to run on `release`. `not tag matches ^v.*`, `tag != v*` and `not trigger matches nightly|release` pass too. With `not tag matches v*`, the missing input is reported. Should a comparison that comes out the same under every trigger get a note?
+11. **A misspelled variable on a trigger's line switches off that trigger's jobs.** With `trigger rc tag=v1-rc` and `trigger release tga=v1`, a job with `when tag != ""` is skipped on `release`, so its missing input there goes unreported. There's no note, because it runs on `rc`. Nothing says that `tga` is never used.
+12. **One stray file in a folder stands in for the whole folder.** `build` makes `dist` and is skipped on `release`, where `notes` makes `dist/notes.txt`. `publish` waits for both and has `input dist`, which is rightly reported. Add `modifies dist` to it, or `repository dist/.gitkeep`, and there are 0 findings. With that `repository` line, `input dist` also passes when no job makes anything.
+13. **A skipped modifier is never reported.** If `sign` has `modifies app` and runs only on `push`, then `publish`, with `after sign` and `input app`, ships the unsigned file on `release` with 0 findings.
+14. **An unset variable widens a running job's output to its folder.** On a trigger with no tag, `output dist/{tag}` is `dist`, so it supplies `input dist/app.tar`, which no job lists. `output {tag}` would be refused there.
+15. **A template's exclusion beats the job's own matrix.** A job with `matrix os = mac win`, whose template has `exclude os=mac`, runs only on `win`. Only `plan` shows it.
+16. **The blank Braille character, U+2800, is accepted outside quotes.** So `output x` followed by one doesn't compete with `output x`. NOTES.md says that any blank or invisible character is refused there. It isn't counted as a bug, since Unicode calls this one neither a space nor ignorable. U+FFF9 to U+FFFB are accepted too.
+17. **Two more extreme shapes are costly,** and README.md's section on size names neither.
+    - A 256 by 256 matrix with one `exclude` line for each pair below its diagonal (32,640 lines) takes 9 s. At 400 by 400 it takes 52 s, and 500 by 500 was stopped at 70 s.
+    - A job with 5,000 combinations and a `when` line of 2,500 `or` terms, a 56 KB file, needs 3.7 GB. With 256 combinations and 128 terms it needs 27 MB.
+
+### What was tried
+
+The first review concentrated on files and their names. This one looked at conditions, matrices, references, `plan`, the command line and the promises to keep old answers.
+
+- 20,000 random pipelines against a new model, with nested conditions, `matches`, exclusions, replaced axes, shared templates and references that choose platforms. They had shuffled lines, odd spacing, both quotes, comments, CR LF, and keywords as names and values. About 8,000 were rightly refused. For the rest, the plans, findings, line numbers, named jobs, notes and exit codes all agreed.
+- NOTES.md's rule 9: those pipelines got the same bytes from builds of a5a6f4e, 5134f7b and 741a09a. So did 11,000 with patterns, modified files and a repository, from the last two.
+- In those 11,000, shuffling jobs and lines and repeating lines changed no finding's kind, reader or file. Adding optional inputs, unless they were refused, changed no plan and kept every old finding, in order (rule 10).
+- About 80 pipelines by hand, including conditions at the limit of their depth, and every control, format and space character in a name.
+- Wrong arguments; pipeline files named with a blank, a newline, a leading dash or bytes that aren't UTF-8; UTF-16; a terminal or a closed descriptor as input; and slow, non-blocking pipes at both ends.
+- A monorepo of 6,000 jobs and 100,000 checked-in files under 10 triggers, which takes 2 s, and eleven other large shapes.
