@@ -656,6 +656,25 @@ test "an input passes if it holds a checked-in name, but not if it only begins a
     """)
 }
 
+test "a checked-in folder doesn't hide a skipped maker whose output has a variable" with scenarios {
+  pipeline = """
+    trigger push branch=main
+    trigger release tag=v1
+    repository docs
+    job api
+      when branch == main
+      output docs/\{branch}/api.html
+    job publish
+      after api
+      input docs/main/api.html
+    """
+
+  expect wirecheck("check ci", pipeline) == found("""
+    ci:7: on release: missing input: publish reads docs/main/api.html, which comes from api (skipped)
+    checked 2 jobs under 2 triggers: 1 finding
+    """)
+}
+
 test "a malformed `repository` line is refused" with scenarios {
   (lines, message) = each(
     ("repository", "3: expected a file's name at the end of the line"),
