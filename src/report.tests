@@ -1,7 +1,7 @@
 // Compares reports on random pipelines with a slow model that's written from SPEC.md. The model
 // follows no chains of waits. It plays a run with one job held back, and sees which others start.
 import glob
-import random
+import random { Rng }
 import ./samples { Event, Mention, Sample, Setting, Sketch, Test, joined }
 import ./words { Mistake }
 
@@ -91,7 +91,7 @@ fn has_wide_name(sample: Sample, jobs: [ModelJob]) -> Bool {
   sample.repository.any(name => is_wide(name))
     or sample.blocks.any(block => block.files.any(file => is_wide(file.name)))
     or sample.events.any(event => jobs.any(job => {
-      task = job.task([], event)
+      task = job.task([], event, [])
       names = task.inputs + task.optional + task.outputs + task.modified
       task.is_wanted and names.any(name => is_wide(name))
     }))
@@ -112,13 +112,22 @@ data ModelTask {
   optional: List<Text>,
   outputs: List<Text>,
   modified: List<Text>,
+  usual_outputs: List<Text>,  // Under each trigger that doesn't skip it.
 }
 
-fn ModelJob.task(self, jobs: [ModelJob], event: Event) -> ModelTask {
-  settings = @platform + event.settings + [Setting { name: "trigger", value: event.name }]
+fn ModelJob.settings(self, event: Event) -> List<Setting> {
+  @platform + event.settings + [Setting { name: "trigger", value: event.name }]
+}
+
+fn ModelJob.is_wanted(self, event: Event) -> Bool {
+  @sketch.conditions.all(condition => passes(condition, @settings(event)))
+}
+
+fn ModelJob.task(self, jobs: [ModelJob], event: Event, events: [Event]) -> ModelTask {
+  settings = @settings(event)
   ModelTask {
     name: @name,
-    is_wanted: @sketch.conditions.all(condition => passes(condition, settings)),
+    is_wanted: @is_wanted(event),
     needs: @mentioned("needs", jobs),
     after: @mentioned("after", jobs),
     tests: @mentioned("tested-by", jobs),
@@ -126,6 +135,9 @@ fn ModelJob.task(self, jobs: [ModelJob], event: Event) -> ModelTask {
     optional: @files("optional-input", settings),
     outputs: @files("output", settings),
     modified: @files("modifies", settings),
+    usual_outputs: events
+      .filter(other => @is_wanted(other))
+      .flat_map(other => @files("output", @settings(other))),
   }
 }
 
@@ -136,7 +148,14 @@ fn ModelJob.mentioned(self, keyword: Str, jobs: [ModelJob]) -> List<Text> {
 }
 
 fn ModelJob.files(self, keyword: Str, settings: [Setting]) -> List<Text> {
-  @sketch.files.filter(it => it.keyword == keyword).map(it => filled(it.name, settings))
+  @sketch.files.filter(it => it.keyword == keyword).map(it => file_named(it.name, settings))
+}
+
+// An empty variable can leave an empty step.
+fn file_named(spelling: Str, settings: [Setting]) -> Text {
+  name = filled(spelling, settings)
+  steps = name.split('/').filter(step => step != "").join("/")
+  if name.starts_with("/") { "/{steps}" } else { steps }
 }
 
 // Only a skipped job can have a wide name, and it supplies nothing by it.
@@ -168,6 +187,11 @@ fn closest_match(input: Str, name: Str) -> Text {
 }
 
 fn ModelTask.makes(self, file: Str) -> Bool { @outputs.any(output => is_or_holds(output, file)) }
+
+// Returns the names that it counts for when a required input is checked.
+fn ModelTask.offers(self) -> List<Text> {
+  if @is_wanted { @outputs } else { @outputs + @usual_outputs }
+}
 
 data Played { started: Set<Text> = Set(), finished: Set<Text> = Set(), dropped: Set<Text> = Set() }
 
@@ -260,11 +284,11 @@ fn ModelTask.faults(
   others = jobs.filter(other => other.name != @name)
   is_checked_in = overlaps_any(input, repository)
   if not is_checked_in and not @modified.has(input) and not is_pattern(input) {
-    makers = others.filter(other => other.makes(input))
+    makers = others.filter(other => other.offers().any(name => is_or_holds(name, input)))
     return if makers.any(other => reliable.has(other.name)) { none } else { makers }
   }
 
-  suppliers = others.filter(other => overlaps_any(input, other.outputs))
+  suppliers = others.filter(other => overlaps_any(input, other.offers()))
   if suppliers.is_empty() and is_checked_in { return none }
   racers = suppliers.filter(other => racing.has(other.name))
   if not racers.is_empty() { return racers }
@@ -308,9 +332,9 @@ fn subject(line: Str) -> Text {
 }
 
 // Returns whether the pipeline was accepted.
-fn compare_with_model(seed: u64) -> Bool {
+fn compare_with_model(seed: u64, draw: fn(edit Rng) -> Sample) -> Bool {
   var rng = random.new(seed)
-  sample = samples.random_sample(edit rng)
+  sample = draw(edit rng)
   text = sample.written(edit rng)
   jobs = sample.jobs().flat_map(model_jobs)
   if is_refused(sample, jobs) {
@@ -324,7 +348,7 @@ fn compare_with_model(seed: u64) -> Bool {
   ordered = jobs.sorted_by(job => loaded.jobs.find_where(it => it.name == job.name) else -1)
   for event in sample.events {
     outcome = Report(loaded, loaded.triggers[event.name])
-    tasks = ordered.map(job => job.task(jobs, event))
+    tasks = ordered.map(job => job.task(jobs, event, sample.events))
     expect plan_lines(loaded, outcome.trigger)[1..].sorted() == model_plan(tasks).sorted()
     expect outcome.finding_lines("ci").map(line => subject(line)).sorted()
       == model_findings(tasks, sample.repository)
@@ -336,7 +360,11 @@ fn compare_with_model(seed: u64) -> Bool {
 }
 
 test "plans and findings match a model that plays each run" (seed: u64) {
-  _ = compare_with_model(seed)
+  _ = compare_with_model(seed, samples.random_sample)
+}
+
+test "files that are handed over under some triggers match the model too" (seed: u64) {
+  expect compare_with_model(seed, samples.random_handover)
 }
 
 test "optional inputs change no plan, and can only add unordered changes" (seed: u64) {
@@ -356,6 +384,8 @@ test "optional inputs change no plan, and can only add unordered changes" (seed:
 
 // A refused pipeline compares very little, so this fails if the samples drift toward those.
 test "most random pipelines are accepted, and some are refused" {
-  accepted = List.filled_by(100, seed => u64(seed)).count(compare_with_model)
+  accepted = List
+    .filled_by(100, seed => u64(seed))
+    .count(seed => compare_with_model(seed, samples.random_sample))
   expect 60 <= accepted < 100
 }

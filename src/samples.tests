@@ -274,6 +274,56 @@ fn random_optional_inputs(edit rng: Rng, block: Sketch) -> List<FileLine> {
   })
 }
 
+// A few jobs that hand files over in two folders. Many are skipped, and a step of a name is often a
+// variable, so one file has several spellings and one spelling is several files.
+pub fn random_handover(edit rng: Rng) -> Sample {
+  var events = trigger_names.map(name => Event { name, settings: [] })
+  for name in ["branch", "tag"] {
+    for at in pick_several<Size>(edit rng, [0, 1, 2], 1 + rng.below(3)) {
+      events[at].settings.push(Setting { name, value: pick<Text>(edit rng, ["x", "y", ""]) })
+    }
+  }
+
+  var blocks = List<Sketch>()
+  for at in 0..2 + rng.below(4) { blocks.push(random_handover_job(edit rng, "j{at}", blocks)) }
+  repository = List.filled_by(rng.below(3), _ => random_path(edit rng, ["x", "y"]))
+  Sample { events, repository, blocks }
+}
+
+fn random_handover_job(edit rng: Rng, name: Text, earlier: [Sketch]) -> Sketch {
+  var job = Sketch { name, is_job: true }
+  var steps: List<Text> = ["x", "y", "\{branch}", "\{tag}"]
+  if one_in(edit rng, 4) {
+    job.axes.push(Axis { name: "os", values: pick_several<Text>(edit rng, ["x", "y", ""], 2) })
+    steps.push("\{os}")
+    if one_in(edit rng, 2) { job.conditions.push(:has_one_character("os")) }
+  }
+
+  for skipping in pick_several(edit rng, trigger_names, pick<Size>(edit rng, [0, 0, 1, 1, 2, 3])) {
+    job.conditions.push(:differs(Setting { name: "trigger", value: skipping }))
+  }
+
+  for other in pick_several(edit rng, earlier, rng.below(5)) {
+    keyword = pick<Text>(edit rng, ["needs", "after", "after", "after"])
+    job.mentions.push(Mention { keyword, job: other.name, choices: [] })
+  }
+
+  for _ in 0..1 + rng.below(5) {
+    keyword =
+      pick<Text>(edit rng, ["input", "input", "optional-input", "output", "output", "modifies"])
+    path = random_path(edit rng, if keyword.ends_with("input") { steps + ["*"] } else { steps })
+    job.files.push(FileLine { keyword, name: path })
+  }
+
+  job
+}
+
+fn random_path(edit rng: Rng, steps: [Text]) -> Text {
+  var path = pick<Text>(edit rng, ["app", "app", "log"])
+  for _ in 0..rng.below(3) { path.add("/{pick(edit rng, steps)}") }
+  path
+}
+
 // Writes the blocks in any order, and their lines too, where that doesn't change the meaning.
 pub fn Sample.written(self, edit rng: Rng) -> Text {
   var blocks = @events.map(event => "trigger {event.name} {joined(event.settings, " ")}")
@@ -284,7 +334,10 @@ pub fn Sample.written(self, edit rng: Rng) -> Text {
   for sketch in @blocks {
     var lines = sketch.unordered_lines(edit rng)
     rng.shuffle(edit lines)
-    for axis in sketch.axes { lines.push("matrix {axis.name} = {axis.values.join(" ")}") }
+    for axis in sketch.axes {
+      lines.push("matrix {axis.name} = {axis.values.map(value => quoted(value)).join(" ")}")
+    }
+
     if not sketch.parents.is_empty() {
       separator = pick<Text>(edit rng, [" ", "\nextends "])
       lines.insert(rng.below(lines.size + 1), "extends {sketch.parents.join(separator)}")
@@ -341,5 +394,9 @@ fn Test.enclosed_if(self, is_needed: Bool) -> Text {
 }
 
 pub fn joined(settings: [Setting], separator: Str) -> Text {
-  settings.map(setting => "{setting.name}={setting.value}").join(separator)
+  settings.map(setting => "{setting.name}={quoted(setting.value)}").join(separator)
+}
+
+fn quoted(value: Str) -> Text {
+  if value.is_empty() { `""` } else { value }
 }
