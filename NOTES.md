@@ -12,7 +12,7 @@
 6. Every finding names a trigger under which it really happens, and is listed once for that trigger.
 7. A pipeline that can't be understood is refused, and never called clean.
 8. If nothing is found, then however long each job takes, no job makes or modifies a file while another reads or modifies it, and no two jobs make the same file, however the names are spelled. That includes a file that's read as an optional input. A name outside the workspace, `../*` included, is taken never to lead back in.
-9. A pipeline that isn't refused for a name such as `.` gets the same answers as it did before such names were refused. If it has no pattern, no `repository` line and no `modifies` line, those are the answers that it got before those were added. A pipeline with no `optional-input` line gets the same answers as it did before that line was added.
+9. Unless a pipeline is refused, it keeps its plan, and its findings other than missing inputs, as rules are added for suppliers, for refusals or for lines and patterns that it doesn't use.
 10. An optional input is never reported as a missing input, makes no job wait, and changes no plan. A name that the job also has on an `input` or `modifies` line is required, and counts once.
 
 ## Other rules

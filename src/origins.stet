@@ -2,7 +2,6 @@
 import ./inputs { Input, overlaps }
 import ./listings { Listings }
 import ./name_index { Index }
-import ./producers
 import ./schedule { Task }
 
 pub type Origins {
@@ -21,11 +20,15 @@ pub spec fn is_in(repository: [Text], input: Input) -> Bool {
   any name in repository { overlaps(input, name) }
 }
 
+spec fn offers(tasks: [Task], job: Int, name: Text) -> Bool {
+  0 <= job < tasks.size and tasks[job].offers().has(name)
+}
+
 // A supplier may not run.
 pub spec fn supplies(tasks: [Task], supplier: Int, reader: Int, input: Input) -> Bool {
   0 <= supplier < tasks.size
     and supplier != reader
-    and any output in tasks[supplier].outputs { overlaps(input, output) }
+    and any output in tasks[supplier].offers() { overlaps(input, output) }
 }
 
 pub spec fn modifies(tasks: [Task], job: Int, name: Text) -> Bool {
@@ -40,7 +43,7 @@ pub spec fn changes(tasks: [Task], job: Int, input: Input) -> Bool {
 pub spec fn Origins.are_of(self, tasks: [Task]) -> Bool {
   every name: Text {
     every job: Size {
-      @made.listings.listing(name).has(job) == producers.lists(tasks, job, name)
+      @made.listings.listing(name).has(job) == offers(tasks, job, name)
         and @modified.listings.listing(name).has(job) == modifies(tasks, job, name)
     }
   }
@@ -54,11 +57,24 @@ pub fn Origins.new(tasks: [Task], repository: [Text]) -> Origins {
   kept.add(0, repository)
   checked_in = Index(kept, tasks, _ => true)
 
-  outputs = producers.outputs_of(tasks, counted: List.filled(tasks.size, true))
-  made =
-    Index(outputs, tasks, input => input is not :plain(_) or not checked_in.of(input).is_empty())
+  made = Index(
+    offered_by(tasks),
+    tasks,
+    input => input is not :plain(_) or not checked_in.of(input).is_empty(),
+  )
   modified = Index(modified_by(tasks), tasks, _ => true)
   Origins { repository: copy repository, checked_in, made, modified }
+}
+
+fn offered_by(tasks: [Task]) -> Listings {
+  claim every name: Text {
+    every job: Size { result.listing(name).has(job) == offers(tasks, job, name) }
+  }
+
+  var offered = Listings()
+  for at, task in tasks { offered.add(at, task.offers()) }
+
+  offered
 }
 
 fn modified_by(tasks: [Task]) -> Listings {

@@ -32,7 +32,14 @@ pub data Job {
 }
 
 // Each job comes after those that it waits for.
-pub data Pipeline { triggers: Map<Text, Trigger>, repository: List<Text>, jobs: List<Job> }
+pub type Pipeline {
+  pub readonly triggers: Map<Text, Trigger>,
+  pub readonly repository: List<Text>,
+  pub readonly jobs: List<Job>,
+  varying_outputs: List<List<Text>>,  // For each job. They're found once, for all triggers.
+}
+  claim @varying_outputs.size == @jobs.size
+  claim every at, job in @jobs { job.has_varying_outputs(@varying_outputs[at], @triggers) }
 
 pub fn read(text: Str) -> Pipeline { build(source.parse(text)) }
 
@@ -75,12 +82,61 @@ fn build(take written: Source) -> Pipeline {
   }
 
   repository = written.repository.map(name => file_names.normalize(name))
-  Pipeline { jobs, repository, triggers: written.triggers }
+  varying_outputs = jobs.map(job => job.varying_outputs(written.triggers))
+  Pipeline { jobs, repository, varying_outputs, triggers: written.triggers }
+}
+
+fn Job.scope(self, trigger: Trigger) -> Scope {
+  Scope { axes: @platform, trigger: trigger.variables }
+}
+
+spec fn Job.is_selected_by(self, trigger: Trigger) -> Bool {
+  every condition in @conditions { is_met(condition, @scope(trigger)) }
+}
+
+fn Job.is_selected(self, scope: Scope) -> Bool {
+  @conditions.all(condition => condition.holds(scope))
+}
+
+// One of the phrases has this name under a trigger that doesn't skip the job.
+spec fn Job.ever_names(self, file: Text, phrases: [Phrase], triggers: Map<Text, Trigger>) -> Bool {
+  any _, trigger in triggers {
+    @is_selected_by(trigger) and is_among(file, phrases, @scope(trigger))
+  }
+}
+
+spec fn Job.has_varying_outputs(self, files: [Text], triggers: Map<Text, Trigger>) -> Bool {
+  every file: Text {
+    files.has(file)
+      == @ever_names(file, @outputs.filter(it => it.varies_by_trigger(@platform)), triggers)
+  }
+}
+
+// Returns the names that its outputs have under the triggers that don't skip it. It leaves out the
+// outputs that have the same name under every trigger.
+fn Job.varying_outputs(self, triggers: Map<Text, Trigger>) -> List<Text> {
+  claim @has_varying_outputs(result, triggers)
+
+  varying = @outputs.filter(phrase => phrase.varies_by_trigger(@platform))
+  if varying.is_empty() { return [] }
+  var files = Set<Text>()
+  for _, trigger in triggers {
+    invariant every file: Text {
+      files.has(file) == any name, done in triggers {
+        not _rest.has(name) and @is_selected_by(done) and is_among(file, varying, @scope(done))
+      }
+    }
+
+    scope = @scope(trigger)
+    if @is_selected(scope) { files.extend(files_named(varying, scope)) }
+  }
+
+  files.keys()
 }
 
 spec fn Job.hides_no_file(self, trigger: Trigger) -> Bool {
-  scope = Scope { axes: @platform, trigger: trigger.variables }
-  if every condition in @conditions { is_met(condition, scope) } {
+  scope = @scope(trigger)
+  if @is_selected_by(trigger) {
     every phrase in @inputs + @optional_inputs + @outputs + @modified {
       file_names.covers_its_contents(phrase.reads_as(scope))
     }
@@ -90,8 +146,8 @@ spec fn Job.hides_no_file(self, trigger: Trigger) -> Bool {
 fn Job.check_files(self, trigger: Trigger) {
   claim succeeds == @hides_no_file(trigger)
 
-  scope = Scope { axes: @platform, trigger: trigger.variables }
-  if not @conditions.all(condition => condition.holds(scope)) { return }
+  scope = @scope(trigger)
+  if not @is_selected(scope) { return }
   for phrase in @inputs { @check_file(phrase, scope, trigger) }
   for phrase in @optional_inputs { @check_file(phrase, scope, trigger) }
   for phrase in @outputs { @check_file(phrase, scope, trigger) }
@@ -254,12 +310,22 @@ fn expand(name: Text, block: Block, families: Map<Text, Family>) -> List<Job> {
 pub spec fn Pipeline.has_tasks(self, trigger: Trigger, tasks: [Task]) -> Bool {
   opaque
 
-  tasks.size == @jobs.size and every at, job in @jobs { job.becomes(tasks[at], trigger) }
+  tasks.size == @jobs.size and every at, job in @jobs {
+    job.becomes(tasks[at], trigger) and job.misses(tasks[at], trigger, @triggers)
+  }
+}
+
+// A skipped job counts for its outputs' names here, and under each trigger that doesn't skip it.
+spec fn Job.misses(self, task: Task, trigger: Trigger, triggers: Map<Text, Trigger>) -> Bool {
+  task.is_selected or every file: Text {
+    task.missed_outputs.has(file)
+      == (is_among(file, @outputs, @scope(trigger)) or @ever_names(file, @outputs, triggers))
+  }
 }
 
 spec fn Job.becomes(self, task: Task, trigger: Trigger) -> Bool {
-  scope = Scope { axes: @platform, trigger: trigger.variables }
-  task.is_selected == every condition in @conditions { is_met(condition, scope) }
+  scope = @scope(trigger)
+  task.is_selected == @is_selected_by(trigger)
     and task.needs == @needs
     and task.after == @after
     and task.tests == @tests
@@ -334,15 +400,37 @@ spec fn are_named_by(files: [Text], phrases: [Phrase], scope: Scope) -> Bool {
 pub fn Pipeline.schedule_for(self, trigger: Trigger) -> Schedule {
   claim @has_tasks(trigger, result.tasks)
 
-  Schedule(@jobs.map(job => job.under(trigger)))
+  Schedule(List.filled_by(@jobs.size, at => @task(at, trigger)))
+}
+
+fn Pipeline.task(self, at: Size, trigger: Trigger) -> Task {
+  claim @jobs[at].becomes(result, trigger) and @jobs[at].misses(result, trigger, @triggers)
+
+  job = @jobs[at]
+  var task = job.under(trigger)
+  if not task.is_selected { task.missed_outputs = task.outputs + @varying_outputs[at] }
+  proof varying_outputs_suffice(job, trigger, @triggers)
+  task
+}
+
+// An output that doesn't vary has the name here that it has under any other trigger.
+proof fn varying_outputs_suffice(job: Job, trigger: Trigger, triggers: Map<Text, Trigger>) {
+  claim every phrase in job.outputs {
+    every _, other in triggers {
+      phrase.varies_by_trigger(job.platform)
+        or phrase.reads_as(job.scope(trigger)) == phrase.reads_as(job.scope(other))
+    }
+  } by {
+    variables.reads_alike(phrase, job.scope(trigger), job.scope(other))
+  }
 }
 
 fn Job.under(self, trigger: Trigger) -> Task {
   claim @becomes(result, trigger)
 
-  scope = Scope { axes: @platform, trigger: trigger.variables }
+  scope = @scope(trigger)
   Task {
-    is_selected: @conditions.all(condition => condition.holds(scope)),
+    is_selected: @is_selected(scope),
     needs: @needs,
     after: @after,
     tests: @tests,

@@ -10,6 +10,12 @@ pub data Task {
   tests: List<Size> = [],    // It deploys, and these should have finished first. It may not wait.
   inputs: List<Input> = [],
   outputs: List<Text> = [],
+  missed_outputs: List<Text> = [],  // If it's skipped, the names that go unmade because of that.
+}
+
+// Returns the names that it counts for when another job's input is checked.
+pub fn Task.offers(self) -> [Text] {
+  if @is_selected { @outputs } else { @missed_outputs }
 }
 
 pub fn is_in_dependency_order(tasks: [Task]) -> Bool {

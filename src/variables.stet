@@ -59,6 +59,16 @@ pub fn Phrase.variable_names(self) -> List<Text> {
   @pieces.filter_map(piece => if piece is :variable(name) { name } else { none })
 }
 
+// Returns whether it uses one of the triggers' variables, and not just these axes.
+pub fn Phrase.varies_by_trigger(self, axes: Variables) -> Bool {
+  @pieces.any(piece => piece is :variable(name) and not axes.has(name))
+}
+
+pub proof fn reads_alike(phrase: Phrase, one: Scope, other: Scope) {
+  require identical(one.axes, other.axes)
+  claim phrase.varies_by_trigger(one.axes) or phrase.reads_as(one) == phrase.reads_as(other)
+}
+
 // One that comes from a variable's value doesn't count.
 pub fn Phrase.has_wildcard(self) -> Bool {
   @pieces.any(piece => piece is :literal(literal) and (literal.has('*') or literal.has('?')))
