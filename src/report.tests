@@ -113,6 +113,8 @@ data ModelTask {
   outputs: List<Text>,
   modified: List<Text>,
   usual_outputs: List<Text>,  // Under each trigger that doesn't skip it.
+  full_outputs: List<Text>,   // Those that use no trigger variable that's empty here.
+  blank_inputs: List<Text>,   // The required names that are spelled with such a variable.
 }
 
 fn ModelJob.settings(self, event: Event) -> List<Setting> {
@@ -138,7 +140,19 @@ fn ModelJob.task(self, jobs: [ModelJob], event: Event, events: [Event]) -> Model
     usual_outputs: events
       .filter(other => @is_wanted(other))
       .flat_map(other => @files("output", @settings(other))),
+    full_outputs: @sketch.files
+      .filter(it => it.keyword == "output" and not @is_blank(it.name, event))
+      .map(it => file_named(it.name, settings)),
+    blank_inputs: @sketch.files
+      .filter(it => it.keyword is "input" | "modifies" and @is_blank(it.name, event))
+      .map(it => file_named(it.name, settings)),
   }
+}
+
+fn ModelJob.is_blank(self, spelling: Str, event: Event) -> Bool {
+  samples.variable_names.any(name => {
+    spelling.contains("\{{name}}") and looked_up(name, event.settings) == ""
+  })
 }
 
 fn ModelJob.mentioned(self, keyword: Str, jobs: [ModelJob]) -> List<Text> {
@@ -189,8 +203,9 @@ fn closest_match(input: Str, name: Str) -> Text {
 fn ModelTask.makes(self, file: Str) -> Bool { @outputs.any(output => is_or_holds(output, file)) }
 
 // Returns the names that it counts for when a required input is checked.
-fn ModelTask.offers(self) -> List<Text> {
-  if @is_wanted { @outputs } else { @outputs + @usual_outputs }
+fn ModelTask.offers(self, is_blank: Bool) -> List<Text> {
+  if @is_wanted { return @outputs }
+  @usual_outputs + if is_blank { @outputs } else { @full_outputs }
 }
 
 data Played { started: Set<Text> = Set(), finished: Set<Text> = Set(), dropped: Set<Text> = Set() }
@@ -282,13 +297,14 @@ fn ModelTask.faults(
   racing: Set<Text>,
 ) -> List<ModelTask>? {
   others = jobs.filter(other => other.name != @name)
+  is_blank = @blank_inputs.has(input)
   is_checked_in = overlaps_any(input, repository)
   if not is_checked_in and not @modified.has(input) and not is_pattern(input) {
-    makers = others.filter(other => other.offers().any(name => is_or_holds(name, input)))
+    makers = others.filter(other => other.offers(is_blank).any(name => is_or_holds(name, input)))
     return if makers.any(other => reliable.has(other.name)) { none } else { makers }
   }
 
-  suppliers = others.filter(other => overlaps_any(input, other.offers()))
+  suppliers = others.filter(other => overlaps_any(input, other.offers(is_blank)))
   if suppliers.is_empty() and is_checked_in { return none }
   racers = suppliers.filter(other => racing.has(other.name))
   if not racers.is_empty() { return racers }
@@ -380,6 +396,24 @@ test "optional inputs change no plan, and can only add unordered changes" (seed:
     expect after.filter(line => before.has(line)) == before
     expect after.all(line => before.has(line) or line.contains(": unordered change: "))
   }
+}
+
+// This needs no model. The job only runs with a tag, so it only ever makes files in docs/v1.
+test "a checked-in file isn't blamed on a job that never makes it, however that job spells its output" {
+  output = each(`docs/{tag}`, `docs/{tag}/index.md`, `docs/{tag}/{lang}`, `./docs//{lang}{tag}/`)
+  line = each("input docs/index.md", "input docs/*.md", "modifies docs/index.md", "input docs/a/b")
+  loaded = pipeline.read("""
+    trigger push {each("", "tag=''", "lang=''")}
+    trigger release tag=v1 lang=''
+    repository docs
+    job notes
+      when tag != ""
+      output {output}
+    job lint
+      {line}
+    """)
+
+  for _, trigger in loaded.triggers { expect Report(loaded, trigger).finding_lines("ci") == [] }
 }
 
 // A refused pipeline compares very little, so this fails if the samples drift toward those.

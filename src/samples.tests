@@ -3,7 +3,7 @@ import random { Rng }
 
 // There are few of each, so that they often meet.
 const trigger_names: List<Text> = ["push", "nightly", "release"]
-const variable_names: List<Text> = ["branch", "tag", "actor"]
+pub const variable_names: List<Text> = ["branch", "tag", "actor"]
 const axis_names: List<Text> = ["os", "arch", "lang", "mode"]
 const values: List<Text> = ["x", "y", "xy"]
 
