@@ -29,6 +29,7 @@
 - A blocked job is never reported for an input that a running job supplies, as an early deployment, or for an unordered change.
 - Each name that a running job lists as an output gets one finding if two or more running jobs make it, and that finding lists each of them once.
 - A job's own output never counts as its input.
+- A skipped job's name that has an empty trigger variable counts for an input with any empty trigger variable, which needn't be the same one. One that's set to `""` is empty too. An empty axis doesn't count, and nor does a spelling on an `optional-input` line.
 - An input is a pattern if it's written with a wildcard, even one that a later `..` cancels, as in `dist/*/..`.
 - A pattern and a name are different inputs even if they're printed alike, as `*.tar` and `{name}.tar` are when `name` is `*`. Each can get a finding, and requiring one doesn't make the other required.
 - A job's findings of one kind follow the order of its required inputs, then of the other names that it modifies, and then of its optional inputs.

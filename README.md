@@ -96,6 +96,8 @@ If it fails, it's a missing input. The finding lists the suppliers that race wit
 
 **A skipped job counts for the names that its outputs have under each trigger that doesn't skip it,** as well as for those under this one. So if `output docs/{branch}/api.html` is only made on `main`, then `input docs/main/api.html` is missing on a release, even with `repository docs`. Running and blocked jobs only count for their names under this trigger.
 
+A skipped job's name under this trigger is left out if it uses a trigger variable that's empty here, unless the input uses such a variable too. So on a push, a skipped `output docs/{tag}` counts for `input docs/{tag}/notes.md` and `input docs/v1`, but not for `input docs/index.md`. It's enough that one of the reader's `input` or `modifies` lines spells the name so.
+
 A running job also gets a finding for each name or pattern that it reads or modifies, if it races with a job that modifies an overlapping name. If `publish` needed `wheel` in place of `sign`, the check would print:
 
     p.ci:13: on push: unordered change: publish reads dist/*.whl, which is modified by sign
@@ -141,7 +143,7 @@ The proofs start from the parsed file, and end at the findings and the code that
 **Proved, under each trigger:**
 - A job is skipped exactly if one of its conditions doesn't hold.
 - Its files are those that its lines name, with their steps resolved and this trigger's variables filled in, even if the job is skipped.
-- A skipped job counts for just the names that are given above.
+- A skipped job counts for just the names that the rules above give it.
 - It requires just the names on its `input` and `modifies` lines, and none of those is optional too.
 - These are all found, once each, and nothing else is:
   - a blocked job

@@ -152,11 +152,7 @@ fn is_supplied(run: Schedule, origins: Origins, made: Listings, job: Size, input
     return made.any_of(file, producer => comes_in_time(run, producer, job))
   }
 
-  suppliers = origins.suppliers(job, input)
-  prove every other: Size {
-    suppliers.has(other) == supplies(run.tasks, other, job, input)
-  }
-
+  suppliers = origins.suppliers(run.tasks, job, input)
   if suppliers.is_empty() { return origins.is_checked_in(input) }
   suppliers.any(other => comes_in_time(run, other, job))
     and not suppliers.any(other => run.races(other, job))
@@ -265,10 +261,6 @@ fn is_changed_meanwhile(run: Schedule, origins: Origins, job: Size, input: Input
   if modifiers.any(other => run.races(other, job)) { return true }
   if not input.is_optional() { return false }
 
-  suppliers = origins.suppliers(job, input)
-  prove every other: Size {
-    suppliers.has(other) == supplies(run.tasks, other, job, input)
-  }
-
+  suppliers = origins.suppliers(run.tasks, job, input)
   suppliers.any(other => run.races(other, job))
 }

@@ -8,6 +8,7 @@ pub type Origins {
   pub readonly repository: List<Text>,
   checked_in: Index,
   made: Index,
+  left_blank: Index,  // The blank outputs of skipped jobs.
   modified: Index,
 }
   claim every name: Text {
@@ -24,11 +25,24 @@ spec fn offers(tasks: [Task], job: Int, name: Text) -> Bool {
   0 <= job < tasks.size and tasks[job].offers().has(name)
 }
 
+spec fn leaves_blank(tasks: [Task], job: Int, name: Text) -> Bool {
+  0 <= job < tasks.size and not tasks[job].is_selected and tasks[job].blank_outputs.has(name)
+}
+
+// Another job counts for this name when the reader's input is checked.
+pub spec fn counts_for(tasks: [Task], other: Int, name: Text, reader: Int, input: Input) -> Bool {
+  other != reader
+    and (offers(tasks, other, name)
+      or (leaves_blank(tasks, other, name)
+        and 0 <= reader < tasks.size
+        and tasks[reader].blank_inputs.has(input)))
+}
+
 // A supplier may not run.
 pub spec fn supplies(tasks: [Task], supplier: Int, reader: Int, input: Input) -> Bool {
-  0 <= supplier < tasks.size
-    and supplier != reader
-    and any output in tasks[supplier].offers() { overlaps(input, output) }
+  any name: Text {
+    counts_for(tasks, supplier, name, reader, input) and overlaps(input, name)
+  }
 }
 
 pub spec fn modifies(tasks: [Task], job: Int, name: Text) -> Bool {
@@ -44,6 +58,7 @@ pub spec fn Origins.are_of(self, tasks: [Task]) -> Bool {
   every name: Text {
     every job: Size {
       @made.listings.listing(name).has(job) == offers(tasks, job, name)
+        and @left_blank.listings.listing(name).has(job) == leaves_blank(tasks, job, name)
         and @modified.listings.listing(name).has(job) == modifies(tasks, job, name)
     }
   }
@@ -62,8 +77,9 @@ pub fn Origins.new(tasks: [Task], repository: [Text]) -> Origins {
     tasks,
     input => input is not :plain(_) or not checked_in.of(input).is_empty(),
   )
+  left_blank = Index(left_blank_by(tasks), tasks, _ => true)
   modified = Index(modified_by(tasks), tasks, _ => true)
-  Origins { repository: copy repository, checked_in, made, modified }
+  Origins { repository: copy repository, checked_in, made, left_blank, modified }
 }
 
 fn offered_by(tasks: [Task]) -> Listings {
@@ -75,6 +91,21 @@ fn offered_by(tasks: [Task]) -> Listings {
   for at, task in tasks { offered.add(at, task.offers()) }
 
   offered
+}
+
+fn left_blank_by(tasks: [Task]) -> Listings {
+  claim every name: Text {
+    every job: Size {
+      result.listing(name).has(job) == leaves_blank(tasks, job, name)
+    }
+  }
+
+  var blank = Listings()
+  for at, task in tasks {
+    blank.add(at, task.blank_outputs, is_counted: not task.is_selected)
+  }
+
+  blank
 }
 
 fn modified_by(tasks: [Task]) -> Listings {
@@ -109,8 +140,35 @@ pub fn Origins.whole_file(self, input: Input) -> Str? {
 // Returns the jobs that make the whole of this file, whether or not they run.
 pub fn Origins.makers(self, file: Str) -> List<Size> { @made.listings.of(file) }
 
-pub fn Origins.suppliers(self, reader: Size, input: Input) -> List<Size> {
-  @made.of(input).filter(job => job != reader)
+// Returns the other jobs that count as making the whole of an input that isn't a pattern.
+pub fn Origins.other_makers(self, tasks: [Task], reader: Size, input: Input) -> List<Size> {
+  file = input.name()
+  counted(@makers(file), @left_blank.listings.of(file), tasks, reader, input)
+}
+
+pub fn Origins.suppliers(self, tasks: [Task], reader: Size, input: Input) -> List<Size> {
+  proved require @are_of(tasks)
+  claim every other: Size { result.has(other) == supplies(tasks, other, reader, input) }
+
+  counted(@made.of(input), @left_blank.of(input), tasks, reader, input)
+}
+
+// Returns the jobs that count for the reader's input, once each and in order.
+fn counted(
+  always: [Size],
+  if_blank: [Size],
+  tasks: [Task],
+  reader: Size,
+  input: Input,
+) -> List<Size> {
+  var jobs = always.filter(job => job != reader)
+  if not if_blank.is_empty() and tasks[reader].blank_inputs.has(input) {
+    jobs += if_blank.filter(job => job != reader)
+    jobs.sort()
+    jobs.dedup()
+  }
+
+  jobs
 }
 
 pub fn Origins.modifiers(self, input: Input) -> [Size] { @modified.of(input) }

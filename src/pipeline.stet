@@ -315,11 +315,16 @@ pub spec fn Pipeline.has_tasks(self, trigger: Trigger, tasks: [Task]) -> Bool {
   }
 }
 
-// A skipped job counts for its outputs' names here, and under each trigger that doesn't skip it.
+// A skipped job counts for its outputs' names under each trigger that doesn't skip it, and for
+// those that they have here, of which the blank ones are kept apart.
 spec fn Job.misses(self, task: Task, trigger: Trigger, triggers: Map<Text, Trigger>) -> Bool {
+  scope = @scope(trigger)
   task.is_selected or every file: Text {
     task.missed_outputs.has(file)
-      == (is_among(file, @outputs, @scope(trigger)) or @ever_names(file, @outputs, triggers))
+        == (@ever_names(file, @outputs, triggers)
+          or is_among(file, @outputs.filter(it => not it.is_blank(scope)), scope))
+      and task.blank_outputs.has(file)
+        == is_among(file, @outputs.filter(it => it.is_blank(scope)), scope)
   }
 }
 
@@ -332,6 +337,7 @@ spec fn Job.becomes(self, task: Task, trigger: Trigger) -> Bool {
     and task.inputs.all_distinct(input => input)
     and @reads(task.inputs, scope)
     and @may_read(task.inputs, scope)
+    and @reads_blank(task.blank_inputs, scope)
     and are_named_by(task.outputs, @outputs, scope)
 }
 
@@ -383,6 +389,17 @@ spec fn stands_for(input: Input, phrase: Phrase, scope: Scope) -> Bool {
     and phrase.has_wildcard() == (input is :pattern(_) | :optional_pattern(_))
 }
 
+// The names on its `input` and `modifies` lines that are spelled with an empty trigger variable.
+spec fn Job.reads_blank(self, inputs: Set<Input>, scope: Scope) -> Bool {
+  blank = (@inputs + @modified).filter(phrase => phrase.is_blank(scope))
+  every phrase in blank {
+    any input in inputs { @reads_as(phrase, input, scope) }
+  }
+    and every input in inputs {
+      any phrase in blank { @reads_as(phrase, input, scope) }
+    }
+}
+
 spec fn is_among(file: Text, phrases: [Phrase], scope: Scope) -> Bool {
   any phrase in phrases { file == file_names.spelling(phrase.reads_as(scope)) }
 }
@@ -408,21 +425,14 @@ fn Pipeline.task(self, at: Size, trigger: Trigger) -> Task {
 
   job = @jobs[at]
   var task = job.under(trigger)
-  if not task.is_selected { task.missed_outputs = task.outputs + @varying_outputs[at] }
-  proof varying_outputs_suffice(job, trigger, @triggers)
-  task
-}
+  if task.is_selected { return task }
 
-// An output that doesn't vary has the name here that it has under any other trigger.
-proof fn varying_outputs_suffice(job: Job, trigger: Trigger, triggers: Map<Text, Trigger>) {
-  claim every phrase in job.outputs {
-    every _, other in triggers {
-      phrase.varies_by_trigger(job.platform)
-        or phrase.reads_as(job.scope(trigger)) == phrase.reads_as(job.scope(other))
-    }
-  } by {
-    variables.reads_alike(phrase, job.scope(trigger), job.scope(other))
-  }
+  scope = job.scope(trigger)
+  full = files_named(job.outputs.filter(it => not it.is_blank(scope)), scope)
+  proof varying_outputs_suffice(job, trigger, @triggers, full, @varying_outputs[at])
+  task.missed_outputs = full + @varying_outputs[at]
+  task.blank_outputs = files_named(job.outputs.filter(it => it.is_blank(scope)), scope)
+  task
 }
 
 fn Job.under(self, trigger: Trigger) -> Task {
@@ -435,6 +445,7 @@ fn Job.under(self, trigger: Trigger) -> Task {
     after: @after,
     tests: @tests,
     inputs: @inputs_under(scope),
+    blank_inputs: @blank_inputs(scope),
     outputs: files_named(@outputs, scope),
   }
 }
@@ -457,6 +468,18 @@ fn Job.inputs_under(self, scope: Scope) -> List<Input> {
   prove every input in optional { is_required(input) == all.has(input) }
   inputs.extend(optional)
   inputs.keys()
+}
+
+fn Job.blank_inputs(self, scope: Scope) -> Set<Input> {
+  claim @reads_blank(result, scope)
+
+  blank = (@inputs + @modified).filter(phrase => phrase.is_blank(scope))
+  if blank.is_empty() { return Set() }
+  modified = Set.of(files_named(@modified, scope))
+  prove every file: Text { modified.has(file) == is_among(file, @modified, scope) }
+  named = blank.map(phrase => input_named(phrase, scope, modified))
+  prove every at, phrase in blank { @reads_as(phrase, named[at], scope) }
+  Set.of(named)
 }
 
 // A name that's already required stays so, and counts once.

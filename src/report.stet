@@ -94,11 +94,9 @@ fn Report.explain_input(self, job: Size, input: Input) -> Text {
 }
 
 fn Report.sources_at_fault(self, job: Size, input: Input) -> List<Size> {
-  if @origins.whole_file(input) is some(file) {
-    return @origins.makers(file).filter(producer => producer != job)
-  }
+  if @origins.whole_file(input) is not none { return @origins.other_makers(@run.tasks, job, input) }
 
-  suppliers = @origins.suppliers(job, input)
+  suppliers = @origins.suppliers(@run.tasks, job, input)
   racing = suppliers.filter(other => @run.races(other, job))
   if racing.is_empty() { suppliers } else { racing }
 }
@@ -111,7 +109,7 @@ fn Report.explain_deployment(self, job: Size) -> Text {
 fn Report.explain_change(self, job: Size, input: Input) -> Text {
   modifiers = @origins.modifiers(input).filter(other => @run.races(other, job))
   (verb, racing) = if modifiers.is_empty() {
-    ("made", @origins.suppliers(job, input).filter(other => @run.races(other, job)))
+    ("made", @origins.suppliers(@run.tasks, job, input).filter(other => @run.races(other, job)))
   } else {
     ("modified", modifiers)
   }

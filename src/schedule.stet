@@ -2,7 +2,8 @@
 import bitset { BitSet }
 import ./inputs { Input }
 
-// A job as it is under one trigger. Tasks refer to each other by their positions in a list.
+// A job as it is under one trigger. Tasks refer to each other by their positions in a list. A name
+// is blank if it's spelled with a trigger variable that's empty here, as docs/{tag} is on a push.
 pub data Task {
   is_selected: Bool = true,  // Its own conditions hold.
   needs: List<Size> = [],    // It waits for these, and can't run without them.
@@ -11,9 +12,11 @@ pub data Task {
   inputs: List<Input> = [],
   outputs: List<Text> = [],
   missed_outputs: List<Text> = [],  // If it's skipped, the names that go unmade because of that.
+  blank_outputs: List<Text> = [],   // If it's skipped, these count too, but only for a blank input.
+  blank_inputs: Set<Input> = Set(),
 }
 
-// Returns the names that it counts for when another job's input is checked.
+// Returns the names that it counts for when any other job's input is checked.
 pub fn Task.offers(self) -> [Text] {
   if @is_selected { @outputs } else { @missed_outputs }
 }
@@ -81,7 +84,7 @@ spec fn are_predecessors(jobs: BitSet, tasks: [Task], at: Int) -> Bool {
 pub fn Schedule.new(take tasks: List<Task>) -> Schedule {
   require is_in_dependency_order(tasks)
   proved require lists_inputs_once(tasks)
-  claim result.tasks == old tasks
+  claim identical(result.tasks, old tasks)
 
   runs = find_running(tasks)
   predecessors = find_predecessors(tasks, runs)

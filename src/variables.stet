@@ -64,6 +64,15 @@ pub fn Phrase.varies_by_trigger(self, axes: Variables) -> Bool {
   @pieces.any(piece => piece is :variable(name) and not axes.has(name))
 }
 
+// Returns whether it uses a trigger variable that's empty here. An empty axis doesn't count.
+pub fn Phrase.is_blank(self, scope: Scope) -> Bool {
+  @pieces.any(
+    piece => piece is :variable(name)
+      and not scope.axes.has(name)
+      and scope.value_of(name).is_empty()
+  )
+}
+
 pub proof fn reads_alike(phrase: Phrase, one: Scope, other: Scope) {
   require identical(one.axes, other.axes)
   claim phrase.varies_by_trigger(one.axes) or phrase.reads_as(one) == phrase.reads_as(other)
