@@ -738,6 +738,58 @@ test "one required spelling with an empty variable is enough, and an optional on
     """)
 }
 
+test "one stray file doesn't stand in for a folder whose maker is skipped" with scenarios {
+  pipeline = """
+    trigger push branch=main
+    trigger release tag=v1
+    repository site/.gitkeep
+    job build
+      when branch == main
+      output dist site
+    job notes
+      when tag != ""
+      output dist/notes.txt site/notes.html
+    job publish
+      after build notes
+      input site site/*.html
+      modifies dist
+    """
+
+  expect wirecheck("check ci", pipeline) == found("""
+    ci:10: on release: missing input: publish reads site, which comes from build (skipped)
+    ci:10: on release: missing input: publish reads dist, which comes from build (skipped)
+    checked 3 jobs under 2 triggers: 2 findings
+    """)
+}
+
+test "a folder's makers are only listed by themselves if its suppliers aren't at fault"
+    with scenarios {
+  pipeline = """
+    trigger push
+    trigger release
+    repository dist/.gitkeep
+    job build
+      when trigger == push
+      output dist
+    job notes
+      when trigger == release
+      output dist/notes.txt
+    job racing
+      after build
+      input dist
+    job blocked
+      needs build
+      input dist
+    """
+
+  expect wirecheck("check ci", pipeline) == found("""
+    ci:13: on release: waits on a skipped job: blocked needs build (skipped)
+    ci:10: on release: missing input: racing reads dist, which comes from notes (not waited for)
+    ci:13: on release: missing input: blocked reads dist, which comes from build (skipped)
+    checked 4 jobs under 2 triggers: 3 findings
+    """)
+}
+
 test "a malformed `repository` line is refused" with scenarios {
   (lines, message) = each(
     ("repository", "3: expected a file's name at the end of the line"),
