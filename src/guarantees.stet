@@ -3,7 +3,7 @@
 import ./file_names { covers }
 import ./findings { Finding, is_true }
 import ./inputs { Input, includes, is_required }
-import ./origins { Origins, changes, is_in, modifies, supplies }
+import ./origins { Origins, changes, counts_for, is_in, modifies, supplies }
 import ./producers { lists, makes }
 import ./schedule {
   Schedule, Task, is_in_dependency_order, race, sure_to_precede, waits_for, will_run,
@@ -78,6 +78,37 @@ pub proof fn a_clean_run_is_safe(run: Schedule, origins: Origins, times: [Timing
     if sure_to_precede(run.tasks, first, job) { has_ended_by_start(run.tasks, times, first, job) }
   } by {
     sure_order_always_happens(run.tasks, times, first, job)
+  }
+}
+
+// If another job would make all of a required name, nothing else can stand in for it. Unless it's
+// reported, a job that makes all of it has ended when the reader starts, or runs if that's blocked.
+pub proof fn no_part_passes_for_the_whole(
+  run: Schedule,
+  origins: Origins,
+  times: [Timing],
+  reader: Size,
+  input: Input,
+  maker: Size,
+  output: Text,
+) {
+  require origins.are_of(run.tasks), is_possible(run.tasks, times)
+  require reader < run.tasks.size, run.tasks[reader].is_selected
+  require run.tasks[reader].inputs.has(input), input is :plain(_) | :modified(_)
+  require counts_for(run.tasks, maker, output, reader, input), covers(output, input.name())
+  require not findings.find(run, origins).has(:missing_input(reader, input))
+  claim any other in 0..run.tasks.size {
+    makes(run.tasks, other, input.name())
+      and will_run(run.tasks, other)
+      and if will_run(run.tasks, reader) { has_ended_by_start(run.tasks, times, other, reader) }
+  }
+
+  prove every first in 0..run.tasks.size {
+    if sure_to_precede(run.tasks, first, reader) {
+      has_ended_by_start(run.tasks, times, first, reader)
+    }
+  } by {
+    sure_order_always_happens(run.tasks, times, first, reader)
   }
 }
 

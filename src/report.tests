@@ -299,16 +299,18 @@ fn ModelTask.faults(
   others = jobs.filter(other => other.name != @name)
   is_blank = @blank_inputs.has(input)
   is_checked_in = overlaps_any(input, repository)
+  makers = others.filter(other => other.offers(is_blank).any(name => is_or_holds(name, input)))
+  is_made = makers.any(other => reliable.has(other.name))
   if not is_checked_in and not @modified.has(input) and not is_pattern(input) {
-    makers = others.filter(other => other.offers(is_blank).any(name => is_or_holds(name, input)))
-    return if makers.any(other => reliable.has(other.name)) { none } else { makers }
+    return if is_made { none } else { makers }
   }
 
   suppliers = others.filter(other => overlaps_any(input, other.offers(is_blank)))
   if suppliers.is_empty() and is_checked_in { return none }
   racers = suppliers.filter(other => racing.has(other.name))
   if not racers.is_empty() { return racers }
-  if suppliers.any(other => reliable.has(other.name)) { none } else { suppliers }
+  if not suppliers.any(other => reliable.has(other.name)) { return suppliers }
+  if is_pattern(input) or makers.is_empty() or is_made { none } else { makers }
 }
 
 fn ModelTask.name_and_fault(self, ran: Set<Text>) -> Text {
