@@ -4,7 +4,7 @@
 - **May a job read an optional input while another job is making it?** The ticket for `optional-input` excuses a maker that's absent, skipped, blocked or waiting for the reader, and says that such an input is never a missing input. It doesn't mention a maker that races with the reader, who could then read half a file. Rule 8 forbids calling that clean, so it's reported, as an unordered change: `build reads cache/deps, which is made by warm`. An `after` line in either job mends it. To allow such a race, rule 8 would have to leave out optional inputs.
 
 ## Rules that must always hold
-1. A required input passes only if a job that supplies it runs under the same trigger and is sure to finish first, or it's in the repository and no other job's output overlaps it. It's reported in the same way whatever is optional beside it.
+1. A required input passes only if a job that supplies it runs under the same trigger and is sure to finish first, or it's in the repository and no other job counts for a name that overlaps it. A required name that other jobs make whole never passes unless one of them is sure to finish first, or runs if the reader is blocked. A required input is reported in the same way whatever is optional beside it.
 2. A deployment passes only if each of its required tests runs, and is sure to finish before it starts.
 3. A job that waits on a skipped job is always reported, and nothing that it would have made or tested is counted on.
 4. Two running jobs are always reported if one makes a file or folder that the other makes too, by its own name or through a folder.

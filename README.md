@@ -94,6 +94,8 @@ Unless they're optional, a pattern, a modified name, and an input that overlaps 
 
 If it fails, it's a missing input. The finding lists the suppliers that race with the reader, or all of them if none does.
 
+**A part of a name never stands in for the whole.** If other jobs, running or not, make all of a required name, by that name or through a folder, one of them has to be sure to finish first too. For a blocked reader, one has to run. Otherwise it's a missing input that lists those jobs, unless it has already failed above. This doesn't apply to patterns.
+
 **A skipped job counts for the names that its outputs have under each trigger that doesn't skip it,** as well as for those under this one. So if `output docs/{branch}/api.html` is only made on `main`, then `input docs/main/api.html` is missing on a release, even with `repository docs`. Running and blocked jobs only count for their names under this trigger.
 
 A skipped job's name under this trigger is left out if it uses a trigger variable that's empty here, unless the input uses such a variable too. So on a push, a skipped `output docs/{tag}` counts for `input docs/{tag}/notes.md` and `input docs/v1`, but not for `input docs/index.md`. It's enough that one of the reader's `input` or `modifies` lines spells the name so.
@@ -152,6 +154,7 @@ The proofs start from the parsed file, and end at the findings and the code that
   - a running deployment with a test that isn't sure to finish first
   - an unordered change
 - An optional input is never a missing input.
+- If another job counts as making all of a required name that isn't a pattern, that name is reported unless a job that makes all of it has finished when its reader starts, or runs if the reader is blocked.
 - There are as many lines as findings, and each line names the trigger.
 - Two running jobs that make the same file always get a finding, for a name that they both make.
 - If nothing is found, then however long each job takes:

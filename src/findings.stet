@@ -1,7 +1,7 @@
 // Decides what's wrong with a pipeline under one trigger.
 import ./inputs { Input, is_required }
 import ./listings { Listings }
-import ./origins { Origins, changes, is_in, supplies }
+import ./origins { Origins, changes, has_whole_maker, is_in, supplies }
 import ./producers { are_outputs, lists, makes }
 import ./schedule { Schedule, Task, race, sure_to_precede, will_run }
 
@@ -44,8 +44,19 @@ spec fn can_change_meanwhile(tasks: [Task], job: Int, input: Input) -> Bool {
 
 spec fn is_available(tasks: [Task], repository: [Text], job: Int, input: Input) -> Bool {
   if input is :plain(file) and not is_in(repository, input) {
-    any other in 0..tasks.size { makes(tasks, other, file) and is_in_time(tasks, other, job) }
-  } else if any other in 0..tasks.size { supplies(tasks, other, job, input) } {
+    is_made_in_time(tasks, file, job)
+  } else {
+    is_gathered(tasks, repository, job, input)
+      and if has_whole_maker(tasks, job, input) { is_made_in_time(tasks, input.name(), job) }
+  }
+}
+
+spec fn is_made_in_time(tasks: [Task], file: Text, job: Int) -> Bool {
+  any other in 0..tasks.size { makes(tasks, other, file) and is_in_time(tasks, other, job) }
+}
+
+spec fn is_gathered(tasks: [Task], repository: [Text], job: Int, input: Input) -> Bool {
+  if any other in 0..tasks.size { supplies(tasks, other, job, input) } {
     any other in 0..tasks.size {
       supplies(tasks, other, job, input) and is_in_time(tasks, other, job)
     }
@@ -148,9 +159,32 @@ fn is_supplied(run: Schedule, origins: Origins, made: Listings, job: Size, input
   proved require origins.are_of(run.tasks), are_outputs(made, run.tasks, run.runs)
   claim result == is_available(run.tasks, origins.repository, job, input)
 
-  if origins.whole_file(input) is some(file) {
-    return made.any_of(file, producer => comes_in_time(run, producer, job))
-  }
+  if origins.whole_file(input) is some(file) { return has_maker_in_time(run, made, job, file) }
+  if not can_gather(run, origins, job, input) { return false }
+
+  // A stray file in a folder mustn't stand in for the job that makes all of it.
+  has_maker_in_time(run, made, job, input.name()) or not is_made_whole(run, origins, job, input)
+}
+
+fn is_made_whole(run: Schedule, origins: Origins, job: Size, input: Input) -> Bool {
+  proved require origins.are_of(run.tasks)
+  claim result == has_whole_maker(run.tasks, job, input)
+
+  input is :plain(_) | :modified(_) and not origins.other_makers(run.tasks, job, input).is_empty()
+}
+
+fn has_maker_in_time(run: Schedule, made: Listings, job: Size, file: Str) -> Bool {
+  proved require are_outputs(made, run.tasks, run.runs)
+  claim result == is_made_in_time(run.tasks, file, job)
+
+  made.any_of(file, producer => comes_in_time(run, producer, job))
+}
+
+// Returns whether one of its suppliers comes in time and none races, or it has none and is checked
+// in.
+pub fn can_gather(run: Schedule, origins: Origins, job: Size, input: Input) -> Bool {
+  proved require origins.are_of(run.tasks)
+  claim result == is_gathered(run.tasks, origins.repository, job, input)
 
   suppliers = origins.suppliers(run.tasks, job, input)
   if suppliers.is_empty() { return origins.is_checked_in(input) }

@@ -3,7 +3,7 @@
 import ./file_names { covers }
 import ./findings { Finding, is_true }
 import ./inputs { Input, includes, is_required }
-import ./origins { Origins, changes, counts_for, is_in, modifies, supplies }
+import ./origins { Origins, changes, counts_for, has_whole_maker, is_in, modifies, supplies }
 import ./producers { lists, makes }
 import ./schedule {
   Schedule, Task, is_in_dependency_order, race, sure_to_precede, waits_for, will_run,
@@ -34,7 +34,8 @@ spec fn has_ended_by_start(tasks: [Task], times: [Timing], first: Int, second: I
 }
 
 // Another job has made the input, or it's checked in and no other job would make any of it. A plain
-// input that isn't checked in has to be made whole.
+// input that isn't checked in has to be made whole, and so does any name that a job would make
+// whole.
 spec fn is_there_at_start(
   tasks: [Task],
   repository: [Text],
@@ -46,6 +47,7 @@ spec fn is_there_at_start(
     supplies(tasks, other, job, input)
       and has_ended_by_start(tasks, times, other, job)
       and if input is :plain(file) and not is_in(repository, input) { makes(tasks, other, file) }
+      and if has_whole_maker(tasks, job, input) { makes(tasks, other, input.name()) }
   }
     or (is_in(repository, input)
       and not any other in 0..tasks.size { supplies(tasks, other, job, input) })
@@ -78,6 +80,16 @@ pub proof fn a_clean_run_is_safe(run: Schedule, origins: Origins, times: [Timing
     if sure_to_precede(run.tasks, first, job) { has_ended_by_start(run.tasks, times, first, job) }
   } by {
     sure_order_always_happens(run.tasks, times, first, job)
+  }
+
+  prove every input in run.tasks[job].inputs {
+    every maker in 0..job {
+      if input is :plain(_) | :modified(_)
+          and will_run(run.tasks, maker)
+          and makes(run.tasks, maker, input.name()) {
+        supplies(run.tasks, maker, job, input)
+      }
+    }
   }
 }
 

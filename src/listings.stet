@@ -52,6 +52,10 @@ pub fn Listings.covering(self, file: Str) -> List<Text> {
 
 // Returns the jobs that list the file or a folder that holds it, once each and in order.
 pub fn Listings.of(self, file: Str) -> List<Size> {
+  claim every job: Size {
+    result.has(job) == any name: Text { @listing(name).has(job) and covers(name, file) }
+  }
+
   var jobs = @covering(file).flat_map(name => @listing(name))
   jobs.sort()
   jobs.dedup()

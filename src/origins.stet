@@ -1,4 +1,5 @@
 // Says where each input could come from under one trigger, and which jobs modify it.
+import ./file_names { covers }
 import ./inputs { Input, overlaps }
 import ./listings { Listings }
 import ./name_index { Index }
@@ -40,9 +41,25 @@ pub spec fn counts_for(tasks: [Task], other: Int, name: Text, reader: Int, input
 
 // A supplier may not run.
 pub spec fn supplies(tasks: [Task], supplier: Int, reader: Int, input: Input) -> Bool {
+  opaque
+
+  claim if result { 0 <= supplier < tasks.size }
+
   any name: Text {
     counts_for(tasks, supplier, name, reader, input) and overlaps(input, name)
   }
+}
+
+// Such a supplier makes all of the name, by that name or through a folder.
+pub spec fn supplies_whole(tasks: [Task], supplier: Int, reader: Int, input: Input) -> Bool {
+  any name: Text {
+    counts_for(tasks, supplier, name, reader, input) and covers(name, input.name())
+  }
+}
+
+pub spec fn has_whole_maker(tasks: [Task], reader: Int, input: Input) -> Bool {
+  input is :plain(_) | :modified(_)
+    and any other in 0..tasks.size { supplies_whole(tasks, other, reader, input) }
 }
 
 pub spec fn modifies(tasks: [Task], job: Int, name: Text) -> Bool {
@@ -142,6 +159,11 @@ pub fn Origins.makers(self, file: Str) -> List<Size> { @made.listings.of(file) }
 
 // Returns the other jobs that count as making the whole of an input that isn't a pattern.
 pub fn Origins.other_makers(self, tasks: [Task], reader: Size, input: Input) -> List<Size> {
+  proved require @are_of(tasks)
+  claim every other: Size {
+    result.has(other) == supplies_whole(tasks, other, reader, input)
+  }
+
   file = input.name()
   counted(@makers(file), @left_blank.listings.of(file), tasks, reader, input)
 }
@@ -161,6 +183,13 @@ fn counted(
   reader: Size,
   input: Input,
 ) -> List<Size> {
+  claim every job: Size {
+    result.has(job)
+      == (job != reader
+        and (always.has(job)
+          or (if_blank.has(job) and reader < tasks.size and tasks[reader].blank_inputs.has(input))))
+  }
+
   var jobs = always.filter(job => job != reader)
   if not if_blank.is_empty() and tasks[reader].blank_inputs.has(input) {
     jobs += if_blank.filter(job => job != reader)

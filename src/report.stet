@@ -94,7 +94,9 @@ fn Report.explain_input(self, job: Size, input: Input) -> Text {
 }
 
 fn Report.sources_at_fault(self, job: Size, input: Input) -> List<Size> {
-  if @origins.whole_file(input) is not none { return @origins.other_makers(@run.tasks, job, input) }
+  if @origins.whole_file(input) is not none or findings.can_gather(@run, @origins, job, input) {
+    return @origins.other_makers(@run.tasks, job, input)
+  }
 
   suppliers = @origins.suppliers(@run.tasks, job, input)
   racing = suppliers.filter(other => @run.races(other, job))
