@@ -171,6 +171,61 @@ test "a misplaced or misspelled condition is refused" with scenarios {
   expect wirecheck("plan ci", pipeline) == refused("ci:{message}")
 }
 
+test "a regular expression in a condition doesn't hide a skipped maker" with scenarios {
+  pattern = each("v[0-9]*", `^v\d+\\$`, "v1|v2")
+  pipeline = """
+    trigger push branch=main
+    trigger release tag=v1
+    job build
+      when not tag matches "{pattern}"
+      output app
+    job publish
+      when tag != ""
+      after build
+      input app
+    """
+
+  expect wirecheck("{each("check", "plan")} ci", pipeline) == refused(
+    "ci:4: only `*` and `?` are special in a pattern, so `{pattern}` matches no value that tag is given"
+  )
+}
+
+test "a wildcard after `!=` is refused, on the line of its template" with scenarios {
+  pipeline = """
+    trigger push branch=main
+    trigger release tag=v1
+    template not-on-tags
+      when tag != v*
+    job build
+      extends not-on-tags
+      output app
+    """
+
+  expect wirecheck("{each("check", "plan")} ci", pipeline) == refused(
+    "ci:4: `*` and `?` are only special after `matches`, so `v*` equals no value that tag is given"
+  )
+}
+
+test "those marks are ordinary characters if a trigger's value has them" with scenarios {
+  pipeline = """
+    trigger push message=fix
+    trigger typo message="typo [skip ci]"
+    trigger odd message=what?
+    job build
+      when not message matches "*[skip ci]*"
+      when message != what?
+    """
+
+  expect wirecheck("plan ci", pipeline) == printed("""
+    on push:
+      runs     build
+    on typo:
+      skipped  build
+    on odd:
+      skipped  build
+    """)
+}
+
 test "needing a skipped job blocks a job and those that need it, but `after` doesn't"
     with scenarios {
   pipeline = """
