@@ -37,11 +37,22 @@ pub fn Condition.holds(self, scope: Scope) -> Bool {
 }
 
 fn Comparison.holds(self, scope: Scope) -> Bool {
-  actual = scope.value_of(@variable)
-  match @operator {
-    :equals => actual == @value
-    :differs => actual != @value
-    :matches => glob.matches_wildcard(@value, actual)
+  @fits(scope.value_of(@variable)) != (@operator == :differs)
+}
+
+// Returns whether its value is this one, or its pattern matches it.
+pub fn Comparison.fits(self, actual: Str) -> Bool {
+  if @operator == :matches { glob.matches_wildcard(@value, actual) } else { actual == @value }
+}
+
+// A CI service might take one of its characters for a wildcard, or for part of a regular
+// expression.
+pub spec fn has_foreign_mark(comparison: Comparison) -> Bool {
+  any byte in comparison.value.bytes {
+    match comparison.operator {
+      :equals | :differs => byte is '*' | '?'
+      :matches => byte is '[' | ']' | '^' | '$' | '|' | '\\'
+    }
   }
 }
 

@@ -1,5 +1,5 @@
 // A misspelled name could quietly switch a job off, so each name that a job uses has to be known.
-import ./conditions { Comparison, makes_comparison }
+import ./conditions { Comparison, has_foreign_mark, makes_comparison }
 import ./source { Block, Reference, Source, When }
 import ./variables { Phrase, trigger_variable }
 import ./words { Mistake }
@@ -55,8 +55,15 @@ spec fn is_known_condition(written: Source, known: AxisValues, block: Block, whe
         and if is_axis(block, comparison.variable) and comparison.operator is :equals | :differs {
           known.has((comparison.variable, comparison.value))
         }
+        and if has_foreign_mark(comparison) { fits_a_given_value(written, known, comparison) }
     }
   }
+}
+
+spec fn fits_a_given_value(written: Source, known: AxisValues, comparison: Comparison) -> Bool {
+  any _, trigger in written.triggers {
+    trigger.variables.get(comparison.variable) is some(value) and comparison.fits(value)
+  } or any pair in known { pair.0 == comparison.variable and comparison.fits(pair.1) }
 }
 
 // Any `matrix` line in the file counts, so a shared template can mention a platform that only some
