@@ -55,7 +55,8 @@ The check prints:
 | `exclude AXIS=VALUE ...` | The combinations that have all of these values are left out. |
 | `extends TEMPLATE ...` | It has these templates' lines too, from left to right, before its own. A later `matrix` line replaces an earlier one for the same axis. |
 
-- **Conditions** compare a variable to a value by `==`, `!=` or `matches`, in whose patterns `*` is any text, `?` is any one character, and nothing else is special. Combine them with `not`, `and`, `or` and parentheses. A job is refused if it compares one of its axes, by `==` or `!=`, to a value that no `matrix` line in the file gives to an axis of that name. Patterns, and the values of triggers' variables, aren't checked.
+- **Conditions** compare a variable to a value by `==`, `!=` or `matches`, in whose patterns `*` is any text, `?` is any one character, and nothing else is special. Combine them with `not`, `and`, `or` and parentheses. A job is refused if it compares one of its axes, by `==` or `!=`, to a value that no `matrix` line in the file gives to an axis of that name.
+- **A condition that a CI service might read differently is refused:** one with `*` or `?` in a value after `==` or `!=`, as in `tag != v*`, or with any of `[ ] ^ $ | \` in a pattern, as in `tag matches "v[0-9]*"`. It's accepted if it equals or matches a value that some `trigger` or `matrix` line gives that variable, and those marks are then ordinary characters. Other patterns, and other values of triggers' variables, aren't checked. **So other regular expressions go unnoticed:** `v.*` doesn't match `v1`.
 - **Variables** are the job's axes, the triggers' variables, and `trigger`, which is the trigger's name. One that only other triggers set is empty, as in `when tag == ""`. A file's name can use them, as in `app-{os}-{tag}`.
 - **Any output may be a folder,** with or without a final slash, and its job then makes everything in it, at any depth. So `output dist` competes with another job's `output dist/app.tar`, and supplies `input dist/a/b`. A folder's producer is trusted to make whatever is read from it. Making `dist/app.tar` doesn't make `dist`.
 - **A name or a pattern is refused if it's `.`, `/` or only `..` steps** once its steps are resolved, as `""`, `./`, `src/..` and `*/..` are. The file can't say what those hold, so name the files or folders instead. A name with a variable is refused if it comes out so for any combination, under any trigger that doesn't skip its job. So `output {tag}` is fine under `when tag != ""`.
@@ -138,6 +139,7 @@ The proofs start from the parsed file, and end at the findings and the code that
 - A pipeline is refused if it has no job, or if a job:
   - uses an unknown job, variable or axis
   - compares `trigger` or an axis, by `==` or `!=`, to a value that no `trigger` or `matrix` line gives it
+  - has a condition with one of the marks above, whose value or pattern fits no value that its variable is given
   - refers to a combination that doesn't exist
   - excludes an unknown axis or value, or all of its combinations
   - reads, makes or modifies `.`, `/` or only `..` steps, under a trigger that doesn't skip it

@@ -56,6 +56,21 @@ pub spec fn has_foreign_mark(comparison: Comparison) -> Bool {
   }
 }
 
+const wildcards = ascii_set("*?")
+const regex_marks = ascii_set(`[]^$|\`)
+
+pub fn Comparison.has_foreign_mark(self) -> Bool {
+  claim result == has_foreign_mark(self)
+
+  marks = if @operator == :matches { regex_marks } else { wildcards }
+  @value.bytes.any(byte => marks.has(byte))
+}
+
+// Returns its value or pattern, without the escapes that were added for glob.
+pub fn Comparison.as_written(self) -> Text {
+  if @operator == :matches { @value.replace(`\\`, `\`) } else { @value }
+}
+
 pub spec fn makes_comparison(condition: Condition, comparison: Comparison) -> Bool {
   match condition {
     :compare(it) => it == comparison

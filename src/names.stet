@@ -142,16 +142,37 @@ fn check_condition(written: Source, known: AxisValues, block: Block, when: When)
   for comparison in when.condition.comparisons() {
     (name, value) = (comparison.variable, comparison.value)
     check_variable(written, block, name, when.line)
-    if comparison.operator == :matches { continue }
-    if name == trigger_variable and not written.triggers.has(value) {
+    is_exact = comparison.operator != :matches
+    if is_exact and name == trigger_variable and not written.triggers.has(value) {
       fail Mistake { line: when.line, message: "there's no trigger named {value}" }
     }
 
-    if block.has_axis(name) and not known.has((name, value)) {
+    if is_exact and block.has_axis(name) and not known.has((name, value)) {
       message = "no `matrix` line gives {name} the value {words.as_written(value)}"
       fail Mistake { line: when.line, message }
     }
+
+    if comparison.has_foreign_mark() { check_marks(written, known, comparison, when.line) }
   }
+}
+
+// The marks are taken as ordinary characters, which can only be meant if some value has them.
+fn check_marks(written: Source, known: AxisValues, comparison: Comparison, line: Int) {
+  claim succeeds == fits_a_given_value(written, known, comparison)
+
+  name = comparison.variable
+  is_given = written.triggers.any(
+    (_, trigger) => trigger.variables.get(name) is some(value) and comparison.fits(value)
+  ) or known.any(pair => pair.0 == name and comparison.fits(pair.1))
+  if is_given { return }
+
+  cause = if comparison.operator == :matches {
+    "only `*` and `?` are special in a pattern, so `{comparison.as_written()}` matches"
+  } else {
+    "`*` and `?` are only special after `matches`, so `{comparison.as_written()}` equals"
+  }
+
+  fail Mistake { line, message: "{cause} no value that {name} is given" }
 }
 
 fn check_variable(written: Source, block: Block, name: Text, line: Int) {
