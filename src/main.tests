@@ -1408,6 +1408,12 @@ test "a malformed matrix is refused" with scenarios {
     == refused("ci:{message}")
 }
 
+test "a matrix of more than 250,000 combinations is refused" with scenarios {
+  axes = List.filled_by(20, n => "  matrix f{n} = on off\n").join("")
+  expect wirecheck("{each("check", "plan")} ci", "trigger push\njob build\n{axes}")
+    == refused("ci:2: the matrix of build grows past the limit of 250,000 combinations")
+}
+
 test "a reference can choose platforms, by name or to match its own" with scenarios {
   pipeline = """
     trigger push
