@@ -53,6 +53,58 @@ awk 'BEGIN {
   for (n = 0; n < 40; n++) for (m = 0; m < n; m++) print "exclude f" m "=on f" n "=on"
 }' | expect_summary 0 'checked 41 jobs under 1 trigger: 0 findings' 10
 
+# Prints the `matrix` lines of some axes, named by a prefix and a number, that all have these values.
+axes() {
+  seq "$2" | awk -v name="$1" -v values="$3" '{ print "matrix " name $0 " = " values }'
+}
+
+# Gives a job the lines on standard input, which both commands have to refuse within seconds.
+expect_too_large() {
+  { printf 'trigger push\njob build\n'; cat; } > large.ci
+  for command in check plan; do
+    code=0
+    timeout 10 "$PROGRAM" "$command" large.ci > out 2> err || code=$?
+    if [ "$code" != 2 ] || [ -s out ] || ! grep -q 'large.ci:2: .* 250,000 ' err; then
+      echo "$1: expected $command to refuse it, but got $code and '$(cat err)'"
+      exit 1
+    fi
+  done
+}
+
+# The largest matrix that's allowed. A value that's listed twice counts once.
+{ printf 'trigger push\njob build\n'; axes a 2 "$(seq -s ' ' 500) 1"; } |
+  expect_summary 0 'checked 250,000 jobs under 1 trigger: 0 findings' 30
+
+echo "matrix a = $(seq -s ' ' 250001)" | expect_too_large 'one combination too many'
+axes a 3 "$(seq -s ' ' 10000)" | expect_too_large 'wide axes'
+axes a 100000 'on off' | expect_too_large 'many axes'
+
+# None of these can be refused in time by building the combinations that come before the limit.
+{ axes a 17 'on off'; axes b 10000 only; axes c 1 'on off'; } | expect_too_large 'axes of one value'
+axes a 18 "$(printf '%05000d %05000d' 0 1)" | expect_too_large 'long values'
+{ axes a 16 'on off'; axes b 10000 'on off'; seq 9998 | sed 's/.*/exclude b&=on/'; } |
+  expect_too_large 'axes that are cut back at once'
+{
+  axes a 3 "$(seq -s ' ' 500)"
+  awk 'BEGIN { for (n = 1; n <= 500; n++) for (m = 1; m < n; m++) print "exclude a1=" m " a2=" n }'
+} | expect_too_large 'many exclusions'
+{
+  echo "matrix a = $(seq -s ' ' 100000)"
+  axes b 2 'x y'
+  seq 60000 100000 | sed 's/.*/exclude a=& b1=x/'
+} | expect_too_large 'many exclusions on a wide axis'
+{
+  axes a 17 'on off'
+  echo "matrix only = $(seq -s ' ' 500)"
+  awk 'BEGIN { for (n = 1; n <= 17; n++) for (m = 1; m <= 500; m++) print "exclude a" n "=on only=" m }'
+} | expect_too_large 'exclusions that come too late'
+{
+  axes a 18 'on off'
+  printf 'needs %s\ntemplate large\n' "$(seq -f 'large%g' -s ' ' 50)"
+  axes a 17 'on off'
+  seq 50 | sed 's/.*/job large&\nextends large/'
+} | expect_too_large 'other large jobs'
+
 # A large matrix, and a job for each of its combinations.
 {
   printf 'trigger push\njob build\nmatrix n = %s\noutput app-{n}\n' "$(seq -s ' ' 20000)"
