@@ -26,6 +26,7 @@
 - A template's `when`, `needs` and other lines are checked for unknown names only in the jobs that extend it, but a wildcard in its output or in what it modifies, or `**` in its input, optional or not, is always refused. A template that's reached by two routes counts once, at the first.
 - For the values that a condition may compare an axis to, or that excuse its marks, a `matrix` line counts even if it's replaced, or is in a template that no job extends. An empty value is no exception, so `when os != ""` is refused unless such a line lists it.
 - Each comparison's marks are judged on their own, even in a job that's always skipped.
+- For the limit on combinations, axes are added in the order of a job's lines, its templates' first. One that's replaced keeps its first place, with its new values. If a job that's too large has a misspelled exclusion, that's what is reported.
 - A value that's listed twice on an axis counts once.
 - A blocked job is never reported for an input that a running job supplies, as an early deployment, or for an unordered change.
 - Each name that a running job lists as an output gets one finding if two or more running jobs make it, and that finding lists each of them once.

@@ -51,7 +51,7 @@ The check prints:
 | `output FILE ...` | It makes these files or folders. No other job that runs may make them too. |
 | `modifies FILE ...` | It reads these files or folders, and rewrites them in place. That isn't making them, so it never supplies or competes. A name that's also its input counts once, as modified. |
 | `tested-by JOB ...` | It's a deployment, and these tests have to run and finish first. This states the rule, and doesn't make it wait. |
-| `matrix AXIS = VALUE ...` | It becomes one job for each combination of its axes' values. |
+| `matrix AXIS = VALUE ...` | It becomes one job for each combination of its axes' values, up to 250,000 (see [Size](#size)). |
 | `exclude AXIS=VALUE ...` | The combinations that have all of these values are left out. |
 | `extends TEMPLATE ...` | It has these templates' lines too, from left to right, before its own. A later `matrix` line replaces an earlier one for the same axis. |
 
@@ -193,4 +193,6 @@ Wording a finding about a file takes time for each job that makes it. If 20,000 
 
 Each different pattern is tried once on each name that begins as it does, up to its first wildcard. So 30,000 patterns like `dist/{n}/*.whl` take under a second, but 10,000 like `dist/*-{n}.whl`, over as many files in `dist`, take about 10 seconds. Each reader is then compared with each of its suppliers and modifiers, which takes under a second for 10,000 of each.
 
-A matrix is built one axis at a time, and an exclusion is applied as soon as all of its axes are in. So list early the axes that its exclusions name most. If 20 on/off axes come before the one that rules out nearly all of their combinations, the check needs more than 5 GB. With that one first, it needs almost nothing.
+A matrix is built one axis at a time, and an exclusion is applied as soon as all of its axes are in. **A job is refused if adding any axis would give more than 250,000 combinations,** counting what the earlier axes and their exclusions left, times that axis's different values. So list early the axes that its exclusions name most. If 20 on/off axes come before the one that rules out nearly all of their combinations, the job is refused. With that one first, it needs almost nothing.
+
+**That limit is for each job, and doesn't say how much memory several large jobs need.** One job with 17 on/off axes takes about 1 GB.

@@ -82,11 +82,11 @@ pub fn axis_values(written: Source) -> AxisValues {
   known
 }
 
-spec fn gives(block: Block, pair: (Text, Text)) -> Bool {
+pub spec fn gives(block: Block, pair: (Text, Text)) -> Bool {
   any axis in block.axes { axis.name == pair.0 and axis.values.has(pair.1) }
 }
 
-fn add_axis_values(edit known: AxisValues, block: Block) {
+pub fn add_axis_values(edit known: AxisValues, block: Block) {
   claim every pair: (Text, Text) {
     known.has(pair) == ((old known).has(pair) or gives(block, pair))
   }

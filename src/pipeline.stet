@@ -75,6 +75,7 @@ fn build(take written: Source) -> Pipeline {
   axis_values = names.axis_values(written)
   templates.apply(edit written)
   for _, block in written.jobs { names.check(written, axis_values, block) }
+  for _, block in written.jobs { platforms.check_size(block) }
   jobs = expand_all(written.jobs)
   if jobs.is_empty() { fail Mistake { line: 1, message: "no job is listed" } }
   for _, trigger in written.triggers {

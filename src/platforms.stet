@@ -2,9 +2,13 @@
 part proofs/platforms
 
 import ./matrix { Choice, Combination, Exclusion }
+import ./matrix_size
+import ./names { AxisValues, add_axis_values }
 import ./source { Axis, Block, Exclude }
 import ./variables { Variables }
 import ./words { Mistake }
+
+const max_combinations = 250_000
 
 // A value for each of a job's axes. A job with no matrix has one platform, which is empty.
 pub type Platform = Variables
@@ -61,7 +65,7 @@ pub fn of(block: Block) -> List<Platform> {
     == (every exclude in block.excludes { is_known(exclude, block.axes) }
       and any platform: Platform { runs_on(block, platform) })
 
-  for exclude in block.excludes { check_exclude(exclude, block) }
+  check_excludes(block)
 
   found = expand(block)
   if found.is_empty() {
@@ -71,16 +75,26 @@ pub fn of(block: Block) -> List<Platform> {
   found
 }
 
-fn check_exclude(exclude: Exclude, block: Block) {
-  claim succeeds == is_known(exclude, block.axes)
+// Refuses a block whose matrix would be too large for `of` to build.
+pub fn check_size(block: Block) {
+  if matrix_size.stays_within(max_combinations, latest_axes(block.axes), block.excludes) { return }
 
-  for name, value in exclude.choices {
-    if not block.has_axis(name) {
-      fail Mistake { line: exclude.line, message: "{block.name} has no axis named {name}" }
-    }
+  // A misspelled exclusion may be the cause.
+  check_excludes(block)
+  limit = "the limit of {max_combinations.with_commas()} combinations"
+  fail Mistake { line: block.line, message: "the matrix of {block.name} grows past {limit}" }
+}
 
-    if not block.axes.any(written => written.name == name and written.values.has(value)) {
-      fail Mistake { line: exclude.line, message: "{block.name} has no {name} named {value}" }
+fn check_excludes(block: Block) {
+  claim succeeds == every exclude in block.excludes { is_known(exclude, block.axes) }
+
+  var known = AxisValues()
+  add_axis_values(edit known, block)
+  for exclude in block.excludes {
+    for name, value in exclude.choices {
+      if known.has((name, value)) { continue }
+      unknown = if block.has_axis(name) { "{name} named {value}" } else { "axis named {name}" }
+      fail Mistake { line: exclude.line, message: "{block.name} has no {unknown}" }
     }
   }
 }
@@ -124,7 +138,7 @@ fn to_exclusion(exclude: Exclude, axis_names: [Text]) -> Exclusion {
   claim stands_for(result, exclude, axis_names)
 
   choices = exclude.choices.map((name, value) => {
-    Choice { axis: axis_names.find(name) else panic("check_exclude found the axis"), value }
+    Choice { axis: axis_names.find(name) else panic("check_excludes found the axis"), value }
   })
 
   Exclusion { choices }

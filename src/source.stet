@@ -62,8 +62,11 @@ pub fn Block.has_axis(self, name: Str) -> Bool { @axes.any(axis => axis.name == 
 // The heading that the next lines belong to.
 type Heading = not_a_block | template(Text) | job(Text)
 
+// The axes that have been read, each with the line of its block's heading.
+type SeenAxes = Set<(Int, Text)>
+
 pub fn parse(text: Str) -> Source {
-  var source = Source {}, heading = Heading.not_a_block
+  var source = Source {}, heading = Heading.not_a_block, seen = SeenAxes()
   for index, line_text in text.trim_prefix("\u{feff}").lines() {
     var line = Line(index + 1, line_text)
     if line.is_done() { continue }
@@ -84,7 +87,7 @@ pub fn parse(text: Str) -> Source {
           else fail line.mistake("`{keyword}` isn't a keyword")
         edit block = source.block_under(heading)
           else fail line.mistake("`{keyword}` has to be under a job or a template")
-        block.add_property(property, edit line)
+        block.add_property(property, edit line, edit seen)
       }
     }
 
@@ -143,11 +146,11 @@ fn Source.block_under(self, heading: Heading) -> edit Block? {
   }
 }
 
-fn Block.add_property(edit self, property: Property, edit line: Line) {
+fn Block.add_property(edit self, property: Property, edit line: Line, edit seen: SeenAxes) {
   match property {
     :extends => @parents += one_or_more(edit line, parse_parent)
     :when => @conditions.push(When { line: line.number, condition: conditions.parse(edit line) })
-    :matrix => @add_axis(edit line)
+    :matrix => @add_axis(edit line, edit seen)
     :exclude => @excludes.push(parse_exclude(edit line))
     :needs => @needs += one_or_more(edit line, parse_reference)
     :after => @after += one_or_more(edit line, parse_reference)
@@ -159,9 +162,9 @@ fn Block.add_property(edit self, property: Property, edit line: Line) {
   }
 }
 
-fn Block.add_axis(edit self, edit line: Line) {
+fn Block.add_axis(edit self, edit line: Line, edit seen: SeenAxes) {
   name = line.name("the axis's name")
-  if @has_axis(name) {
+  if not seen.add((@line, name)) {
     fail line.mistake("{@name} already has an axis named {name}")
   }
 
