@@ -429,15 +429,19 @@ fn Pipeline.task(self, at: Size, trigger: Trigger) -> Task {
   if task.is_selected { return task }
 
   scope = job.scope(trigger)
-  full = files_named(job.outputs.filter(it => not it.is_blank(scope)), scope)
+  var full = task.outputs
+  if job.outputs.any(it => it.is_blank(scope)) {
+    full = files_named(job.outputs.filter(it => not it.is_blank(scope)), scope)
+    task.blank_outputs = files_named(job.outputs.filter(it => it.is_blank(scope)), scope)
+  }
+
   proof varying_outputs_suffice(job, trigger, @triggers, full, @varying_outputs[at])
   task.missed_outputs = full + @varying_outputs[at]
-  task.blank_outputs = files_named(job.outputs.filter(it => it.is_blank(scope)), scope)
   task
 }
 
 fn Job.under(self, trigger: Trigger) -> Task {
-  claim @becomes(result, trigger)
+  claim @becomes(result, trigger) and result.blank_outputs.is_empty()
 
   scope = @scope(trigger)
   Task {
@@ -474,8 +478,11 @@ fn Job.inputs_under(self, scope: Scope) -> List<Input> {
 fn Job.blank_inputs(self, scope: Scope) -> Set<Input> {
   claim @reads_blank(result, scope)
 
+  if not @inputs.any(it => it.is_blank(scope)) and not @modified.any(it => it.is_blank(scope)) {
+    return Set()
+  }
+
   blank = (@inputs + @modified).filter(phrase => phrase.is_blank(scope))
-  if blank.is_empty() { return Set() }
   modified = Set.of(files_named(@modified, scope))
   prove every file: Text { modified.has(file) == is_among(file, @modified, scope) }
   named = blank.map(phrase => input_named(phrase, scope, modified))

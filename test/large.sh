@@ -245,6 +245,31 @@ END
   seq 1 2 200000 | sed 's/^/input file-/'
 } | expect_summary 1 'checked 1 job under 1 trigger: 100,000 findings' 15
 
+# Each platform has a folder for each of ten tags, and is skipped under ten triggers with none.
+expect_summary 1 'checked 20,000 jobs under 21 triggers: 110,000 findings' 30 <<END
+$(wide 10000)
+$(seq 10 | sed 's/.*/trigger push& branch=b&\ntrigger release& tag=v&/')
+repository docs
+job notes
+  extends wide
+  when tag != ""
+  output docs/{n}/{tag}
+job publish
+  extends wide
+  when tag == ""
+  after notes[n={n}]
+  input docs/{n}/index.md docs/{n}/v1/notes.md
+END
+
+# One job spells a huge number of inputs with an empty variable, and each has a stray supplier.
+{
+  printf 'trigger push\ntrigger release tag=v1\nrepository docs\n'
+  printf 'job notes\nwhen tag != ""\noutput docs/{tag}\njob stray\nwhen tag == ""\n'
+  seq 100000 | sed 's|.*|output docs/&/stray|'
+  printf 'job publish\nafter notes stray\n'
+  seq 100000 | sed 's|.*|input docs/{tag}/&|'
+} | expect_summary 1 'checked 3 jobs under 2 triggers: 100,000 findings' 15
+
 # A pattern has half a million steps, or as many wildcards in one step.
 for step in / -; do
   deep=$(yes a | head -n 500000 | tr '\n' "$step")
