@@ -1,7 +1,7 @@
 # Notes
 
 ## Open questions
-- **May a job read an optional input while another job is making it?** The ticket for `optional-input` excuses a maker that's absent, skipped, blocked or waiting for the reader, and says that such an input is never a missing input. It doesn't mention a maker that races with the reader, who could then read half a file. Rule 8 forbids calling that clean, so it's reported, as an unordered change: `build reads cache/deps, which is made by warm`. An `after` line in either job mends it. To allow such a race, rule 8 would have to leave out optional inputs.
+None.
 
 ## Rules that must always hold
 1. A required input passes only if a job that supplies it runs under the same trigger and is sure to finish first, or it's in the repository and no other job counts for a name that overlaps it. A required name that other jobs make whole never passes unless one of them is sure to finish first, or runs if the reader is blocked. A required input is reported in the same way whatever is optional beside it.
@@ -28,7 +28,7 @@
 - Each comparison's marks are judged on their own, even in a job that's always skipped.
 - For the limit on combinations, axes are added in the order of a job's lines, its templates' first. One that's replaced keeps its first place, with its new values. If a job that's too large has a misspelled exclusion, that's what is reported.
 - A value that's listed twice on an axis counts once.
-- A blocked job is never reported for an input that a running job supplies, as an early deployment, or for an unordered change.
+- A blocked job is never reported for an input that a running job makes whole, as an early deployment, or for an unordered change.
 - Each name that a running job lists as an output gets one finding if two or more running jobs make it, and that finding lists each of them once.
 - A job's own output never counts as its input.
 - A skipped job's name that has an empty trigger variable counts for an input with any empty trigger variable, which needn't be the same one. One that's set to `""` is empty too. An empty axis doesn't count, and nor does a spelling on an `optional-input` line.
@@ -36,7 +36,7 @@
 - A pattern and a name are different inputs even if they're printed alike, as `*.tar` and `{name}.tar` are when `name` is `*`. Each can get a finding, and requiring one doesn't make the other required.
 - A job's findings of one kind follow the order of its required inputs, then of the other names that it modifies, and then of its optional inputs.
 - An optional input gets at most one unordered change. It lists the racing jobs that modify it, or if there are none, the racing jobs that make it.
-- A missing input that isn't a pattern, isn't modified and doesn't overlap the repository lists every other job that makes it, whether or not any races with the reader.
+- A missing input that isn't a pattern, isn't modified and doesn't overlap the repository lists every other job that counts as making all of it, whether or not any races with the reader.
 - File names are compared after `.`, `..` and extra slashes are resolved, so `/../a` is `/a`, and an empty name is `.`.
 - A blocked job isn't skipped, so it's refused too if a variable makes one of its names `.`, `/` or only `..` steps. A skipped job's output of that kind supplies nothing.
 - Such a refusal names the first trigger that has one, and the first such job in its plan. Its line is the template's, if the name comes from one.

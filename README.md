@@ -87,7 +87,7 @@ Two names *overlap* if they're equal or one holds the other. A pattern overlaps 
 
 **Beware that `dist/*/app` overlaps `dist/notes.txt`,** which might be a folder. The job that makes the notes then counts as a supplier of that pattern.
 
-Unless they're optional, a pattern, a modified name, and an input that overlaps a repository name are checked against their *suppliers*: the other jobs, running or not, that list an overlapping output. Any other required input has to be made whole by one job.
+Unless they're optional, a pattern, a modified name, and an input that overlaps a repository name are checked against their *suppliers*: the other jobs, running or not, that count for an overlapping output. Any other required input has to be made whole by one job.
 
 - With no supplier, it passes only if it overlaps a repository name.
 - Otherwise the repository doesn't count. Some supplier has to be sure to finish first, and none may race with the reader. So a pattern tolerates a skipped platform, or a further supplier that waits for the reader.
@@ -100,6 +100,8 @@ If it fails, it's a missing input. The finding lists the suppliers that race wit
 **A skipped job counts for the names that its outputs have under each trigger that doesn't skip it,** as well as for those under this one. So if `output docs/{branch}/api.html` is only made on `main`, then `input docs/main/api.html` is missing on a release, even with `repository docs`. Running and blocked jobs only count for their names under this trigger.
 
 A skipped job's name under this trigger is left out if it uses a trigger variable that's empty here, unless the input uses such a variable too. So on a push, a skipped `output docs/{tag}` counts for `input docs/{tag}/notes.md` and `input docs/v1`, but not for `input docs/index.md`. It's enough that one of the reader's `input` or `modifies` lines spells the name so.
+
+**The check can't tell whether a checked-in folder holds a file that no job lists.** With `repository docs`, `input docs/typo.md` passes.
 
 A running job also gets a finding for each name or pattern that it reads or modifies, if it races with a job that modifies an overlapping name. If `publish` needed `wheel` in place of `sign`, the check would print:
 
@@ -161,7 +163,7 @@ The proofs start from the parsed file, and end at the findings and the code that
 - Two running jobs that make the same file always get a finding, for a name that they both make.
 - If nothing is found, then however long each job takes:
   - no job is blocked, and each deployment starts with its tests finished
-  - each required input has a supplier that has finished when its reader starts, or else it overlaps the repository and no other job's output
+  - each required input has a supplier that has finished when its reader starts, or else it overlaps the repository and has no supplier
   - no two jobs make the same file
   - no job makes or modifies a file while another reads or modifies it, even as an optional input
 - An early deployment can really start before one of its tests has ended, and the jobs in an unordered change can really run at the same time.
@@ -176,6 +178,8 @@ The proofs start from the parsed file, and end at the findings and the code that
 - Refusing a name such as `.` on a `repository` line, in a template that no job extends or in a job that's always skipped.
 - Which values a condition's pattern matches.
 - Which inputs are patterns, which files each one matches, and when two that print alike count as one. The proofs above take that as given.
+- Which names use a trigger variable that's empty. The proofs take that as given too.
+- Refusing a matrix for its size, and how quickly.
 - The order of the findings.
 - That optional inputs change no plan, and no other finding's words or order.
 - The order of a job's templates, which decides whose axis wins, and refusing a circle or a missing template.
@@ -183,7 +187,7 @@ The proofs start from the parsed file, and end at the findings and the code that
 - That two combinations never get the same name, the wording of a finding and the jobs that it names, the notes, and the text of `plan`.
 - Reading the file, printing, and turning the check's result or a refusal into the exit code.
 
-The tests compare plans, findings and refusals with a model that plays each run, on random pipelines with shared and nested templates, up to four axes, nested conditions, trigger variables, files inside folders, patterns, modified files, optional inputs and a repository. Another misspells a name at each kind of place where a job can use one. Short patterns are compared with a list of what each could match. Each pair of short names is given to two racing jobs, which mustn't be called clean if the names lead to the same file.
+The tests compare plans, findings and refusals with a model that plays each run, on random pipelines with shared and nested templates, up to four axes, nested conditions, trigger variables, files inside folders, patterns, modified files, optional inputs and a repository. A second kind hands files over through folders, with variables as steps and many jobs skipped. The count of a matrix's combinations is compared with building them, under small limits. Another test misspells a name at each kind of place where a job can use one. Short patterns are compared with a list of what each could match. Each pair of short names is given to two racing jobs, which mustn't be called clean if the names lead to the same file.
 
 ## Size
 
@@ -193,6 +197,8 @@ Wording a finding about a file takes time for each job that makes it. If 20,000 
 
 Each different pattern is tried once on each name that begins as it does, up to its first wildcard. So 30,000 patterns like `dist/{n}/*.whl` take under a second, but 10,000 like `dist/*-{n}.whl`, over as many files in `dist`, take about 10 seconds. Each reader is then compared with each of its suppliers and modifiers, which takes under a second for 10,000 of each.
 
-A matrix is built one axis at a time, and an exclusion is applied as soon as all of its axes are in. **A job is refused if adding any axis would give more than 250,000 combinations,** counting what the earlier axes and their exclusions left, times that axis's different values. So list early the axes that its exclusions name most. If 20 on/off axes come before the one that rules out nearly all of their combinations, the job is refused. With that one first, it needs almost nothing.
+A skipped job's output can have a name for each trigger that doesn't skip it, so time can grow with the square of the number of triggers. 1,000 jobs that run for 100 tags and are skipped on 100 branches take about 2 seconds.
+
+A matrix is built one axis at a time, and an exclusion is applied as soon as all of its axes are in. **A job is refused if adding any axis would give more than 250,000 combinations,** counting what the earlier axes and their exclusions left, times that axis's different values. So list early the axes that its exclusions name most. If 20 on/off axes come before the one that rules out nearly all of their combinations, the job is refused. With that one first, it needs almost nothing. All jobs are counted before any is built, so the refusal usually takes well under a second, even with 100,000 axes or exclusions. It's slower if later exclusions have to tell most combinations apart: 65,536 such combinations take about a second for each 100 further axes that exclusions name.
 
 **That limit is for each job, and doesn't say how much memory several large jobs need.** One job with 17 on/off axes takes about 1 GB.
