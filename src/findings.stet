@@ -163,10 +163,11 @@ fn is_supplied(run: Schedule, origins: Origins, made: Listings, job: Size, input
   if not can_gather(run, origins, job, input) { return false }
 
   // A stray file in a folder mustn't stand in for the job that makes all of it.
-  has_maker_in_time(run, made, job, input.name()) or not is_made_whole(run, origins, job, input)
+  has_maker_in_time(run, made, job, input.name())
+    or not would_be_made_whole(run, origins, job, input)
 }
 
-fn is_made_whole(run: Schedule, origins: Origins, job: Size, input: Input) -> Bool {
+fn would_be_made_whole(run: Schedule, origins: Origins, job: Size, input: Input) -> Bool {
   proved require origins.are_of(run.tasks)
   claim result == has_whole_maker(run.tasks, job, input)
 

@@ -22,8 +22,14 @@ pub spec fn is_in(repository: [Text], input: Input) -> Bool {
   any name in repository { overlaps(input, name) }
 }
 
+// The job counts for this name, however an input is spelled.
 spec fn offers(tasks: [Task], job: Int, name: Text) -> Bool {
-  0 <= job < tasks.size and tasks[job].offers().has(name)
+  0 <= job < tasks.size
+    and if tasks[job].is_selected {
+      tasks[job].outputs.has(name)
+    } else {
+      tasks[job].missed_outputs.has(name)
+    }
 }
 
 spec fn leaves_blank(tasks: [Task], job: Int, name: Text) -> Bool {
@@ -50,7 +56,7 @@ pub spec fn supplies(tasks: [Task], supplier: Int, reader: Int, input: Input) ->
   }
 }
 
-// Such a supplier makes all of the name, by that name or through a folder.
+// The supplier makes all of the input, by that name or through a folder.
 pub spec fn supplies_whole(tasks: [Task], supplier: Int, reader: Int, input: Input) -> Bool {
   any name: Text {
     counts_for(tasks, supplier, name, reader, input) and covers(name, input.name())
@@ -105,7 +111,9 @@ fn offered_by(tasks: [Task]) -> Listings {
   }
 
   var offered = Listings()
-  for at, task in tasks { offered.add(at, task.offers()) }
+  for at, task in tasks {
+    offered.add(at, if task.is_selected { task.outputs } else { task.missed_outputs })
+  }
 
   offered
 }

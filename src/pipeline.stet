@@ -88,6 +88,8 @@ fn build(take written: Source) -> Pipeline {
 }
 
 fn Job.scope(self, trigger: Trigger) -> Scope {
+  claim identical(result.axes, @platform) and identical(result.trigger, trigger.variables)
+
   Scope { axes: @platform, trigger: trigger.variables }
 }
 

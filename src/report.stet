@@ -93,6 +93,7 @@ fn Report.explain_input(self, job: Size, input: Input) -> Text {
   "{@loaded.jobs[job].name} reads {input.name()}, {reason}"
 }
 
+// Returns the makers of the whole name, unless it's the rule for suppliers that it fails.
 fn Report.sources_at_fault(self, job: Size, input: Input) -> List<Size> {
   if @origins.whole_file(input) is not none or findings.can_gather(@run, @origins, job, input) {
     return @origins.other_makers(@run.tasks, job, input)

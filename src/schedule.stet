@@ -16,11 +16,6 @@ pub data Task {
   blank_inputs: Set<Input> = Set(),
 }
 
-// Returns the names that it counts for when any other job's input is checked.
-pub fn Task.offers(self) -> [Text] {
-  if @is_selected { @outputs } else { @missed_outputs }
-}
-
 pub fn is_in_dependency_order(tasks: [Task]) -> Bool {
   every at, task in tasks {
     task.needs.all(need => need < at) and task.after.all(other => other < at)

@@ -73,6 +73,7 @@ pub fn Phrase.is_blank(self, scope: Scope) -> Bool {
   )
 }
 
+// A phrase that only uses axes reads the same under any two triggers.
 pub proof fn reads_alike(phrase: Phrase, one: Scope, other: Scope) {
   require identical(one.axes, other.axes)
   claim phrase.varies_by_trigger(one.axes) or phrase.reads_as(one) == phrase.reads_as(other)
