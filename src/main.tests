@@ -1,8 +1,9 @@
-// These tests run the real main on a simulated machine.
+// These tests run the real main on a simulated machine, and check what it reads and prints. The
+// folder rules/ has a file of such tests for each group of rules.
 import server/scenarios { CommandResult, run_command }
 
 // Runs a command on a machine where the file `ci` holds this pipeline.
-fn wirecheck(arguments: Str, pipeline: Str) -> CommandResult {
+pub fn wirecheck(arguments: Str, pipeline: Str) -> CommandResult {
   var outcome = CommandResult {}
   scenarios.run(main, autostart: false, files: [("ci", pipeline)], () => {
     outcome = run_command(arguments)
@@ -11,11 +12,18 @@ fn wirecheck(arguments: Str, pipeline: Str) -> CommandResult {
   outcome
 }
 
-fn printed(lines: Str) -> CommandResult { CommandResult { stdout: "{lines}\n" } }
+// Runs a command on a machine whose standard input has this pipeline.
+pub fn piped(arguments: Str, pipeline: Str) -> CommandResult {
+  var outcome = CommandResult {}
+  scenarios.run(main, autostart: false, () => { outcome = run_command(arguments, input: pipeline) })
+  outcome
+}
 
-fn found(lines: Str) -> CommandResult { CommandResult { exit_code: 1, stdout: "{lines}\n" } }
+pub fn printed(lines: Str) -> CommandResult { CommandResult { stdout: "{lines}\n" } }
 
-fn refused(message: Str) -> CommandResult {
+pub fn found(lines: Str) -> CommandResult { CommandResult { exit_code: 1, stdout: "{lines}\n" } }
+
+pub fn refused(message: Str) -> CommandResult {
   CommandResult { exit_code: 2, stderr: "wirecheck: {message}\n" }
 }
 
@@ -46,184 +54,6 @@ test "standard input is read, with a byte-order mark and Windows line endings" w
     expect run_command("plan -", input: [0xff]) == refused("-: it isn't UTF-8 text")
     expect run_command("plan gone") == refused(`"gone": no such file or folder`)
   })
-}
-
-test "a malformed file is refused" with scenarios {
-  (pipeline, message) = each(
-    ("", "1: no trigger is listed, and no job"),
-    ("job a", "1: no trigger is listed"),
-    ("trigger t\ntrigger t", "2: there's already a trigger named t"),
-    ("trigger t a=1 a=2", "1: a already has a value"),
-    ("trigger t trigger=u", "1: trigger already has a value"),
-    ("trigger t branch", "1: expected `=` at the end of the line"),
-    ("trigger t\njob a\njob a", "3: a is already defined, on line 2"),
-    ("trigger t\njob a b", "2: expected the end of the line, but found `b`"),
-    ("trigger t\njob a\n  ouptut x", "3: `ouptut` isn't a keyword"),
-  )
-
-  expect wirecheck("plan ci", pipeline) == refused("ci:{message}")
-}
-
-test "a file with no jobs is refused" with scenarios {
-  pipeline = each("trigger push", "trigger push\ntemplate build\n  output app\n")
-  expect wirecheck("{each("check", "plan")} ci", pipeline) == refused("ci:1: no job is listed")
-}
-
-test "a line break that could hide the lines after it is refused" with scenarios {
-  ending = each("\r", "\u{b}", "\u{c}", "\u{85}", "\u{2028}", "\u{2029}")
-  (lines, number) = each(
-    ("# c{ending}job a{ending}input x{ending}", 2),
-    ("job a # c{ending}input x\n", 2),
-    ("job a\noutput x {ending}input y\n", 3),
-  )
-
-  expect wirecheck("check ci", "trigger t\n{lines}")
-    == refused("ci:{number}: a line has to end with LF or CR LF")
-}
-
-test "a name or a keyword isn't cut short at a character that it can't have" with scenarios {
-  (lines, message) = each(
-    (
-      "job ship\ntested-by test-c# test-java\nneeds test-c#\njob test-c#\njob test-java",
-      "3: expected a job's name, but found `test-c#`",
-    ),
-    ("job a\noutput:app\njob b\noutput app", "3: expected a keyword, but found `output:app`"),
-    ("job a\noutput: x\njob b\noutput: y", "3: expected a keyword, but found `output:`"),
-    (
-      "job a\nwhen tag matches:v*\ninput x",
-      "3: expected `==`, `!=` or `matches`, but found `matches:v*`",
-    ),
-  )
-
-  expect wirecheck("check ci", "trigger t tag=v1\n{lines}") == refused("ci:{message}")
-}
-
-test "a pasted character that can't be seen doesn't hide a competing producer" with scenarios {
-  (files, code) = each(("log\u{a0}app", "00A0"), ("app\u{a0}", "00A0"), ("app\u{200b}", "200B"))
-  expect wirecheck("check ci", "trigger t\njob a\noutput {files}\njob b\noutput app")
-    == refused("ci:3: U+{code} can't be seen, so it's only allowed in quotes")
-}
-
-test "curly quotes don't hide a competing producer" with scenarios {
-  pipeline = "trigger push\njob a\n  output “my app”\njob b\n  output \"my app\"\n"
-  expect wirecheck("{each("check", "plan")} ci", pipeline)
-    == refused("ci:3: “ is a curly quote, so it's only allowed inside straight quotes")
-}
-
-test "a curly quote is allowed in straight quotes and in a comment" with scenarios {
-  pipeline = """
-    trigger push
-    template not-on-windows
-      when os != windows
-    job build
-      matrix os = linux windows
-      extends not-on-windows
-      output "Ann’s app-\{os}"  # “curly” is fine here
-    job docs
-      matrix os = linux
-      extends not-on-windows
-      after build
-      input "Ann’s app-\{os}"
-    """
-
-  expect wirecheck("check ci", pipeline) == printed("""
-    ci:4: note: build[os=windows] is skipped under every trigger, so it wasn't checked
-    checked 3 jobs under 1 trigger: 0 findings
-    """)
-}
-
-test "a job is skipped unless all of its conditions hold" with scenarios {
-  pipeline = """
-    trigger push branch=main
-    trigger release tag=v1.2
-    job build
-      when branch != ""
-    job publish
-      when tag matches v*
-      when trigger != push
-    job preview
-      when trigger == release
-      when tag matches *-rc*
-    """
-
-  expect wirecheck("plan ci", pipeline) == printed("""
-    on push:
-      runs     build
-      skipped  publish
-      skipped  preview
-    on release:
-      skipped  build
-      runs     publish
-      skipped  preview
-    """)
-}
-
-test "a misplaced or misspelled condition is refused" with scenarios {
-  (pipeline, message) = each(
-    ("job a\ntrigger t\nwhen trigger == t", "3: `when` has to be under a job or a template"),
-    (
-      "trigger t branch=main\njob a\nwhen not brnach == main",
-      "3: no trigger sets brnach, and it isn't an axis of a",
-    ),
-    ("trigger nightly\njob a\nwhen trigger != nighty", "3: there's no trigger named nighty"),
-  )
-
-  expect wirecheck("plan ci", pipeline) == refused("ci:{message}")
-}
-
-test "a regular expression in a condition doesn't hide a skipped maker" with scenarios {
-  pattern = each("v[0-9]*", `^v\d+\\$`, "v1|v2")
-  pipeline = """
-    trigger push branch=main
-    trigger release tag=v1
-    job build
-      when not tag matches "{pattern}"
-      output app
-    job publish
-      when tag != ""
-      after build
-      input app
-    """
-
-  expect wirecheck("{each("check", "plan")} ci", pipeline) == refused(
-    "ci:4: only `*` and `?` are special in a pattern, so `{pattern}` matches no value that tag is given"
-  )
-}
-
-test "a wildcard after `!=` is refused, on the line of its template" with scenarios {
-  pipeline = """
-    trigger push branch=main
-    trigger release tag=v1
-    template not-on-tags
-      when tag != v*
-    job build
-      extends not-on-tags
-      output app
-    """
-
-  expect wirecheck("{each("check", "plan")} ci", pipeline) == refused(
-    "ci:4: `*` and `?` are only special after `matches`, so `v*` equals no value that tag is given"
-  )
-}
-
-test "those marks are ordinary characters if a trigger's value has them" with scenarios {
-  pipeline = """
-    trigger push message=fix
-    trigger typo message="typo [skip ci]"
-    trigger odd message=what?
-    job build
-      when not message matches "*[skip ci]*"
-      when message != what?
-    """
-
-  expect wirecheck("plan ci", pipeline) == printed("""
-    on push:
-      runs     build
-    on typo:
-      skipped  build
-    on odd:
-      skipped  build
-    """)
 }
 
 test "needing a skipped job blocks a job and those that need it, but `after` doesn't"
@@ -377,19 +207,6 @@ test "a file's name can depend on the trigger" with scenarios {
     ci:5: on release: missing input: publish reads dist/my app.tar, which no other job makes
     checked 2 jobs under 2 triggers: 1 finding
     """)
-}
-
-test "a malformed file name is refused" with scenarios {
-  (name, message) = each(
-    (`app-{tga}`, "no trigger sets tga, and it isn't an axis of a"),
-    (`app-{tag`, "the braces in `app-\{tag` have to enclose a variable"),
-    (`tag}`, "the braces in `tag}` have to enclose a variable"),
-    (`{}`, "the braces in `\{}` have to enclose a variable"),
-    ("a, b", "expected a file's name, but found `, b`"),
-  )
-
-  expect wirecheck("check ci", "trigger t tag=v1\njob a\ninput {name}")
-    == refused("ci:3: {message}")
 }
 
 test "producers compete only under a trigger that runs more than one, in any order" with scenarios {
@@ -845,16 +662,6 @@ test "a folder's makers are only listed by themselves if its suppliers aren't at
     """)
 }
 
-test "a malformed `repository` line is refused" with scenarios {
-  (lines, message) = each(
-    ("repository", "3: expected a file's name at the end of the line"),
-    (`repository src v{tag}`, "3: variables aren't filled in here: `v\{tag}`"),
-    ("repository src\ninput src", "4: `input` has to be under a job or a template"),
-  )
-
-  expect wirecheck("check ci", "trigger t tag=v1\njob a\n{lines}") == refused("ci:{message}")
-}
-
 test "a modified name is read once, from any job that makes part of it, and is never made"
     with scenarios {
   pipeline = """
@@ -1271,330 +1078,11 @@ test "an optional input changes nothing in the plan" with scenarios {
     """)
 }
 
-test "a matrix makes a job for each platform, which its conditions and files can use"
-    with scenarios {
-  pipeline = """
-    trigger push
-    job build
-      matrix os = linux mac linux
-      matrix arch = x64 arm
-      exclude os=mac arch=x64
-      when os != mac
-      output app-\{os}
-    job pack
-      needs build
-    """
-
-  expect wirecheck("plan ci", pipeline) == printed("""
-    on push:
-      runs     build[os=linux,arch=x64]
-      runs     build[os=linux,arch=arm]
-      skipped  build[os=mac,arch=arm]
-      blocked  pack
-    """)
-  expect wirecheck("check ci", pipeline) == found("""
-    ci:8: on push: waits on a skipped job: pack needs build[os=mac,arch=arm] (skipped)
-    ci:2: on push: competing producers: app-linux is made by build[os=linux,arch=x64], build[os=linux,arch=arm]
-    ci:2: note: build[os=mac,arch=arm] is skipped under every trigger, so it wasn't checked
-    checked 4 jobs under 1 trigger: 2 findings
-    """)
-}
-
-test "a misspelled platform in a condition is refused" with scenarios {
-  (condition, value) = each(
-    ("os != linus", "linus"),
-    ("os == linux or not os == 'mac os'", `"mac os"`),
-    ("os != ''", `""`),
-    ("os == arm", "arm"),
-  )
-
-  pipeline = """
-    trigger push
-    job build
-      matrix os = linux mac
-      when {condition}
-      output app-\{os}
-    job other
-      matrix arch = arm
-    """
-
-  expect wirecheck("{each("check", "plan")} ci", pipeline)
-    == refused("ci:4: no `matrix` line gives os the value {value}")
-}
-
-test "a condition can name a platform from any `matrix` line, and other values aren't checked"
-    with scenarios {
-  pipeline = """
-    trigger push branch=main
-    template unused
-      matrix os = haiku
-      when os != linus
-    template replaced
-      matrix os = bsd
-    job build
-      extends replaced
-      matrix os = linux
-      when os != haiku and os != bsd and os != windows
-      when not os matches linus and branch != mian
-    job later
-      matrix os = windows
-    """
-
-  expect wirecheck("check ci", pipeline) == printed("checked 2 jobs under 1 trigger: 0 findings")
-}
-
-test "values with punctuation in them don't give two combinations one name" with scenarios {
-  pipeline = """
-    trigger t
-    job a
-      matrix x = "1,y=2" 1
-      matrix y = 3 "2,y=3"
-    """
-
-  expect wirecheck("plan ci", pipeline) == printed("""
-    on t:
-      runs     a[x="1,y=2",y=3]
-      runs     a[x="1,y=2",y="2,y=3"]
-      runs     a[x=1,y=3]
-      runs     a[x=1,y="2,y=3"]
-    """)
-}
-
 test "a finding names four jobs, and counts the rest" with scenarios {
   expect wirecheck("check ci", "trigger t\njob a\nmatrix n = 1 2 3 4 5 6\noutput x") == found("""
     ci:2: on t: competing producers: x is made by a[n=1], a[n=2], a[n=3], a[n=4] and 2 more
     checked 6 jobs under 1 trigger: 1 finding
     """)
-}
-
-test "every value of every exclusion counts, and so does every condition" with scenarios {
-  pipeline = """
-    trigger t
-    job a
-      matrix x = 0 1
-      matrix y = 0 1
-      matrix z = 0 1
-      exclude x=0 y=0 z=0
-      exclude x=0 y=1 z=1
-      exclude x=1 y=0 z=1
-      when x == 1
-      when y == 1
-      when z == 1
-    """
-
-  expect wirecheck("plan ci", pipeline) == printed("""
-    on t:
-      skipped  a[x=0,y=0,z=1]
-      skipped  a[x=0,y=1,z=0]
-      skipped  a[x=1,y=0,z=0]
-      skipped  a[x=1,y=1,z=0]
-      runs     a[x=1,y=1,z=1]
-    """)
-}
-
-test "a malformed matrix is refused" with scenarios {
-  (lines, message) = each(
-    ("matrix arch =", "4: expected a value at the end of the line"),
-    ("matrix os = bsd", "4: a already has an axis named os"),
-    ("matrix tag = v2", "4: tag is already a trigger's variable"),
-    ("exclude", "4: expected name=value at the end of the line"),
-    ("exclude arch=arm", "4: a has no axis named arch"),
-    ("exclude os=linus", "4: a has no os named linus"),
-    ("exclude os=linux os=mac", "4: os already has a value"),
-    ("exclude os=linux\nexclude os=mac", "2: every combination of a is excluded"),
-  )
-
-  expect wirecheck("check ci", "trigger t tag=v1\njob a\nmatrix os = linux mac\n{lines}")
-    == refused("ci:{message}")
-}
-
-test "a matrix of more than 250,000 combinations is refused" with scenarios {
-  axes = List.filled_by(20, n => "  matrix f{n} = on off\n").join("")
-  expect wirecheck("{each("check", "plan")} ci", "trigger push\njob build\n{axes}")
-    == refused("ci:2: the matrix of build grows past the limit of 250,000 combinations")
-}
-
-test "a reference can choose platforms, by name or to match its own" with scenarios {
-  pipeline = """
-    trigger push
-    job build
-      matrix os = linux mac
-      matrix arch = x64 arm
-      output app-\{os}-\{arch}
-    job test
-      matrix system = linux mac
-      needs build[os=\{system}]
-      input app-\{system}-x64 app-\{system}-arm app-mac-arm
-    job deploy
-      needs test[system=linux] build[arch=x64, os=mac]
-      input app-linux-arm app-mac-x64
-      tested-by test
-    """
-
-  expect wirecheck("check ci", pipeline) == found("""
-    ci:6: on push: missing input: test[system=linux] reads app-mac-arm, which comes from build[os=mac,arch=arm] (not waited for)
-    ci:10: on push: early deployment: deploy can start without test[system=mac] (not waited for)
-    checked 7 jobs under 1 trigger: 2 findings
-    """)
-}
-
-test "a reference that matches no combination is refused" with scenarios {
-  (reference, message) = each(
-    (`a[os={system}]`, "there's no combination a[os=mac]"),
-    ("a[os=linus]", "there's no combination a[os=linus]"),
-    ("a[arch=arm]", "a has no axis named arch"),
-    (`a[os={tag}]`, "b has no axis named tag"),
-    ("a[os=linux", "expected `]` at the end of the line"),
-  )
-
-  pipeline = """
-    trigger t tag=linux
-    job a
-      matrix os = linux mac
-      exclude os=mac
-    job b
-      matrix system = linux mac
-      {each("needs", "after", "tested-by")} {reference}
-    """
-
-  expect wirecheck("check ci", pipeline) == refused("ci:7: {message}")
-}
-
-test "a job has every kind of line from its templates, as well as its own" with scenarios {
-  pipeline = """
-    trigger push
-    trigger nightly
-    trigger release
-    job deploy
-      extends shipping
-      when trigger != nightly
-      input notes
-    template shipping
-      extends platforms
-      when trigger != push
-      needs sign
-      after build
-      tested-by unit
-      input app key
-      output app
-    template platforms
-      matrix os = linux mac
-      exclude os=mac
-    job build
-      output app
-    job sign
-    job unit
-    """
-
-  expect wirecheck("check ci", pipeline) == found("""
-    ci:4: on release: missing input: deploy[os=linux] reads key, which no other job makes
-    ci:4: on release: missing input: deploy[os=linux] reads notes, which no other job makes
-    ci:19: on release: competing producers: app is made by build, deploy[os=linux]
-    ci:4: on release: early deployment: deploy[os=linux] can start without unit (not waited for)
-    checked 4 jobs under 3 triggers: 4 findings
-    """)
-}
-
-test "the last line for an axis wins, and a shared template counts once" with scenarios {
-  pipeline = """
-    trigger t
-    template base
-      matrix os = linux mac
-      exclude os=mac
-    template on-bsd
-      extends base
-      matrix os = bsd
-    template on-windows
-      matrix os = windows
-    template plain
-      extends base
-    job a
-      extends on-bsd plain
-    job b
-      extends on-bsd on-windows
-    job c
-      matrix os = mac haiku
-      extends base
-    """
-
-  expect wirecheck("plan ci", pipeline) == printed("""
-    on t:
-      runs     a[os=bsd]
-      runs     b[os=windows]
-      runs     c[os=haiku]
-    """)
-}
-
-test "a template that's missing or extends itself is refused" with scenarios {
-  (blocks, message) = each(
-    ("job a\nextends b\njob b", "3: there's no template named b"),
-    ("template a\nextends b", "3: there's no template named b"),
-    ("template a\njob b\nneeds a", "4: there's no job named a"),
-    (
-      "template a\nextends b\ntemplate b\nextends a",
-      "2: templates extend each other in a circle: a -> b -> a",
-    ),
-  )
-
-  expect wirecheck("check ci", "trigger t\n{blocks}") == refused("ci:{message}")
-}
-
-test "a name that's misspelled anywhere in a job or its template is refused" with scenarios {
-  heading = each("job ship", "job ship\nextends lines\ntemplate lines")
-
-  // Each @ ends a name that has to be known.
-  marked = """
-    trigger push branch=main
-    trigger nightly
-    trigger release tag=v1
-    template one
-    template two
-    template three
-    job build
-      matrix os = linux mac
-      matrix arch = x64 arm
-      matrix mode = fast small
-    {heading}
-      extends one@ two@ three@
-      matrix system = linux mac
-      matrix chip = x64 arm
-      matrix size = fast small
-      exclude system@=mac@ chip@=x64@ size@=fast@
-      exclude size@=small@ system@=mac@
-      exclude chip@=arm@ size@=small@
-      when trigger@ == nightly@ or trigger@ != push@ or trigger@ == release@
-      when branch@ == main and tag@ != v1 and system@ matches l*
-      when not (tag@ == v1 or (not chip@ == arm@ and not (trigger@ == push@)))
-      when size@ != small@ or system@ == linux@
-      needs build@ build@[os@=linux@] build@[os@=\{system@}, arch@=\{chip@}, mode@=\{size@}]
-      after build@ build@[os@=linux@] build@[os@=\{system@}, arch@=\{chip@}, mode@=\{size@}]
-      tested-by build@ build@[os@=linux@] build@[os@=\{system@}, arch@=\{chip@}, mode@=\{size@}]
-      input \{tag@} \{system@} \{trigger@}-\{branch@}-\{chip@}
-      optional-input \{tag@} \{system@} \{trigger@}-\{branch@}-\{chip@}
-      output \{tag@} \{system@} \{trigger@}-\{branch@}-\{chip@}
-      modifies \{tag@} \{system@} \{trigger@}-\{branch@}-\{chip@}
-    """
-
-  scenarios.run(main, autostart: false, () => {
-    expect run_command("plan -", input: marked.replace("@", "")).exit_code == 0
-
-    pieces = marked.split('@').list()
-    for at in 1..pieces.size {
-      before = pieces[..at].join("")
-      outcome = run_command("check -", input: "{before}_typo{pieces[at..].join("")}")
-      expect outcome.exit_code == 2 and outcome.stdout == ""
-      expect outcome.stderr.starts_with("wirecheck: -:{before.lines().size}: ")
-      expect outcome.stderr.contains("_typo")
-    }
-  })
-}
-
-test "a job that no trigger selects gets a note, which doesn't fail the check" with scenarios {
-  expect wirecheck("check ci", "trigger t event=tag\njob a\nwhen event == tga\ninput x")
-    == printed("""
-      ci:2: note: a is skipped under every trigger, so it wasn't checked
-      checked 1 job under 1 trigger: 0 findings
-      """)
 }
 
 const example: Str = embed "../examples/release.ci"
