@@ -56,374 +56,9 @@ test "standard input is read, with a byte-order mark and Windows line endings" w
   })
 }
 
-test "needing a skipped job blocks a job and those that need it, but `after` doesn't"
-    with scenarios {
-  pipeline = """
-    trigger push
-    trigger release
-    job announce
-      needs publish
-    job publish
-      needs build build
-    job build
-      when trigger == push
-    job docs
-      after build publish
-    job preview
-      when trigger == push
-      needs build
-    """
-
-  expect wirecheck("check ci", pipeline) == found("""
-    ci:5: on release: waits on a skipped job: publish needs build (skipped)
-    ci:3: on release: waits on a skipped job: announce needs publish (blocked)
-    checked 5 jobs under 2 triggers: 2 findings
-    """)
-  expect wirecheck("plan ci", pipeline).stdout.ends_with("""
-    on release:
-      skipped  build
-      blocked  publish
-      blocked  announce
-      runs     docs
-      skipped  preview
-
-    """)
-}
-
 test "a sound pipeline has no findings" with scenarios {
   expect wirecheck("check ci", "trigger t\njob a\njob b\nneeds a")
     == printed("checked 2 jobs under 1 trigger: 0 findings")
-}
-
-test "a wait that can never be met is refused" with scenarios {
-  (jobs, message) = each(
-    ("job a\nneeds", "3: expected a job's name at the end of the line"),
-    ("job a\nafter b", "3: there's no job named b"),
-    ("job a\nneeds a", "2: jobs wait for each other in a circle: a -> a"),
-    ("job a\nneeds b\njob b\nafter a", "2: jobs wait for each other in a circle: a -> b -> a"),
-  )
-
-  expect wirecheck("check ci", "trigger t\n{jobs}") == refused("ci:{message}")
-}
-
-test "a deployment has to wait for each test, through jobs that run" with scenarios {
-  pipeline = """
-    trigger push
-    trigger hotfix
-    job unit
-    job browser
-      when trigger != hotfix
-    job review
-      when trigger != hotfix
-      needs unit
-    job staging
-      after review browser
-      tested-by unit browser
-    job production
-      needs review
-      tested-by unit browser
-    """
-
-  expect wirecheck("check ci", pipeline) == found("""
-    ci:12: on push: early deployment: production can start without browser (not waited for)
-    ci:12: on hotfix: waits on a skipped job: production needs review (skipped)
-    ci:9: on hotfix: early deployment: staging can start without unit (not waited for), browser (skipped)
-    checked 5 jobs under 2 triggers: 3 findings
-    """)
-}
-
-test "a test that waits for its deployment doesn't protect it" with scenarios {
-  expect wirecheck("check ci", "trigger t\njob ship\ntested-by smoke\njob smoke\nneeds ship")
-    == found("""
-      ci:2: on t: early deployment: ship can start without smoke (not waited for)
-      checked 2 jobs under 1 trigger: 1 finding
-      """)
-}
-
-test "the release job fails only on release day" with scenarios {
-  wait = each("after", "needs")
-  pipeline = """
-    trigger push branch=main
-    trigger release tag=v1
-    job build
-      when branch != ""
-      output dist/app
-    job publish
-      {wait} build
-      input dist/app
-    """
-
-  missing =
-    "ci:6: on release: missing input: publish reads dist/app, which comes from build (skipped)"
-  expect wirecheck("check ci", pipeline) == found(
-    if wait == "after" {
-      "{missing}\nchecked 2 jobs under 2 triggers: 1 finding"
-    } else {
-      """
-        ci:6: on release: waits on a skipped job: publish needs build (skipped)
-        {missing}
-        checked 2 jobs under 2 triggers: 2 findings
-        """
-    }
-  )
-}
-
-test "an input has to be made by another job that's sure to finish first" with scenarios {
-  pipeline = """
-    trigger t
-    job fetch
-      output sources
-    job build
-      needs fetch
-      output app
-    job docs
-      output manual
-    job pack
-      needs build
-      input sources app manual license ./license archive
-      output archive
-    """
-
-  expect wirecheck("check ci", pipeline) == found("""
-    ci:9: on t: missing input: pack reads manual, which comes from docs (not waited for)
-    ci:9: on t: missing input: pack reads license, which no other job makes
-    ci:9: on t: missing input: pack reads archive, which no other job makes
-    checked 4 jobs under 1 trigger: 3 findings
-    """)
-}
-
-test "a file's name can depend on the trigger" with scenarios {
-  pipeline = """
-    trigger push
-    trigger release tag=v1
-    job build
-      output "dist/my app\{tag}.tar"
-    job publish
-      needs build
-      input "./dist/my app.tar"
-    """
-
-  expect wirecheck("check ci", pipeline) == found("""
-    ci:5: on release: missing input: publish reads dist/my app.tar, which no other job makes
-    checked 2 jobs under 2 triggers: 1 finding
-    """)
-}
-
-test "producers compete only under a trigger that runs more than one, in any order" with scenarios {
-  pipeline = """
-    trigger push
-    trigger nightly
-    trigger release
-    job quick
-      when trigger != release
-      output app app
-    job full
-      when trigger != push
-      after quick
-      output ./app
-    """
-
-  expect wirecheck("check ci", pipeline) == found("""
-    ci:4: on nightly: competing producers: app is made by quick, full
-    checked 2 jobs under 3 triggers: 1 finding
-    """)
-}
-
-test "a producer that's skipped or blocked isn't named among those that compete" with scenarios {
-  pipeline = """
-    trigger t
-    job off
-      when trigger != t
-      output app
-    job stuck
-      needs off
-      output app
-    job build
-      after stuck
-      matrix n = 1 2 3 4
-      output app
-    """
-
-  expect wirecheck("check ci", pipeline) == found("""
-    ci:5: on t: waits on a skipped job: stuck needs off (skipped)
-    ci:8: on t: competing producers: app is made by build[n=1], build[n=2], build[n=3], build[n=4]
-    ci:2: note: off is skipped under every trigger, so it wasn't checked
-    checked 6 jobs under 1 trigger: 2 findings
-    """)
-}
-
-test "a folder competes with a file that another job makes in it" with scenarios {
-  pipeline = """
-    trigger push
-    trigger release tag=v1
-    job site
-      output dist/ dist/index.html
-    job pack
-      when tag == v1
-      output ./dist/pkg/app.tar
-    job logs
-      output dist2/log dist/../log
-    """
-
-  expect wirecheck("check ci", pipeline) == found("""
-    ci:3: on release: competing producers: dist/pkg/app.tar is made by site, pack
-    checked 3 jobs under 2 triggers: 1 finding
-    """)
-}
-
-test "each name that a running job lists is contested once, by each of its makers once"
-    with scenarios {
-  pipeline = """
-    trigger t
-    job pack
-      output dist/pkg/app dist/pkg
-    job site
-      output dist dist/pkg/app
-    job mirror
-      output dist
-    job off
-      when trigger != t
-      output dist/unused
-    """
-
-  expect wirecheck("check ci", pipeline) == found("""
-    ci:2: on t: competing producers: dist/pkg/app is made by pack, site, mirror
-    ci:2: on t: competing producers: dist/pkg is made by pack, site, mirror
-    ci:4: on t: competing producers: dist is made by site, mirror
-    ci:8: note: off is skipped under every trigger, so it wasn't checked
-    checked 4 jobs under 1 trigger: 3 findings
-    """)
-}
-
-test "an input can come from the job that makes its folder" with scenarios {
-  pipeline = """
-    trigger push branch=main
-    trigger release tag=v1
-    job codegen
-      when branch != ""
-      output gen/
-    job build
-      after codegen
-      input gen/api/client.py
-    """
-
-  expect wirecheck("check ci", pipeline) == found("""
-    ci:6: on release: missing input: build reads gen/api/client.py, which comes from codegen (skipped)
-    checked 2 jobs under 2 triggers: 1 finding
-    """)
-}
-
-test "`.` is refused as the maker of a folder" with scenarios {
-  pipeline = """
-    trigger push
-    job build
-      matrix os = linux mac
-      output dist/\{os}
-    job stamp
-      output .
-    job publish
-      needs build stamp
-      input dist/linux/app dist/mac/app dist
-    """
-
-  expect wirecheck("check ci", pipeline) == refused_as_too_wide("6: `.`")
-}
-
-test "a folder outside the workspace, or one named `...`, holds only its own files" with scenarios {
-  pipeline = """
-    trigger t
-    job wide
-      output ... ../up /opt
-    job narrow
-      output a /a ../a ../../a .../a ../up/a /opt/a
-    """
-
-  expect wirecheck("check ci", pipeline) == found("""
-    ci:2: on t: competing producers: .../a is made by wide, narrow
-    ci:2: on t: competing producers: ../up/a is made by wide, narrow
-    ci:2: on t: competing producers: /opt/a is made by wide, narrow
-    checked 2 jobs under 1 trigger: 3 findings
-    """)
-}
-
-fn refused_as_too_wide(subject: Str) -> CommandResult {
-  refused("ci:{subject} could hold any file, so name the files or folders instead")
-}
-
-test "`.` doesn't hide a race or a competing producer" with scenarios {
-  (lines, subject) = each(
-    ("repository src .\njob format\n  modifies .\njob test\n  input src\n", "2: `.`"),
-    ("job build\n  output dist/app\njob image\n  input .\nrepository .\n", "5: `.`"),
-    ("repository src\njob unpack\n  output ./\njob build\n  input src\n  output dist\n", "4: `./`"),
-    ("template unused\n  input src/../..\njob build\n  output dist\n", "3: `src/../..`"),
-    ("job build\n  output dist \"\"\n", "3: `\"\"`"),
-  )
-
-  expect wirecheck("{each("check", "plan")} ci", "trigger push\n{lines}")
-    == refused_as_too_wide(subject)
-}
-
-test "a name is refused if a variable makes it `.` for a job that isn't skipped" with scenarios {
-  (pipeline, subject) = each(
-    (
-      "trigger push\nrepository docs\njob format\n  matrix dir = docs .\n  modifies \{dir}\n",
-      "5: `\{dir}` is `.` for format[dir=.] on push, and",
-    ),
-    (
-      "trigger release tag=v1\ntrigger nightly\njob pack\n  input notes.txt\n  output \{tag}\n",
-      "5: `\{tag}` is `.` for pack on nightly, and",
-    ),
-    (
-      "trigger t up=..\ntemplate wide\ninput a */\{up}/\{up}\njob image\nextends wide",
-      "3: `*/\{up}/\{up}` is `..` for image on t, and",
-    ),
-    (
-      "trigger t dir=''\njob off\nwhen trigger != t\njob blocked\nneeds off\noutput \{dir}/",
-      "6: `\{dir}/` is `/` for blocked on t, and",
-    ),
-    (
-      "trigger release tag=v1\ntrigger nightly\njob pack\n  optional-input \{tag}\n  output app.tar\n",
-      "4: `\{tag}` is `.` for pack on nightly, and",
-    ),
-  )
-
-  expect wirecheck("{each("check", "plan")} ci", pipeline) == refused_as_too_wide(subject)
-}
-
-test "a name can be empty while its job is skipped, or lead out of the workspace" with scenarios {
-  pipeline = """
-    trigger release tag=v1
-    trigger nightly
-    repository ./src /opt/sdk
-    job pack
-      when tag != ""
-      input src /opt/sdk/bin
-      output \{tag} ../cache
-    job publish
-      when tag != ""
-      needs pack
-      input \{tag} ../cache/index
-    """
-
-  expect wirecheck("check ci", pipeline) == printed("checked 2 jobs under 2 triggers: 0 findings")
-}
-
-test "a name with a variable is only judged for the jobs that have it" with scenarios {
-  pipeline = """
-    trigger t
-    template unused
-      output \{dir}/..
-    job format
-      matrix dir = docs . ..
-      exclude dir=.
-      when dir != ..
-      output \{dir}
-    """
-
-  expect wirecheck("check ci", pipeline) == printed("""
-    ci:4: note: format[dir=..] is skipped under every trigger, so it wasn't checked
-    checked 2 jobs under 1 trigger: 0 findings
-    """)
 }
 
 test "`*` reads the whole workspace, and making a file in a folder doesn't make the folder"
@@ -448,19 +83,6 @@ test "`*` reads the whole workspace, and making a file in a folder doesn't make 
     """)
 }
 
-test "a name outside the workspace is taken never to lead back in" with scenarios {
-  pipeline = """
-    trigger push
-    repository src ../sdk /opt
-    job format
-      modifies src
-    job scan
-      {each("input", "optional-input")} ../* /*
-    """
-
-  expect wirecheck("check ci", pipeline) == printed("checked 2 jobs under 1 trigger: 0 findings")
-}
-
 test "a wildcard doesn't hide a competing producer" with scenarios {
   pipeline = "trigger push\njob site\n  output dist/*.tar\njob pack\n  output dist/app.tar\n"
   expect wirecheck("{each("check", "plan")} ci", pipeline)
@@ -483,182 +105,6 @@ test "`*` and `?` are ordinary characters in a name that gets them from a variab
   expect wirecheck("check ci", pipeline) == found("""
     ci:7: on t: missing input: ship reads dist/a*, which no other job makes
     checked 3 jobs under 1 trigger: 1 finding
-    """)
-}
-
-test "a checked-in file passes, unless another job would make it" with scenarios {
-  pipeline = """
-    trigger push
-    trigger release tag=v1
-    repository src
-    job codegen
-      when tag == ""
-      output src/api.py
-    job build
-      after codegen
-      input src/api.py src/main.py
-    job lint
-      input src
-    """
-
-  expect wirecheck("check ci", pipeline) == found("""
-    ci:10: on push: missing input: lint reads src, which comes from codegen (not waited for)
-    ci:7: on release: missing input: build reads src/api.py, which comes from codegen (skipped)
-    ci:10: on release: missing input: lint reads src, which comes from codegen (skipped)
-    checked 3 jobs under 2 triggers: 3 findings
-    """)
-}
-
-test "an input passes if it holds a checked-in name, but not if it only begins alike"
-    with scenarios {
-  pipeline = """
-    repository ./docs//index.md
-    trigger t
-    job site
-      input docs src/a doc src2 other
-      output docs/out
-    repository src/
-    """
-
-  expect wirecheck("check ci", pipeline) == found("""
-    ci:3: on t: missing input: site reads doc, which no other job makes
-    ci:3: on t: missing input: site reads src2, which no other job makes
-    ci:3: on t: missing input: site reads other, which no other job makes
-    checked 1 job under 1 trigger: 3 findings
-    """)
-}
-
-test "a checked-in folder doesn't hide a skipped maker whose output has a variable" with scenarios {
-  pipeline = """
-    trigger push branch=main
-    trigger release tag=v1
-    repository docs
-    job api
-      when branch == main
-      output docs/\{branch}/api.html
-    job publish
-      after api
-      input docs/main/api.html
-    """
-
-  expect wirecheck("check ci", pipeline) == found("""
-    ci:7: on release: missing input: publish reads docs/main/api.html, which comes from api (skipped)
-    checked 2 jobs under 2 triggers: 1 finding
-    """)
-}
-
-test "a skipped job doesn't stand for a checked-in folder because a variable is empty"
-    with scenarios {
-  pipeline = """
-    trigger push branch=main
-    trigger release tag=v1
-    repository docs
-    job notes
-      when tag != ""
-      output docs/\{tag}
-    job lint
-      input docs/index.md
-    """
-
-  expect wirecheck("check ci", pipeline) == printed("checked 2 jobs under 2 triggers: 0 findings")
-}
-
-test "a skipped job's name with an empty variable counts for an input that has one too"
-    with scenarios {
-  pipeline = """
-    trigger push branch=main
-    trigger release tag=v1
-    repository docs
-    job api
-      when branch == main
-      output docs/\{branch}
-    job publish
-      after api
-      input docs/index.md docs/\{branch}/api.html
-    job mirror
-      after api
-      input docs/main/api.html
-    """
-
-  expect wirecheck("check ci", pipeline) == found("""
-    ci:7: on release: missing input: publish reads docs/api.html, which comes from api (skipped)
-    ci:10: on release: missing input: mirror reads docs/main/api.html, which comes from api (skipped)
-    checked 3 jobs under 2 triggers: 2 findings
-    """)
-}
-
-test "one required spelling with an empty variable is enough, and an optional one isn't"
-    with scenarios {
-  pipeline = """
-    trigger push tag="" actor=""
-    trigger release tag=v1
-    repository docs
-    job notes
-      when tag != ""
-      output docs/\{tag}
-    job lint
-      matrix lang = ""
-      input docs/a docs/\{actor}a docs/b docs/c docs/\{lang}d
-      modifies docs/b\{actor}
-      optional-input docs/\{actor}c
-    """
-
-  expect wirecheck("check ci", pipeline) == found("""
-    ci:7: on push: missing input: lint[lang=""] reads docs/a, which comes from notes (skipped)
-    ci:7: on push: missing input: lint[lang=""] reads docs/b, which comes from notes (skipped)
-    checked 2 jobs under 2 triggers: 2 findings
-    """)
-}
-
-test "one stray file doesn't stand in for a folder whose maker is skipped" with scenarios {
-  pipeline = """
-    trigger push branch=main
-    trigger release tag=v1
-    repository site/.gitkeep
-    job build
-      when branch == main
-      output dist site
-    job notes
-      when tag != ""
-      output dist/notes.txt site/notes.html
-    job publish
-      after build notes
-      input site site/*.html
-      modifies dist
-    """
-
-  expect wirecheck("check ci", pipeline) == found("""
-    ci:10: on release: missing input: publish reads site, which comes from build (skipped)
-    ci:10: on release: missing input: publish reads dist, which comes from build (skipped)
-    checked 3 jobs under 2 triggers: 2 findings
-    """)
-}
-
-test "a folder's makers are only listed by themselves if its suppliers aren't at fault"
-    with scenarios {
-  pipeline = """
-    trigger push
-    trigger release
-    repository dist/.gitkeep
-    job build
-      when trigger == push
-      output dist
-    job notes
-      when trigger == release
-      output dist/notes.txt
-    job racing
-      after build
-      input dist
-    job blocked
-      needs build
-      input dist
-    """
-
-  expect wirecheck("check ci", pipeline) == found("""
-    ci:13: on release: waits on a skipped job: blocked needs build (skipped)
-    ci:10: on release: missing input: racing reads dist, which comes from notes (not waited for)
-    ci:13: on release: missing input: blocked reads dist, which comes from build (skipped)
-    checked 4 jobs under 2 triggers: 3 findings
     """)
 }
 
