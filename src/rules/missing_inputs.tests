@@ -89,6 +89,24 @@ test "an input can come from the job that makes its folder" with scenarios {
     """)
 }
 
+test "making a file in a folder doesn't make the folder" with scenarios {
+  pipeline = """
+    trigger push
+    repository src
+    job build
+      matrix os = linux mac
+      output dist/\{os}
+    job publish
+      needs build
+      input dist/linux/app dist/mac/app dist
+    """
+
+  expect wirecheck("check ci", pipeline) == found("""
+    ci:6: on push: missing input: publish reads dist, which no other job makes
+    checked 3 jobs under 1 trigger: 1 finding
+    """)
+}
+
 test "a checked-in file passes, unless another job would make it" with scenarios {
   pipeline = """
     trigger push

@@ -49,8 +49,7 @@ test "a blocked job's pattern only needs a supplier that runs" with scenarios {
     """)
 }
 
-test "`*` reads the whole workspace, and making a file in a folder doesn't make the folder"
-    with scenarios {
+test "`*` reads the whole workspace" with scenarios {
   pipeline = """
     trigger push
     repository src
@@ -59,15 +58,11 @@ test "`*` reads the whole workspace, and making a file in a folder doesn't make 
       output dist/\{os}
     job image
       input *
-    job publish
-      needs build
-      input dist/linux/app dist/mac/app dist
     """
 
   expect wirecheck("check ci", pipeline) == found("""
     ci:6: on push: missing input: image reads *, which comes from build[os=linux] (not waited for), build[os=mac] (not waited for)
-    ci:8: on push: missing input: publish reads dist, which no other job makes
-    checked 4 jobs under 1 trigger: 2 findings
+    checked 3 jobs under 1 trigger: 1 finding
     """)
 }
 

@@ -6,20 +6,9 @@ fn refused_as_too_wide(subject: Str) -> CommandResult {
   refused("ci:{subject} could hold any file, so name the files or folders instead")
 }
 
-test "`.` is refused as the maker of a folder" with scenarios {
-  pipeline = """
-    trigger push
-    job build
-      matrix os = linux mac
-      output dist/\{os}
-    job stamp
-      output .
-    job publish
-      needs build stamp
-      input dist/linux/app dist/mac/app dist
-    """
-
-  expect wirecheck("check ci", pipeline) == refused_as_too_wide("6: `.`")
+test "`.` is refused as an output" with scenarios {
+  expect wirecheck("check ci", "trigger push\njob stamp\n  output .\n")
+    == refused_as_too_wide("3: `.`")
 }
 
 test "`.` doesn't hide a race or a competing producer" with scenarios {
