@@ -87,3 +87,25 @@ test "each name that a running job lists is contested once, by each of its maker
     checked 4 jobs under 1 trigger: 3 findings
     """)
 }
+
+test "findings follow the first job to list each name, even if it's skipped" with scenarios {
+  pipeline = """
+    trigger push
+    trigger nightly
+    job docs
+      when trigger == nightly
+      output site
+    job quick
+      output app site
+    job full
+      output app site
+    """
+
+  expect wirecheck("check ci", pipeline) == found("""
+    ci:6: on push: competing producers: site is made by quick, full
+    ci:6: on push: competing producers: app is made by quick, full
+    ci:3: on nightly: competing producers: site is made by docs, quick, full
+    ci:6: on nightly: competing producers: app is made by quick, full
+    checked 3 jobs under 2 triggers: 4 findings
+    """)
+}

@@ -146,3 +146,32 @@ test "those marks are ordinary characters if a trigger's value has them" with sc
       skipped  build
     """)
 }
+
+test "`not` binds tightest and `or` loosest, unless there are parentheses" with scenarios {
+  pipeline = """
+    trigger push branch=main
+    trigger pr branch=wip/x
+    trigger release tag=v1
+    job sign
+      when tag == v1 or branch == main and trigger == pr
+    job docs
+      when not branch matches wip/* and tag == ""
+    job bench
+      when (tag == v1 or branch == main) and trigger != release
+    """
+
+  expect wirecheck("plan ci", pipeline) == printed("""
+    on push:
+      skipped  sign
+      runs     docs
+      runs     bench
+    on pr:
+      skipped  sign
+      skipped  docs
+      skipped  bench
+    on release:
+      runs     sign
+      skipped  docs
+      skipped  bench
+    """)
+}

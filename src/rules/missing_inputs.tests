@@ -200,3 +200,30 @@ test "a folder's makers are only listed by themselves if its suppliers aren't at
     checked 4 jobs under 2 triggers: 3 findings
     """)
 }
+
+test "a stray supplier is blamed if it races, and the folder's maker if it doesn't" with scenarios {
+  pipeline = """
+    trigger push branch=main
+    trigger release tag=v1
+    repository dist/.gitkeep
+    job build
+      when branch == main
+      output dist
+    job notes
+      when tag != ""
+      output dist/\{tag}.txt
+    job scan
+      after build
+      input dist
+    job publish
+      needs build
+      input dist
+    """
+
+  expect wirecheck("check ci", pipeline) == found("""
+    ci:13: on release: waits on a skipped job: publish needs build (skipped)
+    ci:10: on release: missing input: scan reads dist, which comes from notes (not waited for)
+    ci:13: on release: missing input: publish reads dist, which comes from build (skipped)
+    checked 4 jobs under 2 triggers: 3 findings
+    """)
+}

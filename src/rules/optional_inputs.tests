@@ -220,3 +220,23 @@ test "a required name that races with its maker is only a missing input" with sc
     checked 2 jobs under 1 trigger: 2 findings
     """)
 }
+
+test "a modifier is only blamed for the optional inputs that it overlaps" with scenarios {
+  pipeline = """
+    trigger push
+    job warm
+      matrix os = linux mac
+      output cache/\{os}
+    job trim
+      needs warm[os=mac]
+      modifies cache/mac
+    job build
+      optional-input cache cache/linux
+    """
+
+  expect wirecheck("check ci", pipeline) == found("""
+    ci:8: on push: unordered change: build reads cache, which is modified by trim
+    ci:8: on push: unordered change: build reads cache/linux, which is made by warm[os=linux]
+    checked 4 jobs under 1 trigger: 2 findings
+    """)
+}

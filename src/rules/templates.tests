@@ -80,3 +80,37 @@ test "a template that's missing or extends itself is refused" with scenarios {
 
   expect wirecheck("check ci", "trigger t\n{blocks}") == refused("ci:{message}")
 }
+
+test "a template's exclusion applies to the job's own axis, and its other axes stay"
+    with scenarios {
+  pipeline = """
+    trigger push
+    trigger release tag=v1
+    template base
+      matrix os = linux mac
+      matrix py = 3.9 "3.13 beta"
+      exclude os=mac py=3.9
+    job build
+      extends base
+      matrix os = mac windows
+      when os != windows or tag != ""
+    job test
+      matrix os = mac windows
+      needs build[os=\{os}]
+    """
+
+  expect wirecheck("plan ci", pipeline) == printed("""
+    on push:
+      runs     build[os=mac,py="3.13 beta"]
+      skipped  build[os=windows,py=3.9]
+      skipped  build[os=windows,py="3.13 beta"]
+      runs     test[os=mac]
+      blocked  test[os=windows]
+    on release:
+      runs     build[os=mac,py="3.13 beta"]
+      runs     build[os=windows,py=3.9]
+      runs     build[os=windows,py="3.13 beta"]
+      runs     test[os=mac]
+      runs     test[os=windows]
+    """)
+}

@@ -1,6 +1,6 @@
 // Jobs that wait on skipped jobs, and deployments that can start before their tests finish.
 import server/scenarios
-import /src/main { found, refused, wirecheck }
+import /src/main { found, piped, refused, wirecheck }
 
 test "needing a skipped job blocks a job and those that need it, but `after` doesn't"
     with scenarios {
@@ -79,4 +79,58 @@ test "a test that waits for its deployment doesn't protect it" with scenarios {
       ci:2: on t: early deployment: ship can start without smoke (not waited for)
       checked 2 jobs under 1 trigger: 1 finding
       """)
+}
+
+test "a deployment's finding names four tests, and counts the rest" with scenarios {
+  pipeline = """
+    trigger push
+    job test
+      matrix n = 1 2 3 4 5 6 7
+    job deploy
+      needs test[n=1]
+      tested-by test
+    """
+
+  expect wirecheck("check ci", pipeline) == found("""
+    ci:4: on push: early deployment: deploy can start without test[n=2] (not waited for), test[n=3] (not waited for), test[n=4] (not waited for), test[n=5] (not waited for) and 2 more
+    checked 8 jobs under 1 trigger: 1 finding
+    """)
+}
+
+test "a skipped job breaks the chain to both an input and a test" with scenarios {
+  pipeline = """
+    trigger push
+    trigger hotfix
+    job unit
+      output report.xml
+    job review
+      when trigger != hotfix
+      needs unit
+    job deploy
+      after review
+      input report.xml
+      tested-by unit
+    """
+
+  expect piped("check -", pipeline.replace("\n", "\r\n")) == found("""
+    -:8: on hotfix: missing input: deploy reads report.xml, which comes from unit (not waited for)
+    -:8: on hotfix: early deployment: deploy can start without unit (not waited for)
+    checked 3 jobs under 2 triggers: 2 findings
+    """)
+}
+
+test "a circle is refused even if no trigger runs all of it" with scenarios {
+  pipeline = """
+    trigger push
+    trigger nightly
+    job build
+      when trigger == push
+      after warm
+    job warm
+      when trigger == nightly
+      after build
+    """
+
+  expect wirecheck("check ci", pipeline)
+    == refused("ci:3: jobs wait for each other in a circle: build -> warm -> build")
 }
