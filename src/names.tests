@@ -1,5 +1,6 @@
-import ./words { Mistake }
+import ./marks { mistake_in }
 import ./pipeline
+import ./words { Mistake }
 
 // Each @ is a place where a line can give a value to `tag`, or to another variable.
 const marked_values = """
@@ -12,18 +13,9 @@ const marked_values = """
   """
 
 // Gives the value at one of the marks, or at none if that's 0. The condition is on line 8.
-fn mistake_in(condition: Str, value: Str, mark: Int) -> Mistake? {
-  var text = ""
-  for at, piece in marked_values.split('@').list() {
-    if at > 0 {
-      text.add(if at == mark { "'{value}'" } else { "plain" })
-    }
-
-    text.add(piece)
-  }
-
-  _ = pipeline.read("{text}\njob build\nwhen {condition}") catch mistake { return mistake }
-  none
+fn refusal_of(condition: Str, value: Str, mark: Int) -> Mistake? {
+  values = marks.fill(marked_values, mark, "'{value}'", elsewhere: "plain").text
+  mistake_in("{values}\njob build\nwhen {condition}", pipeline.read)
 }
 
 test "a mark that a CI service would treat as special is refused, unless the variable's value has it" {
@@ -34,7 +26,7 @@ test "a mark that a CI service would treat as special is refused, unless the var
   // These are all of ASCII's marks that a value in single quotes can have.
   for c in (`!"#$%&()*+,-./:;<=>?@[\]^_|~` + "`").chars {
     for value in ["{c}", "{c}v", "v{c}1", "v1{c}"] {
-      mistake = mistake_in(context.replace("@", "tag {operator} '{value}'"), value, mark)
+      mistake = refusal_of(context.replace("@", "tag {operator} '{value}'"), value, mark)
       if special.contains("{c}") and not is_given {
         expect mistake is some(it) and it.line == 8 and it.message.contains("`{value}`")
       } else {
@@ -46,10 +38,10 @@ test "a mark that a CI service would treat as special is refused, unless the var
 
 test "a pattern with such a mark has to match the given value, and any other value has to equal it" {
   mark = each(2, 4)
-  expect mistake_in("tag matches '*[rc?]'", "v1 [rc2]", mark) is none
-  expect mistake_in("tag matches '*[rc?]'", "v1 [rc]", mark) is not none
-  expect mistake_in("tag == v*", "v**", mark) is not none
-  expect mistake_in("tag == v* or tag != w*", "v*", mark) is not none
+  expect refusal_of("tag matches '*[rc?]'", "v1 [rc2]", mark) is none
+  expect refusal_of("tag matches '*[rc?]'", "v1 [rc]", mark) is not none
+  expect refusal_of("tag == v*", "v**", mark) is not none
+  expect refusal_of("tag == v* or tag != w*", "v*", mark) is not none
 }
 
 test "a pattern for an axis or the trigger's name is checked too, but only in a job" {

@@ -1,4 +1,5 @@
 import unicode
+import ./marks { mistake_in }
 
 // Each @ ends a name or a keyword.
 const marked_names = """
@@ -22,19 +23,11 @@ const marked_names = """
 
 // Puts the text at each mark in turn, and expects a mistake on that line.
 fn expect_refused_at_each_mark(marked: Str, text: Str, saying: Str = "") {
-  pieces = marked.split('@').list()
-  _ = parse(pieces.join(""))
-  for at in 1..pieces.size {
-    before = pieces[..at].join("")
-    line = before.lines().size
-    mistake = mistake_in("{before}{text}{pieces[at..].join("")}")
-    expect mistake is some(it) and it.line == line and it.message.contains(saying)
+  _ = parse(marked.replace("@", ""))
+  for filled in marks.fill_each(marked, text) {
+    mistake = mistake_in(filled.text, parse)
+    expect mistake is some(it) and it.line == filled.line and it.message.contains(saying)
   }
-}
-
-fn mistake_in(text: Str) -> Mistake? {
-  _ = parse(text) catch mistake { return mistake }
-  none
 }
 
 test "a name or a keyword is refused if it has any character but those in README.md" {
@@ -143,5 +136,5 @@ test "a name that's only `.`, `/` or `..` steps is refused on any line, even one
 
 test "a name is accepted on any line if it has a step of its own" {
   name = each("./src", "../cache", "/opt/sdk", "...", "' '", "a/b/..", "../a/../b")
-  expect mistake_in(marked_file_lines.replace("@", name)) is none
+  expect mistake_in(marked_file_lines.replace("@", name), parse) is none
 }

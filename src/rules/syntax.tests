@@ -1,6 +1,7 @@
 // How a pipeline file is read, and which lines and characters are refused.
 import server/scenarios
 import /src/main { piped, printed, refused, wirecheck }
+import /src/marks
 
 test "a malformed file is refused" with scenarios {
   (pipeline, message) = each(
@@ -146,13 +147,10 @@ test "a name that's misspelled anywhere in a job or its template is refused" wit
     """
 
   expect piped("plan -", marked.replace("@", "")).exit_code == 0
-
-  pieces = marked.split('@').list()
-  for at in 1..pieces.size {
-    before = pieces[..at].join("")
-    outcome = piped("check -", "{before}_typo{pieces[at..].join("")}")
+  for filled in marks.fill_each(marked, "_typo") {
+    outcome = piped("check -", filled.text)
     expect outcome.exit_code == 2 and outcome.stdout == ""
-    expect outcome.stderr.starts_with("wirecheck: -:{before.lines().size}: ")
+    expect outcome.stderr.starts_with("wirecheck: -:{filled.line}: ")
     expect outcome.stderr.contains("_typo")
   }
 }
