@@ -1,3 +1,4 @@
+import ./sequences { joined_rows }
 import ./variables { Variables }
 import ./words { Mistake }
 
@@ -71,15 +72,9 @@ fn model_matches(value: [Char], pattern: [Char]) -> Bool {
   (first == '?' or first == next) and model_matches(value[1..], pattern[1..])
 }
 
-fn texts_up_to(size: Size, characters: Str) -> List<Text> {
-  if size == 0 { return [""] }
-  shorter = texts_up_to(size - 1, characters)
-  [""] + shorter.flat_map(text => characters.chars.map(c => "{text}{c}"))
-}
-
 test "only * and ? are special in a pattern" {
   for other in `\/.[]()!^$+|-,#aAé`.chars {
-    texts = texts_up_to(3, "*?a{other}")
+    texts = [""] + joined_rows(["*", "?", "a", "{other}"], 3)
     for pattern in texts {
       for value in texts {
         expect matches(value, pattern) == model_matches(value.char_list(), pattern.char_list())

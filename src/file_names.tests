@@ -1,5 +1,6 @@
 import ./pipeline
 import ./report { Report }
+import ./sequences { joined_rows }
 
 expect normalize("./dist//linux/../app/") == "dist/app"
 expect normalize("a/../../../b") == "../../b"
@@ -21,19 +22,11 @@ fn destination(name: Str) -> List<Str> {
   folders
 }
 
-fn short_names(most_steps: Int) -> List<Text> {
-  steps: List<Text> = ["a", "b", ".", "..", ""]
-  var names = steps
-  for _ in 1..most_steps {
-    names = steps + names.flat_map(name => steps.map(step => "{name}/{step}"))
-  }
-
-  names
-}
+const step_kinds: List<Text> = ["a", "b", ".", "..", ""]
 
 test "short names are spelled alike exactly when they lead to the same file" {
   var spellings = Map<Text, Text>()
-  for name in short_names(5) {
+  for name in joined_rows(step_kinds, 5, "/") {
     spelling = normalize(name)
     expect destination(spelling) == destination(name)
     expect spellings.get_or_insert(destination(name).join("/"), spelling) == spelling
@@ -69,7 +62,7 @@ test "two jobs that race over a file are never called clean, however its name is
     "repository 'TWO'\njob one\noptional-input 'ONE'\njob two\nmodifies 'TWO'",
   )
 
-  names = short_names(3)
+  names = joined_rows(step_kinds, 3, "/")
   one = each(names)
   text = "trigger t one='ONE' two='TWO'\n{lines}".replace("ONE", one)
   clean = names.filter(two => is_called_clean(text.replace("TWO", two)))

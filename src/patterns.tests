@@ -1,3 +1,4 @@
+import ./sequences { joined_rows, rows }
 import ./variables { Variables }
 import ./words { Line }
 
@@ -24,13 +25,6 @@ test "a pattern is shown with its variables filled in and its steps resolved" {
   expect pattern(`./a//*/../{v}\?/`, `b/../*\`).text == `a/*\\?`
 }
 
-// Returns each way to put up to this many of the parts in a row.
-fn rows(parts: [Text], most: Size) -> List<List<Text>> {
-  if most == 0 { return [] }
-  shorter = rows(parts, most - 1)
-  parts.map(part => [part]) + shorter.flat_map(row => parts.map(part => row + [part]))
-}
-
 // Only a part that is `*` or `?` is a wildcard, so the part `{v}` stands for the value itself.
 fn model_matches(parts: [Text], value: Str, step: Str) -> Bool {
   first = parts.first() else return step.is_empty()
@@ -47,7 +41,7 @@ fn model_matches(parts: [Text], value: Str, step: Str) -> Bool {
 
 test "within a step, only a `*` or a `?` that's written in the pattern is special" {
   value = each("", "*", "?", `\`, "[")
-  steps = rows(["a", "€", "*", "?", `\`, "["], 3).map(row => row.join(""))
+  steps = joined_rows(["a", "€", "*", "?", `\`, "["], 3)
   for parts in rows(["a", "*", "?", `\`, "[", `{v}`], 3) {
     read = pattern(parts.join(""), value)
     for step in steps {
@@ -57,10 +51,9 @@ test "within a step, only a `*` or a `?` that's written in the pattern is specia
 }
 
 fn paths(steps: [Text]) -> List<Text> {
-  Set.of(
-    rows(steps, 3)
-      .flat_map(row => ["", "/"].map(root => file_names.normalize(root + row.join("/"))))
-  ).keys()
+  relative = joined_rows(steps, 3, "/")
+  Set.of(relative.flat_map(path => [path, "/{path}"]).map(path => file_names.normalize(path)))
+    .keys()
 }
 
 // Puts each of these steps in place of each step that has a wildcard and matches it.
