@@ -1,5 +1,6 @@
-// Compares reports on random pipelines with a slow model that's written from SPEC.md. The model
-// follows no chains of waits. It plays a run with one job held back, and sees which others start.
+// Compares reports on random pipelines with a slow model of the rules in README.md and NOTES.md.
+// The model follows no chains of waits. It plays a run with one job held back, and sees which
+// others start.
 import glob
 import random { Rng }
 import ./samples { Event, Mention, Sample, Setting, Sketch, Test, joined }
@@ -341,7 +342,7 @@ fn model_plan(jobs: [ModelTask]) -> List<Text> {
   })
 }
 
-// Drops a finding's place, and the explanation of a wait or a deployment, which main.tests covers.
+// Drops a finding's place, and the explanation of a wait or a deployment, which rules/ covers.
 fn subject(line: Str) -> Text {
   var rest = line.cut(' ').1 else panic("a finding begins with its place")
   for ending in [" needs ", " can start "] { rest = rest.cut_text(ending).0 }

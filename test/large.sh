@@ -15,6 +15,29 @@ expect_summary() {
   fi
 }
 
+# Prints the `matrix` lines of some axes, named by a prefix and a number, that all have these values.
+axes() {
+  seq "$2" | awk -v name="$1" -v values="$3" '{ print "matrix " name $0 " = " values }'
+}
+
+# Gives a job the lines on standard input, which both commands have to refuse within seconds.
+expect_too_large() {
+  { printf 'trigger push\njob build\n'; cat; } > large.ci
+  for command in check plan; do
+    code=0
+    timeout 10 "$PROGRAM" "$command" large.ci > out 2> err || code=$?
+    if [ "$code" != 2 ] || [ -s out ] || ! grep -q 'large.ci:2: .* 250,000 ' err; then
+      echo "$1: expected $command to refuse it, but got $code and '$(cat err)'"
+      exit 1
+    fi
+  done
+}
+
+# Prints a trigger, and a template that makes a job for each number up to this one.
+wide() {
+  printf 'trigger push\ntemplate wide\nmatrix n = %s\n' "$(seq -s ' ' "$1")"
+}
+
 # A long chain, written from its end. Skipping its first job blocks the rest and starves them.
 {
   printf 'trigger push\ntrigger release\n'
@@ -52,24 +75,6 @@ awk 'BEGIN {
   for (n = 0; n < 40; n++) print "matrix f" n " = on off"
   for (n = 0; n < 40; n++) for (m = 0; m < n; m++) print "exclude f" m "=on f" n "=on"
 }' | expect_summary 0 'checked 41 jobs under 1 trigger: 0 findings' 10
-
-# Prints the `matrix` lines of some axes, named by a prefix and a number, that all have these values.
-axes() {
-  seq "$2" | awk -v name="$1" -v values="$3" '{ print "matrix " name $0 " = " values }'
-}
-
-# Gives a job the lines on standard input, which both commands have to refuse within seconds.
-expect_too_large() {
-  { printf 'trigger push\njob build\n'; cat; } > large.ci
-  for command in check plan; do
-    code=0
-    timeout 10 "$PROGRAM" "$command" large.ci > out 2> err || code=$?
-    if [ "$code" != 2 ] || [ -s out ] || ! grep -q 'large.ci:2: .* 250,000 ' err; then
-      echo "$1: expected $command to refuse it, but got $code and '$(cat err)'"
-      exit 1
-    fi
-  done
-}
 
 # The largest matrix that's allowed. A value that's listed twice counts once.
 { printf 'trigger push\njob build\n'; axes a 2 "$(seq -s ' ' 500) 1"; } |
@@ -167,11 +172,6 @@ for step in a ..; do
   printf 'trigger push\njob a\noutput %s\njob b\nneeds a\ninput %s\n' "${deep}x" "${deep}x/y" |
     expect_summary 0 'checked 2 jobs under 1 trigger: 0 findings' 10
 done
-
-# Prints a trigger, and a template that makes a job for each number up to this one.
-wide() {
-  printf 'trigger push\ntemplate wide\nmatrix n = %s\n' "$(seq -s ' ' "$1")"
-}
 
 # Each platform has its own checked-in folder, its own folder to sign and its own pattern.
 expect_summary 0 'checked 90,001 jobs under 1 trigger: 0 findings' 15 <<END
