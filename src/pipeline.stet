@@ -1,6 +1,7 @@
 // Expands the blocks of a pipeline file into the jobs that can run, and links them together.
 part proofs/pipeline
 
+import ./axis_values
 import ./block_order
 import ./conditions { Condition, is_met }
 import ./file_names
@@ -49,7 +50,7 @@ fn build(take written: Source) -> Pipeline {
     identical(result.triggers, old written.triggers) and any merged: Source {
       templates.are_applied(old written, merged)
         and every _, block in merged.jobs {
-          names.are_known(merged, names.axis_values(old written), block)
+          names.are_known(merged, axis_values.in_file(old written), block)
         }
         and are_jobs_of(result.jobs, merged.jobs)
     }
@@ -72,9 +73,9 @@ fn build(take written: Source) -> Pipeline {
     }
   }
 
-  axis_values = names.axis_values(written)
+  known_values = axis_values.in_file(written)
   templates.apply(edit written)
-  for _, block in written.jobs { names.check(written, axis_values, block) }
+  for _, block in written.jobs { names.check(written, known_values, block) }
   for _, block in written.jobs { platforms.check_size(block) }
   jobs = expand_all(written.jobs)
   if jobs.is_empty() { fail Mistake { line: 1, message: "no job is listed" } }

@@ -1,9 +1,9 @@
 // Turns a block's `matrix` and `exclude` lines into the platforms that it runs on.
 part proofs/platforms
 
+import ./axis_values
 import ./matrix { Choice, Combination, Exclusion }
 import ./matrix_size
-import ./names { AxisValues, add_axis_values }
 import ./source { Axis, Block, Exclude }
 import ./variables { Variables }
 import ./words { Mistake }
@@ -88,8 +88,7 @@ pub fn check_size(block: Block) {
 fn check_excludes(block: Block) {
   claim succeeds == every exclude in block.excludes { is_known(exclude, block.axes) }
 
-  var known = AxisValues()
-  add_axis_values(edit known, block)
+  known = axis_values.in_block(block)
   for exclude in block.excludes {
     for name, value in exclude.choices {
       if known.has((name, value)) { continue }

@@ -1,6 +1,5 @@
 import ./marks { mistake_in }
 import ./pipeline
-import ./words { Mistake }
 
 // Each @ is a place where a line can give a value to `tag`, or to another variable.
 const marked_values = """
