@@ -1,6 +1,6 @@
 // Counts a matrix's combinations without building them, since even those that come before a limit
 // can take minutes and gigabytes.
-import ./source { Exclude }
+import ./matrix { Exclusion }
 
 // The exclusions make a tree, with a node for each way in which one begins. The root comes first.
 type Tree = List<Node>
@@ -18,39 +18,35 @@ type Counts = Map<List<Size>, Int>
 
 // Returns whether adding each axis in turn to what the earlier ones and their exclusions left never
 // gives more combinations than the limit.
-pub fn stays_within(limit: Size, written: Map<Text, List<Text>>, excludes: [Exclude]) -> Bool {
-  axes = Map.of_pairs(written.map((name, values) => (name, Set.of(values))))
-  tree = tree_of(excludes.filter_map(exclude => choices_of(exclude, axes)))
+pub fn stays_within(limit: Size, axes: [List<Text>], take exclusions: List<Exclusion>) -> Bool {
+  distinct = axes.map(values => Set.of(values))
+  tree = tree_of(exclusions, distinct)
   named = Set.of(tree.flat_map(node => node.children.keys()))
   var counts = Counts.of_pairs([([0], 1)])
-  for axis in 0..axes.size {
-    width = axes.value_at(axis).size
-    if width == 1 and not named.has(axis) { continue }
-    if counts.values().sum() > limit / width { return false }
-    counts = extended(counts, tree, axis, width)
+  for axis, values in distinct {
+    // An axis with one value that no exclusion names changes no count. Adding it would still visit
+    // every entry in `counts`, and a matrix can have thousands of such axes.
+    if values.size == 1 and not named.has(axis) { continue }
+    if counts.values().sum() > limit / values.size { return false }
+    counts = extended(counts, tree, axis, values.size)
   }
 
   true
 }
 
-// Returns its pairs of an axis and a value in order, or none if no combination can have them.
-fn choices_of(exclude: Exclude, axes: Map<Text, Set<Text>>) -> List<(Size, Size)>? {
-  var choices = List<(Size, Size)>()
-  for name, value in exclude.choices {
-    choices.push((try axes.position(name), try axes[name].position(value)))
-  }
-
-  choices.sorted()
-}
-
-fn tree_of(exclusions: [List<(Size, Size)>]) -> Tree {
+fn tree_of(take exclusions: List<Exclusion>, axes: [Set<Text>]) -> Tree {
   var tree: Tree = [Node {}]
-  for choices in exclusions {
+  for edit exclusion in exclusions {
+    // One from a template may name a value that the job has replaced, and then excludes nothing.
+    if not exclusion.choices.all(choice => axes[choice.axis].has(choice.value)) { continue }
+
+    exclusion.choices.sort_by(choice => choice.axis)
     var at: Size = 0
-    for (axis, value) in choices {
+    for choice in exclusion.choices {
+      value = axes[choice.axis].position(choice.value) else panic("the axis has this value")
       unused = tree.size
-      tree[at].last_axis = max(tree[at].last_axis, axis)
-      at = tree[at].children.get_or_insert(axis, Map()).get_or_insert(value, unused)
+      tree[at].last_axis = max(tree[at].last_axis, choice.axis)
+      at = tree[at].children.get_or_insert(choice.axis, Map()).get_or_insert(value, unused)
       if at == unused { tree.push(Node {}) }
     }
 

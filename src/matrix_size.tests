@@ -1,5 +1,5 @@
 import random
-import ./matrix { Choice, Exclusion }
+import ./matrix { Choice }
 
 // An exclusion can name a value that its axis doesn't have, as one from a template may.
 const values: List<Text> = ["a", "b", "c", "d"]
@@ -15,17 +15,11 @@ test "a matrix stays within just the limits that building it one axis at a time 
     Exclusion { choices: named.map(axis => Choice { axis, value: values[rng.below(4)] }) }
   })
 
-  written = Map.of_pairs(List.filled_by(axes.size, at => ("axis{at}", axes[at])))
-  excludes = exclusions.map(it => Exclude {
-    line: 1,
-    choices: Map.of(it.choices, choice => ("axis{choice.axis}", choice.value)),
-  })
-
   sizes = List.filled_by(
     axes.size,
     at => matrix.expand(axes[..at], exclusions).size * Set.of(axes[at]).size,
   )
   largest = sizes.max() else panic("there's an axis")
-  expect stays_within(largest, written, excludes)
-  expect largest == 1 or not stays_within(largest - 1, written, excludes)
+  expect stays_within(largest, axes, exclusions)
+  expect largest == 1 or not stays_within(largest - 1, axes, exclusions)
 }

@@ -76,7 +76,11 @@ fn build(take written: Source) -> Pipeline {
   known_values = axis_values.in_file(written)
   templates.apply(edit written)
   for _, block in written.jobs { names.check(written, known_values, block) }
+
+  // Every matrix is counted before any is built. Otherwise one that's too large would only be
+  // refused after those before it had taken their minutes and gigabytes.
   for _, block in written.jobs { platforms.check_size(block) }
+
   jobs = expand_all(written.jobs)
   if jobs.is_empty() { fail Mistake { line: 1, message: "no job is listed" } }
   for _, trigger in written.triggers {

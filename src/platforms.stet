@@ -77,7 +77,9 @@ pub fn of(block: Block) -> List<Platform> {
 
 // Refuses a block whose matrix would be too large for `of` to build.
 pub fn check_size(block: Block) {
-  if matrix_size.stays_within(max_combinations, latest_axes(block.axes), block.excludes) { return }
+  axes = latest_axes(block.axes)
+  exclusions = to_exclusions(block.excludes, axes)
+  if matrix_size.stays_within(max_combinations, axes.values(), exclusions) { return }
 
   // A misspelled exclusion may be the cause.
   check_excludes(block)
@@ -103,7 +105,7 @@ fn expand(block: Block) -> List<Platform> {
 
   axes = latest_axes(block.axes)
   names = axes.keys()
-  exclusions = block.excludes.map(exclude => to_exclusion(exclude, names))
+  exclusions = to_exclusions(block.excludes, axes)
   combinations = matrix.expand(axes.values(), exclusions)
   found = combinations.map(values => to_platform(names, values))
   proof expansion_is_exact(block, axes, exclusions, combinations, found)
@@ -133,12 +135,22 @@ fn to_platform(names: [Text], values: [Text]) -> Platform {
   platform
 }
 
-fn to_exclusion(exclude: Exclude, axis_names: [Text]) -> Exclusion {
-  claim stands_for(result, exclude, axis_names)
+// Leaves out a line that names an unknown axis, which excludes nothing. `check_excludes` refuses
+// it.
+fn to_exclusions(excludes: [Exclude], axes: Map<Text, List<Text>>) -> List<Exclusion> {
+  claim stand_for(result, excludes, axes.keys())
 
-  choices = exclude.choices.map((name, value) => {
-    Choice { axis: axis_names.find(name) else panic("check_excludes found the axis"), value }
-  })
+  excludes.filter_map(exclude => to_exclusion(exclude, axes))
+}
+
+fn to_exclusion(exclude: Exclude, axes: Map<Text, List<Text>>) -> Exclusion? {
+  claim (result is not none) == every name, _ in exclude.choices { axes.has(name) }
+  claim if result is some(exclusion) { stands_for(exclusion, exclude, axes.keys()) }
+
+  var choices = List<Choice>()
+  for name, value in exclude.choices {
+    choices.push(Choice { axis: try axes.position(name), value })
+  }
 
   Exclusion { choices }
 }

@@ -16,6 +16,17 @@ spec fn stands_for(exclusion: Exclusion, exclude: Exclude, axis_names: [Text]) -
   }
 }
 
+spec fn stand_for(exclusions: [Exclusion], excludes: [Exclude], axis_names: [Text]) -> Bool {
+  every exclusion in exclusions {
+    any exclude in excludes { stands_for(exclusion, exclude, axis_names) }
+  }
+    and every exclude in excludes {
+      if every name, _ in exclude.choices { axis_names.has(name) } {
+        any exclusion in exclusions { stands_for(exclusion, exclude, axis_names) }
+      }
+    }
+}
+
 proof fn expansion_is_exact(
   block: Block,
   axes: Map<Text, List<Text>>,
@@ -24,11 +35,7 @@ proof fn expansion_is_exact(
   found: [Platform],
 ) {
   require every name: Text { axes.get(name) == values_of(block.axes, name) }
-  require exclusions.size == block.excludes.size, found.size == combinations.size
-  require every at, exclusion in exclusions {
-    stands_for(exclusion, block.excludes[at], axes.keys())
-  }
-
+  require stand_for(exclusions, block.excludes, axes.keys()), found.size == combinations.size
   require every values: Combination {
     combinations.has(values)
       == (matrix.is_combination(values, axes.values())
@@ -79,11 +86,7 @@ proof fn means_the_same(
   values: [Text],
 ) {
   require every name: Text { axes.get(name) == values_of(block.axes, name) }
-  require exclusions.size == block.excludes.size
-  require every at, exclusion in exclusions {
-    stands_for(exclusion, block.excludes[at], axes.keys())
-  }
-
+  require stand_for(exclusions, block.excludes, axes.keys())
   require pairs_up(platform, axes.keys(), values)
   claim is_in_matrix(platform, block.axes) == matrix.is_combination(values, axes.values())
   claim matrix.is_excluded(values, exclusions)
