@@ -1,36 +1,17 @@
-// Expands the blocks of a pipeline file into the jobs that can run, and links them together.
-part proofs/pipeline
-
+// Takes a pipeline file through each step, from its text to its tasks under a trigger.
 import ./axis_values
-import ./block_order
-import ./conditions { Condition, is_met }
 import ./file_names
 import ./inputs { Input, is_required }
-import ./links { Axes, Family, chooses, is_target }
+import ./jobs { Job, are_jobs_of, expand_all }
 import ./names
 import ./patterns { Pattern }
-import ./platforms { Platform, are_all_of, runs_on }
+import ./platforms
 import ./schedule { Schedule, Task }
-import ./source { Block, Reference, Source, Trigger }
+import ./source { Source, Trigger }
 import ./templates
 import ./variables { Phrase, Scope }
+import ./wide_names { hides_no_file }
 import ./words { Mistake }
-
-// A job on one of its platforms. Jobs refer to each other by their positions in the pipeline.
-pub data Job {
-  name: Text,
-  block: Text,  // The name on its heading, without its platform.
-  line: Int,
-  platform: Platform,
-  conditions: List<Condition>,
-  needs: List<Size>,
-  after: List<Size>,
-  tests: List<Size>,
-  inputs: List<Phrase>,
-  optional_inputs: List<Phrase>,
-  outputs: List<Phrase>,
-  modified: List<Phrase>,
-}
 
 // Each job comes after those that it waits for.
 pub type Pipeline {
@@ -40,7 +21,7 @@ pub type Pipeline {
   varying_outputs: List<List<Text>>,  // For each job. They're found once, for all triggers.
 }
   claim @varying_outputs.size == @jobs.size
-  claim every at, job in @jobs { job.has_varying_outputs(@varying_outputs[at], @triggers) }
+  claim every at, job in @jobs { has_varying_outputs(job, @varying_outputs[at], @triggers) }
 
 pub fn read(text: Str) -> Pipeline { build(source.parse(text)) }
 
@@ -69,7 +50,7 @@ fn build(take written: Source) -> Pipeline {
   // A race or an overwrite is found by comparing names, so a name mustn't hide what's in it.
   claim if succeeds {
     every _, trigger in result.triggers {
-      every job in result.jobs { job.hides_no_file(trigger) }
+      every job in result.jobs { hides_no_file(job, trigger) }
     }
   }
 
@@ -84,234 +65,54 @@ fn build(take written: Source) -> Pipeline {
   jobs = expand_all(written.jobs)
   if jobs.is_empty() { fail Mistake { line: 1, message: "no job is listed" } }
   for _, trigger in written.triggers {
-    for job in jobs { job.check_files(trigger) }
+    for job in jobs { wide_names.check(job, trigger) }
   }
 
   repository = written.repository.map(name => file_names.normalize(name))
-  varying_outputs = jobs.map(job => job.varying_outputs(written.triggers))
+  varying_outputs = jobs.map(job => find_varying_outputs(job, written.triggers))
   Pipeline { jobs, repository, varying_outputs, triggers: written.triggers }
 }
 
-fn Job.scope(self, trigger: Trigger) -> Scope {
-  claim identical(result.axes, @platform) and identical(result.trigger, trigger.variables)
-
-  Scope { axes: @platform, trigger: trigger.variables }
-}
-
-spec fn Job.is_selected_by(self, trigger: Trigger) -> Bool {
-  every condition in @conditions { is_met(condition, @scope(trigger)) }
-}
-
-fn Job.is_selected(self, scope: Scope) -> Bool {
-  @conditions.all(condition => condition.holds(scope))
-}
-
 // One of the phrases has this name under a trigger that doesn't skip the job.
-spec fn Job.ever_names(self, file: Text, phrases: [Phrase], triggers: Map<Text, Trigger>) -> Bool {
+spec fn ever_names(job: Job, file: Text, phrases: [Phrase], triggers: Map<Text, Trigger>) -> Bool {
   any _, trigger in triggers {
-    @is_selected_by(trigger) and is_among(file, phrases, @scope(trigger))
+    job.is_selected_by(trigger) and is_among(file, phrases, job.scope(trigger))
   }
 }
 
-spec fn Job.has_varying_outputs(self, files: [Text], triggers: Map<Text, Trigger>) -> Bool {
+spec fn has_varying_outputs(job: Job, files: [Text], triggers: Map<Text, Trigger>) -> Bool {
   every file: Text {
-    files.has(file)
-      == @ever_names(file, @outputs.filter(it => it.varies_by_trigger(@platform)), triggers)
+    files.has(file) == ever_names(
+      job,
+      file,
+      job.outputs.filter(it => it.varies_by_trigger(job.platform)),
+      triggers,
+    )
   }
 }
 
 // Returns the names that its outputs have under the triggers that don't skip it. It leaves out the
 // outputs that have the same name under every trigger.
-fn Job.varying_outputs(self, triggers: Map<Text, Trigger>) -> List<Text> {
-  claim @has_varying_outputs(result, triggers)
+fn find_varying_outputs(job: Job, triggers: Map<Text, Trigger>) -> List<Text> {
+  claim has_varying_outputs(job, result, triggers)
 
-  varying = @outputs.filter(phrase => phrase.varies_by_trigger(@platform))
+  varying = job.outputs.filter(phrase => phrase.varies_by_trigger(job.platform))
   if varying.is_empty() { return [] }
   var files = Set<Text>()
   for _, trigger in triggers {
     invariant every file: Text {
       files.has(file) == any name, done in triggers {
-        not _rest.has(name) and @is_selected_by(done) and is_among(file, varying, @scope(done))
+        not _rest.has(name)
+          and job.is_selected_by(done)
+          and is_among(file, varying, job.scope(done))
       }
     }
 
-    scope = @scope(trigger)
-    if @is_selected(scope) { files.extend(files_named(varying, scope)) }
+    scope = job.scope(trigger)
+    if job.is_selected(scope) { files.extend(files_named(varying, scope)) }
   }
 
   files.keys()
-}
-
-spec fn Job.hides_no_file(self, trigger: Trigger) -> Bool {
-  scope = @scope(trigger)
-  if @is_selected_by(trigger) {
-    every phrase in @inputs + @optional_inputs + @outputs + @modified {
-      file_names.covers_its_contents(phrase.reads_as(scope))
-    }
-  }
-}
-
-fn Job.check_files(self, trigger: Trigger) {
-  claim succeeds == @hides_no_file(trigger)
-
-  scope = @scope(trigger)
-  if not @is_selected(scope) { return }
-  for phrase in @inputs { @check_file(phrase, scope, trigger) }
-  for phrase in @optional_inputs { @check_file(phrase, scope, trigger) }
-  for phrase in @outputs { @check_file(phrase, scope, trigger) }
-  for phrase in @modified { @check_file(phrase, scope, trigger) }
-}
-
-fn Job.check_file(self, phrase: Phrase, scope: Scope, trigger: Trigger) {
-  claim succeeds == file_names.covers_its_contents(phrase.reads_as(scope))
-
-  name = phrase.fill(scope)
-  if file_names.is_too_wide(name) {
-    cause = "`{phrase.as_written()}` is `{file_names.normalize(name)}` for {@name}"
-    fail Mistake { line: phrase.line, message: "{cause} on {trigger.name}, and {words.too_wide}" }
-  }
-}
-
-// There's one job for each block on each platform that it runs on, with the lines of that block.
-pub spec fn are_jobs_of(jobs: [Job], blocks: Map<Text, Block>) -> Bool {
-  every name, block in blocks {
-    every platform: Platform {
-      if runs_on(block, platform) {
-        any job in jobs { job.block == name and job.platform == platform }
-      }
-    }
-  }
-    and every i in 0..jobs.size {
-      every j in 0..i {
-        jobs[i].block != jobs[j].block or jobs[i].platform != jobs[j].platform
-      }
-    }
-    and every job in jobs {
-      blocks.get(job.block) is some(block)
-        and runs_on(block, job.platform)
-        and job.has_lines_of(block)
-        and are_meant_by(job.needs, block.needs, job.platform, jobs)
-        and are_meant_by(job.after, block.after, job.platform, jobs)
-        and are_meant_by(job.tests, block.tests, job.platform, jobs)
-    }
-}
-
-spec fn Job.has_lines_of(self, block: Block) -> Bool {
-  @line == block.line
-    and identical(@conditions, block.conditions.map(when => when.condition))
-    and identical(@inputs, block.inputs)
-    and identical(@optional_inputs, block.optional_inputs)
-    and identical(@outputs, block.outputs)
-    and identical(@modified, block.modified)
-}
-
-// The targets are all the jobs that the references mean, and each reference means at least one.
-spec fn are_meant_by(
-  targets: [Size],
-  references: [Reference],
-  from: Platform,
-  jobs: [Job],
-) -> Bool {
-  every at: Size {
-    targets.has(at)
-      == (at < jobs.size and any reference in references { means(reference, from, jobs[at]) })
-  }
-    and every reference in references {
-      any job in jobs { means(reference, from, job) }
-    }
-}
-
-spec fn means(reference: Reference, from: Platform, job: Job) -> Bool {
-  job.block == reference.job and chooses(reference, from, job.platform)
-}
-
-fn expand_all(blocks: Map<Text, Block>) -> List<Job> {
-  claim if succeeds { are_jobs_of(result, blocks) }
-
-  order = block_order.sort(blocks, "jobs wait for each other", awaited_names)
-
-  // A deployment can name a test that comes after it, so every job gets its position first.
-  families = lay_out(order, blocks)
-
-  var jobs = List<Job>()
-  for done, name in order {
-    invariant jobs.size == end_of(order[..done], families)
-    invariant every earlier in order[..done] { holds_family(jobs, earlier, families) }
-
-    // Each job lands at the position that the links to it were given.
-    invariant every at, job in jobs { is_placed(job, at, blocks, families) }
-
-    jobs += expand(name, blocks[name], families)
-  }
-
-  proof placed_jobs_are_exact(jobs, blocks, families)
-  jobs
-}
-
-fn lay_out(order: [Text], blocks: Map<Text, Block>) -> Map<Text, Family> {
-  proved require order.all_distinct(name => name)
-  claim if succeeds { are_laid_out(result, order, blocks) }
-
-  chosen_by = axes_by_job(blocks)
-  var families = Map<Text, Family>(), count: Size = 0
-  for done, name in order {
-    invariant are_laid_out(families, order[..done], blocks)
-    invariant count == end_of(order[..done], families)
-
-    family = Family(count, platforms.of(blocks[name]), chosen_by.get(name) else [])
-    count += family.platforms.size
-    families[name] = family
-  }
-
-  families
-}
-
-// Returns the axes of each reference, under the name of the job that it refers to.
-fn axes_by_job(blocks: Map<Text, Block>) -> Map<Text, List<Axes>> {
-  var found = Map<Text, List<Axes>>()
-  for _, block in blocks {
-    for reference in block.needs + block.after + block.tests {
-      found.get_or_insert(reference.job, []).push(links.axes_of(reference))
-    }
-  }
-
-  found
-}
-
-fn expand(name: Text, block: Block, families: Map<Text, Family>) -> List<Job> {
-  claim if succeeds {
-    families.get(name) is some(family)
-      and result.size == family.platforms.size
-      and every at, job in result {
-        job.block == name
-          and identical(job.platform, family.platforms[at])
-          and job.is_made_from(block, families)
-      }
-  }
-
-  var jobs = List<Job>()
-  for done, platform in families[name].platforms {
-    invariant jobs.size == done
-
-    job = Job {
-      name: platforms.job_name(name, platform),
-      block: name,
-      line: block.line,
-      platform,
-      conditions: block.conditions.map(when => when.condition),
-      needs: links.follow(block.needs, platform, families),
-      after: links.follow(block.after, platform, families),
-      tests: links.follow(block.tests, platform, families),
-      inputs: block.inputs,
-      optional_inputs: block.optional_inputs,
-      outputs: block.outputs,
-      modified: block.modified,
-    }
-
-    jobs.push(job)
-  }
-
-  jobs
 }
 
 // Each task is its job as it is under this trigger.
@@ -319,69 +120,69 @@ pub spec fn Pipeline.has_tasks(self, trigger: Trigger, tasks: [Task]) -> Bool {
   opaque
 
   tasks.size == @jobs.size and every at, job in @jobs {
-    job.becomes(tasks[at], trigger) and job.misses(tasks[at], trigger, @triggers)
+    becomes(job, tasks[at], trigger) and misses(job, tasks[at], trigger, @triggers)
   }
 }
 
 // A skipped job counts for its outputs' names under each trigger that doesn't skip it, and for
 // those that they have here, of which the blank ones are kept apart.
-spec fn Job.misses(self, task: Task, trigger: Trigger, triggers: Map<Text, Trigger>) -> Bool {
-  scope = @scope(trigger)
+spec fn misses(job: Job, task: Task, trigger: Trigger, triggers: Map<Text, Trigger>) -> Bool {
+  scope = job.scope(trigger)
   task.is_selected or every file: Text {
     task.missed_outputs.has(file)
-        == (@ever_names(file, @outputs, triggers)
-          or is_among(file, @outputs.filter(it => not it.is_blank(scope)), scope))
+        == (ever_names(job, file, job.outputs, triggers)
+          or is_among(file, job.outputs.filter(it => not it.is_blank(scope)), scope))
       and task.blank_outputs.has(file)
-        == is_among(file, @outputs.filter(it => it.is_blank(scope)), scope)
+        == is_among(file, job.outputs.filter(it => it.is_blank(scope)), scope)
   }
 }
 
-spec fn Job.becomes(self, task: Task, trigger: Trigger) -> Bool {
-  scope = @scope(trigger)
-  task.is_selected == @is_selected_by(trigger)
-    and task.needs == @needs
-    and task.after == @after
-    and task.tests == @tests
+spec fn becomes(job: Job, task: Task, trigger: Trigger) -> Bool {
+  scope = job.scope(trigger)
+  task.is_selected == job.is_selected_by(trigger)
+    and task.needs == job.needs
+    and task.after == job.after
+    and task.tests == job.tests
     and task.inputs.all_distinct(input => input)
-    and @reads(task.inputs, scope)
-    and @may_read(task.inputs, scope)
-    and @reads_blank(task.blank_inputs, scope)
-    and are_named_by(task.outputs, @outputs, scope)
+    and reads(job, task.inputs, scope)
+    and may_read(job, task.inputs, scope)
+    and reads_blank(job, task.blank_inputs, scope)
+    and are_named_by(task.outputs, job.outputs, scope)
 }
 
 // The required inputs. A name that's both an input and modified counts once, as modified.
-spec fn Job.reads(self, inputs: [Input], scope: Scope) -> Bool {
-  every phrase in @inputs {
-    any input in inputs { @reads_as(phrase, input, scope) }
+spec fn reads(job: Job, inputs: [Input], scope: Scope) -> Bool {
+  every phrase in job.inputs {
+    any input in inputs { reads_as(job, phrase, input, scope) }
   }
-    and every phrase in @modified {
+    and every phrase in job.modified {
       any input in inputs {
         input is :modified(file) and file == file_names.spelling(phrase.reads_as(scope))
       }
     }
     and every input in inputs {
       not is_required(input)
-        or (input is :modified(file) and is_among(file, @modified, scope))
-        or any phrase in @inputs { @reads_as(phrase, input, scope) }
+        or (input is :modified(file) and is_among(file, job.modified, scope))
+        or any phrase in job.inputs { reads_as(job, phrase, input, scope) }
     }
 }
 
-spec fn Job.reads_as(self, phrase: Phrase, input: Input, scope: Scope) -> Bool {
+spec fn reads_as(job: Job, phrase: Phrase, input: Input, scope: Scope) -> Bool {
   input.name() == file_names.spelling(phrase.reads_as(scope)) and match input {
-    :plain(file) => not phrase.has_wildcard() and not is_among(file, @modified, scope)
-    :modified(file) => not phrase.has_wildcard() and is_among(file, @modified, scope)
+    :plain(file) => not phrase.has_wildcard() and not is_among(file, job.modified, scope)
+    :modified(file) => not phrase.has_wildcard() and is_among(file, job.modified, scope)
     :pattern(_) => phrase.has_wildcard()
     :optional(_) | :optional_pattern(_) => false
   }
 }
 
 // The optional inputs. A name that's also required counts once, as required.
-spec fn Job.may_read(self, inputs: [Input], scope: Scope) -> Bool {
-  every phrase in @optional_inputs {
+spec fn may_read(job: Job, inputs: [Input], scope: Scope) -> Bool {
+  every phrase in job.optional_inputs {
     any input in inputs { stands_for(input, phrase, scope) }
   }
     and every input in inputs {
-      is_required(input) or any phrase in @optional_inputs { stands_for(input, phrase, scope) }
+      is_required(input) or any phrase in job.optional_inputs { stands_for(input, phrase, scope) }
     }
     and every input in inputs {
       match input {
@@ -398,13 +199,13 @@ spec fn stands_for(input: Input, phrase: Phrase, scope: Scope) -> Bool {
 }
 
 // The names on its `input` and `modifies` lines that are spelled with an empty trigger variable.
-spec fn Job.reads_blank(self, inputs: Set<Input>, scope: Scope) -> Bool {
-  blank = (@inputs + @modified).filter(phrase => phrase.is_blank(scope))
+spec fn reads_blank(job: Job, inputs: Set<Input>, scope: Scope) -> Bool {
+  blank = (job.inputs + job.modified).filter(phrase => phrase.is_blank(scope))
   every phrase in blank {
-    any input in inputs { @reads_as(phrase, input, scope) }
+    any input in inputs { reads_as(job, phrase, input, scope) }
   }
     and every input in inputs {
-      any phrase in blank { @reads_as(phrase, input, scope) }
+      any phrase in blank { reads_as(job, phrase, input, scope) }
     }
 }
 
@@ -429,10 +230,10 @@ pub fn Pipeline.schedule_for(self, trigger: Trigger) -> Schedule {
 }
 
 fn Pipeline.task(self, at: Size, trigger: Trigger) -> Task {
-  claim @jobs[at].becomes(result, trigger) and @jobs[at].misses(result, trigger, @triggers)
+  claim becomes(@jobs[at], result, trigger) and misses(@jobs[at], result, trigger, @triggers)
 
   job = @jobs[at]
-  var task = job.under(trigger)
+  var task = under(job, trigger)
   if task.is_selected { return task }
 
   scope = job.scope(trigger)
@@ -447,53 +248,59 @@ fn Pipeline.task(self, at: Size, trigger: Trigger) -> Task {
   task
 }
 
-fn Job.under(self, trigger: Trigger) -> Task {
-  claim @becomes(result, trigger) and result.blank_outputs.is_empty()
+fn under(job: Job, trigger: Trigger) -> Task {
+  claim becomes(job, result, trigger) and result.blank_outputs.is_empty()
 
-  scope = @scope(trigger)
+  scope = job.scope(trigger)
   Task {
-    is_selected: @is_selected(scope),
-    needs: @needs,
-    after: @after,
-    tests: @tests,
-    inputs: @inputs_under(scope),
-    blank_inputs: @blank_inputs(scope),
-    outputs: files_named(@outputs, scope),
+    is_selected: job.is_selected(scope),
+    needs: job.needs,
+    after: job.after,
+    tests: job.tests,
+    inputs: inputs_under(job, scope),
+    blank_inputs: blank_inputs(job, scope),
+    outputs: files_named(job.outputs, scope),
   }
 }
 
-fn Job.inputs_under(self, scope: Scope) -> List<Input> {
-  claim @reads(result, scope) and @may_read(result, scope) and result.all_distinct(input => input)
+fn inputs_under(job: Job, scope: Scope) -> List<Input> {
+  claim reads(job, result, scope)
+    and may_read(job, result, scope)
+    and result.all_distinct(input => input)
 
-  modified = files_named(@modified, scope)
+  modified = files_named(job.modified, scope)
   modified_set = Set.of(modified)
-  prove every file: Text { modified_set.has(file) == is_among(file, @modified, scope) }
-  listed = @inputs.map(phrase => input_named(phrase, scope, modified_set))
-  prove every at, phrase in @inputs { @reads_as(phrase, listed[at], scope) }
+  prove every file: Text {
+    modified_set.has(file) == is_among(file, job.modified, scope)
+  }
+
+  listed = job.inputs.map(phrase => input_named(phrase, scope, modified_set))
+  prove every at, phrase in job.inputs { reads_as(job, phrase, listed[at], scope) }
   rewritten = modified.map(file => Input.modified(file))
   prove every file in modified { rewritten.has(:modified(file)) }
   all = listed + rewritten
-  prove @reads(all, scope)
+  prove reads(job, all, scope)
   var inputs = Set.of(all)
-  optional = @optional_inputs.map(phrase => optional_named(phrase, scope, inputs))
-  prove every at, phrase in @optional_inputs { stands_for(optional[at], phrase, scope) }
+  optional = job.optional_inputs.map(phrase => optional_named(phrase, scope, inputs))
+  prove every at, phrase in job.optional_inputs { stands_for(optional[at], phrase, scope) }
   prove every input in optional { is_required(input) == all.has(input) }
   inputs.extend(optional)
   inputs.keys()
 }
 
-fn Job.blank_inputs(self, scope: Scope) -> Set<Input> {
-  claim @reads_blank(result, scope)
+fn blank_inputs(job: Job, scope: Scope) -> Set<Input> {
+  claim reads_blank(job, result, scope)
 
-  if not @inputs.any(it => it.is_blank(scope)) and not @modified.any(it => it.is_blank(scope)) {
+  if not job.inputs.any(it => it.is_blank(scope))
+      and not job.modified.any(it => it.is_blank(scope)) {
     return Set()
   }
 
-  blank = (@inputs + @modified).filter(phrase => phrase.is_blank(scope))
-  modified = Set.of(files_named(@modified, scope))
-  prove every file: Text { modified.has(file) == is_among(file, @modified, scope) }
+  blank = (job.inputs + job.modified).filter(phrase => phrase.is_blank(scope))
+  modified = Set.of(files_named(job.modified, scope))
+  prove every file: Text { modified.has(file) == is_among(file, job.modified, scope) }
   named = blank.map(phrase => input_named(phrase, scope, modified))
-  prove every at, phrase in blank { @reads_as(phrase, named[at], scope) }
+  prove every at, phrase in blank { reads_as(job, phrase, named[at], scope) }
   Set.of(named)
 }
 
@@ -522,6 +329,32 @@ fn files_named(phrases: [Phrase], scope: Scope) -> List<Text> {
   Set.of(phrases.map(phrase => file_names.normalize(phrase.fill(scope)))).keys()
 }
 
-fn awaited_names(block: Block) -> List<Text> {
-  (block.needs + block.after).map(reference => reference.job)
+// An output that doesn't vary isn't blank, and has the name here that it has under any trigger.
+proof fn varying_outputs_suffice(
+  job: Job,
+  trigger: Trigger,
+  triggers: Map<Text, Trigger>,
+  full: [Text],
+  varying: [Text],
+) {
+  spec scope = job.scope(trigger)
+
+  require are_named_by(full, job.outputs.filter(it => not it.is_blank(scope)), scope)
+  require has_varying_outputs(job, varying, triggers)
+
+  claim every file: Text {
+    (full.has(file) or varying.has(file))
+      == (ever_names(job, file, job.outputs, triggers)
+        or is_among(file, job.outputs.filter(it => not it.is_blank(scope)), scope))
+  }
+
+  prove every phrase in job.outputs {
+    every _, other in triggers {
+      phrase.varies_by_trigger(job.platform)
+        or (not phrase.is_blank(scope)
+          and phrase.reads_as(scope) == phrase.reads_as(job.scope(other)))
+    }
+  } by {
+    variables.reads_alike(phrase, scope, job.scope(other))
+  }
 }

@@ -1,6 +1,6 @@
 // Jobs are linked by position, before all of them exist. These lemmas show that each position holds
 // the job that its family says it does.
-part of pipeline
+part of jobs
 
 spec fn end_of(order: [Text], families: Map<Text, Family>) -> Int {
   if order.last() is some(name) and families.get(name) is some(family) {
@@ -112,35 +112,5 @@ proof fn placed_jobs_are_exact(jobs: [Job], blocks: Map<Text, Block>, families: 
     targets_are_meant(job.needs, block.needs, job.platform, jobs, blocks, families)
     targets_are_meant(job.after, block.after, job.platform, jobs, blocks, families)
     targets_are_meant(job.tests, block.tests, job.platform, jobs, blocks, families)
-  }
-}
-
-// An output that doesn't vary isn't blank, and has the name here that it has under any trigger.
-proof fn varying_outputs_suffice(
-  job: Job,
-  trigger: Trigger,
-  triggers: Map<Text, Trigger>,
-  full: [Text],
-  varying: [Text],
-) {
-  spec scope = job.scope(trigger)
-
-  require are_named_by(full, job.outputs.filter(it => not it.is_blank(scope)), scope)
-  require job.has_varying_outputs(varying, triggers)
-
-  claim every file: Text {
-    (full.has(file) or varying.has(file))
-      == (job.ever_names(file, job.outputs, triggers)
-        or is_among(file, job.outputs.filter(it => not it.is_blank(scope)), scope))
-  }
-
-  prove every phrase in job.outputs {
-    every _, other in triggers {
-      phrase.varies_by_trigger(job.platform)
-        or (not phrase.is_blank(scope)
-          and phrase.reads_as(scope) == phrase.reads_as(job.scope(other)))
-    }
-  } by {
-    variables.reads_alike(phrase, scope, job.scope(other))
   }
 }
