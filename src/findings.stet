@@ -1,7 +1,7 @@
 // Decides what's wrong with a pipeline under one trigger.
 import ./inputs { Input, is_required }
 import ./listings { Listings }
-import ./origins { Origins, changes, has_whole_maker, is_in, supplies }
+import ./origins { Origins, changes, has_whole_maker, is_in, cannot_be_gathered, supplies }
 import ./producers { are_outputs, lists, makes }
 import ./schedule { Schedule, Task, race, sure_to_precede, will_run }
 
@@ -43,11 +43,11 @@ spec fn can_change_meanwhile(tasks: [Task], job: Int, input: Input) -> Bool {
 }
 
 spec fn is_available(tasks: [Task], repository: [Text], job: Int, input: Input) -> Bool {
-  if input is :plain(file) and not is_in(repository, input) {
-    is_made_in_time(tasks, file, job)
+  if cannot_be_gathered(repository, input) {
+    is_made_in_time(tasks, input.target.text(), job)
   } else {
     is_gathered(tasks, repository, job, input)
-      and if has_whole_maker(tasks, job, input) { is_made_in_time(tasks, input.name(), job) }
+      and if has_whole_maker(tasks, job, input) { is_made_in_time(tasks, input.target.text(), job) }
   }
 }
 
@@ -147,7 +147,7 @@ fn find_missing_inputs(run: Schedule, origins: Origins, made: Listings) -> List<
             and is_true(finding, run.tasks, origins.repository))
       }
 
-      if input.is_optional() { continue }
+      if input.usage == :optional { continue }
       if not is_supplied(run, origins, made, job, input) { found.push(:missing_input(job, input)) }
     }
   }
@@ -159,19 +159,19 @@ fn is_supplied(run: Schedule, origins: Origins, made: Listings, job: Size, input
   proved require origins.are_of(run.tasks), are_outputs(made, run.tasks, run.runs)
   claim result == is_available(run.tasks, origins.repository, job, input)
 
-  if origins.whole_file(input) is some(file) { return has_maker_in_time(run, made, job, file) }
+  file = input.target.text()
+  if origins.needs_one_maker(input) { return has_maker_in_time(run, made, job, file) }
   if not can_gather(run, origins, job, input) { return false }
 
   // A stray file in a folder mustn't stand in for the job that makes all of it.
-  has_maker_in_time(run, made, job, input.name())
-    or not would_be_made_whole(run, origins, job, input)
+  has_maker_in_time(run, made, job, file) or not would_be_made_whole(run, origins, job, input)
 }
 
 fn would_be_made_whole(run: Schedule, origins: Origins, job: Size, input: Input) -> Bool {
   proved require origins.are_of(run.tasks)
   claim result == has_whole_maker(run.tasks, job, input)
 
-  input is :plain(_) | :modified(_) and not origins.other_makers(run.tasks, job, input).is_empty()
+  input.is_required_name() and not origins.other_makers(run.tasks, job, input).is_empty()
 }
 
 fn has_maker_in_time(run: Schedule, made: Listings, job: Size, file: Str) -> Bool {
@@ -294,7 +294,7 @@ fn is_changed_meanwhile(run: Schedule, origins: Origins, job: Size, input: Input
   modifiers = origins.modifiers(input)
   prove every other: Size { modifiers.has(other) == changes(run.tasks, other, input) }
   if modifiers.any(other => run.races(other, job)) { return true }
-  if not input.is_optional() { return false }
+  if input.usage != :optional { return false }
 
   suppliers = origins.suppliers(run.tasks, job, input)
   suppliers.any(other => run.races(other, job))

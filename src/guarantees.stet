@@ -2,8 +2,10 @@
 // of clocks and not of chains of waits, so they would catch a mistake in that rule itself.
 import ./file_names { covers }
 import ./findings { Finding, is_true }
-import ./inputs { Input, includes, is_required }
-import ./origins { Origins, changes, counts_for, has_whole_maker, is_in, modifies, supplies }
+import ./inputs { Input, includes, is_required, is_required_name }
+import ./origins {
+  Origins, changes, counts_for, has_whole_maker, is_in, modifies, cannot_be_gathered, supplies,
+}
 import ./producers { lists, makes }
 import ./schedule {
   Schedule, Task, is_in_dependency_order, race, sure_to_precede, waits_for, will_run,
@@ -33,9 +35,9 @@ spec fn has_ended_by_start(tasks: [Task], times: [Timing], first: Int, second: I
     and times[first].end <= times[second].start
 }
 
-// Another job has made the input, or it's checked in and no other job would make any of it. A plain
-// input that isn't checked in has to be made whole, and so does any name that a job would make
-// whole.
+// Another job has made the input, or it's checked in and no other job would make any of it. A
+// required name that isn't checked in has to be made whole, and so does any name that a job would
+// make whole.
 spec fn is_there_at_start(
   tasks: [Task],
   repository: [Text],
@@ -46,8 +48,8 @@ spec fn is_there_at_start(
   any other in 0..tasks.size {
     supplies(tasks, other, job, input)
       and has_ended_by_start(tasks, times, other, job)
-      and if input is :plain(file) and not is_in(repository, input) { makes(tasks, other, file) }
-      and if has_whole_maker(tasks, job, input) { makes(tasks, other, input.name()) }
+      and if cannot_be_gathered(repository, input) { makes(tasks, other, input.target.text()) }
+      and if has_whole_maker(tasks, job, input) { makes(tasks, other, input.target.text()) }
   }
     or (is_in(repository, input)
       and not any other in 0..tasks.size { supplies(tasks, other, job, input) })
@@ -84,9 +86,9 @@ pub proof fn a_clean_run_is_safe(run: Schedule, origins: Origins, times: [Timing
 
   prove every input in run.tasks[job].inputs {
     every maker in 0..job {
-      if input is :plain(_) | :modified(_)
+      if is_required_name(input)
           and will_run(run.tasks, maker)
-          and makes(run.tasks, maker, input.name()) {
+          and makes(run.tasks, maker, input.target.text()) {
         supplies(run.tasks, maker, job, input)
       }
     }
@@ -106,11 +108,11 @@ pub proof fn no_part_passes_for_the_whole(
 ) {
   require origins.are_of(run.tasks), is_possible(run.tasks, times)
   require reader < run.tasks.size, run.tasks[reader].is_selected
-  require run.tasks[reader].inputs.has(input), input is :plain(_) | :modified(_)
-  require counts_for(run.tasks, maker, output, reader, input), covers(output, input.name())
+  require run.tasks[reader].inputs.has(input), is_required_name(input)
+  require counts_for(run.tasks, maker, output, reader, input), covers(output, input.target.text())
   require not findings.find(run, origins).has(:missing_input(reader, input))
   claim any other in 0..run.tasks.size {
-    makes(run.tasks, other, input.name())
+    makes(run.tasks, other, input.target.text())
       and will_run(run.tasks, other)
       and if will_run(run.tasks, reader) { has_ended_by_start(run.tasks, times, other, reader) }
   }
@@ -192,18 +194,18 @@ pub proof fn a_clean_run_writes_nothing_in_use(
   require origins.are_of(run.tasks)
   require findings.find(run, origins).is_empty(), is_possible(run.tasks, times)
   require reader != writer, will_run(run.tasks, reader), will_run(run.tasks, writer)
-  require run.tasks[reader].inputs.has(input), includes(input, file)
+  require run.tasks[reader].inputs.has(input), includes(input.target, file)
   require lists(run.tasks, writer, written) or modifies(run.tasks, writer, written)
   require covers(written, file)
   claim are_apart(times[reader], times[writer])
 
-  inputs.sharing_means_overlap(input, written, file)
+  inputs.sharing_means_overlap(input.target, written, file)
   prove not findings.find(run, origins).has(:unordered_change(reader, input))
   prove not findings.find(run, origins).has(:missing_input(reader, input))
   if modifies(run.tasks, writer, written) {
     // So a race would be an unordered change.
     prove changes(run.tasks, writer, input)
-  } else if input is :plain(name) and not is_in(origins.repository, input) {
+  } else if cannot_be_gathered(origins.repository, input) and input.target is :name(name) {
     // The input's own rule says nothing of a second maker, but that would compete with the first.
     prove every maker in 0..run.tasks.size {
       if sure_to_precede(run.tasks, maker, reader) and makes(run.tasks, maker, name) {
@@ -280,12 +282,11 @@ pub proof fn a_reported_harm_can_happen(run: Schedule, origins: Origins, job: Si
       and will_run(run.tasks, job) {
     run.tasks[job].inputs.has(input)
       and (not is_there_at_start(run.tasks, origins.repository, times, job, input)
-        or ((input is not :plain(_) or is_in(origins.repository, input))
-          and any other in 0..run.tasks.size {
-            supplies(run.tasks, other, job, input)
-              and will_run(run.tasks, other)
-              and not has_ended_by_start(run.tasks, times, other, job)
-          }))
+        or (not cannot_be_gathered(origins.repository, input) and any other in 0..run.tasks.size {
+          supplies(run.tasks, other, job, input)
+            and will_run(run.tasks, other)
+            and not has_ended_by_start(run.tasks, times, other, job)
+        }))
   }
 
   claim if findings.find(run, origins).has(:early_deployment(job)) {
@@ -301,7 +302,7 @@ pub proof fn a_reported_harm_can_happen(run: Schedule, origins: Origins, job: Si
 pub proof fn an_optional_input_is_never_missing(run: Schedule, origins: Origins) {
   require origins.are_of(run.tasks)
   claim every finding in findings.find(run, origins) {
-    finding is not :missing_input(_, :optional(_) | :optional_pattern(_))
+    if finding is :missing_input(_, input) { input.usage != :optional }
   }
 }
 

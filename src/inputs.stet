@@ -2,70 +2,81 @@
 import ./file_names { covers, overlap }
 import ./patterns { Pattern }
 
-pub type Input =
-  | plain(Text)
-  | modified(Text)  // The job also rewrites it in place.
-  | pattern(Pattern)
-  | optional(Text)  // The job can do without it.
-  | optional_pattern(Pattern)
+// What an input refers to.
+pub type Target = name(Text) | pattern(Pattern)
 
-pub spec fn is_required(input: Input) -> Bool { input is :plain(_) | :modified(_) | :pattern(_) }
+pub type Usage =
+  | required
+  | modified  // The job requires it, and also rewrites it in place.
+  | optional  // The job can do without it.
 
-pub fn Input.is_optional(self) -> Bool {
-  claim result == not is_required(self)
+pub data Input {
+  target: Target,
+  usage: Usage,
 
-  self is :optional(_) | :optional_pattern(_)
+  // One of the lines that require it spells it with a trigger variable that's empty here.
+  has_empty_variable: Bool = false,
+}
+
+pub spec fn is_required(input: Input) -> Bool { input.usage is :required | :modified }
+
+// It's a required input that isn't a pattern, so one job could make all of it.
+pub spec fn is_required_name(input: Input) -> Bool {
+  is_required(input) and input.target is :name(_)
+}
+
+pub fn Input.is_required_name(self) -> Bool {
+  claim result == is_required_name(self)
+
+  @usage != :optional and @target is :name(_)
 }
 
 // Returns it as a finding shows it.
-pub fn Input.name(self) -> Str {
+pub fn Target.text(self) -> Str {
   match self {
-    :plain(name) | :modified(name) | :optional(name) => name
-    :pattern(pattern) | :optional_pattern(pattern) => pattern.text
+    :name(name) => name
+    :pattern(pattern) => pattern.text
   }
 }
 
 // Each name that it overlaps begins with this, or holds it.
-pub fn Input.stem(self) -> Str {
+pub fn Target.stem(self) -> Str {
   match self {
-    :plain(name) | :modified(name) | :optional(name) => name
-    :pattern(pattern) | :optional_pattern(pattern) => pattern.stem
+    :name(name) => name
+    :pattern(pattern) => pattern.stem
   }
 }
 
-pub spec fn overlaps(input: Input, other: Text) -> Bool {
+pub spec fn overlaps(target: Target, other: Text) -> Bool {
   opaque
 
-  match input {
-    :plain(name) | :modified(name) | :optional(name) => overlap(name, other)
-    :pattern(pattern) | :optional_pattern(pattern) => pattern.could_overlap(other)
+  match target {
+    :name(name) => overlap(name, other)
+    :pattern(pattern) => pattern.could_overlap(other)
   }
 }
 
-pub fn Input.overlaps(self, other: Text) -> Bool {
+pub fn Target.overlaps(self, other: Text) -> Bool {
   claim result == overlaps(self, other)
 
   match self {
-    :plain(name) | :modified(name) | :optional(name) =>
-      name == other or file_names.holds(name, other) or file_names.holds(other, name)
-    :pattern(pattern) | :optional_pattern(pattern) => pattern.overlaps(other)
+    :name(name) => name == other or file_names.holds(name, other) or file_names.holds(other, name)
+    :pattern(pattern) => pattern.overlaps(other)
   }
 }
 
-// A job that reads the input may read this file.
-pub spec fn includes(input: Input, file: Text) -> Bool {
-  match input {
-    :plain(name) | :modified(name) | :optional(name) => covers(name, file)
-    :pattern(pattern) | :optional_pattern(pattern) => pattern.reaches(file)
+// A job that reads the target may read this file.
+pub spec fn includes(target: Target, file: Text) -> Bool {
+  match target {
+    :name(name) => covers(name, file)
+    :pattern(pattern) => pattern.reaches(file)
   }
 }
 
-// An input and a name can't have a file in common unless they overlap.
-pub proof fn sharing_means_overlap(input: Input, name: Text, file: Text) {
-  require includes(input, file), covers(name, file)
-  claim overlaps(input, name)
+// A target and a name can't have a file in common unless they overlap.
+pub proof fn sharing_means_overlap(target: Target, name: Text, file: Text) {
+  require includes(target, file), covers(name, file)
+  claim overlaps(target, name)
 
-  if input is :pattern(pattern) | :optional_pattern(pattern) {
-    patterns.overlaps_all_that_cover(pattern, file, name)
-  }
+  if target is :pattern(pattern) { patterns.overlaps_all_that_cover(pattern, file, name) }
 }

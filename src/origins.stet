@@ -1,6 +1,6 @@
 // Says where each input could come from under one trigger, and which jobs modify it.
 import ./file_names { covers }
-import ./inputs { Input, overlaps }
+import ./inputs { Input, is_required_name, overlaps }
 import ./listings { Listings }
 import ./name_index { Index }
 import ./schedule { Task }
@@ -19,7 +19,7 @@ pub type Origins {
   }
 
 pub spec fn is_in(repository: [Text], input: Input) -> Bool {
-  any name in repository { overlaps(input, name) }
+  any name in repository { overlaps(input.target, name) }
 }
 
 // The job counts for this name, however an input is spelled.
@@ -40,9 +40,7 @@ spec fn leaves_blank(tasks: [Task], job: Int, name: Text) -> Bool {
 pub spec fn counts_for(tasks: [Task], other: Int, name: Text, reader: Int, input: Input) -> Bool {
   other != reader
     and (offers(tasks, other, name)
-      or (leaves_blank(tasks, other, name)
-        and 0 <= reader < tasks.size
-        and tasks[reader].blank_inputs.has(input)))
+      or (leaves_blank(tasks, other, name) and input.has_empty_variable))
 }
 
 // A supplier may not run.
@@ -52,29 +50,37 @@ pub spec fn supplies(tasks: [Task], supplier: Int, reader: Int, input: Input) ->
   claim if result { 0 <= supplier < tasks.size }
 
   any name: Text {
-    counts_for(tasks, supplier, name, reader, input) and overlaps(input, name)
+    counts_for(tasks, supplier, name, reader, input) and overlaps(input.target, name)
   }
 }
 
 // The supplier makes all of the input, by that name or through a folder.
 pub spec fn supplies_whole(tasks: [Task], supplier: Int, reader: Int, input: Input) -> Bool {
   any name: Text {
-    counts_for(tasks, supplier, name, reader, input) and covers(name, input.name())
+    counts_for(tasks, supplier, name, reader, input) and covers(name, input.target.text())
   }
 }
 
+// One job has to make all of it. Any other input can be gathered from several, or be checked in.
+pub spec fn cannot_be_gathered(repository: [Text], input: Input) -> Bool {
+  input.usage == :required and input.target is :name(_) and not is_in(repository, input)
+}
+
 pub spec fn has_whole_maker(tasks: [Task], reader: Int, input: Input) -> Bool {
-  input is :plain(_) | :modified(_)
+  is_required_name(input)
     and any other in 0..tasks.size { supplies_whole(tasks, other, reader, input) }
 }
 
 pub spec fn modifies(tasks: [Task], job: Int, name: Text) -> Bool {
-  0 <= job < tasks.size and tasks[job].inputs.has(:modified(name))
+  0 <= job < tasks.size and any input in tasks[job].inputs {
+    input.usage == :modified and input.target is :name(own) and own == name
+  }
 }
 
 pub spec fn changes(tasks: [Task], job: Int, input: Input) -> Bool {
-  0 <= job < tasks.size
-    and any own in tasks[job].inputs { own is :modified(name) and overlaps(input, name) }
+  0 <= job < tasks.size and any own in tasks[job].inputs {
+    own.usage == :modified and own.target is :name(name) and overlaps(input.target, name)
+  }
 }
 
 pub spec fn Origins.are_of(self, tasks: [Task]) -> Bool {
@@ -95,11 +101,7 @@ pub fn Origins.new(tasks: [Task], repository: [Text]) -> Origins {
   kept.add(0, repository)
   checked_in = Index(kept, tasks, _ => true)
 
-  made = Index(
-    offered_by(tasks),
-    tasks,
-    input => input is not :plain(_) or not checked_in.of(input).is_empty(),
-  )
+  made = Index(offered_by(tasks), tasks, input => not needs_one_maker(input, checked_in))
   left_blank = Index(left_blank_by(tasks), tasks, _ => true)
   modified = Index(modified_by(tasks), tasks, _ => true)
   Origins { repository: copy repository, checked_in, made, left_blank, modified }
@@ -140,11 +142,14 @@ fn modified_by(tasks: [Task]) -> Listings {
 
   var modified = Listings()
   for at, task in tasks {
-    modified.add(at, task.inputs.filter_map(input => if input is :modified(name) {
-      name
-    } else {
-      none
-    }))
+    modified.add(
+      at,
+      task.inputs.filter_map(input => if input.usage == :modified and input.target is :name(name) {
+        name
+      } else {
+        none
+      }),
+    )
   }
 
   modified
@@ -153,13 +158,17 @@ fn modified_by(tasks: [Task]) -> Listings {
 pub fn Origins.is_checked_in(self, input: Input) -> Bool {
   claim result == is_in(@repository, input)
 
-  not @checked_in.of(input).is_empty()
+  not @checked_in.of(input.target).is_empty()
 }
 
-// Returns the input's name if one job has to make all of it. Any other input can be gathered from
-// several jobs, or be checked in.
-pub fn Origins.whole_file(self, input: Input) -> Str? {
-  if input is :plain(file) and not @is_checked_in(input) { file } else { none }
+pub fn Origins.needs_one_maker(self, input: Input) -> Bool {
+  claim result == cannot_be_gathered(@repository, input)
+
+  needs_one_maker(input, @checked_in)
+}
+
+fn needs_one_maker(input: Input, checked_in: Index) -> Bool {
+  input.usage == :required and input.target is :name(_) and checked_in.of(input.target).is_empty()
 }
 
 // Returns the jobs that make the whole of this file, whether or not they run.
@@ -172,34 +181,26 @@ pub fn Origins.other_makers(self, tasks: [Task], reader: Size, input: Input) -> 
     result.has(other) == supplies_whole(tasks, other, reader, input)
   }
 
-  file = input.name()
-  counted(@makers(file), @left_blank.listings.of(file), tasks, reader, input)
+  file = input.target.text()
+  counted(@makers(file), @left_blank.listings.of(file), reader, input)
 }
 
 pub fn Origins.suppliers(self, tasks: [Task], reader: Size, input: Input) -> List<Size> {
   proved require @are_of(tasks)
   claim every other: Size { result.has(other) == supplies(tasks, other, reader, input) }
 
-  counted(@made.of(input), @left_blank.of(input), tasks, reader, input)
+  counted(@made.of(input.target), @left_blank.of(input.target), reader, input)
 }
 
 // Returns the jobs that count for the reader's input, once each and in order.
-fn counted(
-  always: [Size],
-  if_blank: [Size],
-  tasks: [Task],
-  reader: Size,
-  input: Input,
-) -> List<Size> {
+fn counted(always: [Size], if_blank: [Size], reader: Size, input: Input) -> List<Size> {
   claim every job: Size {
     result.has(job)
-      == (job != reader
-        and (always.has(job)
-          or (if_blank.has(job) and reader < tasks.size and tasks[reader].blank_inputs.has(input))))
+      == (job != reader and (always.has(job) or (if_blank.has(job) and input.has_empty_variable)))
   }
 
   var jobs = always.filter(job => job != reader)
-  if not if_blank.is_empty() and tasks[reader].blank_inputs.has(input) {
+  if not if_blank.is_empty() and input.has_empty_variable {
     jobs += if_blank.filter(job => job != reader)
     jobs.sort()
     jobs.dedup()
@@ -208,4 +209,4 @@ fn counted(
   jobs
 }
 
-pub fn Origins.modifiers(self, input: Input) -> [Size] { @modified.of(input) }
+pub fn Origins.modifiers(self, input: Input) -> [Size] { @modified.of(input.target) }

@@ -1,10 +1,9 @@
 // Takes a pipeline file through each step, from its text to its tasks under a trigger.
 import ./axis_values
 import ./file_names
-import ./inputs { Input, is_required }
+import ./job_inputs { are_inputs_of }
 import ./jobs { Job, are_jobs_of, expand_all }
 import ./names
-import ./patterns { Pattern }
 import ./platforms
 import ./schedule { Schedule, Task }
 import ./source { Source, Trigger }
@@ -131,9 +130,9 @@ spec fn misses(job: Job, task: Task, trigger: Trigger, triggers: Map<Text, Trigg
   task.is_selected or every file: Text {
     task.missed_outputs.has(file)
         == (ever_names(job, file, job.outputs, triggers)
-          or is_among(file, job.outputs.filter(it => not it.is_blank(scope)), scope))
+          or is_among(file, job.outputs.filter(it => not it.has_empty_variable(scope)), scope))
       and task.blank_outputs.has(file)
-        == is_among(file, job.outputs.filter(it => it.is_blank(scope)), scope)
+        == is_among(file, job.outputs.filter(it => it.has_empty_variable(scope)), scope)
   }
 }
 
@@ -143,70 +142,8 @@ spec fn becomes(job: Job, task: Task, trigger: Trigger) -> Bool {
     and task.needs == job.needs
     and task.after == job.after
     and task.tests == job.tests
-    and task.inputs.all_distinct(input => input)
-    and reads(job, task.inputs, scope)
-    and may_read(job, task.inputs, scope)
-    and reads_blank(job, task.blank_inputs, scope)
+    and are_inputs_of(task.inputs, job, scope)
     and are_named_by(task.outputs, job.outputs, scope)
-}
-
-// The required inputs. A name that's both an input and modified counts once, as modified.
-spec fn reads(job: Job, inputs: [Input], scope: Scope) -> Bool {
-  every phrase in job.inputs {
-    any input in inputs { reads_as(job, phrase, input, scope) }
-  }
-    and every phrase in job.modified {
-      any input in inputs {
-        input is :modified(file) and file == file_names.spelling(phrase.reads_as(scope))
-      }
-    }
-    and every input in inputs {
-      not is_required(input)
-        or (input is :modified(file) and is_among(file, job.modified, scope))
-        or any phrase in job.inputs { reads_as(job, phrase, input, scope) }
-    }
-}
-
-spec fn reads_as(job: Job, phrase: Phrase, input: Input, scope: Scope) -> Bool {
-  input.name() == file_names.spelling(phrase.reads_as(scope)) and match input {
-    :plain(file) => not phrase.has_wildcard() and not is_among(file, job.modified, scope)
-    :modified(file) => not phrase.has_wildcard() and is_among(file, job.modified, scope)
-    :pattern(_) => phrase.has_wildcard()
-    :optional(_) | :optional_pattern(_) => false
-  }
-}
-
-// The optional inputs. A name that's also required counts once, as required.
-spec fn may_read(job: Job, inputs: [Input], scope: Scope) -> Bool {
-  every phrase in job.optional_inputs {
-    any input in inputs { stands_for(input, phrase, scope) }
-  }
-    and every input in inputs {
-      is_required(input) or any phrase in job.optional_inputs { stands_for(input, phrase, scope) }
-    }
-    and every input in inputs {
-      match input {
-        :optional(file) => not inputs.has(:plain(file)) and not inputs.has(:modified(file))
-        :optional_pattern(pattern) => not inputs.has(:pattern(pattern))
-        else => true
-      }
-    }
-}
-
-spec fn stands_for(input: Input, phrase: Phrase, scope: Scope) -> Bool {
-  input.name() == file_names.spelling(phrase.reads_as(scope))
-    and phrase.has_wildcard() == (input is :pattern(_) | :optional_pattern(_))
-}
-
-// The names on its `input` and `modifies` lines that are spelled with an empty trigger variable.
-spec fn reads_blank(job: Job, inputs: Set<Input>, scope: Scope) -> Bool {
-  blank = (job.inputs + job.modified).filter(phrase => phrase.is_blank(scope))
-  every phrase in blank {
-    any input in inputs { reads_as(job, phrase, input, scope) }
-  }
-    and every input in inputs {
-      any phrase in blank { reads_as(job, phrase, input, scope) }
-    }
 }
 
 spec fn is_among(file: Text, phrases: [Phrase], scope: Scope) -> Bool {
@@ -238,9 +175,9 @@ fn Pipeline.task(self, at: Size, trigger: Trigger) -> Task {
 
   scope = job.scope(trigger)
   var full = task.outputs
-  if job.outputs.any(it => it.is_blank(scope)) {
-    full = files_named(job.outputs.filter(it => not it.is_blank(scope)), scope)
-    task.blank_outputs = files_named(job.outputs.filter(it => it.is_blank(scope)), scope)
+  if job.outputs.any(it => it.has_empty_variable(scope)) {
+    full = files_named(job.outputs.filter(it => not it.has_empty_variable(scope)), scope)
+    task.blank_outputs = files_named(job.outputs.filter(it => it.has_empty_variable(scope)), scope)
   }
 
   proof varying_outputs_suffice(job, trigger, @triggers, full, @varying_outputs[at])
@@ -257,70 +194,9 @@ fn under(job: Job, trigger: Trigger) -> Task {
     needs: job.needs,
     after: job.after,
     tests: job.tests,
-    inputs: inputs_under(job, scope),
-    blank_inputs: blank_inputs(job, scope),
+    inputs: job_inputs.of(job, scope),
     outputs: files_named(job.outputs, scope),
   }
-}
-
-fn inputs_under(job: Job, scope: Scope) -> List<Input> {
-  claim reads(job, result, scope)
-    and may_read(job, result, scope)
-    and result.all_distinct(input => input)
-
-  modified = files_named(job.modified, scope)
-  modified_set = Set.of(modified)
-  prove every file: Text {
-    modified_set.has(file) == is_among(file, job.modified, scope)
-  }
-
-  listed = job.inputs.map(phrase => input_named(phrase, scope, modified_set))
-  prove every at, phrase in job.inputs { reads_as(job, phrase, listed[at], scope) }
-  rewritten = modified.map(file => Input.modified(file))
-  prove every file in modified { rewritten.has(:modified(file)) }
-  all = listed + rewritten
-  prove reads(job, all, scope)
-  var inputs = Set.of(all)
-  optional = job.optional_inputs.map(phrase => optional_named(phrase, scope, inputs))
-  prove every at, phrase in job.optional_inputs { stands_for(optional[at], phrase, scope) }
-  prove every input in optional { is_required(input) == all.has(input) }
-  inputs.extend(optional)
-  inputs.keys()
-}
-
-fn blank_inputs(job: Job, scope: Scope) -> Set<Input> {
-  claim reads_blank(job, result, scope)
-
-  if not job.inputs.any(it => it.is_blank(scope))
-      and not job.modified.any(it => it.is_blank(scope)) {
-    return Set()
-  }
-
-  blank = (job.inputs + job.modified).filter(phrase => phrase.is_blank(scope))
-  modified = Set.of(files_named(job.modified, scope))
-  prove every file: Text { modified.has(file) == is_among(file, job.modified, scope) }
-  named = blank.map(phrase => input_named(phrase, scope, modified))
-  prove every at, phrase in blank { reads_as(job, phrase, named[at], scope) }
-  Set.of(named)
-}
-
-// A name that's already required stays so, and counts once.
-fn optional_named(phrase: Phrase, scope: Scope, required: Set<Input>) -> Input {
-  if phrase.has_wildcard() {
-    pattern = Pattern(phrase, scope)
-    if required.has(:pattern(pattern)) { return :pattern(pattern) }
-    return :optional_pattern(pattern)
-  }
-
-  file = file_names.normalize(phrase.fill(scope))
-  if required.has(:modified(file)) { return :modified(file) }
-  if required.has(:plain(file)) { :plain(file) } else { :optional(file) }
-}
-
-fn input_named(phrase: Phrase, scope: Scope, modified: Set<Text>) -> Input {
-  if phrase.has_wildcard() { return :pattern(Pattern(phrase, scope)) }
-  file = file_names.normalize(phrase.fill(scope))
-  if modified.has(file) { :modified(file) } else { :plain(file) }
 }
 
 fn files_named(phrases: [Phrase], scope: Scope) -> List<Text> {
@@ -339,19 +215,19 @@ proof fn varying_outputs_suffice(
 ) {
   spec scope = job.scope(trigger)
 
-  require are_named_by(full, job.outputs.filter(it => not it.is_blank(scope)), scope)
+  require are_named_by(full, job.outputs.filter(it => not it.has_empty_variable(scope)), scope)
   require has_varying_outputs(job, varying, triggers)
 
   claim every file: Text {
     (full.has(file) or varying.has(file))
       == (ever_names(job, file, job.outputs, triggers)
-        or is_among(file, job.outputs.filter(it => not it.is_blank(scope)), scope))
+        or is_among(file, job.outputs.filter(it => not it.has_empty_variable(scope)), scope))
   }
 
   prove every phrase in job.outputs {
     every _, other in triggers {
       phrase.varies_by_trigger(job.platform)
-        or (not phrase.is_blank(scope)
+        or (not phrase.has_empty_variable(scope)
           and phrase.reads_as(scope) == phrase.reads_as(job.scope(other)))
     }
   } by {

@@ -90,12 +90,12 @@ fn Report.explain_input(self, job: Size, input: Input) -> Text {
     "which comes from {listed(others, producer => @name_and_fault(producer))}"
   }
 
-  "{@loaded.jobs[job].name} reads {input.name()}, {reason}"
+  "{@loaded.jobs[job].name} reads {input.target.text()}, {reason}"
 }
 
 // Returns the makers of the whole name, unless it's the rule for suppliers that it fails.
 fn Report.sources_at_fault(self, job: Size, input: Input) -> List<Size> {
-  if @origins.whole_file(input) is not none or findings.can_gather(@run, @origins, job, input) {
+  if @origins.needs_one_maker(input) or findings.can_gather(@run, @origins, job, input) {
     return @origins.other_makers(@run.tasks, job, input)
   }
 
@@ -118,7 +118,7 @@ fn Report.explain_change(self, job: Size, input: Input) -> Text {
   }
 
   names = listed(racing, other => @loaded.jobs[other].name)
-  "{@loaded.jobs[job].name} reads {input.name()}, which is {verb} by {names}"
+  "{@loaded.jobs[job].name} reads {input.target.text()}, which is {verb} by {names}"
 }
 
 // Names a job that another can't count on, and says why it can't.

@@ -13,7 +13,6 @@ pub data Task {
   outputs: List<Text> = [],
   missed_outputs: List<Text> = [],  // If it's skipped, the names that go unmade because of that.
   blank_outputs: List<Text> = [],   // If it's skipped, these count too, but only for a blank input.
-  blank_inputs: Set<Input> = Set(),
 }
 
 pub fn is_in_dependency_order(tasks: [Task]) -> Bool {
@@ -23,7 +22,7 @@ pub fn is_in_dependency_order(tasks: [Task]) -> Bool {
 }
 
 pub spec fn lists_inputs_once(tasks: [Task]) -> Bool {
-  every task in tasks { task.inputs.all_distinct(input => input) }
+  every task in tasks { task.inputs.all_distinct(input => input.target) }
 }
 
 // A job runs if its conditions hold and every job that it needs runs.

@@ -65,7 +65,7 @@ pub fn Phrase.varies_by_trigger(self, axes: Variables) -> Bool {
 }
 
 // Returns whether it uses a trigger variable that's empty here. An empty axis doesn't count.
-pub fn Phrase.is_blank(self, scope: Scope) -> Bool {
+pub fn Phrase.has_empty_variable(self, scope: Scope) -> Bool {
   @pieces.any(
     piece => piece is :variable(name)
       and not scope.axes.has(name)
