@@ -147,11 +147,16 @@ pub proof fn an_overwrite_is_reported(
   }
 
   // Both jobs list a name that covers the file, and the shorter of the two covers the longer.
-  spec ours = run.tasks[one].outputs.first_where(output => covers(output, file)) else ""
-  spec theirs = run.tasks[other].outputs.first_where(output => covers(output, file)) else ""
+  spec ours = covering_name(run.tasks[one], file)
+  spec theirs = covering_name(run.tasks[other], file)
   spec longer = if ours.size < theirs.size { theirs } else { ours }
   prove covers(ours, longer) and covers(theirs, longer)
   prove is_true(:competing_producers(longer), run.tasks, origins.repository)
+}
+
+spec fn covering_name(task: Task, file: Text) -> Text {
+  task.outputs.first_where(output => output.kind == :current and covers(output.name, file))?.name
+    else ""
 }
 
 // If nothing is found, no job's file is replaced by another's.

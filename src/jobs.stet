@@ -22,6 +22,9 @@ pub data Job {
   optional_inputs: List<Phrase>,
   outputs: List<Phrase>,
   modified: List<Phrase>,
+
+  // The names that its outputs with a trigger variable have, under the triggers that don't skip it.
+  varying_outputs: List<Text> = [],
 }
 
 pub fn Job.scope(self, trigger: Trigger) -> Scope {

@@ -1,6 +1,7 @@
 // Says where each input could come from under one trigger, and which jobs modify it.
 import ./file_names { covers }
 import ./inputs { Input, is_required_name, overlaps }
+import ./job_outputs { has_output }
 import ./listings { Listings }
 import ./name_index { Index }
 import ./schedule { Task }
@@ -25,15 +26,12 @@ pub spec fn is_in(repository: [Text], input: Input) -> Bool {
 // The job counts for this name, however an input is spelled.
 spec fn offers(tasks: [Task], job: Int, name: Text) -> Bool {
   0 <= job < tasks.size
-    and if tasks[job].is_selected {
-      tasks[job].outputs.has(name)
-    } else {
-      tasks[job].missed_outputs.has(name)
-    }
+    and (has_output(tasks[job].outputs, name, :current)
+      or has_output(tasks[job].outputs, name, :elsewhere))
 }
 
 spec fn leaves_blank(tasks: [Task], job: Int, name: Text) -> Bool {
-  0 <= job < tasks.size and not tasks[job].is_selected and tasks[job].blank_outputs.has(name)
+  0 <= job < tasks.size and has_output(tasks[job].outputs, name, :incomplete)
 }
 
 // Another job counts for this name when the reader's input is checked.
@@ -114,7 +112,7 @@ fn offered_by(tasks: [Task]) -> Listings {
 
   var offered = Listings()
   for at, task in tasks {
-    offered.add(at, if task.is_selected { task.outputs } else { task.missed_outputs })
+    offered.add(at, task.outputs.filter(it => it.kind != :incomplete).map(it => it.name))
   }
 
   offered
@@ -129,7 +127,7 @@ fn left_blank_by(tasks: [Task]) -> Listings {
 
   var blank = Listings()
   for at, task in tasks {
-    blank.add(at, task.blank_outputs, is_counted: not task.is_selected)
+    blank.add(at, task.outputs.filter(it => it.kind == :incomplete).map(it => it.name))
   }
 
   blank

@@ -1,18 +1,16 @@
 // Works out which jobs run under one trigger, and which are sure to finish before others start.
 import bitset { BitSet }
 import ./inputs { Input }
+import ./job_outputs { Output }
 
-// A job as it is under one trigger. Tasks refer to each other by their positions in a list. A name
-// is blank if it's spelled with a trigger variable that's empty here, as docs/{tag} is on a push.
+// A job as it is under one trigger. Tasks refer to each other by their positions in a list.
 pub data Task {
   is_selected: Bool = true,  // Its own conditions hold.
   needs: List<Size> = [],    // It waits for these, and can't run without them.
   after: List<Size> = [],    // It waits for those of these that run.
   tests: List<Size> = [],    // It deploys, and these should have finished first. It may not wait.
   inputs: List<Input> = [],
-  outputs: List<Text> = [],
-  missed_outputs: List<Text> = [],  // If it's skipped, the names that go unmade because of that.
-  blank_outputs: List<Text> = [],   // If it's skipped, these count too, but only for a blank input.
+  outputs: List<Output> = [],
 }
 
 pub fn is_in_dependency_order(tasks: [Task]) -> Bool {
