@@ -1,8 +1,8 @@
 // Decides what's wrong with a pipeline under one trigger.
 import ./inputs { Input, is_required }
-import ./listings { Listings }
-import ./origins { Origins, changes, has_whole_maker, is_in, cannot_be_gathered, supplies }
-import ./producers { are_outputs, lists, makes }
+import ./origins {
+  Origins, changes, has_whole_maker, is_in, lists, makes, cannot_be_gathered, supplies,
+}
 import ./schedule { Schedule, Task, race, sure_to_precede, will_run }
 
 pub type Finding =
@@ -94,10 +94,9 @@ pub fn find(run: Schedule, origins: Origins) -> List<Finding> {
 
   claim result.all_distinct(finding => finding)
 
-  made = producers.outputs_of(run.tasks, counted: run.runs)
   find_waits_on_skipped(run, origins)
-    + find_missing_inputs(run, origins, made)
-    + find_competing_producers(run, origins, made)
+    + find_missing_inputs(run, origins)
+    + find_competing_producers(run, origins)
     + find_early_deployments(run, origins)
     + find_unordered_changes(run, origins)
 }
@@ -127,8 +126,8 @@ fn find_waits_on_skipped(run: Schedule, origins: Origins) -> List<Finding> {
   found
 }
 
-fn find_missing_inputs(run: Schedule, origins: Origins, made: Listings) -> List<Finding> {
-  proved require origins.are_of(run.tasks), are_outputs(made, run.tasks, run.runs)
+fn find_missing_inputs(run: Schedule, origins: Origins) -> List<Finding> {
+  proved require origins.are_of(run.tasks)
   claim every finding: Finding {
     result.has(finding)
       == (finding is :missing_input(_, _) and is_true(finding, run.tasks, origins.repository))
@@ -148,23 +147,23 @@ fn find_missing_inputs(run: Schedule, origins: Origins, made: Listings) -> List<
       }
 
       if input.usage == :optional { continue }
-      if not is_supplied(run, origins, made, job, input) { found.push(:missing_input(job, input)) }
+      if not is_supplied(run, origins, job, input) { found.push(:missing_input(job, input)) }
     }
   }
 
   found
 }
 
-fn is_supplied(run: Schedule, origins: Origins, made: Listings, job: Size, input: Input) -> Bool {
-  proved require origins.are_of(run.tasks), are_outputs(made, run.tasks, run.runs)
+fn is_supplied(run: Schedule, origins: Origins, job: Size, input: Input) -> Bool {
+  proved require origins.are_of(run.tasks)
   claim result == is_available(run.tasks, origins.repository, job, input)
 
   file = input.target.text()
-  if origins.needs_one_maker(input) { return has_maker_in_time(run, made, job, file) }
+  if origins.needs_one_maker(input) { return has_maker_in_time(run, origins, job, file) }
   if not can_gather(run, origins, job, input) { return false }
 
   // A stray file in a folder mustn't stand in for the job that makes all of it.
-  has_maker_in_time(run, made, job, file) or not would_be_made_whole(run, origins, job, input)
+  has_maker_in_time(run, origins, job, file) or not would_be_made_whole(run, origins, job, input)
 }
 
 fn would_be_made_whole(run: Schedule, origins: Origins, job: Size, input: Input) -> Bool {
@@ -174,17 +173,17 @@ fn would_be_made_whole(run: Schedule, origins: Origins, job: Size, input: Input)
   input.is_required_name() and not origins.other_makers(run.tasks, job, input).is_empty()
 }
 
-fn has_maker_in_time(run: Schedule, made: Listings, job: Size, file: Str) -> Bool {
-  proved require are_outputs(made, run.tasks, run.runs)
+fn has_maker_in_time(run: Schedule, origins: Origins, job: Size, file: Str) -> Bool {
+  proved require origins.are_of(run.tasks)
   claim result == is_made_in_time(run.tasks, file, job)
 
-  made.any_of(file, producer => comes_in_time(run, producer, job))
+  origins.running.any_of(file, producer => comes_in_time(run, producer, job))
 }
 
 // Returns whether one of its suppliers comes in time and none races, or it has none and is checked
 // in.
 pub fn can_gather(run: Schedule, origins: Origins, job: Size, input: Input) -> Bool {
-  proved require origins.are_of(run.tasks)
+  proved require origins.are_of(run.tasks), not cannot_be_gathered(origins.repository, input)
   claim result == is_gathered(run.tasks, origins.repository, job, input)
 
   suppliers = origins.suppliers(run.tasks, job, input)
@@ -199,8 +198,8 @@ fn comes_in_time(run: Schedule, producer: Size, job: Size) -> Bool {
   if run.runs[job] { run.precedes(producer, job) } else { run.runs[producer] }
 }
 
-fn find_competing_producers(run: Schedule, origins: Origins, made: Listings) -> List<Finding> {
-  proved require are_outputs(made, run.tasks, run.runs)
+fn find_competing_producers(run: Schedule, origins: Origins) -> List<Finding> {
+  proved require origins.are_of(run.tasks)
   claim every finding: Finding {
     result.has(finding)
       == (finding is :competing_producers(_) and is_true(finding, run.tasks, origins.repository))
@@ -208,29 +207,25 @@ fn find_competing_producers(run: Schedule, origins: Origins, made: Listings) -> 
 
   claim result.all_distinct(finding => finding)
 
-  files = made.names()
-
-  var found = List<Finding>()
-  for done, file in files {
-    invariant every finding: Finding {
-      found.has(finding)
-        == (finding is :competing_producers(name)
-          and files[..done].has(name)
-          and is_true(finding, run.tasks, origins.repository))
+  // They come in the order in which the plan first lists each name under this trigger. That may be
+  // in a job that doesn't run.
+  var files = Set<Text>()
+  for task in run.tasks {
+    for output in task.outputs {
+      if output.kind == :elsewhere or files.has(output.name) { continue }
+      if is_contested(run, origins, output.name) { files.add(output.name) }
     }
-
-    if is_contested(run, made, file) { found.push(:competing_producers(file)) }
   }
 
-  found
+  files.map(file => Finding.competing_producers(file))
 }
 
-fn is_contested(run: Schedule, made: Listings, file: Text) -> Bool {
-  proved require are_outputs(made, run.tasks, run.runs)
+fn is_contested(run: Schedule, origins: Origins, file: Text) -> Bool {
+  proved require origins.are_of(run.tasks)
   claim result == has_rivals(run.tasks, file)
 
-  first = made.listing(file).first() else return false
-  made.any_of(file, job => job != first)
+  first = origins.running.listing(file).first() else return false
+  origins.running.any_of(file, job => job != first)
 }
 
 fn find_early_deployments(run: Schedule, origins: Origins) -> List<Finding> {

@@ -4,9 +4,9 @@ import ./file_names { covers }
 import ./findings { Finding, is_true }
 import ./inputs { Input, includes, is_required, is_required_name }
 import ./origins {
-  Origins, changes, counts_for, has_whole_maker, is_in, modifies, cannot_be_gathered, supplies,
+  Origins, changes, counts_for, has_whole_maker, is_in, lists, makes, modifies, cannot_be_gathered,
+  supplies,
 }
-import ./producers { lists, makes }
 import ./schedule {
   Schedule, Task, is_in_dependency_order, race, sure_to_precede, waits_for, will_run,
 }

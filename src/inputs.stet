@@ -31,6 +31,10 @@ pub fn Input.is_required_name(self) -> Bool {
   @usage != :optional and @target is :name(_)
 }
 
+pub fn Input.modified_name(self) -> Str? {
+  if @usage == :modified and @target is :name(name) { name } else { none }
+}
+
 // Returns it as a finding shows it.
 pub fn Target.text(self) -> Str {
   match self {

@@ -11,12 +11,11 @@ pub fn Listings.new() -> Listings {
   Listings { by_name: Map(), name_sizes: BitSet.new() }
 }
 
-// A job that isn't counted lists nothing, but its names keep their places in `names`.
-pub fn Listings.add(edit self, lister: Size, names: [Text], is_counted: Bool = true) {
+pub fn Listings.add(edit self, lister: Size, names: [Str]) {
   claim every name: Text {
     every job: Size {
       @listing(name).has(job)
-        == ((old self).listing(name).has(job) or (is_counted and job == lister and names.has(name)))
+        == ((old self).listing(name).has(job) or (job == lister and names.has(name)))
     }
   }
 
@@ -24,14 +23,12 @@ pub fn Listings.add(edit self, lister: Size, names: [Text], is_counted: Bool = t
     invariant every name: Text {
       every job: Size {
         @listing(name).has(job)
-          == ((old self).listing(name).has(job)
-            or (is_counted and job == lister and names[..done].has(name)))
+          == ((old self).listing(name).has(job) or (job == lister and names[..done].has(name)))
       }
     }
 
     @name_sizes.add(listed.size)
-    edit jobs = @by_name.get_or_insert(listed, [])
-    if is_counted { jobs.push(lister) }
+    @by_name.get_or_insert(listed, []).push(lister)
   }
 }
 

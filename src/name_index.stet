@@ -14,7 +14,7 @@ pub spec fn are_overlapping(jobs: [Size], target: Target, listed: Listings) -> B
   }
 }
 
-// The index can only be asked about those of the tasks' inputs that are wanted.
+// Only those of the tasks' inputs that are wanted are searched for, and `of` panics for any other.
 pub fn Index.new(take listed: Listings, tasks: [Task], is_wanted: fn(Input) -> Bool) -> Index {
   claim identical(result.listings, old listed)
 

@@ -23,7 +23,7 @@ pub fn Report.new(loaded: Pipeline, trigger: Trigger) -> Report {
   claim identical(result.loaded, loaded) and identical(result.trigger, trigger)
 
   run = loaded.schedule_for(trigger)
-  Report { loaded, trigger, origins: Origins(run.tasks, loaded.repository), run }
+  Report { loaded, trigger, origins: Origins(run, loaded.repository), run }
 }
 
 // This makes no Report, since a plan doesn't need to know where files come from.
@@ -66,7 +66,7 @@ fn Report.describe(self, finding: Finding) -> (Size, Text) {
     :waits_on_skipped(job) => (job, "waits on a skipped job: {@explain_wait(job)}")
     :missing_input(job, input) => (job, "missing input: {@explain_input(job, input)}")
     :competing_producers(file) => {
-      rivals = @origins.makers(file).filter(job => @run.runs[job])
+      rivals = @origins.running.of(file)
       (
         rivals[0],
         "competing producers: {file} is made by {listed(rivals, job => @loaded.jobs[job].name)}",
