@@ -1,16 +1,17 @@
 // Decides what's wrong with a pipeline under one trigger.
-import ./inputs { Input, is_required }
-import ./origins {
-  Origins, changes, has_whole_maker, is_in, lists, makes, cannot_be_gathered, supplies,
+import ./input_faults {
+  Change, Shortfall, can_change_meanwhile, change_of, is_available, shortfall_of,
 }
-import ./schedule { Schedule, Task, race, sure_to_precede, will_run }
+import ./inputs { Input, is_required }
+import ./origins { Origins, lists, makes }
+import ./schedule { Schedule, Task, sure_to_precede, will_run }
 
 pub type Finding =
   | waits_on_skipped(job: Size)
-  | missing_input(job: Size, input: Input)
+  | missing_input(job: Size, input: Input, Shortfall)
   | competing_producers(file: Text)
   | early_deployment(job: Size)
-  | unordered_change(job: Size, input: Input)
+  | unordered_change(job: Size, input: Input, Change)
 
 // What each finding means. `find` is proved to return exactly the findings that are true, once
 // each.
@@ -19,62 +20,19 @@ pub spec fn is_true(finding: Finding, tasks: [Task], repository: [Text]) -> Bool
     :waits_on_skipped(job) => job < tasks.size
       and tasks[job].is_selected
       and any need in tasks[job].needs { not will_run(tasks, need) }
-    :missing_input(job, input) => job < tasks.size
+    :missing_input(job, input, shortfall) => job < tasks.size
       and tasks[job].is_selected
       and tasks[job].inputs.has(input)
       and is_required(input)
       and not is_available(tasks, repository, job, input)
+      and shortfall == shortfall_of(tasks, repository, job, input)
     :competing_producers(file) => has_rivals(tasks, file)
     :early_deployment(job) => will_run(tasks, job)
       and any test_job in tasks[job].tests { not sure_to_precede(tasks, test_job, job) }
-    :unordered_change(job, input) => will_run(tasks, job)
+    :unordered_change(job, input, change) => will_run(tasks, job)
       and tasks[job].inputs.has(input)
       and can_change_meanwhile(tasks, job, input)
-  }
-}
-
-// A job can do without an optional input, but could still read half of one that's being made. For a
-// required input, that race is a missing input or a competing producer.
-spec fn can_change_meanwhile(tasks: [Task], job: Int, input: Input) -> Bool {
-  any other in 0..tasks.size { changes(tasks, other, input) and race(tasks, other, job) }
-    or (not is_required(input) and any other in 0..tasks.size {
-      supplies(tasks, other, job, input) and race(tasks, other, job)
-    })
-}
-
-spec fn is_available(tasks: [Task], repository: [Text], job: Int, input: Input) -> Bool {
-  if cannot_be_gathered(repository, input) {
-    is_made_in_time(tasks, input.target.text(), job)
-  } else {
-    is_gathered(tasks, repository, job, input)
-      and if has_whole_maker(tasks, job, input) { is_made_in_time(tasks, input.target.text(), job) }
-  }
-}
-
-spec fn is_made_in_time(tasks: [Task], file: Text, job: Int) -> Bool {
-  any other in 0..tasks.size { makes(tasks, other, file) and is_in_time(tasks, other, job) }
-}
-
-spec fn is_gathered(tasks: [Task], repository: [Text], job: Int, input: Input) -> Bool {
-  if any other in 0..tasks.size { supplies(tasks, other, job, input) } {
-    any other in 0..tasks.size {
-      supplies(tasks, other, job, input) and is_in_time(tasks, other, job)
-    }
-      and not any other in 0..tasks.size {
-        supplies(tasks, other, job, input) and race(tasks, other, job)
-      }
-  } else {
-    is_in(repository, input)
-  }
-}
-
-// A blocked job never starts, so it can't start too early. It's still told of a file that nothing
-// makes, since that would be the next thing to go wrong.
-spec fn is_in_time(tasks: [Task], producer: Int, job: Int) -> Bool {
-  if will_run(tasks, job) {
-    sure_to_precede(tasks, producer, job)
-  } else {
-    will_run(tasks, producer)
+      and change == change_of(tasks, job, input)
   }
 }
 
@@ -130,7 +88,7 @@ fn find_missing_inputs(run: Schedule, origins: Origins) -> List<Finding> {
   proved require origins.are_of(run.tasks)
   claim every finding: Finding {
     result.has(finding)
-      == (finding is :missing_input(_, _) and is_true(finding, run.tasks, origins.repository))
+      == (finding is :missing_input(_, _, _) and is_true(finding, run.tasks, origins.repository))
   }
 
   claim result.all_distinct(finding => finding)
@@ -141,61 +99,19 @@ fn find_missing_inputs(run: Schedule, origins: Origins) -> List<Finding> {
     for done, input in task.inputs {
       invariant every finding: Finding {
         found.has(finding)
-          == (finding is :missing_input(at, missed)
+          == (finding is :missing_input(at, missed, _)
             and (at < job or (at == job and task.inputs[..done].has(missed)))
             and is_true(finding, run.tasks, origins.repository))
       }
 
       if input.usage == :optional { continue }
-      if not is_supplied(run, origins, job, input) { found.push(:missing_input(job, input)) }
+      if input_faults.find_shortfall(run, origins, job, input) is some(shortfall) {
+        found.push(:missing_input(job, input, shortfall))
+      }
     }
   }
 
   found
-}
-
-fn is_supplied(run: Schedule, origins: Origins, job: Size, input: Input) -> Bool {
-  proved require origins.are_of(run.tasks)
-  claim result == is_available(run.tasks, origins.repository, job, input)
-
-  file = input.target.text()
-  if origins.needs_one_maker(input) { return has_maker_in_time(run, origins, job, file) }
-  if not can_gather(run, origins, job, input) { return false }
-
-  // A stray file in a folder mustn't stand in for the job that makes all of it.
-  has_maker_in_time(run, origins, job, file) or not would_be_made_whole(run, origins, job, input)
-}
-
-fn would_be_made_whole(run: Schedule, origins: Origins, job: Size, input: Input) -> Bool {
-  proved require origins.are_of(run.tasks)
-  claim result == has_whole_maker(run.tasks, job, input)
-
-  input.is_required_name() and not origins.other_makers(run.tasks, job, input).is_empty()
-}
-
-fn has_maker_in_time(run: Schedule, origins: Origins, job: Size, file: Str) -> Bool {
-  proved require origins.are_of(run.tasks)
-  claim result == is_made_in_time(run.tasks, file, job)
-
-  origins.running.any_of(file, producer => comes_in_time(run, producer, job))
-}
-
-// Returns whether one of its suppliers comes in time and none races, or it has none and is checked
-// in.
-pub fn can_gather(run: Schedule, origins: Origins, job: Size, input: Input) -> Bool {
-  proved require origins.are_of(run.tasks), not cannot_be_gathered(origins.repository, input)
-  claim result == is_gathered(run.tasks, origins.repository, job, input)
-
-  suppliers = origins.suppliers(run.tasks, job, input)
-  if suppliers.is_empty() { return origins.is_checked_in(input) }
-  suppliers.any(other => comes_in_time(run, other, job))
-    and not suppliers.any(other => run.races(other, job))
-}
-
-fn comes_in_time(run: Schedule, producer: Size, job: Size) -> Bool {
-  claim result == is_in_time(run.tasks, producer, job)
-
-  if run.runs[job] { run.precedes(producer, job) } else { run.runs[producer] }
 }
 
 fn find_competing_producers(run: Schedule, origins: Origins) -> List<Finding> {
@@ -257,7 +173,7 @@ fn find_unordered_changes(run: Schedule, origins: Origins) -> List<Finding> {
   proved require origins.are_of(run.tasks)
   claim every finding: Finding {
     result.has(finding)
-      == (finding is :unordered_change(_, _) and is_true(finding, run.tasks, origins.repository))
+      == (finding is :unordered_change(_, _, _) and is_true(finding, run.tasks, origins.repository))
   }
 
   claim result.all_distinct(finding => finding)
@@ -268,29 +184,16 @@ fn find_unordered_changes(run: Schedule, origins: Origins) -> List<Finding> {
     for done, input in task.inputs {
       invariant every finding: Finding {
         found.has(finding)
-          == (finding is :unordered_change(at, changed)
+          == (finding is :unordered_change(at, changed, _)
             and (at < job or (at == job and task.inputs[..done].has(changed)))
             and is_true(finding, run.tasks, origins.repository))
       }
 
-      if is_changed_meanwhile(run, origins, job, input) {
-        found.push(:unordered_change(job, input))
+      if input_faults.find_change(run, origins, job, input) is some(change) {
+        found.push(:unordered_change(job, input, change))
       }
     }
   }
 
   found
-}
-
-fn is_changed_meanwhile(run: Schedule, origins: Origins, job: Size, input: Input) -> Bool {
-  proved require origins.are_of(run.tasks)
-  claim result == can_change_meanwhile(run.tasks, job, input)
-
-  modifiers = origins.modifiers(input)
-  prove every other: Size { modifiers.has(other) == changes(run.tasks, other, input) }
-  if modifiers.any(other => run.races(other, job)) { return true }
-  if input.usage != :optional { return false }
-
-  suppliers = origins.suppliers(run.tasks, job, input)
-  suppliers.any(other => run.races(other, job))
 }

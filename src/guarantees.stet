@@ -2,6 +2,7 @@
 // of clocks and not of chains of waits, so they would catch a mistake in that rule itself.
 import ./file_names { covers }
 import ./findings { Finding, is_true }
+import ./input_faults { Shortfall, change_of, shortfall_of }
 import ./inputs { Input, includes, is_required, is_required_name }
 import ./origins {
   Origins, changes, counts_for, has_whole_maker, is_in, lists, makes, modifies, cannot_be_gathered,
@@ -75,7 +76,8 @@ pub proof fn a_clean_run_is_safe(run: Schedule, origins: Origins, times: [Timing
   prove not findings.find(run, origins).has(:waits_on_skipped(job))
   prove not findings.find(run, origins).has(:early_deployment(job))
   prove every input in run.tasks[job].inputs {
-    not findings.find(run, origins).has(:missing_input(job, input))
+    not findings.find(run, origins)
+      .has(:missing_input(job, input, shortfall_of(run.tasks, origins.repository, job, input)))
   }
 
   prove every first in 0..run.tasks.size {
@@ -110,13 +112,18 @@ pub proof fn no_part_passes_for_the_whole(
   require reader < run.tasks.size, run.tasks[reader].is_selected
   require run.tasks[reader].inputs.has(input), is_required_name(input)
   require counts_for(run.tasks, maker, output, reader, input), covers(output, input.target.text())
-  require not findings.find(run, origins).has(:missing_input(reader, input))
+  require every shortfall: Shortfall {
+    not findings.find(run, origins).has(:missing_input(reader, input, shortfall))
+  }
+
   claim any other in 0..run.tasks.size {
     makes(run.tasks, other, input.target.text())
       and will_run(run.tasks, other)
       and if will_run(run.tasks, reader) { has_ended_by_start(run.tasks, times, other, reader) }
   }
 
+  spec cause = shortfall_of(run.tasks, origins.repository, reader, input)
+  prove not findings.find(run, origins).has(:missing_input(reader, input, cause))
   prove every first in 0..run.tasks.size {
     if sure_to_precede(run.tasks, first, reader) {
       has_ended_by_start(run.tasks, times, first, reader)
@@ -205,8 +212,10 @@ pub proof fn a_clean_run_writes_nothing_in_use(
   claim are_apart(times[reader], times[writer])
 
   inputs.sharing_means_overlap(input.target, written, file)
-  prove not findings.find(run, origins).has(:unordered_change(reader, input))
-  prove not findings.find(run, origins).has(:missing_input(reader, input))
+  spec change = change_of(run.tasks, reader, input)
+  spec shortfall = shortfall_of(run.tasks, origins.repository, reader, input)
+  prove not findings.find(run, origins).has(:unordered_change(reader, input, change))
+  prove not findings.find(run, origins).has(:missing_input(reader, input, shortfall))
   if modifies(run.tasks, writer, written) {
     // So a race would be an unordered change.
     prove changes(run.tasks, writer, input)
@@ -277,13 +286,19 @@ pub proof fn a_reported_race_can_happen(run: Schedule, job: Size) {
 // A job that's reported for an input really does start without it in that run, or before one of its
 // running suppliers has ended, unless it's blocked. An early deployment really does start before
 // one of its tests has ended.
-pub proof fn a_reported_harm_can_happen(run: Schedule, origins: Origins, job: Size, input: Input) {
+pub proof fn a_reported_harm_can_happen(
+  run: Schedule,
+  origins: Origins,
+  job: Size,
+  input: Input,
+  shortfall: Shortfall,
+) {
   require origins.are_of(run.tasks)
   require job < run.tasks.size
 
   spec times = rushed(run.tasks, job)
   claim is_possible(run.tasks, times)
-  claim if findings.find(run, origins).has(:missing_input(job, input))
+  claim if findings.find(run, origins).has(:missing_input(job, input, shortfall))
       and will_run(run.tasks, job) {
     run.tasks[job].inputs.has(input)
       and (not is_there_at_start(run.tasks, origins.repository, times, job, input)
@@ -307,7 +322,7 @@ pub proof fn a_reported_harm_can_happen(run: Schedule, origins: Origins, job: Si
 pub proof fn an_optional_input_is_never_missing(run: Schedule, origins: Origins) {
   require origins.are_of(run.tasks)
   claim every finding in findings.find(run, origins) {
-    if finding is :missing_input(_, input) { input.usage != :optional }
+    if finding is :missing_input(_, input, _) { input.usage != :optional }
   }
 }
 

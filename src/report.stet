@@ -1,5 +1,6 @@
 // Puts plans and findings into words.
 import ./findings { Finding, is_true }
+import ./input_faults { Change, Shortfall, shortfall_of }
 import ./inputs { Input }
 import ./origins { Origins }
 import ./pipeline { Pipeline }
@@ -54,6 +55,7 @@ spec fn Report.names_trigger(self, line: Text, file_name: Str) -> Bool {
 }
 
 fn Report.finding_line(self, finding: Finding, file_name: Str) -> Text {
+  proved require is_true(finding, @run.tasks, @origins.repository)
   claim @names_trigger(result, file_name)
 
   (job, message) = @describe(finding)
@@ -62,9 +64,12 @@ fn Report.finding_line(self, finding: Finding, file_name: Str) -> Text {
 
 // Returns the job to point at, and what to say about it.
 fn Report.describe(self, finding: Finding) -> (Size, Text) {
+  proved require is_true(finding, @run.tasks, @origins.repository)
+
   match finding {
     :waits_on_skipped(job) => (job, "waits on a skipped job: {@explain_wait(job)}")
-    :missing_input(job, input) => (job, "missing input: {@explain_input(job, input)}")
+    :missing_input(job, input, shortfall) =>
+      (job, "missing input: {@explain_input(job, input, shortfall)}")
     :competing_producers(file) => {
       rivals = @origins.running.of(file)
       (
@@ -73,7 +78,8 @@ fn Report.describe(self, finding: Finding) -> (Size, Text) {
       )
     }
     :early_deployment(job) => (job, "early deployment: {@explain_deployment(job)}")
-    :unordered_change(job, input) => (job, "unordered change: {@explain_change(job, input)}")
+    :unordered_change(job, input, change) =>
+      (job, "unordered change: {@explain_change(job, input, change)}")
   }
 }
 
@@ -82,8 +88,10 @@ fn Report.explain_wait(self, job: Size) -> Text {
   "{@loaded.jobs[job].name} needs {listed(skipped, need => @name_and_fault(need))}"
 }
 
-fn Report.explain_input(self, job: Size, input: Input) -> Text {
-  others = @sources_at_fault(job, input)
+fn Report.explain_input(self, job: Size, input: Input, shortfall: Shortfall) -> Text {
+  proved require shortfall == shortfall_of(@run.tasks, @origins.repository, job, input)
+
+  others = shortfall.culprits(@run, @origins, job, input)
   reason = if others.is_empty() {
     "which no other job makes"
   } else {
@@ -93,32 +101,17 @@ fn Report.explain_input(self, job: Size, input: Input) -> Text {
   "{@loaded.jobs[job].name} reads {input.target.text()}, {reason}"
 }
 
-// Returns the makers of the whole name, unless it's the rule for suppliers that it fails.
-fn Report.sources_at_fault(self, job: Size, input: Input) -> List<Size> {
-  if @origins.needs_one_maker(input) or findings.can_gather(@run, @origins, job, input) {
-    return @origins.other_makers(@run.tasks, job, input)
-  }
-
-  suppliers = @origins.suppliers(@run.tasks, job, input)
-  racing = suppliers.filter(other => @run.races(other, job))
-  if racing.is_empty() { suppliers } else { racing }
-}
-
 fn Report.explain_deployment(self, job: Size) -> Text {
   unfinished = @run.tasks[job].tests.filter(test_job => not @run.precedes(test_job, job))
   "{@loaded.jobs[job].name} can start without {listed(unfinished, test_job => @name_and_fault(test_job))}"
 }
 
-fn Report.explain_change(self, job: Size, input: Input) -> Text {
-  modifiers = @origins.modifiers(input).filter(other => @run.races(other, job))
-  (verb, racing) = if modifiers.is_empty() {
-    ("made", @origins.suppliers(@run.tasks, job, input).filter(other => @run.races(other, job)))
-  } else {
-    ("modified", modifiers)
-  }
+fn Report.explain_change(self, job: Size, input: Input, change: Change) -> Text {
+  proved require change == :modified or input.usage == :optional
 
+  racing = change.culprits(@run, @origins, job, input)
   names = listed(racing, other => @loaded.jobs[other].name)
-  "{@loaded.jobs[job].name} reads {input.target.text()}, which is {verb} by {names}"
+  "{@loaded.jobs[job].name} reads {input.target.text()}, which is {change.name} by {names}"
 }
 
 // Names a job that another can't count on, and says why it can't.
