@@ -123,20 +123,45 @@ fn find_competing_producers(run: Schedule, origins: Origins) -> List<Finding> {
 
   claim result.all_distinct(finding => finding)
 
-  // They come in the order in which the plan first lists each name under this trigger. That may be
-  // in a job that doesn't run.
-  var files = Set<Text>()
-  for task in run.tasks {
-    for output in task.outputs {
-      if output.kind == :elsewhere or files.has(output.name) { continue }
-      if is_contested(run, origins, output.name) { files.add(output.name) }
+  files = output_names(run.tasks)
+
+  var found = List<Finding>()
+  for done, file in files {
+    invariant every finding: Finding {
+      found.has(finding)
+        == (finding is :competing_producers(name)
+          and files[..done].has(name)
+          and is_true(finding, run.tasks, origins.repository))
+    }
+
+    if is_contested(run, origins, file) { found.push(:competing_producers(file)) }
+  }
+
+  found
+}
+
+// This decides the order of competing producers. Each name comes where the plan first lists it
+// under this trigger, even if that's in a job that doesn't run.
+fn output_names(tasks: [Task]) -> List<Str> {
+  claim every name: Text {
+    every job in 0..tasks.size {
+      if lists(tasks, job, name) { result.has(name) }
     }
   }
 
-  files.map(file => Finding.competing_producers(file))
+  claim result.all_distinct(name => name)
+
+  var names = Set<Str>()
+  for task in tasks {
+    for output in task.outputs {
+      if output.kind != :elsewhere { names.put(output.name) }
+    }
+  }
+
+  names.into_list()
 }
 
-fn is_contested(run: Schedule, origins: Origins, file: Text) -> Bool {
+fn is_contested(run: Schedule, origins: Origins, file: Str) -> Bool {
   proved require origins.are_of(run.tasks)
   claim result == has_rivals(run.tasks, file)
 

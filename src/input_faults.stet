@@ -108,7 +108,7 @@ fn check_suppliers(run: Schedule, origins: Origins, job: Size, input: Input) -> 
 
   suppliers = origins.suppliers(run.tasks, job, input)
   if suppliers.is_empty() and origins.is_checked_in(input) { return none }
-  if suppliers.any(other => run.races(other, job)) { return :racing_supplier }
+  if run.races_any(job, suppliers) { return :racing_supplier }
   if suppliers.any(other => comes_in_time(run, other, job)) { none } else { :no_supplier_in_time }
 }
 
@@ -144,7 +144,7 @@ pub fn Shortfall.culprits(
   proved require self == shortfall_of(run.tasks, origins.repository, job, input)
 
   match self {
-    :racing_supplier => racing(run, job, origins.suppliers(run.tasks, job, input))
+    :racing_supplier => run.racing(job, origins.suppliers(run.tasks, job, input))
     :no_supplier_in_time => origins.suppliers(run.tasks, job, input)
     :no_whole_maker_in_time => origins.other_makers(run.tasks, job, input)
   }
@@ -158,11 +158,11 @@ pub fn find_change(run: Schedule, origins: Origins, job: Size, input: Input) -> 
 
   modifiers = origins.modifiers(input)
   prove every other: Size { modifiers.has(other) == changes(run.tasks, other, input) }
-  if modifiers.any(other => run.races(other, job)) { return :modified }
+  if run.races_any(job, modifiers) { return :modified }
   if input.usage != :optional { return none }
 
   suppliers = origins.suppliers(run.tasks, job, input)
-  if suppliers.any(other => run.races(other, job)) { :made } else { none }
+  if run.races_any(job, suppliers) { :made } else { none }
 }
 
 // Returns the jobs that an unordered change's finding lists.
@@ -176,11 +176,7 @@ pub fn Change.culprits(
   proved require origins.are_of(run.tasks), self == :modified or input.usage == :optional
 
   match self {
-    :modified => racing(run, job, origins.modifiers(input))
-    :made => racing(run, job, origins.suppliers(run.tasks, job, input))
+    :modified => run.racing(job, origins.modifiers(input))
+    :made => run.racing(job, origins.suppliers(run.tasks, job, input))
   }
-}
-
-fn racing(run: Schedule, job: Size, others: [Size]) -> List<Size> {
-  others.filter(other => run.races(other, job))
 }

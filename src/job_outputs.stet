@@ -88,7 +88,7 @@ pub fn varying_names(job: Job, triggers: Map<Text, Trigger>) -> List<Text> {
     if job.is_selected(scope) { names.extend(varying.map(phrase => name_of(phrase, scope))) }
   }
 
-  names.keys()
+  names.into_list()
 }
 
 // Returns each once, in the order of the job's lines, and then those from elsewhere.
@@ -104,12 +104,19 @@ pub fn of(
 
   scope = job.scope(trigger)
   proof steady_names_are_current(job, trigger, _triggers)
-  here = job.outputs.map(phrase => Output {
-    name: name_of(phrase, scope),
-    kind: if is_skipped and phrase.has_empty_variable(scope) { :incomplete } else { :current },
-  })
+  var here = Set<Output>()
+  here.reserve(job.outputs.size)
+  for phrase in job.outputs {
+    kind: Kind = if is_skipped and phrase.has_empty_variable(scope) {
+      :incomplete
+    } else {
+      :current
+    }
 
-  outputs = Set.of(here).into_list()
+    here.put(Output { name: name_of(phrase, scope), kind })
+  }
+
+  outputs = here.into_list()
   if not is_skipped { return outputs }
   outputs + job.varying_outputs.map(name => Output { name, kind: :elsewhere })
 }

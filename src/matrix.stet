@@ -5,7 +5,7 @@ pub type Combination = List<Text>
 
 // The combinations that have all of these values. Each axis is given by its position.
 pub data Exclusion { choices: List<Choice> }
-pub data Choice { axis: Size, value: Text }
+pub data Choice { axis: Size, value: Str }
 
 pub spec fn is_combination(values: [Text], axes: [List<Text>]) -> Bool {
   values.size == axes.size and every at in 0..axes.size { axes[at].has(values[at]) }

@@ -13,9 +13,11 @@ test "a matrix of many axes is expanded if its exclusions leave few combinations
     rng.shuffle(edit shuffled)
     for at, edit combination in wanted {
       combination.push(shuffled[at])
-      for value in values.filter(it => it != shuffled[at]) {
+      leading = values.first_where(it => it == combination[leader]) else panic("it's one of them")
+      for value in values {
+        if value == shuffled[at] { continue }
         var choices: List<Choice> = [
-          Choice { axis: leader, value: combination[leader] },
+          Choice { axis: leader, value: leading },
           Choice { axis, value },
         ]
         rng.shuffle(edit choices)

@@ -18,12 +18,11 @@ type Counts = Map<List<Size>, Int>
 
 // Returns whether adding each axis in turn to what the earlier ones and their exclusions left never
 // gives more combinations than the limit.
-pub fn stays_within(limit: Size, axes: [List<Text>], take exclusions: List<Exclusion>) -> Bool {
-  distinct = axes.map(values => Set.of(values))
-  tree = tree_of(exclusions, distinct)
+pub fn stays_within(limit: Size, axes: [Set<Text>], take exclusions: List<Exclusion>) -> Bool {
+  tree = tree_of(exclusions, axes)
   named = Set.of(tree.flat_map(node => node.children.keys()))
   var counts = Counts.of_pairs([([0], 1)])
-  for axis, values in distinct {
+  for axis, values in axes {
     // An axis with one value that no exclusion names changes no count. Adding it would still visit
     // every entry in `counts`, and a matrix can have thousands of such axes.
     if values.size == 1 and not named.has(axis) { continue }

@@ -15,11 +15,10 @@ test "a matrix stays within just the limits that building it one axis at a time 
     Exclusion { choices: named.map(axis => Choice { axis, value: values[rng.below(4)] }) }
   })
 
-  sizes = List.filled_by(
-    axes.size,
-    at => matrix.expand(axes[..at], exclusions).size * Set.of(axes[at]).size,
-  )
+  distinct = axes.map(listed => Set.of(listed))
+  sizes =
+    List.filled_by(axes.size, at => matrix.expand(axes[..at], exclusions).size * distinct[at].size)
   largest = sizes.max() else panic("there's an axis")
-  expect stays_within(largest, axes, exclusions)
-  expect largest == 1 or not stays_within(largest - 1, axes, exclusions)
+  expect stays_within(largest, distinct, exclusions)
+  expect largest == 1 or not stays_within(largest - 1, distinct, exclusions)
 }

@@ -79,7 +79,8 @@ pub fn of(block: Block) -> List<Platform> {
 pub fn check_size(block: Block) {
   axes = latest_axes(block.axes)
   exclusions = to_exclusions(block.excludes, axes)
-  if matrix_size.stays_within(max_combinations, axes.values(), exclusions) { return }
+  distinct = axes.map((_, values) => Set.of(values))
+  if matrix_size.stays_within(max_combinations, distinct, exclusions) { return }
 
   // A misspelled exclusion may be the cause.
   check_excludes(block)

@@ -89,11 +89,24 @@ pub fn Schedule.precedes(self, first: Size, second: Size) -> Bool {
   @predecessors[second].has(first)
 }
 
-pub fn Schedule.races(self, one: Size, other: Size) -> Bool {
-  claim result == race(@tasks, one, other)
+pub fn Schedule.races_any(self, job: Size, others: [Size]) -> Bool {
+  claim result == any other in others { race(@tasks, other, job) }
+
+  @runs[job] and others.any(other => @races_running(other, job))
+}
+
+// Returns those of the others that race with the job.
+pub fn Schedule.racing(self, job: Size, others: [Size]) -> List<Size> {
+  if @runs[job] { others.filter(other => @races_running(other, job)) } else { [] }
+}
+
+fn Schedule.races_running(self, other: Size, running: Size) -> Bool {
+  proved require will_run(@tasks, running)
+  claim result == race(@tasks, other, running)
 
   // Only the earlier of the two can precede the other.
-  one != other and @runs[one] and @runs[other] and not @precedes(min(one, other), max(one, other))
+  if other == running or not @runs[other] { return false }
+  if other < running { not @precedes(other, running) } else { not @precedes(running, other) }
 }
 
 fn find_running(tasks: [Task]) -> List<Bool> {
