@@ -2,11 +2,11 @@
 // of clocks and not of chains of waits, so they would catch a mistake in that rule itself.
 import ./file_names { covers }
 import ./findings { Finding, is_true }
-import ./input_faults { Shortfall, change_of, shortfall_of }
+import ./input_faults { Shortfall, change_of, is_available, shortfall_of }
 import ./inputs { Input, includes, is_required, is_required_name }
 import ./origins {
   Origins, changes, counts_for, has_whole_maker, is_in, lists, makes, modifies, cannot_be_gathered,
-  supplies,
+  supplies, supplies_whole,
 }
 import ./schedule {
   Schedule, Task, is_in_dependency_order, race, sure_to_precede, waits_for, will_run,
@@ -112,9 +112,8 @@ pub proof fn no_part_passes_for_the_whole(
   require reader < run.tasks.size, run.tasks[reader].is_selected
   require run.tasks[reader].inputs.has(input), is_required_name(input)
   require counts_for(run.tasks, maker, output, reader, input), covers(output, input.target.text())
-  require every shortfall: Shortfall {
-    not findings.find(run, origins).has(:missing_input(reader, input, shortfall))
-  }
+  require not findings.find(run, origins)
+    .any(finding => finding is :missing_input(job, missed, _) and job == reader and missed == input)
 
   claim any other in 0..run.tasks.size {
     makes(run.tasks, other, input.target.text())
@@ -124,6 +123,9 @@ pub proof fn no_part_passes_for_the_whole(
 
   spec cause = shortfall_of(run.tasks, origins.repository, reader, input)
   prove not findings.find(run, origins).has(:missing_input(reader, input, cause))
+  prove is_available(run.tasks, origins.repository, reader, input)
+  prove supplies_whole(run.tasks, maker, reader, input)
+    and has_whole_maker(run.tasks, reader, input)
   prove every first in 0..run.tasks.size {
     if sure_to_precede(run.tasks, first, reader) {
       has_ended_by_start(run.tasks, times, first, reader)

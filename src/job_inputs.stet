@@ -1,5 +1,7 @@
 // Works out a job's inputs under one trigger, from its `input`, `modifies` and `optional-input`
 // lines.
+part proofs/job_inputs
+
 import ./file_names
 import ./inputs { Input, Target, Usage, is_required }
 import ./jobs { Job }
@@ -68,16 +70,27 @@ pub fn of(job: Job, scope: Scope) -> List<Input> {
   claim are_inputs_of(result, job, scope)
 
   var found = Map<Target, Input>()
-  for phrase in job.inputs {
+  for done, phrase in job.inputs {
+    invariant every _, input in found { is_required(input) }
+    invariant are_all_listed(found, job, scope) and has_required(found, job.inputs[..done], scope)
+
     add(edit found, target_of(phrase, scope), :required, phrase.has_empty_variable(scope))
   }
 
-  for phrase in job.modified {
+  for done, phrase in job.modified {
+    invariant every _, input in found { is_required(input) }
+    invariant are_all_listed(found, job, scope) and has_required(found, job.inputs, scope)
+    invariant has_modified(found, job.modified[..done], scope)
+
     name = file_names.normalize(phrase.fill(scope))
     add(edit found, :name(name), :modified, phrase.has_empty_variable(scope))
   }
 
-  for phrase in job.optional_inputs {
+  for done, phrase in job.optional_inputs {
+    invariant are_all_listed(found, job, scope) and has_required(found, job.inputs, scope)
+    invariant has_modified(found, job.modified, scope)
+    invariant has_any(found, job.optional_inputs[..done], scope)
+
     add(edit found, target_of(phrase, scope), :optional, has_empty_variable: false)
   }
 

@@ -31,22 +31,34 @@ pub spec fn are_outputs_of(
   trigger: Trigger,
   triggers: Map<Text, Trigger>,
 ) -> Bool {
-  scope = job.scope(trigger)
   is_skipped = not job.is_selected_by(trigger)
-  outputs.all_distinct(output => output) and every name: Text {
-    has_output(outputs, name, :current) == any phrase in job.outputs {
+  outputs.all_distinct(output => output)
+    and are_named_here(outputs, job.outputs, job.scope(trigger), is_skipped)
+    and every name: Text {
+      if is_skipped and ever_spell(job.outputs, name, job, triggers) {
+        has_output(outputs, name, :elsewhere) or has_output(outputs, name, :current)
+      } else {
+        not has_output(outputs, name, :elsewhere)
+      }
+    }
+}
+
+spec fn are_named_here(
+  outputs: [Output],
+  phrases: [Phrase],
+  scope: Scope,
+  is_skipped: Bool,
+) -> Bool {
+  every name: Text {
+    has_output(outputs, name, :current) == any phrase in phrases {
       spells(phrase, name, scope) and not (is_skipped and phrase.has_empty_variable(scope))
     }
-      and has_output(outputs, name, :incomplete) == any phrase in job.outputs {
+  }
+    and every name: Text {
+      has_output(outputs, name, :incomplete) == any phrase in phrases {
         spells(phrase, name, scope) and is_skipped and phrase.has_empty_variable(scope)
       }
-      and if has_output(outputs, name, :elsewhere) {
-        is_skipped and ever_spell(job.outputs, name, job, triggers)
-      }
-      and if is_skipped and ever_spell(job.outputs, name, job, triggers) {
-        has_output(outputs, name, :elsewhere) or has_output(outputs, name, :current)
-      }
-  }
+    }
 }
 
 spec fn spells(phrase: Phrase, name: Text, scope: Scope) -> Bool {
@@ -102,23 +114,44 @@ pub fn of(
   proved require are_varying_names(job.varying_outputs, job, _triggers)
   claim are_outputs_of(result, job, trigger, _triggers)
 
-  scope = job.scope(trigger)
   proof steady_names_are_current(job, trigger, _triggers)
-  var here = Set<Output>()
-  here.reserve(job.outputs.size)
-  for phrase in job.outputs {
+  here = named_here(job.outputs, job.scope(trigger), is_skipped)
+  if not is_skipped { return here }
+
+  elsewhere = job.varying_outputs.map(name => Output { name, kind: :elsewhere })
+  prove every name: Text {
+    has_output(elsewhere, name, :elsewhere) == job.varying_outputs.has(name)
+  }
+
+  here + elsewhere
+}
+
+fn named_here(phrases: [Phrase], scope: Scope, is_skipped: Bool) -> List<Output> {
+  claim are_named_here(result, phrases, scope, is_skipped)
+  claim result.all_distinct(output => output)
+    and every output in result { output.kind != :elsewhere }
+
+  var found = Set<Output>()
+  found.reserve(phrases.size)
+  for done, phrase in phrases {
+    invariant every output: Output {
+      found.has(output) == any earlier in phrases[..done] {
+        spells(earlier, output.name, scope)
+          and output.kind
+            == if is_skipped and earlier.has_empty_variable(scope) { :incomplete } else { :current }
+      }
+    }
+
     kind: Kind = if is_skipped and phrase.has_empty_variable(scope) {
       :incomplete
     } else {
       :current
     }
 
-    here.put(Output { name: name_of(phrase, scope), kind })
+    found.put(Output { name: name_of(phrase, scope), kind })
   }
 
-  outputs = here.into_list()
-  if not is_skipped { return outputs }
-  outputs + job.varying_outputs.map(name => Output { name, kind: :elsewhere })
+  found.into_list()
 }
 
 fn name_of(phrase: Phrase, scope: Scope) -> Text {

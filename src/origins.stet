@@ -144,7 +144,15 @@ fn listings_of(run: Schedule, role: Role) -> Listings {
   claim are_listed(result, run.tasks, role)
 
   var listed = Listings()
-  for job in 0..run.tasks.size { listed.add(job, names_in_role(run, job, role)) }
+  for job in 0..run.tasks.size {
+    invariant every name: Text {
+      every other: Size {
+        listed.listing(name).has(other) == (other < job and has_role(run.tasks, other, name, role))
+      }
+    }
+
+    listed.add(job, names_in_role(run, job, role))
+  }
 
   listed
 }
