@@ -68,9 +68,25 @@ test "a finding names four jobs, and counts the rest" with scenarios {
     """)
 }
 
+const readme: Str = embed "../README.md"
+const short_example: Str = embed "../examples/short.ci"
+
+// Returns the lines as README.md shows them.
+fn indented(text: Str) -> Text {
+  text.lines().map(line => if line.is_empty() { "\n" } else { "    {line}\n" }).join("")
+}
+
+test "README.md's pipeline runs as it's shown" with scenarios {
+  scenarios.run(main, autostart: false, files: [("examples/short.ci", short_example)], () => {
+    outcome = run_command("check examples/short.ci")
+    expect outcome.exit_code == 1
+    expect readme.contains(indented(short_example)) and readme.contains(indented(outcome.stdout))
+  })
+}
+
 const example: Str = embed "../examples/release.ci"
 
-test "the example has the findings that README.md shows" with scenarios {
+test "the longer example goes wrong at night and on release day" with scenarios {
   expect wirecheck("check ci", example) == found("""
     ci:11: on nightly: competing producers: dist/app-linux-x64 is made by build[os=linux,arch=x64], fuzz
     ci:28: on release: waits on a skipped job: announce needs manual (skipped)
