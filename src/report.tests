@@ -113,9 +113,9 @@ data ModelTask {
   optional: List<Text>,
   outputs: List<Text>,
   modified: List<Text>,
-  usual_outputs: List<Text>,  // Under each trigger that doesn't skip it.
-  full_outputs: List<Text>,   // Those that use no trigger variable that's empty here.
-  blank_inputs: List<Text>,   // The required names that are spelled with such a variable.
+  usual_outputs: List<Text>,      // Under each trigger that doesn't skip it.
+  full_outputs: List<Text>,       // Those that use no trigger variable that's empty here.
+  incomplete_inputs: List<Text>,  // The required names that are spelled with such a variable.
 }
 
 fn ModelJob.settings(self, event: Event) -> List<Setting> {
@@ -142,15 +142,15 @@ fn ModelJob.task(self, jobs: [ModelJob], event: Event, events: [Event]) -> Model
       .filter(other => @is_wanted(other))
       .flat_map(other => @files("output", @settings(other))),
     full_outputs: @sketch.files
-      .filter(it => it.keyword == "output" and not @is_blank(it.name, event))
+      .filter(it => it.keyword == "output" and not @is_incomplete(it.name, event))
       .map(it => file_named(it.name, settings)),
-    blank_inputs: @sketch.files
-      .filter(it => it.keyword is "input" | "modifies" and @is_blank(it.name, event))
+    incomplete_inputs: @sketch.files
+      .filter(it => it.keyword is "input" | "modifies" and @is_incomplete(it.name, event))
       .map(it => file_named(it.name, settings)),
   }
 }
 
-fn ModelJob.is_blank(self, spelling: Str, event: Event) -> Bool {
+fn ModelJob.is_incomplete(self, spelling: Str, event: Event) -> Bool {
   samples.variable_names.any(name => {
     spelling.contains("\{{name}}") and looked_up(name, event.settings) == ""
   })
@@ -204,9 +204,9 @@ fn closest_match(input: Str, name: Str) -> Text {
 fn ModelTask.makes(self, file: Str) -> Bool { @outputs.any(output => is_or_holds(output, file)) }
 
 // Returns the names that it counts for when a required input is checked.
-fn ModelTask.offers(self, is_blank: Bool) -> List<Text> {
+fn ModelTask.offers(self, is_incomplete: Bool) -> List<Text> {
   if @is_wanted { return @outputs }
-  @usual_outputs + if is_blank { @outputs } else { @full_outputs }
+  @usual_outputs + if is_incomplete { @outputs } else { @full_outputs }
 }
 
 data Played { started: Set<Text> = Set(), finished: Set<Text> = Set(), dropped: Set<Text> = Set() }
@@ -298,15 +298,15 @@ fn ModelTask.faults(
   racing: Set<Text>,
 ) -> List<ModelTask>? {
   others = jobs.filter(other => other.name != @name)
-  is_blank = @blank_inputs.has(input)
+  is_incomplete = @incomplete_inputs.has(input)
   is_checked_in = overlaps_any(input, repository)
-  makers = others.filter(other => other.offers(is_blank).any(name => is_or_holds(name, input)))
+  makers = others.filter(other => other.offers(is_incomplete).any(name => is_or_holds(name, input)))
   is_made = makers.any(other => reliable.has(other.name))
   if not is_checked_in and not @modified.has(input) and not is_pattern(input) {
     return if is_made { none } else { makers }
   }
 
-  suppliers = others.filter(other => overlaps_any(input, other.offers(is_blank)))
+  suppliers = others.filter(other => overlaps_any(input, other.offers(is_incomplete)))
   if suppliers.is_empty() and is_checked_in { return none }
   racers = suppliers.filter(other => racing.has(other.name))
   if not racers.is_empty() { return racers }
