@@ -34,7 +34,7 @@ The command `plan`, in place of `check`, lists the jobs that run under each trig
 
 ## The pipeline file
 
-`trigger NAME variable=value ...` lists one way in which the pipeline can start. `repository FILE ...` lists checked-in files or folders, and can't use variables. `job NAME` and `template NAME` each begin a block, which can have any number of these lines:
+`trigger NAME variable=value ...` lists one way in which the pipeline can start. `repository FILE ...` lists checked-in files or folders, and can't use variables. Both stand outside any block, any number of times. `job NAME` and `template NAME` each begin a block, which can have any number of these lines:
 
 | Line | Meaning |
 |-|-|
@@ -56,7 +56,7 @@ The command `plan`, in place of `check`, lists the jobs that run under each trig
 
 **A job's name** stands for all of its combinations. `build[os=linux]` chooses some, and `build[os={os}, arch={arch}]` chooses those that match this job's own.
 
-**Conditions** compare a variable to a value by `==`, `!=` or `matches`, in whose patterns `*` is any text and `?` is any one character. Combine them with `not`, `and` and `or`, which bind in that order, and with parentheses.
+**Conditions** compare a variable to a value by `==`, `!=` or `matches`, in whose patterns `*` is any text, `?` is any one character, and nothing else is special. Combine them with `not`, `and` and `or`, which bind in that order, and with parentheses.
 
 **An input with a wildcard is a pattern,** such as `dist/*.whl`. Its `*` and `?` match within one step of a path, and never match `.`, `..` or the root. Write `input *` to read the whole workspace.
 

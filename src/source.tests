@@ -72,6 +72,11 @@ test "outside quotes, a value is refused if it has a character that can't be see
   }
 }
 
+test "a character that Unicode calls neither a space nor ignorable is accepted, however it looks" {
+  filler = each("\u{2800}", "\u{fff9}", "\u{fffa}", "\u{fffb}")
+  expect mistake_in(marked_values.replace("@", filler), parse) is none
+}
+
 // Each @ is in a name that has to be exact.
 const marked_exact_names = """
   trigger release tag=v1
